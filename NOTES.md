@@ -1,0 +1,55 @@
+# Notes
+
+## Open questions
+The brief is silent on these. Each says what the app does today.
+
+- **Does removing a paragraph need approval?** Yes, once anyone has judged it. Otherwise an author
+  could collect approvals and then drop the clause that won them. It stays in its place, struck out,
+  and every reviewer has to approve its removal. A paragraph that nobody has judged is just deleted.
+- **May the author drop a reviewer who objects?** Yes, since people leave. The history tells the
+  others who was dropped, and how many objections they had open.
+- **Does moving a paragraph or changing the title need approval?** No, since approvals belong to a
+  paragraph's wording. Both are shown in the history.
+- **Does an approval count again if the author restores the words?** Yes, if it's still that
+  reviewer's last verdict on the paragraph. So does an objection.
+- **Is acceptance automatic, or final?** Neither. The author accepts the document once nothing holds
+  it up, and can reopen it to amend it. The history keeps each text that was accepted.
+
+## Rules that must always hold
+### Who may see and do what
+- A **visitor** can only join, sign in and reset a password.
+- Any **member** can write a document, and is its **author** for good.
+- A document and its history are seen only by its author and the reviewers who are named on it now.
+- Only the author changes a document's title, paragraphs and reviewers, replies to objections, and
+  accepts, reopens or deletes it. An author never reviews their own document.
+- A **reviewer** approves a paragraph or objects to it, and can leave the review.
+- **Staff** invite and disable members, and **admins** also give roles. Neither role opens anyone's
+  documents.
+
+### Reviewing
+- A verdict is given only by a named reviewer, in their own name, on the current wording.
+- An approval or an objection that's sent from a screen showing outdated wording is refused.
+- An objection always has a comment.
+- Nobody can change or remove someone else's verdict, short of deleting the whole document.
+- Editing one paragraph leaves the approvals on the others intact.
+- An approval never counts for words other than those that were approved.
+- A document is accepted only when every named reviewer has approved the current wording of every
+  paragraph. It needs at least one reviewer, and one paragraph that isn't struck out.
+- An accepted document can't be changed or deleted until its author reopens it.
+- Every change to a document is recorded in its history, which is never rewritten.
+
+## Other rules that a user would notice
+- A reviewer's list has each paragraph that they haven't judged, that has changed since they last
+  judged it, or where the author has replied to their objection.
+- A reviewer can change their mind until the document is accepted. Their last verdict counts.
+- A reply doesn't clear an objection. Only its reviewer's approval does.
+- Reviewers are named by email address, in any case, and needn't have an account yet. The document
+  is waiting when they join. The app doesn't mail them, so the author sends them the link.
+- A reviewer is shown by their address until they give a verdict on that document, so that naming an
+  address doesn't reveal whether it has an account, or whose.
+- A reviewer who is dropped and named again gets their verdicts back.
+- Blank lines divide a new document's text into paragraphs. Space around a paragraph is dropped, and
+  saving one unchanged sends nobody back to it.
+- A paragraph that's struck out keeps its number, so that references to the later ones stay right.
+- A document has up to 200 paragraphs of 4,000 characters, and up to 12 reviewers. A title has up to
+  120 characters, and a comment up to 1,000.
