@@ -1,0 +1,31 @@
+// The text that people write, and its limits. A form shows the message that follows each `where`.
+import unicode
+
+pub const max_paragraphs = 200
+
+pub type Title = Text where fits(it, 120), "Enter a title of up to 120 characters."
+
+pub type ParagraphText = Text where fits(it, 4_000), "Write a paragraph of up to 4,000 characters."
+
+pub fn fits(text: Str, max_characters: Int) -> Bool {
+  not unicode.trim(text).is_empty() and text.char_count() <= max_characters
+}
+
+// Divides a text at its blank lines. A single line break stays inside its paragraph, as in a list.
+pub fn split_paragraphs(text: Str) -> List<Text> {
+  var paragraphs = List<Text>(), current = ""
+  for line in text.lines() {
+    if unicode.trim(line).is_empty() {
+      paragraphs.push(replace(edit current, ""))
+    } else {
+      current.add("{line}\n")
+    }
+  }
+
+  paragraphs.push(current)
+  paragraphs.map(it => Text(unicode.trim(it))).filter(it => not it.is_empty())
+}
+
+expect split_paragraphs("One.\n\nTwo:\n- a\n- b") == ["One.", "Two:\n- a\n- b"]
+expect split_paragraphs("\n  One.\r\n \u{a0}\r\n\r\nTwo\r\nlines. \n") == ["One.", "Two\nlines."]
+expect split_paragraphs(each("", " \n\n")).is_empty()

@@ -1,0 +1,42 @@
+// What an author does to a document as a whole.
+import calls
+import server/backend { Tx, User }
+import server/private_rows { Private }
+import ../share/wording { ParagraphText, Title, max_paragraphs, split_paragraphs }
+import ./access
+import ./document { Document, Paragraph }
+import ./state { State }
+
+// Returns the new document's id.
+export mutation create(user: User, edit db: State, edit tx: Tx, title: Title, text: Text) -> Text {
+  paragraphs = read_paragraphs(text)
+  draft = Document {
+    author: access.address(db, user),
+    title,
+    next_paragraph_id: paragraphs.size + 1,
+    paragraphs,
+  }
+
+  id = tx.new_id()
+  db.documents.insert(id, Private(id, draft))
+  id
+}
+
+fn read_paragraphs(text: Str) -> List<Paragraph> {
+  parts = split_paragraphs(text)
+  if not (1 <= parts.size <= max_paragraphs) {
+    fail calls.invalid("Write from 1 to {max_paragraphs} paragraphs.", field: "text")
+  }
+
+  var paragraphs = List<Paragraph>()
+  for index, part in parts {
+    checked = ParagraphText.of(part) else fail calls.invalid(
+      "Paragraph {index + 1} is over 4,000 characters. Divide it with a blank line.",
+      field: "text",
+    )
+
+    paragraphs.push(Paragraph { id: index + 1, text: checked })
+  }
+
+  paragraphs
+}
