@@ -7,6 +7,11 @@ pub type Title = Text where fits(it, 120), "Enter a title of up to 120 character
 
 pub type ParagraphText = Text where fits(it, 4_000), "Write a paragraph of up to 4,000 characters."
 
+pub type Comment = Text where fits(it, 1_000), "Write a comment of up to 1,000 characters."
+
+// What a reviewer judges. Striking a paragraph out changes its wording, just as rewriting it does.
+pub data Wording { text: ParagraphText, is_struck: Bool = false }
+
 pub fn fits(text: Str, max_characters: Int) -> Bool {
   not unicode.trim(text).is_empty() and text.char_count() <= max_characters
 }

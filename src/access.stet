@@ -15,7 +15,8 @@ pub fn address(db: State, user: User) -> Address {
 
 pub fn readable(db: State, user: User, id: Str) -> Document {
   claim if succeeds {
-    db.address_of(user.id) is some(caller) and caller == result.author
+    db.address_of(user.id) is some(caller)
+      and (caller == result.author or result.reviewers.has(caller))
   }
 
   stored = db.documents.get(id) else fail calls.not_found(no_such_document)

@@ -1,18 +1,91 @@
-// A document as it's saved.
-import ../share/wording { ParagraphText, Title }
+// A document as it's saved, and what its verdicts add up to.
+//
+// Each verdict keeps a copy of the wording that was judged, and counts only while the paragraph
+// reads the same. So an edit has no approvals to clear, and can't forget to.
+import ../share/review { Opinion, Stage, Standing }
+import ../share/wording { Comment, Title, Wording }
 
 // A person's email address, in lower case. Documents know people by this, and not by an account's
 // id, so that an author can name someone who hasn't joined yet.
 pub type Address = Text
 
 // A paragraph keeps its id when it's rewritten or moved, and no later one is given it.
-pub data Paragraph { id: Int, text: ParagraphText }
+pub data Paragraph { id: Int, wording: Wording }
+
+// `count` is how many verdicts its reviewer has given on the paragraph, including this one.
+pub data Verdict { wording: Wording, opinion: Opinion, at: Moment, count: Int = 1 }
+
+pub data Reply { text: Comment, at: Moment }
 
 pub data Document {
   author: Address,
   title: Title,
   paragraphs: List<Paragraph> = [],
   next_paragraph_id: Int = 1,
+  reviewers: List<Address> = [],
+  accepted_at: Moment? = none,
+
+  // Each reviewer's last verdict on each paragraph, by the paragraph's id and the reviewer.
+  verdicts: Map<(Int, Address), Verdict> = Map(),
+
+  // The author's replies to those verdicts, by the same key.
+  replies: Map<(Int, Address), Reply> = Map(),
 }
 
-pub fn Document.includes(self, person: Str) -> Bool { person == @author }
+pub fn Document.includes(self, person: Address) -> Bool {
+  person == @author or @reviewers.has(person)
+}
+
+pub fn Document.position_of(self, paragraph_id: Int) -> Size? {
+  @paragraphs.find_where(it => it.id == paragraph_id)
+}
+
+pub fn Document.standing(self, paragraph: Paragraph, reviewer: Address) -> Standing {
+  spec last = @verdicts.get((paragraph.id, reviewer))
+  claim (result is :approved) == @has_approved(reviewer, paragraph)
+  claim (result is :unread) == (last is none)
+  claim (result is :changed) == (last is some(judged) and judged.wording != paragraph.wording)
+
+  key = (paragraph.id, reviewer)
+  verdict = @verdicts.get(key) else return :unread
+  if verdict.wording != paragraph.wording { return :changed }
+  if verdict.opinion is :approval { return :approved }
+  if @replies.has(key) { :answered } else { :objected }
+}
+
+// Whether this paragraph keeps the document from being accepted.
+pub fn Document.is_held_up_by(self, paragraph: Paragraph) -> Bool {
+  claim result == any reviewer in @reviewers { not @has_approved(reviewer, paragraph) }
+
+  @reviewers.any(reviewer => @standing(paragraph, reviewer) is not :approved)
+}
+
+pub fn Document.has_text(self) -> Bool { @paragraphs.any(it => not it.wording.is_struck) }
+
+pub fn Document.is_acceptable(self) -> Bool {
+  claim result == @is_unanimous()
+
+  not @reviewers.is_empty() and @has_text() and not @paragraphs.any(it => @is_held_up_by(it))
+}
+
+pub fn Document.stage(self) -> Stage {
+  if @accepted_at is not none { return :accepted }
+  if @reviewers.is_empty() { return :draft }
+  if @is_acceptable() { :ready } else { :in_review }
+}
+
+// ## The brief's words, which the claims hold the code to
+
+pub spec fn Document.has_approved(self, reviewer: Address, paragraph: Paragraph) -> Bool {
+  @verdicts.get((paragraph.id, reviewer)) is some(verdict)
+    and verdict.opinion is :approval
+    and verdict.wording == paragraph.wording
+}
+
+pub spec fn Document.is_unanimous(self) -> Bool {
+  @reviewers.size > 0
+    and (any paragraph in @paragraphs { not paragraph.wording.is_struck })
+    and every paragraph in @paragraphs {
+      every reviewer in @reviewers { @has_approved(reviewer, paragraph) }
+    }
+}

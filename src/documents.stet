@@ -2,7 +2,7 @@
 import calls
 import server/backend { Tx, User }
 import server/private_rows { Private }
-import ../share/wording { ParagraphText, Title, max_paragraphs, split_paragraphs }
+import ../share/wording { ParagraphText, Title, Wording, max_paragraphs, split_paragraphs }
 import ./access
 import ./document { Document, Paragraph }
 import ./state { State }
@@ -35,7 +35,7 @@ fn read_paragraphs(text: Str) -> List<Paragraph> {
       field: "text",
     )
 
-    paragraphs.push(Paragraph { id: index + 1, text: checked })
+    paragraphs.push(Paragraph { id: index + 1, wording: Wording { text: checked } })
   }
 
   paragraphs

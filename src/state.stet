@@ -28,6 +28,7 @@ pub DocumentIndexes is store.Indexes<Text, Private<Document>> {
   fn add_keys(edit self, _id: Text, stored: Private<Document>) {
     saved = stored.read_for_index(@person)
     @person.add(saved.author)
+    for reviewer in saved.reviewers { @person.add(reviewer) }
   }
 }
 

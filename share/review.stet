@@ -1,0 +1,22 @@
+// How a review stands, in terms that the server and the page share.
+import ./wording { Comment }
+
+pub const max_reviewers = 12
+
+pub type Opinion = approval | objection(Comment)
+
+// Where one reviewer stands on one paragraph.
+pub type Standing =
+  | unread   // They've never judged it.
+  | changed  // The wording that they last judged isn't the current one.
+  | objected
+  | answered  // They object, and the author has replied.
+  | approved
+
+// Whether the paragraph is on the reviewer's list.
+pub fn Standing.needs_reading(self) -> Bool { self is :unread | :changed | :answered }
+
+pub fn Standing.is_objection(self) -> Bool { self is :objected | :answered }
+
+// A draft has no reviewers. One that's ready is waiting for its author to accept it.
+pub type Stage = draft | in_review | ready | accepted

@@ -1,0 +1,75 @@
+// Ann's document has two paragraphs, and Bo and Cy haven't read it yet.
+pub fn unread_document() -> Document {
+  Document {
+    author: "ann",
+    title: "Travel",
+    paragraphs: [
+      Paragraph { id: 1, wording: Wording { text: "Go by train." } },
+      Paragraph { id: 2, wording: Wording { text: "Keep receipts." } },
+    ],
+    next_paragraph_id: 3,
+    reviewers: ["bo", "cy"],
+  }
+}
+
+pub fn approved_document() -> Document {
+  var sample = unread_document()
+  for position in 0..2 {
+    for reviewer in ["bo", "cy"] { force_verdict(edit sample, position, reviewer, :approval) }
+  }
+
+  sample
+}
+
+// Records a verdict with none of the checks that a reviewer's call gets.
+pub fn force_verdict(edit sample: Document, position: Int, reviewer: Address, opinion: Opinion) {
+  paragraph = copy sample.paragraphs[position]
+  sample.verdicts[(paragraph.id, reviewer)] = Verdict {
+    wording: paragraph.wording,
+    opinion,
+    at: Moment.epoch(),
+  }
+}
+
+fn standings(sample: Document, reviewer: Address) -> List<Standing> {
+  sample.paragraphs.map(paragraph => sample.standing(paragraph, reviewer))
+}
+
+test "a document is ready only when no approval is missing" {
+  var sample = approved_document()
+  expect sample.stage() is :ready
+  _ = sample.verdicts.swap_remove((each(1, 2), each("bo", "cy")))
+  expect sample.stage() is :in_review
+}
+
+test "a verdict counts only while the paragraph has the wording that was judged" {
+  var sample = approved_document()
+  force_verdict(edit sample, 0, "cy", :objection("Too slow."))
+  sample.paragraphs[0].wording =
+    each(Wording { text: "Go by train!" }, Wording { text: "Go by train.", is_struck: true })
+  expect standings(sample, each("bo", "cy")) == [:changed, :approved]
+
+  sample.paragraphs[0].wording = Wording { text: "Go by train." }
+  expect standings(sample, "bo") == [:approved, :approved]
+  expect standings(sample, "cy") == [:objected, :approved]
+}
+
+test "two paragraphs with the same words each need their own approval" {
+  var sample = approved_document()
+  sample.paragraphs.push(Paragraph { id: 3, wording: Wording { text: "Go by train." } })
+  expect standings(sample, "bo") == [:approved, :approved, :unread]
+}
+
+test "a reply doesn't clear an objection" {
+  var sample = approved_document()
+  force_verdict(edit sample, 1, "bo", :objection("For how long?"))
+  sample.replies[(2, "bo")] = Reply { text: "It doesn't matter.", at: Moment.epoch() }
+  expect standings(sample, "bo") == [:approved, :answered]
+  expect sample.stage() is :in_review
+}
+
+test "a document with no reviewers or no text can't be accepted" {
+  expect Document { ..approved_document(), reviewers: [] }.stage() is :draft
+  expect not Document { ..approved_document(), reviewers: [] }.is_acceptable()
+  expect not Document { ..approved_document(), paragraphs: [] }.is_acceptable()
+}
