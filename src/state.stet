@@ -5,6 +5,7 @@ import server/saved_state
 import server/store
 import ./document { Address, Document }
 import ./roles { Role }
+import ./rules
 
 pub type UserName = Text
   where not it.is_blank() and it.char_count() <= 100, "Enter a name of up to 100 characters."
@@ -75,5 +76,76 @@ pub State is saved_state.Stored {
     })
 
     tx.guard_rule("an account's address never changes", same_address)
+
+    by = before.address_of(tx.user_id)
+    kept_start = tx.keeps_rule(
+      "a document starts in its author's name, with no verdicts",
+      documents_follow(before, after, by, rules.starts_unjudged),
+    )
+    proved require kept_start
+
+    kept_author = tx.keeps_rule(
+      "a document keeps its author",
+      documents_follow(before, after, by, rules.keeps_its_author),
+    )
+    proved require kept_author
+
+    kept_edits = tx.keeps_rule(
+      "only its author edits a document",
+      documents_follow(before, after, by, rules.only_author_edits),
+    )
+    proved require kept_edits
+
+    kept_verdicts = tx.keeps_rule(
+      "nobody changes someone else's verdict",
+      documents_follow(before, after, by, rules.keeps_others_verdicts),
+    )
+    proved require kept_verdicts
+
+    kept_wording = tx.keeps_rule(
+      "a verdict is a named reviewer's, on the current wording",
+      documents_follow(before, after, by, rules.judges_current_wording),
+    )
+    proved require kept_wording
+
+    kept_paragraphs = tx.keeps_rule(
+      "a paragraph that has been judged isn't deleted",
+      documents_follow(before, after, by, rules.keeps_judged_paragraphs),
+    )
+    proved require kept_paragraphs
+
+    kept_roles = tx.keeps_rule(
+      "an author doesn't review their own document",
+      documents_follow(before, after, by, rules.author_is_not_named),
+    )
+    proved require kept_roles
+
+    kept_acceptance = tx.keeps_rule(
+      "a document is accepted only with every approval",
+      documents_follow(before, after, by, rules.accepted_by_everyone),
+    )
+    proved require kept_acceptance
+
+    kept_lock = tx.keeps_rule(
+      "an accepted document can only be reopened",
+      documents_follow(before, after, by, rules.accepted_is_locked),
+    )
+    proved require kept_lock
   }
+}
+
+fn documents_follow(
+  before: State,
+  after: State,
+  by: Address?,
+  rule: fn(rules.Change) -> Bool,
+) -> Bool {
+  after.documents.all_changes(before.documents, (_, was, now) => {
+    rule(rules.Change { by, was: contents(was), now: contents(now) })
+  })
+}
+
+fn contents(row: Private<Document>?) -> Document? {
+  stored = try row
+  stored.read(private_rows.read_as(stored.owner))
 }

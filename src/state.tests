@@ -1,5 +1,7 @@
 // These tests break each rule in `State.rules` on purpose. The mutations never do, so nothing else
 // would notice if a rule were weakened or removed.
+import ../share/wording { Wording }
+import ./document { Reply, approved_document, force_verdict, unread_document }
 
 // In these tests, a person's address is the same as their account's id.
 fn with_people() -> State {
@@ -25,4 +27,107 @@ test "only staff can set someone else's name" {
 
 test "an account's address never changes" {
   expect not is_allowed("mal", db => db.profiles.put("mal", Profile("Mal", "di")))
+}
+
+// Returns the name of the first rule that's broken if this person replaces `was` with `now`.
+fn broken_by(user_id: Str, was: Document?, now: Document?) -> Text? {
+  var before = with_people(), after = with_people()
+  if was is some(saved) { before.documents.put("d", Private("d", saved)) }
+  if now is some(saved) { after.documents.put("d", Private("d", saved)) }
+  var tx = saved_state.fake_tx(user_id, Moment.epoch())
+  saved_state.run_rules(before, after, edit tx)
+  tx.broken_rule.map(it => "{it.text()}")
+}
+
+fn broken_by_edit(user_id: Str, was: Document, make_edit: fn(edit Document)) -> Text? {
+  var now = copy was
+  make_edit(edit now)
+  broken_by(user_id, was, now)
+}
+
+test "a document starts in its author's name, with no verdicts" {
+  rule = "a document starts in its author's name, with no verdicts"
+  expect broken_by("ann", none, unread_document()) is none
+  expect broken_by("bo", none, unread_document()) == rule
+  expect broken_by("ann", none, approved_document()) == rule
+}
+
+test "a document keeps its author" {
+  expect broken_by_edit("ann", unread_document(), it => it.author = "mal")
+    == "a document keeps its author"
+}
+
+test "only its author edits a document" {
+  (rule, sample) = ("only its author edits a document", approved_document())
+  edited = each(
+    Document { ..sample, title: "Perks" },
+    Document { ..sample, paragraphs: sample.paragraphs.reversed() },
+    Document { ..sample, reviewers: ["bo"] },
+    Document { ..sample, reviewers: ["bo", "cy", "mal"] },
+    Document { ..sample, accepted_at: Moment.epoch() },
+  )
+  expect broken_by("ann", sample, edited) is none
+  expect broken_by("bo", sample, edited) == rule
+  expect broken_by("bo", sample, none) == rule
+  expect broken_by_edit("bo", sample, it => it.replies[(1, "cy")] = Reply {
+    text: "No.",
+    at: Moment.epoch(),
+  }) == rule
+
+  expect broken_by_edit("bo", sample, it => it.reviewers = ["cy"]) is none
+}
+
+test "nobody changes someone else's verdict" {
+  expect broken_by_edit(
+    each("ann", "bo"),
+    approved_document(),
+    it => _ = it.verdicts.swap_remove((2, "cy")),
+  ) == "nobody changes someone else's verdict"
+}
+
+test "a verdict is a named reviewer's, on the current wording" {
+  (rule, sample) = ("a verdict is a named reviewer's, on the current wording", unread_document())
+  expect broken_by_edit("bo", sample, it => force_verdict(edit it, 0, "bo", :approval)) is none
+  expect broken_by_edit(each("ann", "cy"), sample, it => force_verdict(edit it, 0, "bo", :approval))
+    == rule
+  expect broken_by_edit("mal", sample, it => force_verdict(edit it, 0, "mal", :approval)) == rule
+
+  outdated = document.Verdict {
+    wording: Wording { text: "Go by air." },
+    opinion: :approval,
+    at: Moment.epoch(),
+  }
+
+  expect broken_by_edit("bo", sample, it => it.verdicts[(1, "bo")] = outdated) == rule
+}
+
+test "a paragraph that has been judged isn't deleted" {
+  expect broken_by_edit("ann", unread_document(), it => it.paragraphs.truncate(1)) is none
+  expect broken_by_edit("ann", approved_document(), it => it.paragraphs.truncate(1))
+    == "a paragraph that has been judged isn't deleted"
+}
+
+test "an author doesn't review their own document" {
+  expect broken_by_edit("ann", unread_document(), it => it.reviewers.push("ann"))
+    == "an author doesn't review their own document"
+}
+
+test "a document is accepted only with every approval" {
+  var sample = approved_document()
+  match each(0..3) {
+    0 => force_verdict(edit sample, 1, "cy", :objection("No."))
+    1 => sample.paragraphs[1].wording.text = "Lose receipts."
+    else => sample.reviewers.push("di")
+  }
+
+  expect broken_by_edit("ann", sample, it => it.accepted_at = Moment.epoch())
+    == "a document is accepted only with every approval"
+}
+
+test "an accepted document can only be reopened" {
+  rule = "an accepted document can only be reopened"
+  accepted = Document { ..approved_document(), accepted_at: Moment.epoch() }
+  expect broken_by("ann", accepted, approved_document()) is none
+  expect broken_by("ann", accepted, none) == rule
+  expect broken_by_edit("ann", accepted, it => it.title = "Perks") == rule
 }

@@ -1,0 +1,79 @@
+// How a document may change. `State.rules` holds every change to these.
+import ./document { Address, Document }
+
+// `was` is none for a new document, and `now` is none for one that's deleted.
+pub data Change { by: Address?, was: Document?, now: Document? }
+
+pub fn starts_unjudged(change: Change) -> Bool {
+  created = change.now else return true
+  change.was is not none or (change.by == created.author and created.verdicts.size == 0)
+}
+
+pub fn keeps_its_author(change: Change) -> Bool {
+  change.was is none or change.now is none or change.was?.author == change.now?.author
+}
+
+// All that a reviewer can do besides judging is leave, and clear the reply to their last verdict.
+pub fn only_author_edits(change: Change) -> Bool {
+  was = change.was else return true
+  if change.by == was.author { return true }
+  now = change.now else return false
+
+  now.title == was.title
+    and now.paragraphs == was.paragraphs
+    and now.next_paragraph_id == was.next_paragraph_id
+    and now.accepted_at == was.accepted_at
+    and now.reviewers.all(it => was.reviewers.has(it))
+    and was.reviewers.all(it => change.by == it or now.reviewers.has(it))
+    and now.replies.all((key, reply) => was.replies.get(key) == reply)
+    and was.replies.all((key, _) => change.by == key.1 or now.replies.has(key))
+}
+
+pub fn keeps_others_verdicts(change: Change) -> Bool {
+  was = change.was else return true
+  now = change.now else return true
+  was.verdicts.all((key, verdict) => change.by == key.1 or now.verdicts.get(key) == verdict)
+}
+
+pub fn judges_current_wording(change: Change) -> Bool {
+  was = change.was else return true
+  now = change.now else return true
+  now.verdicts.all((key, verdict) => {
+    (paragraph_id, reviewer) = key
+    if was.verdicts.get(key) == verdict { return true }
+
+    change.by == reviewer
+      and was.reviewers.has(reviewer)
+      and was.paragraphs.any(it => it.id == paragraph_id and it.wording == verdict.wording)
+  })
+}
+
+pub fn keeps_judged_paragraphs(change: Change) -> Bool {
+  was = change.was else return true
+  now = change.now else return true
+  was.paragraphs.all(paragraph => {
+    now.paragraphs.any(it => it.id == paragraph.id)
+      or was.verdicts.all((key, _) => key.0 != paragraph.id)
+  })
+}
+
+pub fn author_is_not_named(change: Change) -> Bool {
+  now = change.now else return true
+  not now.reviewers.has(now.author) or (change.was is some(was) and was.reviewers.has(now.author))
+}
+
+pub fn accepted_by_everyone(change: Change) -> Bool {
+  claim if result and change.now is some(saved) and saved.accepted_at is not none {
+    saved.is_unanimous()
+  }
+
+  now = change.now else return true
+  now.accepted_at is none or now.is_acceptable()
+}
+
+pub fn accepted_is_locked(change: Change) -> Bool {
+  was = change.was else return true
+  was.accepted_at is none
+    or change.now == was
+    or change.now == Document { ..was, accepted_at: none }
+}
