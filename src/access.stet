@@ -29,3 +29,34 @@ pub fn readable(db: State, user: User, id: Str) -> Document {
 pub fn document_ids(db: State, user: User) -> List<Text> {
   db.documents.all_with_key(it => it.person, address(db, user)).reversed().keys()
 }
+
+pub fn authored(db: State, user: User, id: Str) -> Document {
+  saved = readable(db, user, id)
+  if saved.author != address(db, user) {
+    fail calls.forbidden("Only the document's author can do that.")
+  }
+
+  saved
+}
+
+pub fn editable(db: State, user: User, id: Str) -> Document {
+  saved = authored(db, user, id)
+  if saved.accepted_at is not none {
+    fail calls.invalid("This document has been accepted. Reopen it to make changes.")
+  }
+
+  saved
+}
+
+pub fn reviewable(db: State, user: User, id: Str) -> Document {
+  saved = readable(db, user, id)
+  if not saved.reviewers.has(address(db, user)) {
+    fail calls.forbidden("Only the document's reviewers can do that.")
+  }
+
+  if saved.accepted_at is not none {
+    fail calls.invalid("This document has been accepted, so its review is over.")
+  }
+
+  saved
+}

@@ -6,19 +6,30 @@ import ../share/wording { ParagraphText, Title, Wording, max_paragraphs, split_p
 import ./access
 import ./document { Document, Paragraph }
 import ./state { State }
+import ./reviewers { name_reviewers }
+import ./saving { record }
 
 // Returns the new document's id.
-export mutation create(user: User, edit db: State, edit tx: Tx, title: Title, text: Text) -> Text {
+export mutation create(
+  user: User,
+  edit db: State,
+  edit tx: Tx,
+  title: Title,
+  text: Text,
+  reviewers: List<Text> = [],
+) -> Text {
   paragraphs = read_paragraphs(text)
-  draft = Document {
+  var draft = Document {
     author: access.address(db, user),
     title,
     next_paragraph_id: paragraphs.size + 1,
     paragraphs,
   }
 
+  named = name_reviewers(edit draft, reviewers)
   id = tx.new_id()
   db.documents.insert(id, Private(id, draft))
+  for reviewer in named { record(edit db, tx, user, id, :named(reviewer)) }
   id
 }
 

@@ -6,6 +6,7 @@ import server/store
 import ./document { Address, Document }
 import ./roles { Role }
 import ./rules
+import ../share/events { Action }
 
 pub type UserName = Text
   where not it.is_blank() and it.char_count() <= 100, "Enter a name of up to 100 characters."
@@ -33,12 +34,17 @@ pub DocumentIndexes is store.Indexes<Text, Private<Document>> {
   }
 }
 
+pub data Event { by: Address, at: Moment, action: Action, paragraph_id: Int? }
+
 // A private row's owner is its document's id. access.stet decides who may look inside.
 pub type State {
   // The key is an account's id.
   pub profiles: store.Table<Text, Profile, store.InMemory, ProfileIndexes> = store.Table(),
   pub documents: store.Table<Text, Private<Document>, store.InMemory, DocumentIndexes> =
     store.Table(),
+
+  // The key is a document's id, and how many of its events came before this one.
+  pub history: store.Table<(Text, Int), Private<Event>> = store.Table(),
 }
 
 pub State is store.Tables
@@ -63,7 +69,7 @@ pub State is saved_state.Stored {
 
   // This runs after every change, whatever made it. If a rule is broken, nothing is saved.
   fn rules(before: State, after: State, edit tx: saved_state.Tx) {
-    State { profiles, documents: _ } = after
+    State { profiles, documents, history } = after
 
     only_own_profile = profiles.all_changes(before.profiles, (id, _, _) => id == tx.user_id)
     tx.guard_rule(
@@ -76,6 +82,17 @@ pub State is saved_state.Stored {
     })
 
     tx.guard_rule("an account's address never changes", same_address)
+
+    is_recorded = documents.all_changes(before.documents, (id, was, now) => {
+      count = before.history.count_under(id)
+      count == 0 or now is none or now == was or history.count_under(id) > count
+    })
+
+    tx.guard_rule("once a history has begun, it records every change", is_recorded)
+
+    history_is_kept =
+      history.all_changes(before.history, (key, was, _) => was is none or not documents.has(key.0))
+    tx.guard_rule("a history is never rewritten", history_is_kept)
 
     by = before.address_of(tx.user_id)
     kept_start = tx.keeps_rule(

@@ -10,8 +10,14 @@ fn with_people() -> State {
   db
 }
 
+fn event(action: Action) -> Private<Event> {
+  Private("d", Event { by: "ann", at: Moment.epoch(), action, paragraph_id: none })
+}
+
 fn is_allowed(user_id: Str, role: Int = 0, make_edit: fn(edit State)) -> Bool {
-  before = with_people()
+  var before = with_people()
+  before.documents.put("d", Private("d", unread_document()))
+  before.history.put(("d", 0), event(:named("bo")))
   var after = copy before, tx = saved_state.fake_tx(user_id, Moment.epoch(), role)
   make_edit(edit after)
   saved_state.run_rules(before, after, edit tx)
@@ -27,6 +33,20 @@ test "only staff can set someone else's name" {
 
 test "an account's address never changes" {
   expect not is_allowed("mal", db => db.profiles.put("mal", Profile("Mal", "di")))
+}
+
+test "once a history has begun, it records every change" {
+  renamed = Private("d", Document { ..unread_document(), title: "Trips" })
+  expect not is_allowed("ann", db => db.documents.put("d", renamed))
+  expect is_allowed("ann", db => {
+    db.documents.put("d", renamed)
+    db.history.put(("d", 1), event(:renamed("Travel", "Trips")))
+  })
+}
+
+test "a history is never rewritten" {
+  expect not is_allowed("ann", db => db.history.put(("d", 0), event(:named("cy"))))
+  expect not is_allowed("ann", db => db.history.remove(("d", 0)))
 }
 
 // Returns the name of the first rule that's broken if this person replaces `was` with `now`.

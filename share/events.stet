@@ -1,0 +1,18 @@
+// The things that a document's history records.
+import ./review { Opinion }
+import ./wording { Wording }
+
+pub type Action =
+  | renamed(from: Text, to: Text)
+  | named(reviewer: Text)
+  | dropped(reviewer: Text, open_objections: Int)
+  | left
+  | accepted(paragraphs: List<Wording>)
+  | reopened
+  // The rest are about one paragraph.
+  | added(text: Text)
+  | reworded(from: Wording, to: Wording)
+  | deleted(text: Text)
+  | moved(from: Int, to: Int)
+  | judged(Opinion)
+  | replied(text: Text)

@@ -1,0 +1,107 @@
+// A document as one of its people is shown it.
+import server/backend { User }
+import ../share/review { Stage, Standing }
+import ../share/wording { Title, Wording }
+import ./access
+import ./document { Address, Document, Paragraph }
+import ./state { State }
+
+pub data Participant { key address: Text, name: Text }
+
+pub data Objection { comment: Text, at: Moment, reply: Text? }
+
+// `objection` is there if that's the reviewer's last verdict, even if the wording has changed
+// since.
+pub data Stance { reviewer: Participant, standing: Standing, objection: Objection? }
+
+// What a reviewer is told about their own verdicts on a paragraph.
+pub data OwnReview {
+  standing: Standing,
+  last_judged: Wording?,
+  has_objected: Bool,
+  verdict_count: Int,
+}
+
+pub data ShownParagraph {
+  key id: Int,
+  number: Int,
+  wording: Wording,
+  is_holding_up: Bool,
+  stances: List<Stance>,
+  own: OwnReview?,  // This is none for the author.
+}
+
+pub data Overview {
+  id: Text,
+  title: Title,
+  author: Participant,
+  is_author: Bool,
+  stage: Stage,
+  accepted_at: Moment?,
+  reviewers: List<Participant>,
+  paragraphs: List<ShownParagraph>,
+}
+
+export query show(user: User, db: State, id: Text) -> Overview {
+  (saved, caller) = (access.readable(db, user, id), access.address(db, user))
+  reviewers = saved.reviewers.map(address => participant(db, saved, address))
+
+  var paragraphs = List<ShownParagraph>()
+  for index, paragraph in saved.paragraphs {
+    paragraphs.push(ShownParagraph {
+      id: paragraph.id,
+      number: index + 1,
+      wording: paragraph.wording,
+      is_holding_up: saved.is_held_up_by(paragraph),
+      stances: reviewers.map(reviewer => stance(saved, paragraph, reviewer)),
+      own: own_review(saved, paragraph, caller),
+    })
+  }
+
+  Overview {
+    id,
+    title: saved.title,
+    author: participant(db, saved, saved.author),
+    is_author: saved.author == caller,
+    stage: saved.stage(),
+    accepted_at: saved.accepted_at,
+    reviewers,
+    paragraphs,
+  }
+}
+
+// Someone goes by their address until they take part. Otherwise anyone could find out who is behind
+// an address, just by naming it.
+pub fn participant(db: State, saved: Document, address: Address) -> Participant {
+  has_taken_part = address == saved.author or saved.verdicts.any((key, _) => key.1 == address)
+  if has_taken_part and db.profiles.find(it => it.address, address) is some((_, profile)) {
+    return Participant { address, name: profile.name }
+  }
+
+  Participant { address, name: address }
+}
+
+fn stance(saved: Document, paragraph: Paragraph, reviewer: Participant) -> Stance {
+  Stance {
+    reviewer,
+    standing: saved.standing(paragraph, reviewer.address),
+    objection: last_objection(saved, (paragraph.id, reviewer.address)),
+  }
+}
+
+fn last_objection(saved: Document, key: (Int, Address)) -> Objection? {
+  verdict = try saved.verdicts.get(key)
+  :objection(comment) = verdict.opinion else return none
+  Objection { comment, at: verdict.at, reply: saved.replies.get(key)?.text }
+}
+
+fn own_review(saved: Document, paragraph: Paragraph, caller: Address) -> OwnReview? {
+  if not saved.reviewers.has(caller) { return none }
+  verdict = saved.verdicts.get((paragraph.id, caller))
+  OwnReview {
+    standing: saved.standing(paragraph, caller),
+    last_judged: verdict?.wording,
+    has_objected: verdict?.opinion is some(:objection(_)),
+    verdict_count: verdict?.count else 0,
+  }
+}

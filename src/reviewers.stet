@@ -1,0 +1,56 @@
+// Who reviews a document.
+import calls
+import email { Email }
+import server/backend { Tx, User }
+import ../share/review { max_reviewers }
+import ./access
+import ./document { Address, Document }
+import ./saving { record, save }
+import ./state { State }
+
+export mutation add(user: User, edit db: State, edit tx: Tx, id: Text, reviewers: List<Text>) {
+  var changed = access.editable(db, user, id)
+  named = name_reviewers(edit changed, reviewers)
+  for reviewer in named { record(edit db, tx, user, id, :named(reviewer)) }
+  save(edit db, id, changed)
+}
+
+// Returns those who weren't reviewers already.
+pub fn name_reviewers(edit changed: Document, typed: [Text]) -> List<Address> {
+  addresses = Set.of(typed.map(it => read_address(it))).into_list()
+  named = addresses.filter(it => not changed.reviewers.has(it))
+  if named.has(changed.author) {
+    fail calls.invalid("You can't review your own document.", field: "reviewers")
+  }
+
+  if changed.reviewers.size + named.size > max_reviewers {
+    fail calls.invalid("A document can have up to {max_reviewers} reviewers.", field: "reviewers")
+  }
+
+  changed.reviewers.extend(named)
+  named
+}
+
+fn read_address(typed: Str) -> Address {
+  if Email.read(typed.trim()) is some(address) { return "{address}" }
+  fail calls.invalid("“{typed.first_bytes(80)}” isn't an email address.", field: "reviewers")
+}
+
+export mutation drop(user: User, edit db: State, edit tx: Tx, id: Text, reviewer: Text) {
+  var changed = access.editable(db, user, id)
+  if not changed.reviewers.has(reviewer) { return }
+
+  objections = changed.paragraphs.count(it => changed.standing(it, reviewer).is_objection())
+  changed.reviewers.retain(it => it != reviewer)
+  record(edit db, tx, user, id, :dropped(reviewer, objections))
+  save(edit db, id, changed)
+}
+
+// Anyone can name anyone, so a reviewer needs a way out.
+export mutation leave(user: User, edit db: State, edit tx: Tx, id: Text) {
+  var changed = access.reviewable(db, user, id)
+  caller = access.address(db, user)
+  changed.reviewers.retain(it => it != caller)
+  record(edit db, tx, user, id, :left)
+  save(edit db, id, changed)
+}

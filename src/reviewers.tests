@@ -1,0 +1,47 @@
+import server/scenarios
+import ./account { joined }
+import ./home
+import ./main { play }
+import ./team { new_team }
+
+with scenarios
+
+test "someone who is named before they join finds the document waiting, in any case of letters" {
+  play(() => {
+    team = new_team()
+    team.ann.send(Server.reviewers.add(team.id, [
+      " DI@example.com", "di@example.com", "bo@example.com",
+    ]))
+    expect team.seen_by(team.ann).reviewers.map(it => it.name)
+      == ["bo@example.com", "cy@example.com", "di@example.com"]
+    expect team.standings(joined("Di")) == [:unread, :unread, :unread]
+  })
+}
+
+test "the author is told why a reviewer can't be named" {
+  play(() => {
+    team = new_team()
+    expect team.ann.send(Server.reviewers.add(team.id, ["di@example.com", "ed"])) fails e
+      and e.message == "“ed” isn't an email address."
+    expect team.ann.send(Server.reviewers.add(team.id, ["ANN@example.com"])) fails e
+      and e.message == "You can't review your own document."
+    team.ann.send(Server.reviewers.add(team.id, List.filled_by(10, n => "r{n}@example.com")))
+    expect team.ann.send(Server.reviewers.add(team.id, ["di@example.com"])) fails e
+      and e.message == "A document can have up to 12 reviewers."
+  })
+}
+
+test "a reviewer who leaves or is dropped no longer sees the document" {
+  play(() => {
+    team = new_team()
+    team.bo.send(Server.reviewers.leave(team.id))
+    expect team.seen_by(team.cy).reviewers.size == 1
+    team.ann.send(Server.reviewers.drop(team.id, "cy@example.com"))
+    for gone in [team.bo, team.cy] {
+      expect team.seen_by(gone) fails e and e.kind is :not_found
+      expect gone.send(Server.home.summaries()).is_empty()
+    }
+
+    expect team.seen_by(team.ann).stage is :draft
+  })
+}
