@@ -2,6 +2,7 @@
 //
 // Each verdict keeps a copy of the wording that was judged, and counts only while the paragraph
 // reads the same. So an edit has no approvals to clear, and can't forget to.
+import calls
 import ../share/review { Opinion, Stage, Standing }
 import ../share/wording { Comment, Title, Wording }
 
@@ -38,6 +39,11 @@ pub fn Document.includes(self, person: Address) -> Bool {
 
 pub fn Document.position_of(self, paragraph_id: Int) -> Size? {
   @paragraphs.find_where(it => it.id == paragraph_id)
+}
+
+// Returns its position, or refuses the call if it has gone.
+pub fn Document.find_paragraph(self, paragraph_id: Int) -> Size {
+  @position_of(paragraph_id) else fail calls.invalid("That paragraph has been deleted.")
 }
 
 pub fn Document.standing(self, paragraph: Paragraph, reviewer: Address) -> Standing {

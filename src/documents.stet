@@ -5,9 +5,9 @@ import server/private_rows { Private }
 import ../share/wording { ParagraphText, Title, Wording, max_paragraphs, split_paragraphs }
 import ./access
 import ./document { Document, Paragraph }
-import ./state { State }
 import ./reviewers { name_reviewers }
 import ./saving { record }
+import ./state { State }
 
 // Returns the new document's id.
 export mutation create(

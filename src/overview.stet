@@ -89,7 +89,7 @@ fn stance(saved: Document, paragraph: Paragraph, reviewer: Participant) -> Stanc
   }
 }
 
-fn last_objection(saved: Document, key: (Int, Address)) -> Objection? {
+pub fn last_objection(saved: Document, key: (Int, Address)) -> Objection? {
   verdict = try saved.verdicts.get(key)
   :objection(comment) = verdict.opinion else return none
   Objection { comment, at: verdict.at, reply: saved.replies.get(key)?.text }

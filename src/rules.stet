@@ -77,3 +77,8 @@ pub fn accepted_is_locked(change: Change) -> Bool {
     or change.now == was
     or change.now == Document { ..was, accepted_at: none }
 }
+
+// These are the rules that a loop of verdicts has to be shown to keep at each step.
+pub spec fn only_judges(change: Change) -> Bool {
+  only_author_edits(change) and keeps_others_verdicts(change) and judges_current_wording(change)
+}

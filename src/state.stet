@@ -3,10 +3,10 @@ import server/members
 import server/private_rows { Private }
 import server/saved_state
 import server/store
+import ../share/events { Action }
 import ./document { Address, Document }
 import ./roles { Role }
 import ./rules
-import ../share/events { Action }
 
 pub type UserName = Text
   where not it.is_blank() and it.char_count() <= 100, "Enter a name of up to 100 characters."

@@ -1,9 +1,12 @@
 // The people and the document that most scenes start with.
+import calls { ExportCall, Seen }
 import server/scenarios { TestClient }
 import ../share/review { Standing }
+import ../share/wording { Comment }
 import ./account { joined }
 import ./documents
-import ./overview { Overview }
+import ./overview { Overview, ShownParagraph }
+import ./verdicts { Reading }
 
 // Ann wrote the document, and Bo and Cy review it. Its paragraphs have the ids 1, 2 and 3.
 pub data Team { ann: TestClient, bo: TestClient, cy: TestClient, id: Text }
@@ -19,4 +22,33 @@ pub fn Team.seen_by(self, person: TestClient) -> Overview { person.send(Server.o
 
 pub fn Team.standings(self, reviewer: TestClient) -> List<Standing> {
   @seen_by(reviewer).paragraphs.filter_map(it => it.own?.standing)
+}
+
+pub fn Team.paragraph(self, person: TestClient, paragraph_id: Int) -> ShownParagraph {
+  copy (@seen_by(person).paragraphs.first_where(it => it.id == paragraph_id)
+    else panic("not there"))
+}
+
+// What the reviewer's screen would show now.
+pub fn Team.reading(self, reviewer: TestClient, paragraph_id: Int) -> Seen<Reading> {
+  shown = @paragraph(reviewer, paragraph_id)
+  Seen.of(Reading {
+    paragraph_id,
+    wording: shown.wording,
+    verdict_count: shown.own?.verdict_count else 0,
+  })
+}
+
+pub fn Team.approve(self, reviewer: TestClient, paragraph_id: Int) {
+  reviewer.send(Server.verdicts.approve(@id, @reading(reviewer, paragraph_id)))
+}
+
+pub fn Team.object(self, reviewer: TestClient, paragraph_id: Int, comment: Comment) {
+  reviewer.send(Server.verdicts.object(@id, @reading(reviewer, paragraph_id), comment))
+}
+
+pub fn Team.reply_to_bo(self, paragraph_id: Int, text: Comment) -> ExportCall<()> {
+  objection =
+    copy (@paragraph(@ann, paragraph_id).stances[0].objection else panic("Bo doesn't object"))
+  Server.verdicts.reply(@id, paragraph_id, "bo@example.com", Seen.of(objection), text)
 }

@@ -1,0 +1,119 @@
+// Approving, objecting, and replying to an objection.
+import calls { Seen }
+import server/backend { Tx, User }
+import ../share/review { Opinion }
+import ../share/wording { Comment, Wording }
+import ./access
+import ./document { Address, Document, Reply, Verdict }
+import ./overview { Objection, last_objection }
+import ./rules
+import ./saving { record, save }
+import ./state { State }
+
+// A paragraph as a reviewer's screen showed it. `verdict_count` is how many verdicts they had given
+// on it by then, so that an approval which arrives late can't undo a newer objection.
+pub data Reading { key paragraph_id: Int, wording: Wording, verdict_count: Int }
+
+export mutation approve(user: User, edit db: State, edit tx: Tx, id: Text, seen: Seen<Reading>) {
+  give_verdict(user, edit db, tx, id, seen.value, :approval)
+}
+
+export mutation object(
+  user: User,
+  edit db: State,
+  edit tx: Tx,
+  id: Text,
+  seen: Seen<Reading>,
+  comment: Comment,
+) {
+  give_verdict(user, edit db, tx, id, seen.value, :objection(comment))
+}
+
+fn give_verdict(user: User, edit db: State, tx: Tx, id: Str, seen: Reading, opinion: Opinion) {
+  var changed = access.reviewable(db, user, id)
+  judge(edit changed, access.address(db, user), seen, opinion, tx.now)
+  record(edit db, tx, user, id, :judged(opinion), seen.paragraph_id)
+  save(edit db, id, changed)
+}
+
+// If any of them is out of date, none is approved.
+export mutation approve_all(
+  user: User,
+  edit db: State,
+  edit tx: Tx,
+  id: Text,
+  seen: Seen<List<Reading>>,
+) {
+  var changed = access.reviewable(db, user, id)
+  reviewer = access.address(db, user)
+  spec was = changed
+  for reading in seen.value {
+    invariant rules.only_judges(rules.Change { by: reviewer, was, now: changed })
+
+    judge(edit changed, reviewer, reading, :approval, tx.now)
+    record(edit db, tx, user, id, :judged(:approval), reading.paragraph_id)
+  }
+
+  save(edit db, id, changed)
+}
+
+fn judge(edit changed: Document, reviewer: Address, seen: Reading, opinion: Opinion, now: Moment) {
+  spec own = (seen.paragraph_id, reviewer)
+  spec is_current = (old changed).position_of(seen.paragraph_id) is some(at)
+    and (old changed).paragraphs[at].wording == seen.wording
+
+  // A verdict is taken just when the screen was up to date, and is saved as it was given.
+  claim succeeds
+    == (is_current and seen.verdict_count == ((old changed).verdicts.get(own)?.count else 0))
+  claim if succeeds {
+    changed.verdicts.get(own) is some(given)
+      and given.opinion == opinion
+      and given.wording == seen.wording
+  }
+
+  claim every other: (Int, Address) {
+    other == own or changed.verdicts.get(other) == (old changed).verdicts.get(other)
+  }
+
+  position = changed.find_paragraph(seen.paragraph_id)
+  if changed.paragraphs[position].wording != seen.wording {
+    fail calls.invalid(
+      "Paragraph {position + 1} has changed since your screen showed it, so nothing was saved. Read the new wording, and decide again."
+    )
+  }
+
+  key = (seen.paragraph_id, reviewer)
+  count = changed.verdicts.get(key)?.count else 0
+  if count != seen.verdict_count {
+    fail calls.invalid(
+      "You've judged paragraph {position + 1} since this screen showed it, so nothing was saved."
+    )
+  }
+
+  changed.verdicts[key] = Verdict { wording: seen.wording, opinion, at: now, count: count + 1 }
+  _ = changed.replies.swap_remove(key)
+}
+
+// Puts the paragraph back on the objector's list, without a change that everyone would have to
+// read.
+export mutation reply(
+  user: User,
+  edit db: State,
+  edit tx: Tx,
+  id: Text,
+  paragraph_id: Int,
+  reviewer: Text,
+  seen: Seen<Objection>,
+  text: Comment,
+) {
+  var changed = access.editable(db, user, id)
+  standing = changed.standing(changed.paragraphs[changed.find_paragraph(paragraph_id)], reviewer)
+  still_stands = changed.reviewers.has(reviewer) and standing.is_objection()
+  if not still_stands or last_objection(changed, (paragraph_id, reviewer)) != seen.value {
+    fail calls.invalid("That objection has changed since you saw it, so your reply wasn't sent.")
+  }
+
+  changed.replies[(paragraph_id, reviewer)] = Reply { text, at: tx.now }
+  record(edit db, tx, user, id, :replied(text), paragraph_id)
+  save(edit db, id, changed)
+}
