@@ -16,6 +16,10 @@ pub fn fits(text: Str, max_characters: Int) -> Bool {
   not unicode.trim(text).is_empty() and text.char_count() <= max_characters
 }
 
+pub fn trimmed(text: ParagraphText) -> ParagraphText {
+  ParagraphText.of(Text(unicode.trim(text))) else panic("trimming leaves a paragraph's words")
+}
+
 // Divides a text at its blank lines. A single line break stays inside its paragraph, as in a list.
 pub fn split_paragraphs(text: Str) -> List<Text> {
   var paragraphs = List<Text>(), current = ""

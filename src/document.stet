@@ -46,6 +46,10 @@ pub fn Document.find_paragraph(self, paragraph_id: Int) -> Size {
   @position_of(paragraph_id) else fail calls.invalid("That paragraph has been deleted.")
 }
 
+pub fn Document.has_been_judged(self, paragraph_id: Int) -> Bool {
+  @verdicts.any((key, _) => key.0 == paragraph_id)
+}
+
 pub fn Document.standing(self, paragraph: Paragraph, reviewer: Address) -> Standing {
   spec last = @verdicts.get((paragraph.id, reviewer))
   claim (result is :approved) == @has_approved(reviewer, paragraph)

@@ -6,6 +6,7 @@ import ./account_mail
 import ./documents
 import ./home
 import ./overview
+import ./paragraphs
 import ./people
 import ./reset
 import ./reviewers
@@ -25,6 +26,7 @@ pub fn add(edit router: backend.Router) {
   documents.add_routes(edit router)
   home.add_routes(edit router)
   overview.add_routes(edit router)
+  paragraphs.add_routes(edit router)
   people.add_routes(edit router)
   reset.add_routes(edit router)
   reviewers.add_routes(edit router)

@@ -1,11 +1,12 @@
 // The people and the document that most scenes start with.
-import calls { ExportCall, Seen }
+import calls { Edit, ExportCall, Seen }
 import server/scenarios { TestClient }
 import ../share/review { Standing }
-import ../share/wording { Comment }
+import ../share/wording { Comment, ParagraphText }
 import ./account { joined }
 import ./documents
 import ./overview { Overview, ShownParagraph }
+import ./paragraphs
 import ./verdicts { Reading }
 
 // Ann wrote the document, and Bo and Cy review it. Its paragraphs have the ids 1, 2 and 3.
@@ -51,4 +52,22 @@ pub fn Team.reply_to_bo(self, paragraph_id: Int, text: Comment) -> ExportCall<()
   objection =
     copy (@paragraph(@ann, paragraph_id).stances[0].objection else panic("Bo doesn't object"))
   Server.verdicts.reply(@id, paragraph_id, "bo@example.com", Seen.of(objection), text)
+}
+
+pub fn Team.approve_everything(self) {
+  for shown in @seen_by(@ann).paragraphs {
+    @approve(@bo, shown.id)
+    @approve(@cy, shown.id)
+  }
+}
+
+pub fn Team.rewrite(self, paragraph_id: Int, text: ParagraphText) {
+  change = Edit.of(@paragraph(@ann, paragraph_id).wording.text, text)
+  _ = @ann.send(Server.paragraphs.rewrite(@id, paragraph_id, change))
+}
+
+pub fn Team.remove(self, paragraph_id: Int) {
+  @ann.send(
+    Server.paragraphs.remove(@id, paragraph_id, Seen.of(@paragraph(@ann, paragraph_id).wording))
+  )
 }

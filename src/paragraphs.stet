@@ -1,0 +1,162 @@
+// The author's edits to paragraphs. None of them touches a verdict.
+import calls { Edit, Seen }
+import server/backend { Tx, User }
+import ../share/wording { ParagraphText, Wording, max_paragraphs, trimmed }
+import ./access
+import ./document { Address, Document, Paragraph }
+import ./saving { record, save }
+import ./state { State }
+
+// The new paragraph goes before the one whose id is `before`, or else at the end.
+export mutation add(
+  user: User,
+  edit db: State,
+  edit tx: Tx,
+  id: Text,
+  before: Int?,
+  text: ParagraphText,
+) {
+  var changed = access.editable(db, user, id)
+  if changed.paragraphs.size >= max_paragraphs {
+    fail calls.invalid("A document can have up to {max_paragraphs} paragraphs.")
+  }
+
+  added = Paragraph { id: changed.next_paragraph_id, wording: Wording { text: trimmed(text) } }
+  changed.paragraphs.insert(place_before(changed, before), added)
+  changed.next_paragraph_id += 1
+  record(edit db, tx, user, id, :added(added.wording.text), added.id)
+  save(edit db, id, changed)
+}
+
+export mutation rewrite(
+  user: User,
+  edit db: State,
+  edit tx: Tx,
+  id: Text,
+  paragraph_id: Int,
+  text: Edit<ParagraphText>,
+) -> ParagraphText {
+  var changed = access.editable(db, user, id)
+  position = changed.find_paragraph(paragraph_id)
+  was = copy changed.paragraphs[position].wording
+  if was.is_struck {
+    fail calls.invalid("That paragraph has been removed. Restore it first.")
+  }
+
+  now = Wording { text: trimmed(text.over(was.text)) }
+  if now != was {
+    reword(edit changed, position, now)
+    record(edit db, tx, user, id, :reworded(was, now), paragraph_id)
+    save(edit db, id, changed)
+  }
+
+  now.text
+}
+
+// A paragraph that anyone has judged is only struck out, so that its removal is reviewed too.
+export mutation remove(
+  user: User,
+  edit db: State,
+  edit tx: Tx,
+  id: Text,
+  paragraph_id: Int,
+  seen: Seen<Wording>,
+) {
+  var changed = access.editable(db, user, id)
+  position = changed.find_paragraph(paragraph_id)
+  was = copy changed.paragraphs[position].wording
+  seen.check_unchanged(was)
+  if was.is_struck { return }
+
+  if changed.has_been_judged(paragraph_id) {
+    now = Wording { text: was.text, is_struck: true }
+    reword(edit changed, position, now)
+    record(edit db, tx, user, id, :reworded(was, now), paragraph_id)
+  } else {
+    changed.paragraphs.retain(it => it.id != paragraph_id)
+    record(edit db, tx, user, id, :deleted(was.text), paragraph_id)
+  }
+
+  if not changed.has_text() {
+    fail calls.invalid("A document needs at least one paragraph.")
+  }
+
+  save(edit db, id, changed)
+}
+
+export mutation restore(
+  user: User,
+  edit db: State,
+  edit tx: Tx,
+  id: Text,
+  paragraph_id: Int,
+  seen: Seen<Wording>,
+) {
+  var changed = access.editable(db, user, id)
+  position = changed.find_paragraph(paragraph_id)
+  was = copy changed.paragraphs[position].wording
+  seen.check_unchanged(was)
+  if not was.is_struck { return }
+
+  now = Wording { text: was.text }
+  reword(edit changed, position, now)
+  record(edit db, tx, user, id, :reworded(was, now), paragraph_id)
+  save(edit db, id, changed)
+}
+
+export mutation move(
+  user: User,
+  edit db: State,
+  edit tx: Tx,
+  id: Text,
+  paragraph_id: Int,
+  before: Int?,
+) {
+  var changed = access.editable(db, user, id)
+  from = changed.find_paragraph(paragraph_id)
+  place = place_before(changed, before)
+  to = if place > from { place - 1 } else { place }
+  if to == from { return }
+
+  reorder(edit changed.paragraphs, from, to)
+  record(edit db, tx, user, id, :moved(from + 1, to + 1), paragraph_id)
+  save(edit db, id, changed)
+}
+
+fn reorder(edit paragraphs: List<Paragraph>, from: Size, to: Size) {
+  claim is_permutation(paragraphs, old paragraphs)
+  claim every kept in old paragraphs { paragraphs.any(it => it.id == kept.id) }
+
+  moved = paragraphs.remove(from)
+  paragraphs.insert(to, moved)
+}
+
+fn place_before(saved: Document, paragraph_id: Int?) -> Size {
+  if paragraph_id is some(next) { saved.find_paragraph(next) } else { saved.paragraphs.size }
+}
+
+fn reword(edit changed: Document, position: Size, wording: Wording) {
+  require position < changed.paragraphs.size
+  spec was = old changed
+  claim changed.paragraphs.size == was.paragraphs.size
+  claim changed.paragraphs[position] == Paragraph { id: was.paragraphs[position].id, wording }
+
+  // Everyone stands where they did on every other paragraph.
+  claim every other in 0..was.paragraphs.size {
+    every reviewer: Address {
+      other == position
+        or changed.standing(changed.paragraphs[other], reviewer)
+          == was.standing(was.paragraphs[other], reviewer)
+    }
+  }
+
+  // Nobody's approval of the old words is taken for an approval of different ones.
+  claim every reviewer: Address {
+    if was.has_approved(reviewer, was.paragraphs[position])
+        and wording != was.paragraphs[position].wording {
+      not changed.has_approved(reviewer, changed.paragraphs[position])
+    }
+  }
+
+  changed.paragraphs[position].wording = wording
+}

@@ -1,0 +1,143 @@
+import tasks
+import server/scenarios
+import ./documents
+import ./main { play }
+import ./team { Team, new_team }
+import ./verdicts
+
+with scenarios
+
+fn order(team: Team) -> List<Int> { team.seen_by(team.ann).paragraphs.map(it => it.id) }
+
+test "a rewrite sends reviewers back to that paragraph alone" {
+  play(() => {
+    team = new_team()
+    team.approve_everything()
+    team.rewrite(2, "Spend up to $90 a night.")
+    for reviewer in [copy team.bo, copy team.cy] {
+      expect team.standings(reviewer) == [:approved, :changed, :approved]
+    }
+
+    expect team.seen_by(team.ann).paragraphs.map(it => it.is_holding_up) == [false, true, false]
+  })
+}
+
+test "each reviewer is given the wording that they themselves last judged" {
+  play(() => {
+    team = new_team()
+    team.approve(team.bo, 2)
+    team.rewrite(2, "Spend $90.")
+    team.object(team.cy, 2, "Too low.")
+    team.rewrite(2, "Spend $100.")
+    team.rewrite(2, "Spend $110.")
+    expect team.paragraph(team.bo, 2).own?.last_judged?.text == "Spend up to $80 a night."
+    expect team.paragraph(team.cy, 2).own?.last_judged?.text == "Spend $90."
+  })
+}
+
+test "a verdict on outdated wording is refused, with any that were sent beside it" {
+  play(() => {
+    team = new_team()
+    (first, second) = (team.reading(team.bo, 1), team.reading(team.bo, 2))
+    team.rewrite(2, "Spend up to $8,000 a night.")
+    for call in [
+      Server.verdicts.approve(team.id, second),
+      Server.verdicts.object(team.id, second, "Too low."),
+      Server.verdicts.approve_all(team.id, Seen.of([first.value, second.value].list())),
+    ] {
+      expect team.bo.send(call) fails e and e.message.starts_with("Paragraph 2 has changed since")
+    }
+
+    expect team.standings(team.bo) == [:unread, :unread, :unread]
+  })
+}
+
+test "an approval that races a rewrite never counts for the new wording" {
+  play(() => {
+    team = new_team()
+    approval = Server.verdicts.approve(team.id, team.reading(team.bo, 1))
+    rewriting = Server.paragraphs.rewrite(team.id, 1, Edit.of("Go by train.", "Go by jet."))
+    replies = simulate(only: [], () => {
+      tasks.map_index(2, n => if n == 0 {
+        team.bo.post_call(approval)
+      } else {
+        team.ann.post_call(rewriting)
+      })
+    })
+
+    expect team.paragraph(team.bo, 1).wording.text == "Go by jet."
+    expect team.standings(team.bo)[0] == if replies[0].status() == 200 { :changed } else { :unread }
+  })
+}
+
+test "saving a paragraph with only more space around it sends nobody back" {
+  play(() => {
+    team = new_team()
+    team.approve_everything()
+    team.rewrite(1, " Go by train.\n")
+    expect team.seen_by(team.ann).stage is :ready
+  })
+}
+
+test "a rewrite doesn't overwrite one that the author made in another tab" {
+  play(() => {
+    team = new_team()
+    team.rewrite(1, "Go by bus.")
+    late = Server.paragraphs.rewrite(team.id, 1, Edit.of("Go by train.", "Go by tram."))
+    expect team.ann.send(late) fails e and e.code == "changed_elsewhere"
+  })
+}
+
+test "approvals follow their paragraphs as others are added and moved" {
+  play(() => {
+    team = new_team()
+    team.approve(team.bo, 2)
+    team.ann.send(Server.paragraphs.add(team.id, 2, "Book early."))
+    team.ann.send(Server.paragraphs.add(team.id, none, "Have fun."))
+    expect order(team) == [1, 4, 2, 3, 5]
+    team.ann.send(Server.paragraphs.move(team.id, 1, 3))
+    expect order(team) == [4, 2, 1, 3, 5]
+    team.ann.send(Server.paragraphs.move(team.id, 5, 4))
+    team.ann.send(Server.paragraphs.move(team.id, 2, none))
+    expect order(team) == [5, 4, 1, 3, 2]
+    expect team.standings(team.bo) == [:unread, :unread, :unread, :unread, :approved]
+  })
+}
+
+test "removing a paragraph that has been judged needs everyone's approval" {
+  play(() => {
+    team = new_team()
+    team.approve_everything()
+    team.remove(3)
+    team.approve(team.bo, 3)
+    expect team.standings(team.cy) == [:approved, :approved, :changed]
+
+    team.ann.send(
+      Server.paragraphs.restore(team.id, 3, Seen.of(team.paragraph(team.ann, 3).wording))
+    )
+    expect team.standings(team.bo) == [:approved, :approved, :changed]
+    expect team.standings(team.cy) == [:approved, :approved, :approved]
+  })
+}
+
+test "a paragraph that nobody has judged is deleted, unless it's the last" {
+  play(() => {
+    team = new_team()
+    late = Server.verdicts.approve(team.id, team.reading(team.bo, 3))
+    team.remove(3)
+    team.remove(1)
+    expect team.bo.send(late) fails e and e.message == "That paragraph has been deleted."
+    expect team.remove(2) fails e and e.message == "A document needs at least one paragraph."
+    expect order(team) == [2]
+  })
+}
+
+test "a full document takes no more paragraphs" {
+  play(() => {
+    ann = new_team().ann
+    id = ann.send(Server.documents.create("Long", "a\n\n".repeat(199)))
+    ann.send(Server.paragraphs.add(id, none, "b"))
+    expect ann.send(Server.paragraphs.add(id, none, "c")) fails e
+      and e.message.contains("up to 200")
+  })
+}
