@@ -1,12 +1,12 @@
-// What an author does to a document as a whole.
-import calls
+// Starting a document, and changing its title.
+import calls { Edit }
 import server/backend { Tx, User }
 import server/private_rows { Private }
 import ../share/wording { ParagraphText, Title, Wording, max_paragraphs, split_paragraphs }
 import ./access
 import ./document { Document, Paragraph }
 import ./reviewers { name_reviewers }
-import ./saving { record }
+import ./saving { record, save }
 import ./state { State }
 
 // Returns the new document's id.
@@ -50,4 +50,21 @@ fn read_paragraphs(text: Str) -> List<Paragraph> {
   }
 
   paragraphs
+}
+
+export mutation rename(
+  user: User,
+  edit db: State,
+  edit tx: Tx,
+  id: Text,
+  title: Edit<Title>,
+) -> Title {
+  saved = access.editable(db, user, id)
+  new_title = title.over(saved.title)
+  if new_title != saved.title {
+    record(edit db, tx, user, id, :renamed(saved.title, new_title))
+    save(edit db, id, Document { ..saved, title: new_title })
+  }
+
+  new_title
 }

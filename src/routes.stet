@@ -1,6 +1,7 @@
 // The server's routes.
 import server/backend
 import server/http
+import ./acceptance
 import ./account
 import ./account_mail
 import ./documents
@@ -22,6 +23,7 @@ pub fn config() -> http.Config {
 
 // A file's add_routes serves its queries and mutations.
 pub fn add(edit router: backend.Router) {
+  acceptance.add_routes(edit router)
   account.add_routes(edit router)
   documents.add_routes(edit router)
   home.add_routes(edit router)

@@ -3,6 +3,7 @@ import calls { Edit, ExportCall, Seen }
 import server/scenarios { TestClient }
 import ../share/review { Standing }
 import ../share/wording { Comment, ParagraphText }
+import ./acceptance { Edition }
 import ./account { joined }
 import ./documents
 import ./overview { Overview, ShownParagraph }
@@ -71,3 +72,14 @@ pub fn Team.remove(self, paragraph_id: Int) {
     Server.paragraphs.remove(@id, paragraph_id, Seen.of(@paragraph(@ann, paragraph_id).wording))
   )
 }
+
+pub fn Team.edition(self) -> Seen<Edition> {
+  shown = @seen_by(@ann)
+  Seen.of(Edition {
+    title: shown.title,
+    wordings: shown.paragraphs.map(it => it.wording),
+    reviewers: shown.reviewers.map(it => it.address),
+  })
+}
+
+pub fn Team.accept(self) { @ann.send(Server.acceptance.accept(@id, @edition())) }

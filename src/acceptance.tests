@@ -1,0 +1,126 @@
+import calls { Edit }
+import tasks
+import server/scenarios { kill, start }
+import ./documents
+import ./main { play }
+import ./paragraphs
+import ./reviewers
+import ./team { Team, new_team }
+import ./verdicts
+
+with scenarios
+
+test "a document isn't accepted while a single approval is missing" {
+  play(() => {
+    team = new_team()
+    team.approve_everything()
+    match each(0..5) {
+      0 => team.object(team.cy, 3, "On second thought, no.")
+      1 => {
+        team.rewrite(1, "Go by train!")
+        team.approve(team.bo, 1)
+      }
+      2 => team.remove(2)
+      3 => team.ann.send(Server.paragraphs.add(team.id, none, "Have fun."))
+      else => team.ann.send(Server.reviewers.add(team.id, ["di@example.com"]))
+    }
+
+    expect team.accept() fails e and e.message.starts_with("It can't be accepted until")
+  })
+}
+
+test "a document with no reviewers isn't accepted" {
+  play(() => {
+    team = new_team()
+    for reviewer in [copy team.bo, copy team.cy] { reviewer.send(Server.reviewers.leave(team.id)) }
+    expect team.accept() fails e and e.message.starts_with("It can't be accepted until")
+  })
+}
+
+test "of an acceptance and an objection that race, just one succeeds" {
+  play(() => {
+    team = new_team()
+    team.approve_everything()
+    people = [copy team.ann, copy team.bo]
+    racing = [
+      Server.acceptance.accept(team.id, team.edition()),
+      Server.verdicts.object(team.id, team.reading(team.bo, 1), "Wait!"),
+    ]
+    replies = simulate(only: [], () => tasks.map_index(2, n => people[n].post_call(racing[n])))
+    expect replies.map(it => it.status()).sorted() == [200, 400]
+    expect (team.seen_by(team.ann).stage is :accepted) == (replies[0].status() == 200)
+  })
+}
+
+// Each call that only the author may make, and only before acceptance. Returns why each was
+// refused.
+fn refusals_of_edits(team: Team, person: scenarios.TestClient) -> Set<Text> {
+  (id, wording) = (copy team.id, Seen.of(team.paragraph(team.ann, 1).wording))
+  var reasons = Set<Text>()
+  for call in [
+    Server.paragraphs.add(id, none, "More."),
+    Server.paragraphs.remove(id, 1, wording),
+    Server.paragraphs.restore(id, 1, wording),
+    Server.paragraphs.move(id, 1, none),
+    Server.reviewers.add(id, ["di@example.com"]),
+    Server.reviewers.drop(id, "cy@example.com"),
+    Server.acceptance.accept(id, team.edition()),
+    Server.acceptance.delete(id, team.edition()),
+  ] {
+    reasons.add(refusal(person, call))
+  }
+
+  reasons.add(refusal(person, Server.paragraphs.rewrite(id, 1, Edit.of("Go by train.", "Fly."))))
+  reasons.add(refusal(person, Server.documents.rename(id, Edit.of("Travel", "Perks"))))
+  reasons
+}
+
+fn refusal<T: Owned>(person: scenarios.TestClient, call: calls.ExportCall<T>) -> Text {
+  _ = person.send(call) catch error { return error.message }
+  "It wasn't refused."
+}
+
+test "a reviewer can't do what's for the author" {
+  play(() => {
+    team = new_team()
+    team.approve_everything()
+    expect refusals_of_edits(team, team.bo).into_list()
+      == ["Only the document's author can do that."]
+  })
+}
+
+test "an accepted document stays locked through a restart, until its author reopens it" {
+  play(() => {
+    team = new_team()
+    team.approve_everything()
+    team.accept()
+    kill()
+    start([])
+    expect refusals_of_edits(team, team.ann).into_list()
+      == ["This document has been accepted. Reopen it to make changes."]
+    expect team.object(team.bo, 1, "Wait!") fails e and e.message.contains("its review is over")
+    expect team.bo.send(Server.reviewers.leave(team.id)) fails e and e.kind is :invalid
+
+    accepted_at = team.seen_by(team.bo).accepted_at else panic("it was accepted")
+    reopening = Server.acceptance.reopen(team.id, Seen.of(accepted_at))
+    expect team.bo.send(reopening) fails e and e.kind is :forbidden
+    team.ann.send(reopening)
+    team.rewrite(3, "Keep receipts for a year.")
+    expect team.standings(team.bo) == [:approved, :approved, :changed]
+  })
+}
+
+test "a document isn't accepted or deleted from a screen that's out of date" {
+  play(() => {
+    team = new_team()
+    team.approve_everything()
+    seen = team.edition()
+    _ = team.ann.send(Server.documents.rename(team.id, Edit.of("Travel", "Trips")))
+    for call in [Server.acceptance.accept(team.id, seen), Server.acceptance.delete(team.id, seen)] {
+      expect team.ann.send(call) fails e and e.code == "changed_elsewhere"
+    }
+
+    team.ann.send(Server.acceptance.delete(team.id, team.edition()))
+    expect team.seen_by(team.bo) fails e and e.kind is :not_found
+  })
+}
