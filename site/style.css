@@ -8,6 +8,19 @@
   --font-heading: var(--font-prose);
 }
 
+/* Each of these sets the color for a standing, which the elements inside it then use. */
+.is-unread { --standing: light-dark(#9a958d, #7d786f) }
+.is-changed { --standing: light-dark(#b86a00, #e9a93d) }
+.is-objected { --standing: light-dark(#c2372e, #f08379) }
+.is-answered { --standing: light-dark(#7a4fbf, #b79af0) }
+.is-approved { --standing: light-dark(#27804a, #63c48a) }
+.standing-icon { display: inline-flex; flex: none; color: var(--standing) }
+
+h1 { overflow-wrap: anywhere }
+.paper { background: var(--card); border: 1px solid var(--border); border-radius: var(--radius); overflow: clip }
+.wording { font: 1.0625rem/1.65 var(--font-prose); white-space: pre-wrap; overflow-wrap: anywhere }
+.hint { margin-top: 0.375rem; font-size: 0.8125rem; color: var(--muted-foreground) }
+.picker { --gap: 0.375rem }
 .short-form { max-width: 30rem }
 
 .sign-in { width: 100%; max-width: 24rem; margin-inline: auto }

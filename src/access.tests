@@ -1,9 +1,17 @@
+import calls { Edit, Seen }
 import server/access_test { Customer }
-import server/scenarios { anonymous }
+import server/scenarios { TestClient, anonymous }
 import server/two_worlds
+import ./acceptance
 import ./account { joined, signed_in }
+import ./documents
 import ./main { play }
+import ./paragraphs
 import ./people { invited }
+import ./reset
+import ./reviewers
+import ./team { Team, new_team }
+import ./verdicts
 
 // This fails if a user can see or change what's another's, or use what's only for staff. It finds
 // each export by itself, including any that is added later.
@@ -27,7 +35,30 @@ test "only staff can tell what a member's email address is" with scenarios {
       () => admin.post_call(Server.people.invite("Ann", "ann@example.com", :member)),
       () => admin.post_call(Server.people.invite("Ann", "amy@example.com", :member)),
     )
+    for outsider in [bo, anonymous()] { try_edits(outsider, "unknown") }
   })
+}
+
+test "neither a stranger nor an admin can tell what a document says" with scenarios {
+  set_time_limit(5m)
+  two_worlds.run(play, worlds => {
+    team = new_team()
+    outsiders = [joined("mal"), signed_in("admin"), anonymous()]
+    _ = worlds.secretly_either(
+      owner: team.ann,
+      outsiders: outsiders,
+      () => team.ann.post_call(Server.paragraphs.add(team.id, none, "We will merge.")),
+      () => team.ann.post_call(Server.paragraphs.add(team.id, none, "We will split.")),
+    )
+    for outsider in outsiders { try_edits(outsider, team.id) }
+  })
+}
+
+// These are the calls that two_worlds can't make up by itself.
+fn try_edits(outsider: TestClient, id: Str) {
+  _ = outsider.post_call(Server.documents.rename(id, Edit.of("Travel", "Trips")))
+  _ = outsider.post_call(Server.paragraphs.rewrite(id, 4, Edit.of("We will merge.", "No.")))
+  _ = outsider.post_call(Server.reset.set_password("unknown", "another-password"))
 }
 
 // List what a lower role may use after `except`, so that a route that's added later is refused too.
@@ -43,11 +74,39 @@ fn set_up_users(name: Str) -> Customer {
   expect signed_out.post("/_calls/sign_out", "").status() == 204
   ((clerk, _), (leaver, leaver_id)) =
     (invited("clerk-{name}", :staff), invited("left-{name}", :staff))
+  (reviewer, dropped) = (joined("reviewer-{name}"), joined("dropped-{name}"))
+  id = run_a_review(name, user, reviewer)
+  user.send(Server.reviewers.add(id, ["left-{name}@example.com", "dropped-{name}@example.com"]))
+  dropping = user.new_call(Server.reviewers.drop(id, "dropped-{name}@example.com"))
   Customer {
-    people: [user],
-    staff: [copy admin, copy clerk],  // They may see every user's data.
+    people: [user, reviewer],
+    staff: [copy admin, copy clerk],
     staff_only: ["/_calls/people/*"],
     refused: [(signed_out, "/_calls/account/my_name"), (clerk, only_for_admins)],
-    leavers: [(leaver, admin.new_call(Server.people.set_disabled(leaver_id, true)))],
+    leavers: [
+      (leaver, admin.new_call(Server.people.set_disabled(leaver_id, true))),
+      (dropped, dropping),
+    ],
   }
+}
+
+// Makes each call whose arguments the test couldn't guess, and returns the document's id.
+fn run_a_review(name: Str, author: TestClient, reviewer: TestClient) -> Text {
+  address: Text = "reviewer-{name}@example.com"
+  id = author.send(Server.documents.create("Plans", "By {name}.\n\nFor {name}.", [copy address]))
+  team = Team { ann: author, bo: reviewer, cy: reviewer, id }
+
+  reviewer.send(Server.reviewers.leave(id))
+  author.send(Server.reviewers.add(id, [copy address]))
+  team.approve(reviewer, 1)
+  reviewer.send(Server.verdicts.approve_all(id, Seen.of([team.reading(reviewer, 2).value].list())))
+  team.accept()
+  author.send(Server.acceptance.reopen(id, Seen.of(team.seen_by(author).accepted_at else never)))
+  team.object(reviewer, 1, "Why?")
+  author.send(team.reply_to_bo(1, "Because."))
+
+  // This text has no name in it, since the test has others copy the call and read what they made.
+  scrap = Team { ..team, id: author.send(Server.documents.create("Scrap", "Never mind.")) }
+  author.send(Server.acceptance.delete(scrap.id, scrap.edition()))
+  id
 }

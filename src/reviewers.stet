@@ -5,8 +5,24 @@ import server/backend { Tx, User }
 import ../share/review { max_reviewers }
 import ./access
 import ./document { Address, Document }
+import ./overview { Participant, participant }
 import ./saving { record, save }
 import ./state { State }
+
+// The other people on the user's documents. There's no directory, since anyone may join.
+export query colleagues(user: User, db: State) -> List<Participant> {
+  caller = access.address(db, user)
+  var found = Map<Address, Participant>()
+  for id in access.document_ids(db, user) {
+    saved = access.readable(db, user, id)
+    for address in saved.reviewers + [copy saved.author] {
+      has_name = found.get(address) is some(known) and known.name != address
+      if address != caller and not has_name { found[address] = participant(db, saved, address) }
+    }
+  }
+
+  found.values().sorted_by(it => it.address[..])
+}
 
 export mutation add(user: User, edit db: State, edit tx: Tx, id: Text, reviewers: List<Text>) {
   var changed = access.editable(db, user, id)

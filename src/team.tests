@@ -50,9 +50,9 @@ pub fn Team.object(self, reviewer: TestClient, paragraph_id: Int, comment: Comme
 }
 
 pub fn Team.reply_to_bo(self, paragraph_id: Int, text: Comment) -> ExportCall<()> {
-  objection =
-    copy (@paragraph(@ann, paragraph_id).stances[0].objection else panic("Bo doesn't object"))
-  Server.verdicts.reply(@id, paragraph_id, "bo@example.com", Seen.of(objection), text)
+  bo = copy @paragraph(@ann, paragraph_id).stances[0]
+  objection = bo.objection else panic("Bo doesn't object")
+  Server.verdicts.reply(@id, paragraph_id, bo.reviewer.address, Seen.of(objection), text)
 }
 
 pub fn Team.approve_everything(self) {

@@ -3,8 +3,10 @@
 import calls { CallError }
 import site
 import ./account_screen
+import ./document_screen
 import ./home_screen
 import ./layout { Layout }
+import ./new_document_screen
 import ./people_screen
 import ./reset_screens
 import ./sign_in { SignInForm }
