@@ -19,6 +19,9 @@
 h1 { overflow-wrap: anywhere }
 .paper { background: var(--card); border: 1px solid var(--border); border-radius: var(--radius); overflow: clip }
 .wording { font: 1.0625rem/1.65 var(--font-prose); white-space: pre-wrap; overflow-wrap: anywhere }
+.comment { white-space: pre-wrap; overflow-wrap: anywhere }
+.actions { --gap: 0.375rem; margin-inline-start: auto; justify-content: end }
+.inline-form { flex: 1 1 100%; gap: 0.625rem }
 .hint { margin-top: 0.375rem; font-size: 0.8125rem; color: var(--muted-foreground) }
 .picker { --gap: 0.375rem }
 .short-form { max-width: 30rem }

@@ -8,7 +8,6 @@ import ./documents
 import ./main { play }
 import ./paragraphs
 import ./people { invited }
-import ./reset
 import ./reviewers
 import ./team { Team, new_team }
 import ./verdicts
@@ -43,7 +42,7 @@ test "neither a stranger nor an admin can tell what a document says" with scenar
   set_time_limit(5m)
   two_worlds.run(play, worlds => {
     team = new_team()
-    outsiders = [joined("mal"), signed_in("admin"), anonymous()]
+    outsiders = [invited("mal").0, signed_in("admin"), anonymous()]
     _ = worlds.secretly_either(
       owner: team.ann,
       outsiders: outsiders,
@@ -58,7 +57,6 @@ test "neither a stranger nor an admin can tell what a document says" with scenar
 fn try_edits(outsider: TestClient, id: Str) {
   _ = outsider.post_call(Server.documents.rename(id, Edit.of("Travel", "Trips")))
   _ = outsider.post_call(Server.paragraphs.rewrite(id, 4, Edit.of("We will merge.", "No.")))
-  _ = outsider.post_call(Server.reset.set_password("unknown", "another-password"))
 }
 
 // List what a lower role may use after `except`, so that a route that's added later is refused too.

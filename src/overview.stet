@@ -36,6 +36,8 @@ pub data Overview {
   title: Title,
   author: Participant,
   is_author: Bool,
+  may_edit: Bool,
+  may_judge: Bool,
   stage: Stage,
   accepted_at: Moment?,
   reviewers: List<Participant>,
@@ -58,11 +60,14 @@ export query show(user: User, db: State, id: Text) -> Overview {
     })
   }
 
+  is_open = saved.accepted_at is none
   Overview {
     id,
     title: saved.title,
     author: participant(db, saved, saved.author),
     is_author: saved.author == caller,
+    may_edit: saved.author == caller and is_open,
+    may_judge: saved.reviewers.has(caller) and is_open,
     stage: saved.stage(),
     accepted_at: saved.accepted_at,
     reviewers,

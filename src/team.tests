@@ -1,5 +1,6 @@
 // The people and the document that most scenes start with.
 import calls { Edit, ExportCall, Seen }
+import test_tabs { BrowserTab }
 import server/scenarios { TestClient }
 import ../share/review { Standing }
 import ../share/wording { Comment, ParagraphText }
@@ -21,6 +22,8 @@ pub fn new_team() -> Team {
 }
 
 pub fn Team.seen_by(self, person: TestClient) -> Overview { person.send(Server.overview.show(@id)) }
+
+pub fn Team.open(self, person: TestClient) -> BrowserTab { person.open_tab("/documents/{@id}") }
 
 pub fn Team.standings(self, reviewer: TestClient) -> List<Standing> {
   @seen_by(reviewer).paragraphs.filter_map(it => it.own?.standing)

@@ -3,6 +3,7 @@ import ../../src/overview
 import ./labels { StageBadge }
 import ./layout { Shell }
 import ./paragraph { ParagraphBlock }
+import ./verdict_buttons { ApproveRest }
 
 view DocumentScreen(id: Text) at "/documents/{id}" in Shell {
   live shown = await Server.overview.show(id)
@@ -22,6 +23,7 @@ view DocumentScreen(id: Text) at "/documents/{id}" in Shell {
     </hgroup>
   </header>
   <div class="paper">
-    for paragraph in @shown.paragraphs { <ParagraphBlock paragraph={paragraph}/> }
+    for paragraph in @shown.paragraphs { <ParagraphBlock shown={@shown} paragraph={paragraph}/> }
   </div>
+  if @shown.may_judge { <ApproveRest id={id} paragraphs={@shown.paragraphs}/> }
 }

@@ -1,20 +1,50 @@
 // One paragraph of a document, with where each reviewer stands on it.
-import ../../src/overview { ShownParagraph, Stance }
+import ../../share/review { Standing }
+import ../../src/overview { Overview, ShownParagraph, Stance }
+import ./comparison { Comparison }
 import ./labels { StandingIcon, standing_label }
+import ./objections { Objections }
+import ./verdict_buttons { VerdictButtons }
 
-pub view ParagraphBlock(paragraph: ShownParagraph) {
+pub view ParagraphBlock(shown: Overview, paragraph: ShownParagraph) {
   <article
     id="p{paragraph.id}"
-    class="paragraph"
+    class="paragraph is-{highlight(paragraph).name}"
     aria-label="Paragraph {paragraph.number}"
     tabindex="-1"
   >
     <span class="numeral">"{paragraph.number}"</span>
     <div class="stack">
-      <p class="wording">{paragraph.wording.text}</p>
-      <Stances stances={paragraph.stances}/>
+      <Words paragraph={paragraph}/>
+      <Objections id={shown.id} paragraph={paragraph} may_reply={shown.may_edit}/>
+      if shown.stage is not :accepted {
+        <div class="row">
+          <Stances stances={paragraph.stances}/>
+          if shown.may_judge { <VerdictButtons id={shown.id} paragraph={paragraph}/> }
+        </div>
+      }
     </div>
   </article>
+}
+
+// A reviewer's margin shows their own standing, and the author's shows the most pressing one.
+pub fn highlight(paragraph: ShownParagraph) -> Standing {
+  if paragraph.own is some(own) { return own.standing }
+  by_urgency: [Standing] = [:objected, :answered, :changed, :unread]
+  by_urgency.first_where(standing => paragraph.stances.any(it => it.standing == standing))
+    else :approved
+}
+
+view Words(paragraph: ShownParagraph) {
+  if paragraph.own is some(own) and own.standing is :changed and own.last_judged is some(judged) {
+    <Comparison before={judged} after={paragraph.wording} has_objected={own.has_objected}/>
+  } else if paragraph.wording.is_struck {
+    <p class="wording muted">
+      <span class="badge">"Removed"</span> " " <s>{paragraph.wording.text}</s>
+    </p>
+  } else {
+    <p class="wording">{paragraph.wording.text}</p>
+  }
 }
 
 view Stances(stances: [Stance]) {

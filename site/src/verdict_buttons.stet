@@ -1,0 +1,88 @@
+// What a reviewer presses. Each call carries the wording that was on their screen.
+import calls
+import icons { Icon }
+import widgets/dialog
+import ../../src/overview { ShownParagraph }
+import ../../src/verdicts { Reading }
+
+fn reading_of(paragraph: ShownParagraph) -> Reading {
+  Reading {
+    paragraph_id: paragraph.id,
+    wording: paragraph.wording,
+    verdict_count: paragraph.own?.verdict_count else 0,
+  }
+}
+
+pub view VerdictButtons(id: Str, paragraph: ShownParagraph) {
+  live decision = calls.deciding_on(reading_of(paragraph))
+  live standing = paragraph.own?.standing else :unread
+  var is_objecting = false
+
+  if @is_objecting {
+    <form
+      class="inline-form"
+      key={paragraph.id}
+      on.submit={
+        await Server.verdicts.object(id, @decision.seen, form)
+        @is_objecting = false
+      }
+    >
+      <div>
+        <label>"What has to change?" <textarea name="comment" required autofocus></textarea></label>
+      </div>
+      <footer>
+        <button type="button" on.click={@is_objecting = false}>"Cancel"</button>
+        <button class="primary">"Send objection"</button>
+      </footer>
+    </form>
+  } else {
+    <div class="row actions">
+      <button
+        class="small"
+        class.ghost={not @standing.needs_reading()}
+        aria-label="Object to paragraph {paragraph.number}"
+        on.click={@is_objecting = true}
+      >
+        if @standing.is_objection() { "Object again" } else { "Object" }
+      </button>
+      if @standing is not :approved {
+        <button
+          class="small"
+          class.primary={@standing.needs_reading()}
+          aria-label="Approve paragraph {paragraph.number}"
+          on.click={await Server.verdicts.approve(id, @decision.seen)}
+        >
+          <Icon name={icons.check}/>
+          if paragraph.wording.is_struck { "Approve removal" } else { "Approve" }
+        </button>
+      }
+    </div>
+  }
+}
+
+// This leaves out paragraphs where the reviewer's objection stands, so none is withdrawn by
+// accident.
+pub view ApproveRest(id: Str, paragraphs: [ShownParagraph]) {
+  live rest = paragraphs.filter(it => it.own?.standing is some(:unread | :changed))
+  live decision = calls.deciding_on(@rest.map(it => reading_of(it)))
+
+  if @rest.size > 1 {
+    <div class="row actions">
+      <button
+        on.click={
+          numbers = @rest.map(it => "{it.number}").join(", ")
+          if await dialog.confirm(
+            "Approve {@rest.size} paragraphs?",
+            detail: "This approves paragraphs {numbers}, as they read now.",
+            accept: "Approve them",
+          ) {
+            await Server.verdicts.approve_all(id, @decision.seen)
+          }
+        }
+      >
+        <Icon name={icons.check_check}/>
+        "Approve the {@rest.size} that are left"
+      </button>
+    </div>
+  }
+}

@@ -1,0 +1,133 @@
+// A reviewer's scenes, through the page.
+import test_tabs { css }
+import server/scenarios { wait }
+import ./main { play }
+import ./team { new_team }
+
+with scenarios, test_tabs
+
+test "a reviewer approves one paragraph and objects to another, which needs a comment" {
+  play(() => {
+    team = new_team()
+    tab = team.open(team.bo)
+    tab.click("Approve paragraph 1")
+    tab.click("Object to paragraph 2")
+    tab.type("What has to change?", " ")
+    tab.click("Send objection")
+    expect tab.is_visible("Write a comment of up to 1,000 characters.")
+    tab.type("What has to change?", "Too low.")
+    tab.click("Send objection")
+
+    expect tab.texts(css(".stances li:first-child")) == ["Bo approved", "Bo objects", "Bo to read"]
+    expect team.open(team.cy).texts(css("#p2 .comment")) == ["Too low."]
+  })
+}
+
+test "a reviewer sees the wording that they last judged beside the new wording" {
+  play(() => {
+    team = new_team()
+    team.approve_everything()
+    team.rewrite(2, "Spend up to $90 a night.")
+    team.object(team.cy, 2, "Too low.")
+    team.rewrite(2, "Spend up to $90 a day.")
+
+    (bo, cy) = (team.open(team.bo), team.open(team.cy))
+    expect bo.texts(css("figcaption")) == ["You approved", "It now reads"]
+    expect bo.texts(css("figure .wording"))
+      == ["Spend up to $80 a night.", "Spend up to $90 a day."]
+    expect cy.texts(css("figcaption")) == ["You objected to", "It now reads"]
+    expect cy.texts(css(".before del")) == ["night"] and cy.texts(css(".after ins")) == ["day"]
+  })
+}
+
+test "a removal is shown beside what it takes away" {
+  play(() => {
+    team = new_team()
+    team.approve_everything()
+    team.remove(3)
+    tab = team.open(team.bo)
+    expect tab.has_text(css(".before"), "Keep receipts.")
+    expect tab.has_text(css(".after"), "the paragraph is removed")
+      and tab.has_text(css("#p3"), "Approve removal")
+  })
+}
+
+test "an approval that a rewrite overtakes is refused, and the reviewer is told why" {
+  play(() => {
+    team = new_team()
+    tab = team.open(team.bo)
+    tab.set_network(:late_request(2s))
+    tab.click("Approve paragraph 2")
+    team.rewrite(2, "Spend up to $8,000 a night.")
+    wait(10s)
+    expect tab.has_text(css("body"), "Paragraph 2 has changed since your screen showed it")
+    expect tab.is_visible("Spend up to $8,000 a night.")
+    expect team.standings(team.bo) == [:unread, :unread, :unread]
+  })
+}
+
+test "if the wording changes as a reviewer reads, their next press on that paragraph is stopped" {
+  play(() => {
+    team = new_team()
+    tab = team.open(team.bo)
+    team.rewrite(2, "Spend up to $8,000 a night.")
+    wait(3s)
+    tab.click("Approve paragraph 1")
+    tab.click("Approve paragraph 2")
+    expect tab.has_text(css("body"), "has changed since")
+    expect team.standings(team.bo) == [:approved, :unread, :unread]
+    tab.click("Approve paragraph 2")
+    expect team.standings(team.bo) == [:approved, :approved, :unread]
+  })
+}
+
+test "an approval is saved once, whatever the network does" {
+  play(() => {
+    team = new_team()
+    tab = team.open(team.bo)
+    tab.set_network(each(:lost_request(1), :lost_reply(1), :repeat(5s)))
+    tab.click("Approve paragraph 1")
+    wait(45s)
+    expect team.reading(team.bo, 1).value.verdict_count == 1
+    expect tab.is_visible("Bo approved") and not tab.has_text(css("body"), "nothing was saved")
+  })
+}
+
+test "approving the rest leaves an objection standing" {
+  play(() => {
+    team = new_team()
+    team.object(team.bo, 2, "Too low.")
+    team.ann.send(team.reply_to_bo(2, "Finance set it."))
+    tab = team.open(team.bo)
+    tab.click("Approve the 2 that are left")
+    expect tab.is_visible("This approves paragraphs 1, 3, as they read now.")
+    tab.click("Approve them")
+    expect team.standings(team.bo) == [:approved, :answered, :approved]
+  })
+}
+
+test "approving the rest doesn't cover a rewrite that comes while the question is open" {
+  play(() => {
+    team = new_team()
+    tab = team.open(team.bo)
+    tab.click("Approve the 3 that are left")
+    team.rewrite(2, "Spend up to $8,000 a night.")
+    wait(3s)
+    tab.click("Approve them")
+    expect team.standings(team.bo) == [:unread, :unread, :unread]
+  })
+}
+
+test "the author's reply reaches the reviewer who objected" {
+  play(() => {
+    team = new_team()
+    team.object(team.bo, 2, "Too low.")
+    (ann, bo) = (team.open(team.ann), team.open(team.bo))
+    expect not bo.is_visible("Reply to Bo") and not ann.is_visible("Approve paragraph 1")
+    ann.click("Reply to Bo")
+    ann.type("Your reply", "Finance set it.")
+    ann.click("Send reply")
+    wait(3s)
+    expect bo.texts(css("#p2 .comment")) == ["Too low.", "The author replied: Finance set it."]
+  })
+}
