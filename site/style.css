@@ -18,6 +18,8 @@
 
 h1 { overflow-wrap: anywhere }
 .paper { background: var(--card); border: 1px solid var(--border); border-radius: var(--radius); overflow: clip }
+.paper > * + * { border-top: 1px solid var(--border) }
+.between-paragraphs { padding: 0.75rem 1.5rem }
 .wording { font: 1.0625rem/1.65 var(--font-prose); white-space: pre-wrap; overflow-wrap: anywhere }
 .comment { white-space: pre-wrap; overflow-wrap: anywhere }
 .actions { --gap: 0.375rem; margin-inline-start: auto; justify-content: end }

@@ -27,6 +27,7 @@ pub data ShownParagraph {
   number: Int,
   wording: Wording,
   is_holding_up: Bool,
+  has_been_judged: Bool,
   stances: List<Stance>,
   own: OwnReview?,  // This is none for the author.
 }
@@ -55,6 +56,7 @@ export query show(user: User, db: State, id: Text) -> Overview {
       number: index + 1,
       wording: paragraph.wording,
       is_holding_up: saved.is_held_up_by(paragraph),
+      has_been_judged: saved.has_been_judged(paragraph.id),
       stances: reviewers.map(reviewer => stance(saved, paragraph, reviewer)),
       own: own_review(saved, paragraph, caller),
     })

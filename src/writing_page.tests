@@ -42,3 +42,43 @@ test "the people from an author's other documents are suggested, and nobody else
     expect tab.texts(css("[role=option]")) == ["Ann (ann@example.com)", "cy@example.com"]
   })
 }
+
+test "the author is told who a rewrite sends back" {
+  play(() => {
+    team = new_team()
+    team.approve(team.cy, 2)
+    tab = team.open(team.ann)
+    tab.click("Rewrite paragraph 2")
+    expect tab.value("New wording") == "Spend up to $80 a night."
+    expect tab.is_visible("A change sends Cy back to this paragraph, and no other.")
+    tab.type("New wording", "Spend up to $90 a night.")
+    tab.click("Save wording")
+    expect tab.texts(css("#p2 .wording")) == ["Spend up to $90 a night."]
+    expect tab.texts(css("#p2 .stances li")) == ["bo@example.com to read", "Cy to reread"]
+  })
+}
+
+test "the author inserts, adds, removes and restores paragraphs" {
+  play(() => {
+    team = new_team()
+    team.approve(team.bo, 1)
+    tab = team.open(team.ann)
+    tab.click("More for paragraph 2")
+    tab.click("Insert a paragraph above")
+    tab.type("New paragraph", "Book early.")
+    tab.click("Add paragraph")
+    tab.click("Add a paragraph")
+    tab.type("New paragraph", "Have fun.")
+    tab.click("Add paragraph")
+    for number in [3, 1] {
+      tab.click("More for paragraph {number}")
+      tab.click("Remove")
+      tab.click("Remove it")
+    }
+
+    expect tab.texts(css(".wording"))
+      == ["Removed Go by train.", "Book early.", "Keep receipts.", "Have fun."]
+    tab.click("Restore paragraph 1")
+    expect tab.texts(css("#p1 .wording")) == ["Go by train."] and tab.is_visible("Bo approved")
+  })
+}

@@ -3,6 +3,7 @@ import ../../src/overview
 import ./labels { StageBadge }
 import ./layout { Shell }
 import ./paragraph { ParagraphBlock }
+import ./paragraph_editing { AddAtEnd }
 import ./verdict_buttons { ApproveRest }
 
 view DocumentScreen(id: Text) at "/documents/{id}" in Shell {
@@ -24,6 +25,7 @@ view DocumentScreen(id: Text) at "/documents/{id}" in Shell {
   </header>
   <div class="paper">
     for paragraph in @shown.paragraphs { <ParagraphBlock shown={@shown} paragraph={paragraph}/> }
+    if @shown.may_edit { <AddAtEnd id={id}/> }
   </div>
   if @shown.may_judge { <ApproveRest id={id} paragraphs={@shown.paragraphs}/> }
 }

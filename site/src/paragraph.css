@@ -9,7 +9,6 @@
 }
 .paragraph.is-approved { border-inline-start-color: transparent }
 .badge { font-family: var(--font-sans) }
-.paragraph + .paragraph { border-top: 1px solid var(--border) }
 .stack { --gap: 0.75rem }
 .numeral { font: 600 1rem/1.8rem var(--font-prose); color: var(--muted-foreground) }
 

@@ -4,9 +4,16 @@ import ../../src/overview { Overview, ShownParagraph, Stance }
 import ./comparison { Comparison }
 import ./labels { StandingIcon, standing_label }
 import ./objections { Objections }
+import ./paragraph_editing { AuthorButtons, NewParagraphForm, RewriteForm }
 import ./verdict_buttons { VerdictButtons }
 
 pub view ParagraphBlock(shown: Overview, paragraph: ShownParagraph) {
+  var is_rewriting = false
+  var is_inserting = false
+
+  if @is_inserting {
+    <NewParagraphForm id={shown.id} before={paragraph.id} on.close={@is_inserting = false}/>
+  }
   <article
     id="p{paragraph.id}"
     class="paragraph is-{highlight(paragraph).name}"
@@ -15,11 +22,23 @@ pub view ParagraphBlock(shown: Overview, paragraph: ShownParagraph) {
   >
     <span class="numeral">"{paragraph.number}"</span>
     <div class="stack">
-      <Words paragraph={paragraph}/>
+      if @is_rewriting {
+        <RewriteForm id={shown.id} paragraph={paragraph} on.close={@is_rewriting = false}/>
+      } else {
+        <Words paragraph={paragraph}/>
+      }
       <Objections id={shown.id} paragraph={paragraph} may_reply={shown.may_edit}/>
       if shown.stage is not :accepted {
         <div class="row">
           <Stances stances={paragraph.stances}/>
+          if shown.may_edit and not @is_rewriting {
+            <AuthorButtons
+              id={shown.id}
+              paragraph={paragraph}
+              on.rewrite={@is_rewriting = true}
+              on.insert={@is_inserting = true}
+            />
+          }
           if shown.may_judge { <VerdictButtons id={shown.id} paragraph={paragraph}/> }
         </div>
       }
