@@ -21,6 +21,14 @@ h1 { overflow-wrap: anywhere }
 .paper > * + * { border-top: 1px solid var(--border) }
 .between-paragraphs { padding: 0.75rem 1.5rem }
 .wording { font: 1.0625rem/1.65 var(--font-prose); white-space: pre-wrap; overflow-wrap: anywhere }
+.excerpt { font: 0.9375rem/1.4 var(--font-prose); overflow: hidden; text-overflow: ellipsis; white-space: nowrap }
+.panel { --gap: 0.75rem; display: grid; flex: none; grid-template-columns: minmax(0, 1fr); gap: var(--gap) }
+.panel h2 {
+  font: 600 0.75rem/1.5 var(--font-sans);
+  letter-spacing: 0.06em;
+  text-transform: uppercase;
+  color: var(--muted-foreground);
+}
 .comment { white-space: pre-wrap; overflow-wrap: anywhere }
 .actions { --gap: 0.375rem; margin-inline-start: auto; justify-content: end }
 .inline-form { flex: 1 1 100%; gap: 0.625rem }

@@ -1,13 +1,27 @@
 // One document, for its author or a reviewer.
-import ../../src/overview
+import icons { Icon }
+import widgets/tabs
+import ../../src/overview { Overview }
 import ./labels { StageBadge }
 import ./layout { Shell }
+import ./outstanding { OutstandingPanel, outstanding }
 import ./paragraph { ParagraphBlock }
 import ./paragraph_editing { AddAtEnd }
 import ./verdict_buttons { ApproveRest }
 
-view DocumentScreen(id: Text) at "/documents/{id}" in Shell {
+type Section = outstanding | whole
+
+view DocumentScreen(id: Text, edit show: Section? = none) at "/documents/{id}" in Shell {
   live shown = await Server.overview.show(id)
+
+  // This is a var, so that the tab doesn't switch by itself as a reviewer finishes their list.
+  var first_section = opening_section(@shown)
+  live section = @show else @first_section
+
+  fn go_to(paragraph_id: Int) {
+    Window.scroll_to("p{paragraph_id}")
+    Window.focus("p{paragraph_id}")
+  }
 
   <title>{@shown.title}</title>
   <header>
@@ -15,17 +29,80 @@ view DocumentScreen(id: Text) at "/documents/{id}" in Shell {
       <h1>{@shown.title}</h1>
       <p class="row byline">
         <StageBadge stage={@shown.stage}/>
-        if @shown.is_author {
-          "By you"
-        } else {
-          "By {@shown.author.name} ({@shown.author.address})"
-        }
+        if @shown.is_author { "By you" } else { "By {@shown.author.name} ({@shown.author.address})" }
       </p>
     </hgroup>
   </header>
-  <div class="paper">
-    for paragraph in @shown.paragraphs { <ParagraphBlock shown={@shown} paragraph={paragraph}/> }
-    if @shown.may_edit { <AddAtEnd id={id}/> }
+  <div class="workspace">
+    <div class="stack">
+      <SectionTabs shown={@shown} section={@section} on.select={@show = value}/>
+      <tabs.Panel id="sections" class="stack">
+        match @section {
+          :outstanding => <OutstandingParagraphs shown={@shown}/>
+          :whole => <WholeDocument shown={@shown}/>
+        }
+      </tabs.Panel>
+    </div>
+    <aside class="stack">
+      <OutstandingPanel shown={@shown} on.pick={go_to(value)}/>
+    </aside>
   </div>
-  if @shown.may_judge { <ApproveRest id={id} paragraphs={@shown.paragraphs}/> }
+}
+
+fn opening_section(shown: Overview) -> Section {
+  if shown.may_judge and not outstanding(shown).is_empty() { :outstanding } else { :whole }
+}
+
+view SectionTabs(shown: Overview, section: Section, on.select: Section) {
+  <tabs.Tabs id="sections" aria-label="Sections" items={Section.all} selected={section} on.select={on.select(value)}>
+    view label(tab) {
+      match tab {
+        :outstanding => "{if shown.is_author { "Outstanding" } else { "To read" }} ({outstanding(shown).size})"
+        :whole => "Whole document"
+      }
+    }
+  </tabs.Tabs>
+}
+
+view WholeDocument(shown: Overview) {
+  <div class="paper">
+    for paragraph in shown.paragraphs { <ParagraphBlock shown={shown} paragraph={paragraph}/> }
+    if shown.may_edit { <AddAtEnd id={shown.id}/> }
+  </div>
+  if shown.may_judge { <ApproveRest id={shown.id} paragraphs={shown.paragraphs}/> }
+}
+
+// A paragraph that's settled stays until the person leaves this tab, so that they keep their place
+// and can correct a slip.
+view OutstandingParagraphs(shown: Overview) {
+  live open_ids = outstanding(shown).map(it => it.id)
+  var earlier_ids = Set<Int>()
+  live listed = shown.paragraphs.filter(it => @open_ids.has(it.id) or @earlier_ids.has(it.id))
+
+  task remember {
+    restart on @open_ids
+
+    for id in @open_ids { @earlier_ids.add(id) }
+  }
+
+  if not @listed.is_empty() {
+    <div class="paper">
+      for paragraph in @listed { <ParagraphBlock shown={shown} paragraph={paragraph}/> }
+    </div>
+  }
+  if @open_ids.is_empty() {
+    <div class="empty" role="status">
+      <Icon name={icons.circle_check}/>
+      <p>
+        if not shown.is_author {
+          "You're up to date. If a paragraph changes, it will come back here."
+        } else if shown.stage is :draft {
+          "Name a reviewer to start the review."
+        } else {
+          "Every reviewer has approved every paragraph."
+        }
+      </p>
+    </div>
+  }
+  if shown.may_judge { <ApproveRest id={shown.id} paragraphs={shown.paragraphs}/> }
 }

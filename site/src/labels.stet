@@ -29,6 +29,13 @@ pub table standing_label(standing: Standing) -> Str {
   :approved => "approved"
 }
 
+pub table reason_to_read(standing: Standing, is_struck: Bool) -> Str {
+  :answered | _     => "The author replied"
+  _         | true  => "The author wants to remove it"
+  :changed  | false => "Changed since you judged it"
+  _         | false => "New to you"
+}
+
 pub view StandingIcon(standing: Standing) {
   <span class="standing-icon is-{standing.name}">
     match standing {

@@ -1,0 +1,47 @@
+// What's left to do: a reviewer's reading list, or the paragraphs that hold up an author.
+import ../../share/review { Standing }
+import ../../src/overview { Overview, ShownParagraph }
+import ./labels { StandingIcon, reason_to_read }
+import ./paragraph { highlight }
+
+pub fn outstanding(shown: Overview) -> List<ShownParagraph> {
+  shown.paragraphs.filter(it => if it.own is some(own) { own.standing.needs_reading() } else { it.is_holding_up })
+}
+
+// `on.pick` is given a paragraph's id.
+pub view OutstandingPanel(shown: Overview, on.pick: Int) {
+  live paragraphs = outstanding(shown)
+
+  if not @paragraphs.is_empty() {
+    <section class="panel outstanding">
+      <h2>if shown.is_author { "Holding up acceptance" } else { "Your reading list" }</h2>
+      for paragraph in @paragraphs {
+        <button class="plain" aria-label="Go to paragraph {paragraph.number}" on.click={on.pick(paragraph.id)}>
+          <StandingIcon standing={highlight(paragraph)}/>
+          <span class="excerpt">"{paragraph.number}. {paragraph.wording.text.first_bytes(80)}"</span>
+          <small>{reason(paragraph)}</small>
+        </button>
+      }
+    </section>
+  }
+}
+
+fn reason(paragraph: ShownParagraph) -> Text {
+  if paragraph.own is some(own) { return reason_to_read(own.standing, paragraph.wording.is_struck) }
+
+  var parts = List<Text>()
+  for standing in [Standing.objected, :answered, :changed, :unread] {
+    names = paragraph.stances.filter(it => it.standing == standing).map(it => it.reviewer.name)
+    if not names.is_empty() { parts.push("{lead_in(standing)} {names.join(", ")}.") }
+  }
+
+  parts.join(" ")
+}
+
+table lead_in(standing: Standing) -> Str {
+  :objected => "Objection from"
+  :answered => "You've replied to"
+  :changed  => "To be reread by"
+  :unread   => "Not yet read by"
+  :approved => "Approved by"
+}

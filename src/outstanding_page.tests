@@ -1,0 +1,67 @@
+// What the page tells each person is left to do.
+import test_tabs { css }
+import server/scenarios { wait }
+import ./main { play }
+import ./paragraphs
+import ./team { Team, new_team }
+
+with scenarios, test_tabs
+
+// The paragraphs are then: one that's new, one that both approve, one rewritten, and one disputed.
+pub fn team_in_mid_review() -> Team {
+  team = new_team()
+  team.approve_everything()
+  team.rewrite(2, "Spend $90.")
+  team.approve(team.cy, 2)
+  team.object(team.bo, 3, "For how long?")
+  team.object(team.cy, 3, "Photos should do.")
+  team.ann.send(team.reply_to_bo(3, "Until you're paid."))
+  team.ann.send(Server.paragraphs.add(team.id, 1, "Ask first."))
+  team
+}
+
+test "the author sees which paragraphs hold up acceptance, and because of whom" {
+  play(() => {
+    team = team_in_mid_review()
+    tab = team.open(team.ann)
+    expect tab.texts(css(".outstanding .excerpt"))
+      == ["1. Ask first.", "3. Spend $90.", "4. Keep receipts."]
+    expect tab.texts(css(".outstanding small")) == [
+      "Not yet read by Bo, Cy.",
+      "To be reread by Bo.",
+      "Objection from Cy. You've replied to Bo.",
+    ]
+
+    tab.click("Go to paragraph 3")
+    expect tab.is_focused(css("#p2"))
+    tab.click("Outstanding (3)")
+    expect tab.texts(css(".numeral")) == ["1", "3", "4"]
+  })
+}
+
+test "each reviewer starts with only what they themselves have to read" {
+  play(() => {
+    team = team_in_mid_review()
+    (bo, cy) = (team.open(team.bo), team.open(team.cy))
+    expect bo.is_visible("To read (3)") and bo.texts(css(".numeral")) == ["1", "3", "4"]
+    expect bo.texts(css(".outstanding small"))
+      == ["New to you", "Changed since you judged it", "The author replied"]
+    expect cy.is_visible("To read (1)") and cy.texts(css(".numeral")) == ["1"]
+    cy.click("Whole document")
+    expect cy.texts(css(".numeral")) == ["1", "2", "3", "4"]
+  })
+}
+
+test "a reviewer finishes their list, and a later rewrite comes back to it" {
+  play(() => {
+    team = team_in_mid_review()
+    tab = team.open(team.cy)
+    tab.click("Approve paragraph 1")
+    expect tab.is_visible("To read (0)") and tab.has_text(css(".empty"), "You're up to date.")
+    expect tab.texts(css(".numeral")) == ["1"]
+
+    team.rewrite(1, "Go by bus.")
+    wait(3s)
+    expect tab.texts(css(".outstanding .excerpt")) == ["2. Go by bus."]
+  })
+}
