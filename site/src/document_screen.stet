@@ -2,11 +2,13 @@
 import icons { Icon }
 import widgets/tabs
 import ../../src/overview { Overview }
+import ./acceptance_panel { AcceptancePanel }
 import ./labels { StageBadge }
 import ./layout { Shell }
 import ./outstanding { OutstandingPanel, outstanding }
 import ./paragraph { ParagraphBlock }
 import ./paragraph_editing { AddAtEnd }
+import ./reviewers_panel { ReviewersPanel }
 import ./verdict_buttons { ApproveRest }
 
 type Section = outstanding | whole
@@ -35,6 +37,7 @@ view DocumentScreen(id: Text, edit show: Section? = none) at "/documents/{id}" i
   </header>
   <div class="workspace">
     <div class="stack">
+      <AcceptancePanel shown={@shown}/>
       <SectionTabs shown={@shown} section={@section} on.select={@show = value}/>
       <tabs.Panel id="sections" class="stack">
         match @section {
@@ -45,6 +48,7 @@ view DocumentScreen(id: Text, edit show: Section? = none) at "/documents/{id}" i
     </div>
     <aside class="stack">
       <OutstandingPanel shown={@shown} on.pick={go_to(value)}/>
+      <ReviewersPanel shown={@shown}/>
     </aside>
   </div>
 }

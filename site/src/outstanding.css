@@ -1,4 +1,4 @@
-.outstanding { --gap: 0; max-height: 55vh; overflow-y: auto; margin-inline: -0.5rem }
+.panel.outstanding { --gap: 0; max-height: 55vh; overflow-y: auto; margin-inline: -0.5rem }
 h2 { padding: 0 0.5rem 0.5rem }
 button {
   display: grid;

@@ -1,0 +1,61 @@
+// Scenes about a whole document and its reviewers, through the page.
+import test_tabs { css }
+import server/scenarios { wait }
+import ./main { play }
+import ./outstanding_page { team_in_mid_review }
+import ./team { new_team }
+
+with scenarios, test_tabs
+
+test "the page counts what's settled, and what each reviewer has approved" {
+  play(() => {
+    team = team_in_mid_review()
+    tab = team.open(team.ann)
+    expect tab.is_visible("1 of 4 paragraphs approved by everyone")
+    expect tab.texts(css(".tally")) == ["1 of 4", "2 of 4"]
+    bos_strip = [1, 2, 3, 4].filter_map(
+      n => tab.attribute(css(".reviewer:first-of-type .strip span:nth-child({n})"), "class")
+    )
+    expect bos_strip == ["is-unread", "is-approved", "is-changed", "is-answered"]
+    expect not tab.is_visible("Accept document")
+  })
+}
+
+test "the last approval lets the author accept, which locks the page until they reopen it" {
+  play(() => {
+    team = new_team()
+    team.approve_everything()
+    team.rewrite(2, "Spend $90.")
+    (ann, bo) = (team.open(team.ann), team.open(team.bo))
+    team.approve(team.cy, 2)
+    wait(3s)
+    bo.click("Approve paragraph 2")
+    wait(3s)
+    expect not bo.is_visible("Accept document")
+    ann.click("Accept document")
+    wait(3s)
+    expect bo.has_text(css(".standing"), "Accepted on Mar 1, 2027")
+    expect ann.count(css(".paper button")) == 0 and bo.count(css(".paper button")) == 0
+
+    ann.click("Reopen to amend")
+    ann.click("Reopen it")
+    expect ann.is_visible("Rewrite paragraph 1") and ann.is_visible("Ready to accept")
+  })
+}
+
+test "the author names a reviewer and drops another, whose page then closes" {
+  play(() => {
+    team = new_team()
+    team.approve_everything()
+    (ann, bo) = (team.open(team.ann), team.open(team.bo))
+    ann.click("Name reviewers")
+    ann.type("Who should review it?", "di@example.com")
+    ann.click("Name them")
+    ann.click("Drop Bo")
+    ann.click("Drop them")
+    expect ann.texts(css(".reviewer strong")) == ["Cy", "di@example.com"]
+    expect ann.is_visible("0 of 3 paragraphs approved by everyone")
+    wait(3s)
+    expect bo.is_visible("That document doesn't exist, or you aren't one of its reviewers.")
+  })
+}
