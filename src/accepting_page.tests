@@ -59,3 +59,47 @@ test "the author names a reviewer and drops another, whose page then closes" {
     expect bo.is_visible("That document doesn't exist, or you aren't one of its reviewers.")
   })
 }
+
+test "the author renames a document, reorders it, shares its link and deletes it" {
+  play(() => {
+    team = new_team()
+    tab = team.open(team.ann)
+    tab.click("More for this document")
+    tab.click("Change the title")
+    tab.type("Title", "Trips")
+    tab.click("Save title")
+    expect tab.texts(css("h1")) == ["Trips"]
+
+    tab.click("More for this document")
+    tab.click("Reorder paragraphs")
+    tab.press_in(css("dialog li:first-child button"), "space")
+    tab.press("down")
+    tab.press("space")
+    tab.click("Done")
+    expect tab.texts(css(".wording"))
+      == ["Spend up to $80 a night.", "Go by train.", "Keep receipts."]
+
+    tab.click("Outstanding (3)")
+    tab.click("Copy link")
+    expect tab.copied() is some(link)
+      and link.starts_with("http")
+      and link.ends_with("/documents/{team.id}")
+
+    tab.click("More for this document")
+    tab.click("Delete the document")
+    tab.click("Delete it")
+    expect tab.address() == "/" and team.seen_by(team.ann) fails _
+  })
+}
+
+test "a reviewer leaves a review" {
+  play(() => {
+    team = new_team()
+    tab = team.open(team.bo)
+    tab.click("More for this document")
+    expect tab.texts(css("[role=menuitem]")) == ["Print", "Leave the review"]
+    tab.click("Leave the review")
+    tab.click("Leave it")
+    expect tab.address() == "/" and team.seen_by(team.ann).reviewers.size == 1
+  })
+}

@@ -9,5 +9,5 @@ aside { --gap: 1.75rem }
 }
 
 @media print {
-  .workspace :global(:is([role=tablist], .actions, .between-paragraphs, .outstanding)) { display: none }
+  :is(header, .workspace) :global(:is([role=tablist], .actions, .between-paragraphs, .outstanding)) { display: none }
 }

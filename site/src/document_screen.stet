@@ -3,6 +3,7 @@ import icons { Icon }
 import widgets/tabs
 import ../../src/overview { Overview }
 import ./acceptance_panel { AcceptancePanel }
+import ./document_menu { DocumentMenu }
 import ./labels { StageBadge }
 import ./layout { Shell }
 import ./outstanding { OutstandingPanel, outstanding }
@@ -34,6 +35,7 @@ view DocumentScreen(id: Text, edit show: Section? = none) at "/documents/{id}" i
         if @shown.is_author { "By you" } else { "By {@shown.author.name} ({@shown.author.address})" }
       </p>
     </hgroup>
+    <DocumentMenu shown={@shown}/>
   </header>
   <div class="workspace">
     <div class="stack">
