@@ -3,8 +3,9 @@
 import calls
 import server/backend { User }
 import server/private_rows
+import server/store
 import ./document { Address, Document }
-import ./state { State }
+import ./state { Event, State }
 
 // A stranger gets the same answer whether or not the document exists.
 const no_such_document = "That document doesn't exist, or you aren't one of its reviewers."
@@ -59,4 +60,18 @@ pub fn reviewable(db: State, user: User, id: Str) -> Document {
   }
 
   saved
+}
+
+const events_per_page = 100
+
+// One page of a document's events, newest first, each with its place in the history.
+pub fn events(db: State, user: User, id: Str, paragraph_id: Int?, cursor: Str) -> store.Page<(Int, Event)> {
+  claim before private_rows.read_as(owner) { readable(id: owner) returned _ }
+
+  _ = readable(db, user, id)
+  reader = private_rows.read_as(id)
+  db.history.all().under(id).reversed().page(cursor, events_per_page, (key, stored) => {
+    event = try stored.read(reader)
+    if paragraph_id is none or event.paragraph_id == paragraph_id { some((key.1, copy event)) } else { none }
+  })
 }

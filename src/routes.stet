@@ -5,6 +5,7 @@ import ./acceptance
 import ./account
 import ./account_mail
 import ./documents
+import ./history
 import ./home
 import ./overview
 import ./paragraphs
@@ -26,6 +27,7 @@ pub fn add(edit router: backend.Router) {
   acceptance.add_routes(edit router)
   account.add_routes(edit router)
   documents.add_routes(edit router)
+  history.add_routes(edit router)
   home.add_routes(edit router)
   overview.add_routes(edit router)
   paragraphs.add_routes(edit router)

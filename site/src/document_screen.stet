@@ -4,6 +4,7 @@ import widgets/tabs
 import ../../src/overview { Overview }
 import ./acceptance_panel { AcceptancePanel }
 import ./document_menu { DocumentMenu }
+import ./history_list { HistoryList }
 import ./labels { StageBadge }
 import ./layout { Shell }
 import ./outstanding { OutstandingPanel, outstanding }
@@ -12,7 +13,7 @@ import ./paragraph_editing { AddAtEnd }
 import ./reviewers_panel { ReviewersPanel }
 import ./verdict_buttons { ApproveRest }
 
-type Section = outstanding | whole
+type Section = outstanding | whole | history
 
 view DocumentScreen(id: Text, edit show: Section? = none) at "/documents/{id}" in Shell {
   live shown = await Server.overview.show(id)
@@ -22,6 +23,7 @@ view DocumentScreen(id: Text, edit show: Section? = none) at "/documents/{id}" i
   live section = @show else @first_section
 
   fn go_to(paragraph_id: Int) {
+    if @section is :history { @show = :outstanding }
     Window.scroll_to("p{paragraph_id}")
     Window.focus("p{paragraph_id}")
   }
@@ -45,6 +47,7 @@ view DocumentScreen(id: Text, edit show: Section? = none) at "/documents/{id}" i
         match @section {
           :outstanding => <OutstandingParagraphs shown={@shown}/>
           :whole => <WholeDocument shown={@shown}/>
+          :history => <HistoryList shown={@shown}/>
         }
       </tabs.Panel>
     </div>
@@ -65,6 +68,7 @@ view SectionTabs(shown: Overview, section: Section, on.select: Section) {
       match tab {
         :outstanding => "{if shown.is_author { "Outstanding" } else { "To read" }} ({outstanding(shown).size})"
         :whole => "Whole document"
+        :history => "History"
       }
     }
   </tabs.Tabs>

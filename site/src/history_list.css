@@ -1,0 +1,12 @@
+select { width: 14rem }
+.entry {
+  display: grid;
+  grid-template-columns: auto minmax(0, 1fr) auto;
+  align-items: center;
+  gap: 0.25rem 0.75rem;
+  padding: 0.75rem 1.25rem;
+}
+.deed { overflow-wrap: anywhere }
+.muted { font-size: 0.8125rem }
+.details { grid-column: 2 / -1 }
+details p { margin-top: 0.5rem }

@@ -1,0 +1,84 @@
+import test_tabs { css }
+import server/scenarios
+import ./documents
+import ./main { play }
+import ./paragraphs
+import ./reviewers
+import ./team { Team, new_team }
+
+with scenarios, test_tabs
+
+test "the history says who did what, and can be narrowed to a paragraph" {
+  play(() => {
+    team = new_team()
+    team.approve(team.bo, 3)
+    team.approve(team.bo, 1)
+    team.approve(team.cy, 1)
+    team.object(team.bo, 2, "Too low.")
+    team.rewrite(2, "Spend $90.")
+    team.object(team.bo, 2, "Still too low.")
+    team.ann.send(Server.reviewers.drop(team.id, "bo@example.com"))
+    team.remove(3)
+    team.ann.send(Server.paragraphs.move(team.id, 2, 1))
+
+    tab = team.open(team.cy)
+    tab.click("History")
+    expect tab.texts(css(".deed")) == [
+      "Ann moved a paragraph from number 2 to number 1",
+      "Ann removed paragraph 3",
+      "Ann dropped bo@example.com, who had 1 open objection",
+      "Bo objected to paragraph 1",
+      "Ann rewrote paragraph 1",
+      "Bo objected to paragraph 1",
+      "Cy approved paragraph 2",
+      "Bo approved paragraphs 2, 3",
+      "Ann named cy@example.com as a reviewer",
+      "Ann named bo@example.com as a reviewer",
+    ]
+    expect tab.texts(css(".entry .comment")) == ["Still too low.", "Too low."]
+
+    tab.type("History of", "Paragraph 3")
+    expect tab.texts(css(".deed")) == ["Ann removed paragraph 3", "Bo approved paragraph 3"]
+    tab.click("Go to paragraph 3")
+    expect tab.is_focused(css("#p3"))
+  })
+}
+
+test "the text that was accepted can still be read after an amendment" {
+  play(() => {
+    team = new_team()
+    team.approve_everything()
+    team.accept()
+    tab = team.open(team.ann)
+    tab.click("Reopen to amend")
+    tab.click("Reopen it")
+    team.rewrite(1, "Go by jet.")
+    tab.click("History")
+    tab.click("The text that was accepted")
+    expect tab.texts(css("details p"))
+      == ["1. Go by train.", "2. Spend up to $80 a night.", "3. Keep receipts."]
+  })
+}
+
+test "reviewers don't see what a private draft used to say" {
+  play(() => {
+    people = new_team()
+    team = Team { ..people, id: people.ann.send(Server.documents.create("Desks", "Bo is noisy.")) }
+    team.rewrite(1, "We need a quiet room.")
+    team.ann.send(Server.reviewers.add(team.id, ["bo@example.com"]))
+    entries = team.bo.send(Server.history.page(team.id, none, "")).entries
+    expect entries.map(it => it.action) == [:named("bo@example.com")]
+  })
+}
+
+test "a long history goes on where its first page ends" {
+  play(() => {
+    team = new_team()
+    for number in 1..=101 { team.object(team.bo, 1, "No {number}") }
+    tab = team.open(team.ann)
+    tab.click("History")
+    expect tab.count(css(".entry")) == 100
+    tab.click("Older")
+    expect tab.count(css(".entry")) == 3 and tab.texts(css(".entry .comment")) == ["No 1"]
+  })
+}
