@@ -30,6 +30,7 @@ pub table standing_label(standing: Standing) -> Str {
 }
 
 pub table reason_to_read(standing: Standing, is_struck: Bool) -> Str {
+  :objected | _     => "A reviewer objects"
   :answered | _     => "The author replied"
   _         | true  => "The author wants to remove it"
   :changed  | false => "Changed since you judged it"

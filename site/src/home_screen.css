@@ -1,0 +1,8 @@
+h1 { font-size: 2rem }
+h2 { font-size: 1.25rem }
+h3 { font-size: 1.125rem; overflow-wrap: anywhere }
+.cards { display: grid; grid-template-columns: repeat(auto-fill, minmax(min(22rem, 100%), 1fr)); gap: 1rem }
+.card { --gap: 0.75rem; display: flex; flex-direction: column }
+.card .button { align-self: start; margin-top: auto }
+.errand { display: grid; grid-template-columns: auto minmax(0, 1fr); gap: 0 0.5rem; align-items: center }
+.errand small { grid-column: 2 }

@@ -1,0 +1,51 @@
+import test_tabs { css }
+import server/scenarios { wait }
+import ./account { joined }
+import ./documents
+import ./main { play }
+import ./outstanding_page { team_in_mid_review }
+import ./team { new_team }
+
+with scenarios, test_tabs
+
+test "each person's desk has just the paragraphs that are waiting for them" {
+  play(() => {
+    team = team_in_mid_review()
+    (ann, bo) = (team.ann.open_tab("/"), team.bo.open_tab("/"))
+    expect bo.texts(css(".excerpt")) == ["1. Ask first.", "3. Spend $90.", "4. Keep receipts."]
+    expect bo.is_visible("Read 3 of 4 paragraphs")
+    expect team.cy.open_tab("/").texts(css(".excerpt")) == ["1. Ask first."]
+    expect ann.texts(css(".excerpt")) == ["4. Keep receipts."]
+    ann.click("See objections to 1 paragraph")
+    expect ann.is_visible("Photos should do.")
+    expect joined("Di").open_tab("/").is_visible("No documents yet")
+  })
+}
+
+test "the table has each document's author, status and progress, newest first" {
+  play(() => {
+    team = team_in_mid_review()
+    _ = team.bo.send(Server.documents.create("Lunch", "Soup."))
+    _ = team.cy.send(Server.documents.create("Desks", "a\n\n".repeat(6), ["bo@example.com"]))
+    tab = team.bo.open_tab("/")
+    expect tab.texts(css("td")) == [
+      "Desks", "Cy", "In review", "0 of 6 paragraphs",
+      "Lunch", "You", "Draft", "0 of 1 paragraph",
+      "Travel", "Ann", "In review", "1 of 4 paragraphs",
+    ]
+    expect tab.is_visible("And 2 more.") and tab.is_visible("Read 6 paragraphs")
+  })
+}
+
+test "a document that's ready waits for its author alone, until it's accepted" {
+  play(() => {
+    team = new_team()
+    team.approve_everything()
+    ann = team.ann.open_tab("/")
+    expect ann.is_visible("Go and accept it")
+    expect team.bo.open_tab("/").is_visible("Nothing. You're up to date.")
+    team.accept()
+    wait(3s)
+    expect ann.is_visible("Nothing. You're up to date.") and ann.is_visible("Accepted")
+  })
+}
