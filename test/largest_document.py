@@ -1,0 +1,86 @@
+#!/usr/bin/env python3
+"""Takes the largest document that's allowed through a whole review on the built server."""
+import json
+import os
+import re
+import subprocess
+import tempfile
+import time
+import urllib.error
+import urllib.request
+import uuid
+
+URL = os.environ["URL"]
+PARAGRAPHS, CHARACTERS, REVIEWERS = 200, 4000, 12
+
+
+def wait_for(what, find):
+    deadline = time.monotonic() + 60
+    while time.monotonic() < deadline:
+        if found := find():
+            return found
+        time.sleep(0.05)
+    raise SystemExit(f"gave up waiting for {what}")
+
+
+def is_up():
+    try:
+        return urllib.request.urlopen(f"{URL}/healthz", timeout=5).status == 200
+    except OSError:
+        return False
+
+
+class Person:
+    def __init__(self, name, log):
+        self.address, self.cookie = f"{name}@example.com", ""
+        details = dict(name=name, email=self.address, password="a-long-password")
+        start = os.path.getsize(log)
+        self.call("account/join", **details)
+        code = wait_for("a code", lambda: re.search(rb"\b\w{4}-\w{4}-\w{4}\b", open(log, "rb").read()[start:]))
+        self.call("account/join", code=code[0].decode(), **details)
+
+    def call(self, export, **arguments):
+        headers = {"Content-Type": "application/json", "Origin": URL, "Idempotency-Key": str(uuid.uuid4())}
+        if self.cookie:
+            headers["Cookie"] = self.cookie
+        body = json.dumps(arguments, ensure_ascii=False).encode()
+        try:
+            reply = urllib.request.urlopen(urllib.request.Request(f"{URL}/_calls/{export}", body, headers), timeout=60)
+        except urllib.error.HTTPError as refusal:
+            raise SystemExit(f"{export} got {refusal.code}: {refusal.read().decode()}")
+        self.cookie = reply.headers.get("Set-Cookie", self.cookie).split(";")[0]
+        return json.load(reply)
+
+
+def review(log):
+    author = Person("author", log)
+    reviewers = [Person(f"reviewer{n}", log) for n in range(REVIEWERS)]
+    addresses = [reviewer.address for reviewer in reviewers]
+
+    # This character takes four bytes, which is the most that any does.
+    texts = [f"{n} ".ljust(CHARACTERS, "𠮷") for n in range(PARAGRAPHS)]
+    id = author.call("documents/create", title="Long", text="\n\n".join(texts), reviewers=addresses)
+
+    readings = [dict(paragraph_id=n + 1, wording=dict(text=text), verdict_count=0) for n, text in enumerate(texts)]
+    for reviewer in reviewers:
+        reviewer.call("verdicts/approve_all", id=id, seen=readings[1:])
+        started = time.monotonic()
+        reviewer.call("verdicts/approve", id=id, seen=readings[0])
+    print(f"The last approval took {time.monotonic() - started:.2f} s.")
+
+    edition = dict(title="Long", wordings=[dict(text=text) for text in texts], reviewers=addresses)
+    author.call("acceptance/accept", id=id, seen=edition)
+    assert author.call("overview/show", id=id)["stage"] == "accepted"
+    assert author.call("history/page", id=id, cursor="")["entries"]
+
+
+with tempfile.TemporaryDirectory() as folder:
+    log = f"{folder}/log"
+    settings = dict(os.environ, DATA=f"{folder}/data", SMTP="log")
+    server = subprocess.Popen([os.environ["PROGRAM"]], env=settings, stdout=open(log, "w"), stderr=subprocess.STDOUT)
+    try:
+        wait_for("the server", is_up)
+        review(log)
+    finally:
+        server.terminate()
+        server.wait()
