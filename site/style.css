@@ -24,6 +24,7 @@ h1 { overflow-wrap: anywhere }
 .excerpt { font: 0.9375rem/1.4 var(--font-prose); overflow: hidden; text-overflow: ellipsis; white-space: nowrap }
 .struck { text-decoration: line-through }
 .panel { --gap: 0.75rem; display: grid; flex: none; grid-template-columns: minmax(0, 1fr); gap: var(--gap) }
+.panel > * { margin-block: 0 }
 .panel h2 {
   font: 600 0.75rem/1.5 var(--font-sans);
   letter-spacing: 0.06em;
@@ -33,7 +34,8 @@ h1 { overflow-wrap: anywhere }
 .comment { white-space: pre-wrap; overflow-wrap: anywhere }
 .actions { --gap: 0.375rem; margin-inline-start: auto; justify-content: end }
 .inline-form { flex: 1 1 100%; gap: 0.625rem }
-.hint { margin-top: 0.375rem; font-size: 0.8125rem; color: var(--muted-foreground) }
+.inline-form footer { margin: 0; padding: 0; border: 0 }
+.hint { max-width: none; margin-top: 0.375rem; font-size: 0.8125rem; color: var(--muted-foreground) }
 .picker { --gap: 0.375rem }
 .short-form { max-width: 30rem }
 

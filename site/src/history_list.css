@@ -6,7 +6,11 @@ select { width: 14rem }
   gap: 0.25rem 0.75rem;
   padding: 0.75rem 1.25rem;
 }
+.entry > :global(*) { margin: 0 }
 .deed { overflow-wrap: anywhere }
 .muted { font-size: 0.8125rem }
 .details { grid-column: 2 / -1 }
+
+/* An entry is always about one paragraph, so the comparison needn't count them. */
+.entry :global(.prose-toolbar) { display: none }
 details p { margin-top: 0.5rem }

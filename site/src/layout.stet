@@ -38,6 +38,9 @@ pub view Shell(children: view()) in Layout {
         <a href="/" aria-current={if router.segments().is_empty() { "page" }}>
           <Icon name={icons.inbox}/>"Your desk"
         </a>
+        <a href="/new" aria-current={if router.segments() == ["new"] { "page" }}>
+          <Icon name={icons.pen_line}/>"Write"
+        </a>
         if @is_staff {
           <a href="/people" aria-current={if router.segments() == ["people"] { "page" }}>
             <Icon name={icons.users}/>"People"

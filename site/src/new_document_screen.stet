@@ -34,7 +34,7 @@ view NewDocumentScreen() at "/new" in Shell {
     <div>
       <ReviewerPicker label="Reviewers" chosen={edit @reviewers}/>
       <p class="hint">
-        "They don't need an account yet. With no reviewers, it stays your private draft."
+        "Send them its link afterward. They don't need an account yet. With no reviewers, it stays your private draft."
       </p>
     </div>
     <footer>

@@ -17,7 +17,7 @@ pub view Objections(id: Str, paragraph: ShownParagraph, may_reply: Bool) {
         <span>
           if is_current { "objected" } else { "objected to earlier wording" }
         </span>
-        <RelativeTime class="end" at={objection.at} is_past={true}/>
+        <RelativeTime at={objection.at} is_past={true}/>
       </div>
       <p class="comment">{objection.comment}</p>
       if objection.reply is some(reply) {

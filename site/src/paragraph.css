@@ -10,6 +10,7 @@
 .paragraph.is-approved { border-inline-start-color: transparent }
 .badge { font-family: var(--font-sans) }
 .stack { --gap: 0.75rem }
+.wording { margin: 0 }
 .numeral { font: 600 1rem/1.8rem var(--font-prose); color: var(--muted-foreground) }
 
 .stances {
