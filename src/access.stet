@@ -65,13 +65,23 @@ pub fn reviewable(db: State, user: User, id: Str) -> Document {
 const events_per_page = 100
 
 // One page of a document's events, newest first, each with its place in the history.
-pub fn events(db: State, user: User, id: Str, paragraph_id: Int?, cursor: Str) -> store.Page<(Int, Event)> {
+pub fn events(
+  db: State,
+  user: User,
+  id: Str,
+  paragraph_id: Int?,
+  cursor: Str,
+) -> store.Page<(Int, Event)> {
   claim before private_rows.read_as(owner) { readable(id: owner) returned _ }
 
   _ = readable(db, user, id)
   reader = private_rows.read_as(id)
   db.history.all().under(id).reversed().page(cursor, events_per_page, (key, stored) => {
     event = try stored.read(reader)
-    if paragraph_id is none or event.paragraph_id == paragraph_id { some((key.1, copy event)) } else { none }
+    if paragraph_id is none or event.paragraph_id == paragraph_id {
+      some((key.1, copy event))
+    } else {
+      none
+    }
   })
 }

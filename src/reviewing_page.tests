@@ -1,7 +1,9 @@
 // A reviewer's scenes, through the page.
-import test_tabs { css }
+import test_tabs { css, open_tab }
 import server/scenarios { wait }
+import ./account { join_by_form }
 import ./main { play }
+import ./reviewers
 import ./team { new_team }
 
 with scenarios, test_tabs
@@ -129,5 +131,42 @@ test "the author's reply reaches the reviewer who objected" {
     ann.click("Send reply")
     wait(3s)
     expect bo.texts(css("#p2 .comment")) == ["Too low.", "The author replied: Finance set it."]
+  })
+}
+
+test "a reviewer can object straight after approving everything" {
+  play(() => {
+    team = new_team()
+    tab = team.open(team.bo)
+    tab.click("Approve paragraph 3")
+    tab.click("Approve the 2 that are left")
+    tab.click("Approve them")
+    tab.click("Object to paragraph 1")
+    tab.type("What has to change?", "I was too quick.")
+    tab.click("Send objection")
+    expect team.standings(team.bo) == [:objected, :approved, :approved]
+  })
+}
+
+test "a comment is kept if the wording changes while it's being typed" {
+  play(() => {
+    team = new_team()
+    tab = team.open(team.bo)
+    tab.click("Object to paragraph 2")
+    tab.type("What has to change?", "Too low.")
+    team.rewrite(2, "Spend $90.")
+    wait(3s)
+    tab.click("Send objection")
+    expect team.standings(team.bo)[1] is :unread and tab.value("What has to change?") == "Too low."
+  })
+}
+
+test "a newcomer follows the author's link, joins, and lands on their list" {
+  play(() => {
+    team = new_team()
+    team.ann.send(Server.reviewers.add(team.id, ["di@example.com"]))
+    tab = open_tab("/documents/{team.id}")
+    join_by_form(tab, "di")
+    expect tab.is_visible("To read (3)")
   })
 }

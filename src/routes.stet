@@ -18,7 +18,7 @@ import ./verdicts
 // To keep one user from filling the server, add `calls_per_tenant` (`stet doc OVERLOAD`).
 pub fn config() -> http.Config {
   http.Config {
-    max_body: 5_000_000,  // The longest document fits, in any script.
+    max_body: 5_000_000,    // The longest document fits, in any script.
     logged_params: ["id"],  // The log shows each mutation's id, so it mustn't be a secret.
   }
 }

@@ -82,3 +82,12 @@ test "the author inserts, adds, removes and restores paragraphs" {
     expect tab.texts(css("#p1 .wording")) == ["Go by train."] and tab.is_visible("Bo approved")
   })
 }
+
+test "an address that's typed in full isn't swapped for a colleague's that contains it" {
+  play(() => {
+    tab = new_team().bo.open_tab("/new")
+    tab.type("Reviewers", "n@example.com")
+    tab.press("enter")
+    expect tab.has_text(css(".chip"), "n@example.com") and not tab.has_text(css(".chip"), "ann@")
+  })
+}

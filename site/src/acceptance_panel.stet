@@ -25,8 +25,15 @@ pub view AcceptancePanel(shown: Overview) {
       <p>"Only you can see this draft. Name its reviewers when it's ready."</p>
     } else {
       (settled, total) = (shown.paragraphs.count(it => not it.is_holding_up), shown.paragraphs.size)
-      <p><strong>"{settled} of {total.with_noun("paragraph", "paragraphs")}"</strong> " approved by everyone"</p>
-      <progress aria-label="Paragraphs that everyone has approved" value="{settled}" max="{total}"></progress>
+      <p>
+        <strong>"{settled} of {total.with_noun("paragraph", "paragraphs")}"</strong>
+        " approved by everyone"
+      </p>
+      <progress
+        aria-label="Paragraphs that everyone has approved"
+        value="{settled}"
+        max="{total}"
+      ></progress>
     }
   </div>
 }
@@ -40,7 +47,9 @@ view Ready(shown: Overview) {
     if not shown.is_author { " {shown.author.name} can now accept it." }
   </p>
   if shown.may_edit {
-    <button class="primary" on.click={await Server.acceptance.accept(shown.id, @decision.seen)}>"Accept document"</button>
+    <button class="primary" on.click={await Server.acceptance.accept(shown.id, @decision.seen)}>
+      "Accept document"
+    </button>
   }
 }
 

@@ -25,7 +25,12 @@ pub view DocumentMenu(shown: Overview) {
     skip if running
 
     detail = "Its verdicts and its history go too, for everyone. This can't be undone."
-    if await dialog.confirm("Delete this document?", detail: detail, accept: "Delete it", is_destructive: true) {
+    if await dialog.confirm(
+      "Delete this document?",
+      detail: detail,
+      accept: "Delete it",
+      is_destructive: true,
+    ) {
       await Server.acceptance.delete(shown.id, @decision.seen)
       router.replace("/")
     }
@@ -35,14 +40,21 @@ pub view DocumentMenu(shown: Overview) {
     skip if running
 
     detail = "The document can then be accepted without you, and you won't see it."
-    if await dialog.confirm("Leave this review?", detail: detail, accept: "Leave it", is_destructive: true) {
+    if await dialog.confirm(
+      "Leave this review?",
+      detail: detail,
+      accept: "Leave it",
+      is_destructive: true,
+    ) {
       await Server.reviewers.leave(shown.id)
       router.replace("/")
     }
   }
 
   <div class="row actions">
-    <button class="ghost" on.click={copy_link(shown.id)}><Icon name={icons.link}/>"Copy link"</button>
+    <button class="ghost" on.click={copy_link(shown.id)}>
+      <Icon name={icons.link}/>"Copy link"
+    </button>
     <menus.Menu class="ghost icon" aria-label="More for this document">
       view label() { <Icon name={icons.ellipsis}/> }
       <menus.MenuItem on.click={Window.print()}>"Print"</menus.MenuItem>
@@ -51,11 +63,17 @@ pub view DocumentMenu(shown: Overview) {
         <menus.MenuItem on.click={@is_reordering = true}>"Reorder paragraphs"</menus.MenuItem>
         <menus.MenuItem on.click={delete()}>"Delete the document"</menus.MenuItem>
       }
-      if shown.may_judge { <menus.MenuItem on.click={leave()}>"Leave the review"</menus.MenuItem> }
+      if shown.may_judge {
+        <menus.MenuItem on.click={leave()}>"Leave the review"</menus.MenuItem>
+      }
     </menus.Menu>
   </div>
-  if @is_renaming { <RenameDialog shown={shown} on.close={@is_renaming = false}/> }
-  if @is_reordering { <ReorderDialog shown={shown} on.close={@is_reordering = false}/> }
+  if @is_renaming {
+    <RenameDialog shown={shown} on.close={@is_renaming = false}/>
+  }
+  if @is_reordering {
+    <ReorderDialog shown={shown} on.close={@is_reordering = false}/>
+  }
 }
 
 // The link leaves out the tab that's open, so that each reviewer starts at their own list.
@@ -96,7 +114,9 @@ view ReorderDialog(shown: Overview, on.close) {
   <dialog.Dialog aria-label="Order of paragraphs" on.close={on.close()}>
     <div class="stack">
       <h2>"Order of paragraphs"</h2>
-      <p class="muted">"Drag a paragraph to move it. Its approvals go with it, and the history shows the move."</p>
+      <p class="muted">
+        "Drag a paragraph to move it. Its approvals go with it, and the history shows the move."
+      </p>
       <Sortable
         items={with_moves(shown.paragraphs, @unsaved)}
         id={it => it.id}
@@ -105,7 +125,9 @@ view ReorderDialog(shown: Overview, on.close) {
         on.move={Server.paragraphs.move(shown.id, value.id, value.before)}
       >
         view row(paragraph) {
-          <span class="excerpt" class.struck={paragraph.wording.is_struck}>{paragraph.wording.text.first_bytes(160)}</span>
+          <span class="excerpt" class.struck={paragraph.wording.is_struck}>
+            {paragraph.wording.text.first_bytes(160)}
+          </span>
         }
       </Sortable>
       <div class="row actions"><button class="primary" on.click={on.close()}>"Done"</button></div>

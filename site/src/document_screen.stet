@@ -34,7 +34,11 @@ view DocumentScreen(id: Text, edit show: Section? = none) at "/documents/{id}" i
       <h1>{@shown.title}</h1>
       <p class="row byline">
         <StageBadge stage={@shown.stage}/>
-        if @shown.is_author { "By you" } else { "By {@shown.author.name} ({@shown.author.address})" }
+        if @shown.is_author {
+          "By you"
+        } else {
+          "By {@shown.author.name} ({@shown.author.address})"
+        }
       </p>
     </hgroup>
     <DocumentMenu shown={@shown}/>
@@ -63,7 +67,13 @@ fn opening_section(shown: Overview) -> Section {
 }
 
 view SectionTabs(shown: Overview, section: Section, on.select: Section) {
-  <tabs.Tabs id="sections" aria-label="Sections" items={Section.all} selected={section} on.select={on.select(value)}>
+  <tabs.Tabs
+    id="sections"
+    aria-label="Sections"
+    items={Section.all}
+    selected={section}
+    on.select={on.select(value)}
+  >
     view label(tab) {
       match tab {
         :outstanding => "{if shown.is_author { "Outstanding" } else { "To read" }} ({outstanding(shown).size})"
@@ -79,7 +89,9 @@ view WholeDocument(shown: Overview) {
     for paragraph in shown.paragraphs { <ParagraphBlock shown={shown} paragraph={paragraph}/> }
     if shown.may_edit { <AddAtEnd id={shown.id}/> }
   </div>
-  if shown.may_judge { <ApproveRest id={shown.id} paragraphs={shown.paragraphs}/> }
+  if shown.may_judge {
+    <ApproveRest id={shown.id} paragraphs={shown.paragraphs}/>
+  }
 }
 
 // A paragraph that's settled stays until the person leaves this tab, so that they keep their place
@@ -114,5 +126,7 @@ view OutstandingParagraphs(shown: Overview) {
       </p>
     </div>
   }
-  if shown.may_judge { <ApproveRest id={shown.id} paragraphs={shown.paragraphs}/> }
+  if shown.may_judge {
+    <ApproveRest id={shown.id} paragraphs={shown.paragraphs}/>
+  }
 }

@@ -15,6 +15,7 @@ pub view DocumentTable(summaries: [Summary]) {
     status: stage_label(it.stage),
     summary: it,
   })
+
   live columns = [
     data_table.column("title", "Title", cell_class: "wrap"),
     data_table.column("author", "Author"),

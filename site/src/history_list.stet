@@ -23,11 +23,15 @@ pub view HistoryList(shown: Overview) {
     if found.entries.is_empty() {
       <p class="empty">"There's nothing here yet. The history begins when a reviewer is named."</p>
     } else {
-      <div class="paper">for entry in found.entries { <EntryRow entry={entry}/> }</div>
+      <div class="paper">
+        for entry in found.entries { <EntryRow entry={entry}/> }
+      </div>
     }
     <div class="row">
       if not @cursor.is_empty() { <button on.click={@cursor = ""}>"Newest"</button> }
-      if found.next is some(next) { <button class="end" on.click={@cursor = next}>"Older"</button> }
+      if found.next is some(next) {
+        <button class="end" on.click={@cursor = next}>"Older"</button>
+      }
     </div>
   }
 }
@@ -35,7 +39,9 @@ pub view HistoryList(shown: Overview) {
 view EntryRow(entry: Entry) {
   <article class="entry">
     <Avatar name={entry.by.name}/>
-    <p class="deed"><strong data-tip={entry.by.address}>{entry.by.name}</strong> " {describe(entry)}"</p>
+    <p class="deed">
+      <strong data-tip={entry.by.address}>{entry.by.name}</strong> " {describe(entry)}"
+    </p>
     <RelativeTime class="muted" at={entry.at} is_past={true}/>
     <Details action={entry.action}/>
   </article>
@@ -52,7 +58,8 @@ fn describe(entry: Entry) -> Text {
     :renamed(from, to) => "changed the title from “{from}” to “{to}”"
     :named(reviewer) => "named {reviewer} as a reviewer"
     :dropped(reviewer, 0) => "dropped {reviewer}"
-    :dropped(reviewer, count) => "dropped {reviewer}, who had {count.with_noun("open objection", "open objections")}"
+    :dropped(reviewer, count) =>
+      "dropped {reviewer}, who had {count.with_noun("open objection", "open objections")}"
     :left => "left the review"
     :accepted(_) => "accepted the document"
     :reopened => "reopened the document"
@@ -73,7 +80,11 @@ view Details(action: Action) {
     :added(text) | :deleted(text) => <p class="details wording">{text}</p>
     :judged(:objection(comment)) => <p class="details comment">{comment}</p>
     :replied(text) => <p class="details comment">{text}</p>
-    :reworded(from, to) => <diff_view.ProseRows class="details wording" rows={compare(from, to)} whole_text={true}/>
+    :reworded(from, to) => <diff_view.ProseRows
+      class="details wording"
+      rows={compare(from, to)}
+      whole_text={true}
+    />
     :accepted(paragraphs) => <AcceptedText paragraphs={paragraphs}/>
     else => {}
   }
@@ -83,7 +94,9 @@ view AcceptedText(paragraphs: [Wording]) {
   <details class="details">
     <summary>"The text that was accepted"</summary>
     for index, paragraph in paragraphs key index {
-      <p class="wording">"{index + 1}. " if paragraph.is_struck { <em>"Removed."</em> } else { {paragraph.text} }</p>
+      <p class="wording">
+        "{index + 1}. " if paragraph.is_struck { <em>"Removed."</em> } else { {paragraph.text} }
+      </p>
     }
   </details>
 }

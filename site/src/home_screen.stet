@@ -9,7 +9,8 @@ const errands_per_card = 4
 
 view HomeScreen() at "/" in Shell {
   live summaries = await Server.home.summaries()
-  live waiting = @summaries.filter(it => not it.errands.is_empty() or (it.is_author and it.stage is :ready))
+  live waiting =
+    @summaries.filter(it => not it.errands.is_empty() or (it.is_author and it.stage is :ready))
 
   <title>"Your desk"</title>
   <header>
@@ -20,14 +21,18 @@ view HomeScreen() at "/" in Shell {
     <div class="empty">
       <Icon name={icons.file_text}/>
       <h2>"No documents yet"</h2>
-      <p>"Write a policy or a proposal, and name its reviewers. If someone names you, their document appears here."</p>
+      <p>
+        "Write a policy or a proposal, and name its reviewers. If someone names you, their document appears here."
+      </p>
     </div>
   } else {
     <h2>"Waiting for you"</h2>
     if @waiting.is_empty() {
       <p class="row muted"><StandingIcon standing={:approved}/>"Nothing. You're up to date."</p>
     } else {
-      <div class="cards">for summary in @waiting { <WaitingCard summary={summary}/> }</div>
+      <div class="cards">
+        for summary in @waiting { <WaitingCard summary={summary}/> }
+      </div>
     }
     <section>
       <h2>"All your documents"</h2>
@@ -40,7 +45,9 @@ view WaitingCard(summary: Summary) {
   <article class="card stack">
     <hgroup>
       <h3>{summary.title}</h3>
-      <p>if summary.is_author { "By you" } else { "By {summary.author}" }</p>
+      <p>
+        if summary.is_author { "By you" } else { "By {summary.author}" }
+      </p>
     </hgroup>
     for errand in summary.errands[..min(errands_per_card, summary.errands.size)] {
       <div class="errand">
@@ -52,9 +59,14 @@ view WaitingCard(summary: Summary) {
     if summary.errands.size > errands_per_card {
       <p class="muted">"And {summary.errands.size - errands_per_card} more."</p>
     } else if summary.errands.is_empty() {
-      <p class="errand"><StandingIcon standing={:approved}/>"Everyone has approved every paragraph."</p>
+      <p class="errand">
+        <StandingIcon standing={:approved}/>"Everyone has approved every paragraph."
+      </p>
     }
-    <a class="button" href="/documents/{summary.id}?show={if summary.errands.is_empty() { "whole" } else { "outstanding" }}">
+    <a
+      class="button"
+      href="/documents/{summary.id}?show={if summary.errands.is_empty() { "whole" } else { "outstanding" }}"
+    >
       {next_step(summary)}
       <Icon name={icons.arrow_right}/>
     </a>

@@ -5,7 +5,11 @@ import ./labels { StandingIcon, reason_to_read }
 import ./paragraph { highlight }
 
 pub fn outstanding(shown: Overview) -> List<ShownParagraph> {
-  shown.paragraphs.filter(it => if it.own is some(own) { own.standing.needs_reading() } else { it.is_holding_up })
+  shown.paragraphs.filter(it => if it.own is some(own) {
+    own.standing.needs_reading()
+  } else {
+    it.is_holding_up
+  })
 }
 
 // `on.pick` is given a paragraph's id.
@@ -14,11 +18,19 @@ pub view OutstandingPanel(shown: Overview, on.pick: Int) {
 
   if not @paragraphs.is_empty() {
     <section class="panel outstanding">
-      <h2>if shown.is_author { "Holding up acceptance" } else { "Your reading list" }</h2>
+      <h2>
+        if shown.is_author { "Holding up acceptance" } else { "Your reading list" }
+      </h2>
       for paragraph in @paragraphs {
-        <button class="plain" aria-label="Go to paragraph {paragraph.number}" on.click={on.pick(paragraph.id)}>
+        <button
+          class="plain"
+          aria-label="Go to paragraph {paragraph.number}"
+          on.click={on.pick(paragraph.id)}
+        >
           <StandingIcon standing={highlight(paragraph)}/>
-          <span class="excerpt">"{paragraph.number}. {paragraph.wording.text.first_bytes(80)}"</span>
+          <span class="excerpt">
+            "{paragraph.number}. {paragraph.wording.text.first_bytes(80)}"
+          </span>
           <small>{reason(paragraph)}</small>
         </button>
       }
@@ -27,7 +39,9 @@ pub view OutstandingPanel(shown: Overview, on.pick: Int) {
 }
 
 fn reason(paragraph: ShownParagraph) -> Text {
-  if paragraph.own is some(own) { return reason_to_read(own.standing, paragraph.wording.is_struck) }
+  if paragraph.own is some(own) {
+    return reason_to_read(own.standing, paragraph.wording.is_struck)
+  }
 
   var parts = List<Text>()
   for standing in [Standing.objected, :answered, :changed, :unread] {

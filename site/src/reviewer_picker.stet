@@ -1,4 +1,5 @@
 // A field for reviewers' addresses, which suggests the people from the user's other documents.
+import email { Email }
 import text_search
 import widgets/combobox
 import ../../src/reviewers
@@ -17,7 +18,7 @@ pub view ReviewerPicker(
         value: it.address,
         label: if it.name == it.address { it.address } else { "{it.name} ({it.address})" },
       })
-      .filter(it => text_search.contains(it.label, @search))
+      .filter(it => matches(it, @search))
   })
 
   <div class="stack picker">
@@ -34,4 +35,11 @@ pub view ReviewerPicker(
       on.change={@chosen = value}
     />
   </div>
+}
+
+// Enter picks the first suggestion. So once a whole address has been typed, no other is offered, or
+// a document that's meant for ann@example.com could go to joann@example.com.
+fn matches(option: combobox.Option, search: Str) -> Bool {
+  if Email.read(search.trim()) is some(address) { return option.value == "{address}" }
+  text_search.contains(option.label, search)
 }

@@ -20,12 +20,16 @@ pub view ReviewersPanel(shown: Overview) {
         <Icon name={icons.user_plus}/>"Name reviewers"
       </button>
     }
-    if @is_adding { <AddReviewers shown={shown} on.close={@is_adding = false}/> }
+    if @is_adding {
+      <AddReviewers shown={shown} on.close={@is_adding = false}/>
+    }
   </section>
 }
 
 fn standings_of(shown: Overview, reviewer: Participant) -> List<Standing> {
-  shown.paragraphs.filter_map(paragraph => paragraph.stances.first_where(it => it.reviewer == reviewer)?.standing)
+  shown.paragraphs.filter_map(
+    paragraph => paragraph.stances.first_where(it => it.reviewer == reviewer)?.standing
+  )
 }
 
 view ReviewerRow(shown: Overview, reviewer: Participant) {
@@ -35,7 +39,12 @@ view ReviewerRow(shown: Overview, reviewer: Participant) {
     skip if running
 
     detail = "Their approval will no longer be needed, and they won't see the document. The history will show that you dropped them."
-    if await dialog.confirm("Drop {reviewer.name}?", detail: detail, accept: "Drop them", is_destructive: true) {
+    if await dialog.confirm(
+      "Drop {reviewer.name}?",
+      detail: detail,
+      accept: "Drop them",
+      is_destructive: true,
+    ) {
       await Server.reviewers.drop(shown.id, reviewer.address)
     }
   }
@@ -48,13 +57,21 @@ view ReviewerRow(shown: Overview, reviewer: Participant) {
     </div>
     <small class="tally">"{@standings.count(it => it is :approved)} of {@standings.size}"</small>
     if shown.may_edit {
-      <button class="ghost icon small" aria-label="Drop {reviewer.name}" data-tip="Drop this reviewer" on.click={drop()}>
+      <button
+        class="ghost icon small"
+        aria-label="Drop {reviewer.name}"
+        data-tip="Drop this reviewer"
+        on.click={drop()}
+      >
         <Icon name={icons.x}/>
       </button>
     }
     <div class="strip" class.dense={@standings.size > 40} aria-hidden="true">
       for index, standing in @standings key index {
-        <span class="is-{standing.name}" data-tip="Paragraph {index + 1}: {standing_label(standing)}"></span>
+        <span
+          class="is-{standing.name}"
+          data-tip="Paragraph {index + 1}: {standing_label(standing)}"
+        ></span>
       }
     </div>
   </div>
@@ -70,8 +87,14 @@ view AddReviewers(shown: Overview, on.close) {
         on.close()
       }
     >
-      <ReviewerPicker label="Who should review it?" chosen={edit @chosen} already_named={shown.reviewers.map(it => it.address)}/>
-      <p class="muted">"Each has to approve every paragraph. Send them this page's link, and they can sign in or join with that address."</p>
+      <ReviewerPicker
+        label="Who should review it?"
+        chosen={edit @chosen}
+        already_named={shown.reviewers.map(it => it.address)}
+      />
+      <p class="muted">
+        "Each has to approve every paragraph. Send them this page's link, and they can sign in or join with that address."
+      </p>
       <footer>
         <button type="button" on.click={on.close()}>"Cancel"</button>
         <button class="primary">"Name them"</button>
