@@ -72,7 +72,8 @@ pub fn events(
   paragraph_id: Int?,
   cursor: Str,
 ) -> store.Page<(Int, Event)> {
-  claim before private_rows.read_as(owner) { readable(id: owner) returned _ }
+  claim if succeeds { readable(user: user, id: id) returned _ }
+  claim before private_rows.read_as(owner) { owner == id }
 
   _ = readable(db, user, id)
   reader = private_rows.read_as(id)

@@ -81,6 +81,7 @@ view AddReviewers(shown: Overview, on.close) {
   var chosen: List<combobox.Option> = []
 
   <dialog.Dialog aria-label="Name reviewers" on.close={on.close()}>
+    // allow(unchecked-edit): This form starts empty, and only adds reviewers.
     <form
       on.submit={
         await Server.reviewers.add(shown.id, form)
