@@ -36,7 +36,8 @@ The brief is silent on these. Each says what the app does today.
 - A document is accepted only when every named reviewer has approved the current wording of every
   paragraph. It needs at least one reviewer, and one paragraph that isn't struck out.
 - An accepted document can't be changed or deleted until its author reopens it.
-- Every change to a document is recorded in its history, which is never rewritten.
+- From when its first reviewer is named, every change to a document is recorded in its history,
+  which is never rewritten. What a draft said before that is never shown.
 
 ## Other rules that a user would notice
 - A reviewer's list has each paragraph that they haven't judged, that has changed since they last
