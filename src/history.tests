@@ -82,3 +82,13 @@ test "a long history goes on where its first page ends" {
     expect tab.count(css(".entry")) == 3 and tab.texts(css(".entry .comment")) == ["No 1"]
   })
 }
+
+test "a rewrite's entry shows the words that went and those that came" {
+  play(() => {
+    team = new_team()
+    team.rewrite(1, "Go by bus.")
+    tab = team.open(team.bo)
+    tab.click("History")
+    expect tab.texts(css(".entry del")) == ["train"] and tab.texts(css(".entry ins")) == ["bus"]
+  })
+}

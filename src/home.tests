@@ -49,3 +49,16 @@ test "a document that's ready waits for its author alone, until it's accepted" {
     expect ann.is_visible("Nothing. You're up to date.") and ann.is_visible("Accepted")
   })
 }
+
+test "a reply or a removal moves an objection from the author's desk to the reviewer's" {
+  play(() => {
+    team = new_team()
+    team.object(team.bo, 1, "Too slow.")
+    team.object(team.bo, 2, "Too low.")
+    team.ann.send(team.reply_to_bo(1, "You can work on it."))
+    team.remove(2)
+    expect team.ann.open_tab("/").is_visible("Nothing. You're up to date.")
+    expect team.bo.open_tab("/").texts(css(".errand small"))
+      == ["The author replied", "The author wants to remove it", "New to you"]
+  })
+}

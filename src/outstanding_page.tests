@@ -65,3 +65,17 @@ test "a reviewer finishes their list, and a later rewrite comes back to it" {
     expect tab.texts(css(".outstanding .excerpt")) == ["2. Go by bus."]
   })
 }
+
+test "an objection marks its paragraph for the author, until they rewrite it" {
+  play(() => {
+    team = new_team()
+    team.object(team.bo, 2, "Too low.")
+    tab = team.open(team.ann)
+    expect tab.texts(css(".paragraph.is-objected .numeral")) == ["2"] and tab.is_visible("objected")
+
+    team.rewrite(2, "Spend $90.")
+    wait(3s)
+    expect tab.texts(css(".paragraph.is-changed .numeral")) == ["2"]
+    expect tab.is_visible("objected to earlier wording") and not tab.is_visible("Reply to Bo")
+  })
+}
