@@ -1,11 +1,27 @@
 // Plays random reviews against the server, and compares it with a plain log of who said what.
-import calls { Seen }
+import calls { Edit, Seen }
+import random
+import server/backend { Tx, User, fake_user }
+import server/saved_state
 import server/scenarios { TestClient }
 import ../share/review { Standing }
-import ../share/wording { ParagraphText }
+import ../share/wording { Comment, ParagraphText, Title, Wording }
+import ./acceptance
+import ./access
+import ./document { Paragraph }
+import ./documents
+import ./history
+import ./home
 import ./main { play }
+import ./overview { Objection }
+import ./paragraphs
+import ./plain_review { PlainReview, Request, author, name_for }
+import ./reviewers
+import ./state { Profile, State, UserName }
 import ./team { Team, new_team }
 import ./verdicts
+
+// ## Verdicts and rewrites, sent to the running server
 
 type Reviewer = Int where 0 <= it <= 1
 type Place = Int where 0 <= it <= 2
@@ -74,4 +90,151 @@ fn is_taken(team: Team, person: TestClient, said: Said) -> Bool {
   status = person.post_call(call).status()
   expect status == 200 or status == 400
   status == 200
+}
+
+// ## Every kind of step, with the exports called directly so that reviews can be long
+
+test "whatever is done to a document, everyone is shown what the plain review shows" (seed: u32) {
+  set_time_limit(5m)
+  _ = play_review(seed, 80)
+}
+
+// Otherwise the test above could go on passing while its draws were all refused.
+test "a long random review makes every kind of change" {
+  set_time_limit(5m)
+  done = play_review(1, 1_000).events.map(it => it.action)
+  expect done.any(it => it is :judged(:approval)) and done.any(it => it is :judged(:objection(_)))
+  expect done.any(it => it is :replied(_)) and done.any(it => it is :renamed(_, _))
+  expect done.any(it => it is :added(_)) and done.any(it => it is :deleted(_))
+  expect done.any(it => it is :moved(_, _))
+  for struck in [(false, false), (false, true), (true, false)] {
+    expect done.any(it => it is :reworded(from, to) and (from.is_struck, to.is_struck) == struck)
+  }
+
+  expect done.any(it => it is :dropped(_, 1..)) and done.has(:left)
+  expect done.any(it => it is :accepted(_)) and done.has(:reopened)
+}
+
+// Here an account's id is the same as its address.
+const everyone: List<Text> = [author, "bo@example.com", "cy@example.com", "di@example.com"]
+
+fn play_review(seed: u32, step_count: Int) -> PlainReview {
+  var db = State {}, tx = saved_state.fake_tx(author, Moment.epoch())
+  for person in everyone {
+    db.profiles.insert(person, Profile(UserName.of(name_for(person)) else never, person))
+  }
+
+  id = documents.create(fake_user(author), edit db, edit tx, "Travel", "Yes.\n\nYes.")
+  twins = [1, 2].map(it => Paragraph { id: it, wording: Wording { text: "Yes." } })
+  var model = PlainReview { title: "Travel", paragraphs: twins, last_id: 2 }
+  var old_screen = copy model, rng = random.new(seed)
+
+  for step in 1..=step_count {
+    if rng.below(8) == 0 { old_screen = model }
+    (by, request) = draw_request(edit rng, if rng.below(4) == 0 { old_screen } else { model })
+    now = Moment.epoch() + 1m * step
+    expected = some(model.after(by, now, request)) catch _ { none }
+    was_taken = transact(edit db, by, now, id, request)
+    expect (by, request, was_taken) == (by, request, expected is not none)
+
+    model = expected else model
+    for person in everyone { compare_screens(db, model, id, person) }
+  }
+
+  model
+}
+
+fn compare_screens(db: State, model: PlainReview, id: Text, person: Text) {
+  user = fake_user(person)
+  if person == author or model.reviewers.has(person) {
+    expect overview.show(user, db, id) == model.overview(id, person)
+    expect home.summaries(user, db) == [model.summary(id, person)]
+    events = model.history()
+    expect access.events(db, user, id, none, "").items.map(it => it.1)
+      == events[..min(events.size, 100)]
+  } else {
+    expect overview.show(user, db, id) fails calls.CallError { kind: :not_found, .. }
+    expect history.page(user, db, id, none, "") fails calls.CallError { kind: :not_found, .. }
+    expect home.summaries(user, db).is_empty() and reviewers.colleagues(user, db).is_empty()
+  }
+}
+
+fn pick<T: Copy + Owned>(edit rng: random.Rng, choices: [T]) -> T {
+  choices[rng.below(choices.size)]
+}
+
+// With so few texts, paragraphs often match each other, and often go back to earlier words.
+const sentences: List<ParagraphText> = ["Yes.", "No.", "Maybe."]
+const comments: List<Comment> = ["Why?", "Why not?"]
+const titles: List<Title> = ["Travel", "Trips"]
+
+// Returns who sends what from this screen. Now and then it's someone who has no right to.
+fn draw_request(edit rng: random.Rng, screen: PlainReview) -> (Text, Request) {
+  anyone = pick(edit rng, everyone)
+  is_intruding = rng.below(10) == 0
+  reviewer = if is_intruding or screen.reviewers.is_empty() {
+    copy anyone
+  } else {
+    pick(edit rng, screen.reviewers)
+  }
+
+  writer = if is_intruding { pick(edit rng, everyone) } else { author }
+  paragraph = pick(edit rng, screen.paragraphs)
+  before = if rng.below(3) == 0 { none } else { some(pick(edit rng, screen.paragraphs).id) }
+  objection = screen.objection(reviewer, paragraph.id)
+    else Objection { comment: "Why?", at: Moment.epoch(), reply: none }
+
+  if screen.accepted_at is some(at) and rng.below(3) == 0 { return (writer, :reopen(at)) }
+  match rng.below(24) {
+    0..=1 => (reviewer, :approve(screen.reading(reviewer, paragraph)))
+    2..=4 => (reviewer, :object(screen.reading(reviewer, paragraph), pick(edit rng, comments)))
+    5..=7 => (reviewer, :approve_all(screen.paragraphs.map(it => screen.reading(reviewer, it))))
+    8 => (reviewer, :leave)
+    9..=11 => (writer, :reply(paragraph.id, reviewer, objection, pick(edit rng, comments)))
+    12 if screen.paragraphs.size < 6 => (writer, :add(before, pick(edit rng, sentences)))
+    12..=13 => (writer, :rewrite(paragraph.id, paragraph.wording.text, pick(edit rng, sentences)))
+    14 => (writer, :remove(paragraph.id, paragraph.wording))
+    15 => (writer, :restore(paragraph.id, paragraph.wording))
+    16 => (writer, :move(paragraph.id, before))
+    17..=18 => (writer, :name(List.filled_by(rng.below(3), _ => pick(edit rng, everyone))))
+    19 => (writer, :drop(anyone))
+    20 => (writer, :rename(screen.title, pick(edit rng, titles)))
+    21..=22 => (writer, :accept(screen.edition()))
+    else => (writer, :reopen(screen.accepted_at else Moment.epoch()))
+  }
+}
+
+// Does what the store would: keeps nothing of a call that's refused, and runs the rules on the
+// rest.
+fn transact(edit db: State, by: Str, now: Moment, id: Text, request: Request) -> Bool {
+  var after = copy db, tx = saved_state.fake_tx(by, now)
+  send(fake_user(by), edit after, edit tx, id, request) catch _ { return false }
+  saved_state.run_rules(db, after, edit tx)
+  expect tx.broken_rule is none
+  db = after
+  true
+}
+
+fn send(user: User, edit db: State, edit tx: Tx, id: Text, request: Request) {
+  match request {
+    :approve(seen) => verdicts.approve(user, edit db, edit tx, id, Seen.of(seen))
+    :object(seen, comment) => verdicts.object(user, edit db, edit tx, id, Seen.of(seen), comment)
+    :approve_all(seen) => verdicts.approve_all(user, edit db, edit tx, id, Seen.of(seen))
+    :leave => reviewers.leave(user, edit db, edit tx, id)
+    :reply(on, reviewer, seen, text) => {
+      verdicts.reply(user, edit db, edit tx, id, on, reviewer, Seen.of(seen), text)
+    }
+    :add(before, text) => paragraphs.add(user, edit db, edit tx, id, before, text)
+    :rewrite(on, seen, text) => {
+      _ = paragraphs.rewrite(user, edit db, edit tx, id, on, Edit.of(seen, text))
+    }
+    :remove(on, seen) => paragraphs.remove(user, edit db, edit tx, id, on, Seen.of(seen))
+    :restore(on, seen) => paragraphs.restore(user, edit db, edit tx, id, on, Seen.of(seen))
+    :move(on, before) => paragraphs.move(user, edit db, edit tx, id, on, before)
+    :name(addresses) => reviewers.add(user, edit db, edit tx, id, addresses)
+    :drop(reviewer) => reviewers.drop(user, edit db, edit tx, id, reviewer)
+    :rename(seen, title) => _ = documents.rename(user, edit db, edit tx, id, Edit.of(seen, title))
+    :accept(seen) => acceptance.accept(user, edit db, edit tx, id, Seen.of(seen))
+    :reopen(seen) => acceptance.reopen(user, edit db, edit tx, id, Seen.of(seen))
+  }
 }

@@ -1,0 +1,306 @@
+// A slow, plain version of one document's review, written from SPEC.md and NOTES.md. It keeps a log
+// of all that was said, and shares only types with the server. model.tests compares the two.
+import ../share/events { Action }
+import ../share/review { Opinion, Stage, Standing }
+import ../share/wording { Comment, ParagraphText, Title, Wording }
+import ./acceptance { Edition }
+import ./document { Paragraph }
+import ./home { Errand, Summary }
+import ./overview { Objection, Overview, OwnReview, Participant, ShownParagraph, Stance }
+import ./state { Event }
+import ./verdicts { Reading }
+
+pub const author: Text = "ann@example.com"
+
+pub type Request =
+  | approve(Reading)
+  | object(Reading, Comment)
+  | approve_all(List<Reading>)
+  | leave
+  | reply(paragraph_id: Int, reviewer: Text, seen: Objection, text: Comment)
+  | add(before: Int?, text: ParagraphText)
+  | rewrite(paragraph_id: Int, seen: ParagraphText, text: ParagraphText)
+  | remove(paragraph_id: Int, seen: Wording)
+  | restore(paragraph_id: Int, seen: Wording)
+  | move(paragraph_id: Int, before: Int?)
+  | name(List<Text>)
+  | drop(Text)
+  | rename(seen: Title, title: Title)
+  | accept(Edition)
+  | reopen(Moment)
+
+data Said { by: Text, on: Paragraph, opinion: Opinion, at: Moment, reply: Text? = none }
+
+pub data PlainReview {
+  title: Title,
+  paragraphs: List<Paragraph>,
+  last_id: Int,
+  reviewers: List<Text> = [],
+  accepted_at: Moment? = none,
+  log: List<Said> = [],
+  events: List<Event> = [],  // This has the draft's too.
+}
+
+pub data Refused {}
+
+fn insist(is_allowed: Bool) {
+  if not is_allowed { fail Refused {} }
+}
+
+// ## What people do
+
+pub fn PlainReview.after(self, by: Text, at: Moment, request: Request) -> PlainReview {
+  is_reviewing = request is :approve(_) | :object(_, _) | :approve_all(_) | :leave
+  insist(if is_reviewing { @reviewers.has(by) } else { by == author })
+  insist(@accepted_at is none or request is :reopen(_))
+
+  var next = copy self
+  for (action, paragraph_id) in next.carry_out(by, at, request) {
+    next.events.push(Event { by, at, action, paragraph_id })
+  }
+
+  next
+}
+
+// Returns what was done, and to which paragraphs.
+fn PlainReview.carry_out(
+  edit self,
+  by: Text,
+  at: Moment,
+  request: Request,
+) -> List<(Action, Int?)> {
+  match request {
+    :approve(seen) => @judge(by, at, [seen], :approval)
+    :object(seen, comment) => @judge(by, at, [seen], :objection(comment))
+    :approve_all(seen) => @judge(by, at, seen, :approval)
+    :leave => {
+      @reviewers.retain(it => it != by)
+      [(:left, none)]
+    }
+    :reply(id, reviewer, seen, text) => {
+      insist(@reviewers.has(reviewer) and @objects(reviewer, @paragraphs[@place(id)]))
+      insist(@objection(reviewer, id) == seen)
+      last = @log.find_last_where(it => it.by == reviewer and it.on.id == id) else never
+      @log[last].reply = text
+      [(:replied(text), id)]
+    }
+    :add(before, text) => {
+      @insert(Paragraph { id: @last_id + 1, wording: Wording { text } }, before)
+      @last_id += 1
+      [(:added(text), @last_id)]
+    }
+    :rewrite(id, seen, text) => {
+      insist(@wording(id) == Wording { text: seen })
+      @reword(id, Wording { text })
+    }
+    :remove(id, seen) => {
+      insist(@wording(id) == seen)
+      insist(@paragraphs.any(it => it.id != id and not it.wording.is_struck))
+      if @log.any(it => it.on.id == id) { return @reword(id, Wording { ..seen, is_struck: true }) }
+      @paragraphs.retain(it => it.id != id)
+      [(:deleted(seen.text), id)]
+    }
+    :restore(id, seen) => {
+      insist(@wording(id) == seen)
+      @reword(id, Wording { text: seen.text })
+    }
+    :move(id, before) => {
+      from = @place(id)
+      if before != id {
+        moved = @paragraphs.remove(from)
+        @insert(moved, before)
+      }
+
+      if @place(id) == from { [] } else { [(:moved(from + 1, @place(id) + 1), id)] }
+    }
+    :name(addresses) => {
+      insist(not addresses.has(author))
+      var done = List<(Action, Int?)>()
+      for address in addresses {
+        if @reviewers.has(address) { continue }
+        @reviewers.push(address)
+        done.push((:named(address), none))
+      }
+
+      done
+    }
+    :drop(reviewer) => {
+      if not @reviewers.has(reviewer) { return [] }
+      @reviewers.retain(it => it != reviewer)
+      [(:dropped(reviewer, @paragraphs.count(it => @objects(reviewer, it))), none)]
+    }
+    :rename(seen, title) => {
+      insist(@title == seen)
+      @title = title
+      if title == seen { [] } else { [(:renamed(seen, title), none)] }
+    }
+    :accept(seen) => {
+      insist(@edition() == seen and @stage() is :ready)
+      @accepted_at = at
+      [(:accepted(seen.wordings), none)]
+    }
+    :reopen(seen) => {
+      if @accepted_at is none { return [] }
+      insist(@accepted_at == seen)
+      @accepted_at = none
+      [(:reopened, none)]
+    }
+  }
+}
+
+fn PlainReview.judge(
+  edit self,
+  by: Text,
+  at: Moment,
+  readings: [Reading],
+  opinion: Opinion,
+) -> List<(Action, Int?)> {
+  for seen in readings {
+    on = Paragraph { id: seen.paragraph_id, wording: seen.wording }
+    insist(@paragraphs.has(on) and seen == @reading(by, on))
+    @log.push(Said { by, on, opinion, at })
+  }
+
+  readings.map(it => (Action.judged(opinion), some(it.paragraph_id)))
+}
+
+fn PlainReview.reword(edit self, id: Int, wording: Wording) -> List<(Action, Int?)> {
+  was = @wording(id)
+  @paragraphs[@place(id)].wording = wording
+  if was == wording { [] } else { [(:reworded(was, wording), id)] }
+}
+
+fn PlainReview.insert(edit self, paragraph: Paragraph, before: Int?) {
+  place = if before is some(id) { @place(id) } else { @paragraphs.size }
+  @paragraphs.insert(place, paragraph)
+}
+
+fn PlainReview.place(self, id: Int) -> Int {
+  @paragraphs.find_where(it => it.id == id) else fail Refused {}
+}
+
+fn PlainReview.wording(self, id: Int) -> Wording { @paragraphs[@place(id)].wording }
+
+// ## What people are shown
+
+fn PlainReview.last_said(self, reviewer: Str, id: Int) -> Said? {
+  @log.last_where(it => it.by == reviewer and it.on.id == id)
+}
+
+fn PlainReview.standing(self, reviewer: Str, paragraph: Paragraph) -> Standing {
+  last = @last_said(reviewer, paragraph.id) else return :unread
+  match last.opinion {
+    _ if last.on != paragraph => :changed
+    :approval => :approved
+    :objection(_) => if last.reply is none { :objected } else { :answered }
+  }
+}
+
+fn PlainReview.objects(self, reviewer: Str, paragraph: Paragraph) -> Bool {
+  @standing(reviewer, paragraph) is :objected | :answered
+}
+
+fn PlainReview.lacks_approval(self, paragraph: Paragraph) -> Bool {
+  not @reviewers.all(it => @standing(it, paragraph) is :approved)
+}
+
+fn PlainReview.stage(self) -> Stage {
+  if @accepted_at is not none { return :accepted }
+  if @reviewers.is_empty() { return :draft }
+  if @paragraphs.any(it => @lacks_approval(it)) { :in_review } else { :ready }
+}
+
+pub fn name_for(address: Str) -> Text { address.cut('@').0.upper_ascii() }
+
+fn PlainReview.participant(self, address: Text) -> Participant {
+  is_known = address == author or @log.any(it => it.by == address)
+  Participant { address, name: if is_known { name_for(address) } else { address } }
+}
+
+pub fn PlainReview.objection(self, reviewer: Str, id: Int) -> Objection? {
+  last = try @last_said(reviewer, id)
+  :objection(comment) = last.opinion else return none
+  Objection { comment, at: last.at, reply: last.reply }
+}
+
+pub fn PlainReview.reading(self, reviewer: Str, paragraph: Paragraph) -> Reading {
+  verdict_count = @log.count(it => it.by == reviewer and it.on.id == paragraph.id)
+  Reading { paragraph_id: paragraph.id, wording: paragraph.wording, verdict_count }
+}
+
+pub fn PlainReview.edition(self) -> Edition {
+  Edition { title: @title, wordings: @paragraphs.map(it => it.wording), reviewers: @reviewers }
+}
+
+pub fn PlainReview.overview(self, id: Text, person: Str) -> Overview {
+  Overview {
+    id,
+    title: @title,
+    author: @participant(author),
+    is_author: person == author,
+    may_edit: person == author and @accepted_at is none,
+    may_judge: person != author and @accepted_at is none,
+    stage: @stage(),
+    accepted_at: @accepted_at,
+    reviewers: @reviewers.map(it => @participant(it)),
+    paragraphs: List.filled_by(@paragraphs.size, place => @shown_paragraph(person, place)),
+  }
+}
+
+fn PlainReview.shown_paragraph(self, person: Str, place: Int) -> ShownParagraph {
+  paragraph = @paragraphs[place]
+  last = @last_said(person, paragraph.id)
+  own = OwnReview {
+    standing: @standing(person, paragraph),
+    last_judged: last?.on.wording,
+    has_objected: @objection(person, paragraph.id) is not none,
+    verdict_count: @reading(person, paragraph).verdict_count,
+  }
+
+  ShownParagraph {
+    id: paragraph.id,
+    number: place + 1,
+    wording: paragraph.wording,
+    is_holding_up: @lacks_approval(paragraph),
+    has_been_judged: @log.any(it => it.on.id == paragraph.id),
+    stances: @reviewers.map(it => Stance {
+      reviewer: @participant(it),
+      standing: @standing(it, paragraph),
+      objection: @objection(it, paragraph.id),
+    }),
+    own: if person == author { none } else { own },
+  }
+}
+
+pub fn PlainReview.summary(self, id: Text, person: Str) -> Summary {
+  var errands = List<Errand>()
+  for place, paragraph in @paragraphs {
+    standing = if person == author { :objected } else { @standing(person, paragraph) }
+    is_waiting = if person == author {
+      @reviewers.any(it => @standing(it, paragraph) is :objected)
+    } else {
+      standing is not :approved and standing is not :objected
+    }
+
+    Wording { text, is_struck } = paragraph.wording
+    if is_waiting { errands.push(Errand { number: place + 1, excerpt: text, is_struck, standing }) }
+  }
+
+  unopposed = @paragraphs.count(it => not @lacks_approval(it))
+  Summary {
+    id,
+    title: @title,
+    author: name_for(author),
+    is_author: person == author,
+    stage: @stage(),
+    paragraph_count: @paragraphs.size,
+    settled_count: if @reviewers.is_empty() { 0 } else { unopposed },
+    errands,
+  }
+}
+
+// Newest first, back to when the first reviewer was named.
+pub fn PlainReview.history(self) -> List<Event> {
+  first = @events.find_where(it => it.action is :named(_)) else return []
+  @events[first..].reversed()
+}
