@@ -46,6 +46,22 @@ pub fn Document.find_paragraph(self, paragraph_id: Int) -> Size {
   @position_of(paragraph_id) else fail calls.invalid("That paragraph has been deleted.")
 }
 
+// Verdicts go by a paragraph's id. So two paragraphs with one id would share their approvals, and a
+// new one would inherit any verdict that its id already had.
+pub fn Document.has_sound_ids(self) -> Bool {
+  claim result
+    == (@paragraphs.all_distinct(it => it.id)
+      and (every paragraph in @paragraphs { paragraph.id < @next_paragraph_id })
+      and every key, _ in @verdicts { key.0 < @next_paragraph_id })
+
+  for position, paragraph in @paragraphs {
+    if @paragraphs[..position].any(it => it.id == paragraph.id) { return false }
+  }
+
+  @paragraphs.all(it => it.id < @next_paragraph_id)
+    and @verdicts.all((key, _) => key.0 < @next_paragraph_id)
+}
+
 pub fn Document.has_been_judged(self, paragraph_id: Int) -> Bool {
   @verdicts.any((key, _) => key.0 == paragraph_id)
 }

@@ -34,6 +34,10 @@ export mutation create(
 }
 
 fn read_paragraphs(text: Str) -> List<Paragraph> {
+  claim if succeeds {
+    every place in 0..result.size { result[place].id == place + 1 }
+  }
+
   parts = split_paragraphs(text)
   if not (1 <= parts.size <= max_paragraphs) {
     fail calls.invalid("Write from 1 to {max_paragraphs} paragraphs.", field: "text")

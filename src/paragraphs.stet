@@ -73,7 +73,7 @@ export mutation remove(
     reword(edit changed, position, now)
     record(edit db, tx, user, id, :reworded(was, now), paragraph_id)
   } else {
-    changed.paragraphs.retain(it => it.id != paragraph_id)
+    changed.paragraphs.remove(position)
     record(edit db, tx, user, id, :deleted(was.text), paragraph_id)
   }
 
@@ -126,6 +126,9 @@ export mutation move(
 fn reorder(edit paragraphs: List<Paragraph>, from: Size, to: Size) {
   claim is_permutation(paragraphs, old paragraphs)
   claim every kept in old paragraphs { paragraphs.any(it => it.id == kept.id) }
+  claim paragraphs.all_distinct(it => it.id) == (old paragraphs).all_distinct(it => it.id) by {
+    permutation_distinct(paragraphs, old paragraphs, it => it.id)
+  }
 
   moved = paragraphs.remove(from)
   paragraphs.insert(to, moved)

@@ -283,7 +283,9 @@ pub fn PlainReview.summary(self, id: Text, person: Str) -> Summary {
     }
 
     Wording { text, is_struck } = paragraph.wording
-    if is_waiting { errands.push(Errand { number: place + 1, excerpt: text, is_struck, standing }) }
+    if is_waiting {
+      errands.push(Errand { number: place + 1, excerpt: text, is_struck, standing })
+    }
   }
 
   unopposed = @paragraphs.count(it => not @lacks_approval(it))

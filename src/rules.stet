@@ -57,6 +57,15 @@ pub fn keeps_judged_paragraphs(change: Change) -> Bool {
   })
 }
 
+// Every id that has been given stays below `next_paragraph_id`, even once its paragraph has gone.
+pub fn gives_new_ids(change: Change) -> Bool {
+  was = change.was else return true
+  now = change.now else return true
+  now.next_paragraph_id >= was.next_paragraph_id and now.paragraphs.all(paragraph => {
+    paragraph.id >= was.next_paragraph_id or was.paragraphs.any(it => it.id == paragraph.id)
+  })
+}
+
 pub fn author_is_not_named(change: Change) -> Bool {
   now = change.now else return true
   not now.reviewers.has(now.author) or (change.was is some(was) and was.reviewers.has(now.author))

@@ -131,6 +131,12 @@ pub State is saved_state.Stored {
     )
     proved require kept_paragraphs
 
+    kept_ids = tx.keeps_rule(
+      "a paragraph's id is never given again",
+      documents_follow(before, after, by, rules.gives_new_ids),
+    )
+    proved require kept_ids
+
     kept_roles = tx.keeps_rule(
       "an author doesn't review their own document",
       documents_follow(before, after, by, rules.author_is_not_named),
@@ -148,6 +154,24 @@ pub State is saved_state.Stored {
       documents_follow(before, after, by, rules.accepted_is_locked),
     )
     proved require kept_lock
+  }
+
+  // A new release also tests these on every row before it starts.
+  fn invariants(before: State, after: State, edit checks: saved_state.Checks) {
+    // Nobody could open a row that had another owner, so it would be as good as deleted.
+    is_filed_rightly =
+      after.documents.all_changes(before.documents, (id, _, now) => now is none or now?.owner == id)
+    kept_filing = checks.keeps_rule("a document is saved under its own id", is_filed_rightly)
+    proved require kept_filing
+
+    // A proof starts from any rows at all, so this lets off one that was unsound already. There are
+    // none, since every row counts as new in a release's first test.
+    has_sound_ids = documents_follow(before, after, none, change => {
+      change.now?.has_sound_ids() != false or change.was?.has_sound_ids() == false
+    })
+
+    kept_ids = checks.keeps_rule("each paragraph has an id of its own", has_sound_ids)
+    proved require kept_ids
   }
 }
 

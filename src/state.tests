@@ -127,6 +127,33 @@ test "a paragraph that has been judged isn't deleted" {
     == "a paragraph that has been judged isn't deleted"
 }
 
+test "a paragraph's id is never given again" {
+  rule = "a paragraph's id is never given again"
+  var shortened = unread_document()
+  shortened.paragraphs.truncate(1)
+  expect broken_by("ann", shortened, unread_document()) == rule
+  expect broken_by_edit("ann", shortened, it => it.next_paragraph_id = 2) == rule
+}
+
+test "each paragraph has an id of its own" {
+  (rule, sample) = ("each paragraph has an id of its own", unread_document())
+  expect broken_by("ann", sample, with_paragraph(3, next_id: 4)) is none
+  expect broken_by("ann", each(some(sample), none), with_paragraph(1, next_id: 4)) == rule
+  expect broken_by("ann", each(some(sample), none), with_paragraph(3, next_id: 3)) == rule
+}
+
+fn with_paragraph(id: Int, next_id: Int) -> Document {
+  var sample = Document { ..unread_document(), next_paragraph_id: next_id }
+  sample.paragraphs.push(document.Paragraph { id, wording: Wording { text: "Go by train." } })
+  sample
+}
+
+test "a document is saved under its own id" {
+  draft = Document { ..unread_document(), reviewers: [] }
+  expect is_allowed("ann", db => db.documents.put("e", Private("e", draft)))
+  expect not is_allowed("ann", db => db.documents.put("e", Private("d", draft)))
+}
+
 test "an author doesn't review their own document" {
   expect broken_by_edit("ann", unread_document(), it => it.reviewers.push("ann"))
     == "an author doesn't review their own document"
