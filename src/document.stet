@@ -38,6 +38,13 @@ pub fn Document.includes(self, person: Address) -> Bool {
 }
 
 pub fn Document.position_of(self, paragraph_id: Int) -> Size? {
+  // The code and its claims both call this, so nothing else would notice a mistake in it.
+  claim if result is some(at) {
+    at < @paragraphs.size and @paragraphs[at].id == paragraph_id
+  } else {
+    every paragraph in @paragraphs { paragraph.id != paragraph_id }
+  }
+
   @paragraphs.find_where(it => it.id == paragraph_id)
 }
 

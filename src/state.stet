@@ -51,6 +51,12 @@ pub State is store.Tables
 
 pub fn State.address_of(self, user_id: Str) -> Address? { @profiles.get(user_id)?.address }
 
+// The saved document, for claims. Code has to ask access.stet for it.
+pub spec fn State.document(self, id: Str) -> Document? {
+  stored = try @documents.row(id)
+  stored.read(private_rows.read_as(id))
+}
+
 pub const database = saved_state.Database<State>.new()
 
 // Users sign in with an email address that they've shown is theirs. Their session is in a cookie.

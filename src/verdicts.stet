@@ -15,6 +15,11 @@ import ./state { State }
 pub data Reading { key paragraph_id: Int, wording: Wording, verdict_count: Int }
 
 export mutation approve(user: User, edit db: State, edit tx: Tx, id: Text, seen: Seen<Reading>) {
+  claim succeeds == may_judge(old db, user, id, seen.value)
+  claim if succeeds {
+    saves_verdicts(old db, db, user, id, [seen.value], :approval)
+  }
+
   give_verdict(user, edit db, tx, id, seen.value, :approval)
 }
 
@@ -26,6 +31,14 @@ export mutation object(
   seen: Seen<Reading>,
   comment: Comment,
 ) {
+  claim succeeds == may_judge(old db, user, id, seen.value)
+  claim if succeeds {
+    saves_verdicts(old db, db, user, id, [seen.value], :objection(comment))
+  }
+
+  // An approval that arrives late from the same screen can't undo this.
+  claim if succeeds { not may_judge(db, user, id, seen.value) }
+
   give_verdict(user, edit db, tx, id, seen.value, :objection(comment))
 }
 
@@ -44,11 +57,21 @@ export mutation approve_all(
   id: Text,
   seen: Seen<List<Reading>>,
 ) {
+  claim if seen.value.size > 0 and seen.value.all_distinct(it => it.paragraph_id) {
+    succeeds == every reading in seen.value { may_judge(old db, user, id, reading) }
+  }
+
+  claim if succeeds { saves_verdicts(old db, db, user, id, seen.value, :approval) }
+
   var changed = access.reviewable(db, user, id)
   reviewer = access.address(db, user)
   spec was = changed
-  for reading in seen.value {
+  for done, reading in seen.value {
     invariant rules.only_judges(rules.Change { by: reviewer, was, now: changed })
+    invariant adds_verdicts(was, changed, reviewer, seen.value[..done], :approval)
+    invariant if seen.value.all_distinct(it => it.paragraph_id) {
+      every earlier in seen.value[..done] { is_up_to_date(earlier, was, reviewer) }
+    }
 
     judge(edit changed, reviewer, reading, :approval, tx.now)
     record(edit db, tx, user, id, :judged(:approval), reading.paragraph_id)
@@ -73,6 +96,10 @@ fn judge(edit changed: Document, reviewer: Address, seen: Reading, opinion: Opin
 
   claim every other: (Int, Address) {
     other == own or changed.verdicts.get(other) == (old changed).verdicts.get(other)
+  }
+
+  claim if succeeds {
+    adds_verdicts(old changed, changed, reviewer, [seen], opinion)
   }
 
   position = changed.find_paragraph(seen.paragraph_id)
@@ -116,4 +143,62 @@ export mutation reply(
   changed.replies[(paragraph_id, reviewer)] = Reply { text, at: tx.now }
   record(edit db, tx, user, id, :replied(text), paragraph_id)
   save(edit db, id, changed)
+}
+
+// ## What the claims above mean
+
+// The caller is a reviewer of a document that's still open, and their screen was up to date.
+spec fn may_judge(db: State, user: User, id: Str, seen: Reading) -> Bool {
+  db.document(id) is some(saved)
+    and db.address_of(user.id) is some(caller)
+    and saved.reviewers.has(caller)
+    and saved.accepted_at is none
+    and is_up_to_date(seen, saved, caller)
+}
+
+spec fn is_up_to_date(seen: Reading, saved: Document, reviewer: Address) -> Bool {
+  shows_current_wording(seen, saved)
+    and seen.verdict_count == (saved.verdicts.get((seen.paragraph_id, reviewer))?.count else 0)
+}
+
+spec fn shows_current_wording(seen: Reading, saved: Document) -> Bool {
+  saved.position_of(seen.paragraph_id) is some(at) and saved.paragraphs[at].wording == seen.wording
+}
+
+spec fn saves_verdicts(
+  before: State,
+  after: State,
+  user: User,
+  id: Str,
+  readings: [Reading],
+  opinion: Opinion,
+) -> Bool {
+  before.document(id) is some(was)
+    and after.document(id) is some(now)
+    and before.address_of(user.id) is some(caller)
+    and after.documents.differs_only_at(before.documents, id)
+    and adds_verdicts(was, now, caller, readings, opinion)
+}
+
+// Each paragraph had the wording that was sent, and now has this verdict on it, with no reply yet.
+// No other verdict is touched, and no wording.
+spec fn adds_verdicts(
+  was: Document,
+  now: Document,
+  reviewer: Address,
+  readings: [Reading],
+  opinion: Opinion,
+) -> Bool {
+  identical(now, Document { ..was, verdicts: now.verdicts, replies: now.replies })
+    and (every seen in readings {
+      shows_current_wording(seen, was)
+        and now.verdicts.get((seen.paragraph_id, reviewer)) is some(given)
+        and given.wording == seen.wording
+        and given.opinion == opinion
+        and not now.replies.has((seen.paragraph_id, reviewer))
+    })
+    and every key: (Int, Address) {
+      (key.1 == reviewer and any seen in readings { seen.paragraph_id == key.0 })
+        or now.verdicts.get(key) == was.verdicts.get(key)
+    }
 }
