@@ -17,6 +17,8 @@ pub fn fits(text: Str, max_characters: Int) -> Bool {
 }
 
 pub fn trimmed(text: ParagraphText) -> ParagraphText {
+  claim result == unicode.trim(text)
+
   ParagraphText.of(Text(unicode.trim(text))) else panic("trimming leaves a paragraph's words")
 }
 

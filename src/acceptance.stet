@@ -19,6 +19,15 @@ fn edition_of(saved: Document) -> Edition {
 }
 
 export mutation accept(user: User, edit db: State, edit tx: Tx, id: Text, seen: Seen<Edition>) {
+  // Nothing else stands in the way of an author whose reviewers all agree.
+  claim succeeds
+    == ((old db).document(id) is some(was)
+      and (old db).address_of(user.id) == was.author
+      and was.accepted_at is none
+      and shows(seen.value, was)
+      and was.is_unanimous())
+  claim if succeeds { only_sets_acceptance(old db, db, id, tx.now) }
+
   var changed = access.editable(db, user, id)
   edition = edition_of(changed)
   seen.check_unchanged(edition)
@@ -36,6 +45,12 @@ export mutation accept(user: User, edit db: State, edit tx: Tx, id: Text, seen: 
 // Every approval stays, so an amendment sends reviewers back only to what it touches. `seen` is
 // when the document was accepted.
 export mutation reopen(user: User, edit db: State, edit tx: Tx, id: Text, seen: Seen<Moment>) {
+  claim succeeds
+    == ((old db).document(id) is some(was)
+      and (old db).address_of(user.id) == was.author
+      and (was.accepted_at is none or was.accepted_at == seen.value))
+  claim if succeeds { only_sets_acceptance(old db, db, id, none) }
+
   var changed = access.authored(db, user, id)
   accepted_at = changed.accepted_at else return
   seen.check_unchanged(accepted_at)
@@ -45,7 +60,27 @@ export mutation reopen(user: User, edit db: State, edit tx: Tx, id: Text, seen: 
 }
 
 export mutation delete(user: User, edit db: State, id: Text, seen: Seen<Edition>) {
+  // The history quotes the document, so none of it may stay behind.
+  claim if succeeds {
+    db.documents.row(id) is none and every number: Int { db.history.row((id, number)) is none }
+  }
+
   seen.check_unchanged(edition_of(access.editable(db, user, id)))
   db.documents.remove(id)
   for key in db.history.all().under(id).keys() { db.history.remove(key) }
+}
+
+// ## What the claims above mean
+
+spec fn shows(seen: Edition, saved: Document) -> Bool {
+  seen.title == saved.title
+    and seen.reviewers == saved.reviewers
+    and seen.wordings == saved.paragraphs.map(it => it.wording)
+}
+
+spec fn only_sets_acceptance(before: State, after: State, id: Str, accepted_at: Moment?) -> Bool {
+  before.document(id) is some(was)
+    and after.document(id) is some(now)
+    and identical(now, Document { ..was, accepted_at })
+    and after.documents.differs_only_at(before.documents, id)
 }

@@ -102,6 +102,13 @@ pub fn Document.is_acceptable(self) -> Bool {
 }
 
 pub fn Document.stage(self) -> Stage {
+  // The page offers to accept a document that's `:ready`.
+  claim (result is :ready) == (@accepted_at is none and @is_unanimous())
+  claim (result is :accepted) == (@accepted_at is not none)
+
+  // The page tells the author that only they can see a draft.
+  claim if result is :draft { @reviewers.is_empty() }
+
   if @accepted_at is not none { return :accepted }
   if @reviewers.is_empty() { return :draft }
   if @is_acceptable() { :ready } else { :in_review }

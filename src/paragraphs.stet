@@ -16,6 +16,16 @@ export mutation add(
   before: Int?,
   text: ParagraphText,
 ) {
+  // The new paragraph starts with nobody's verdict, even if another has the same words.
+  claim if succeeds {
+    (old db).document(id) is some(earlier)
+      and edits_only(old db, db, id, earlier.next_paragraph_id)
+      and if earlier.has_sound_ids() {
+        wording_in(db, id, earlier.next_paragraph_id) == Wording { text: trimmed(text) }
+          and not is_judged(db, id, earlier.next_paragraph_id)
+      }
+  }
+
   var changed = access.editable(db, user, id)
   if changed.paragraphs.size >= max_paragraphs {
     fail calls.invalid("A document can have up to {max_paragraphs} paragraphs.")
@@ -36,6 +46,13 @@ export mutation rewrite(
   paragraph_id: Int,
   text: Edit<ParagraphText>,
 ) -> ParagraphText {
+  claim if succeeds { edits_only(old db, db, id, paragraph_id) }
+  claim if succeeds {
+    wording_in(old db, id, paragraph_id) is some(earlier)
+      and result == trimmed(text.over(earlier.text))
+      and wording_in(db, id, paragraph_id) == Wording { text: result }
+  }
+
   var changed = access.editable(db, user, id)
   position = changed.find_paragraph(paragraph_id)
   was = copy changed.paragraphs[position].wording
@@ -62,6 +79,11 @@ export mutation remove(
   paragraph_id: Int,
   seen: Seen<Wording>,
 ) {
+  claim if succeeds { edits_only(old db, db, id, paragraph_id) }
+  claim if succeeds and is_judged(old db, id, paragraph_id) {
+    wording_in(db, id, paragraph_id) == Wording { text: seen.value.text, is_struck: true }
+  }
+
   var changed = access.editable(db, user, id)
   position = changed.find_paragraph(paragraph_id)
   was = copy changed.paragraphs[position].wording
@@ -73,7 +95,7 @@ export mutation remove(
     reword(edit changed, position, now)
     record(edit db, tx, user, id, :reworded(was, now), paragraph_id)
   } else {
-    changed.paragraphs.remove(position)
+    delete(edit changed, position)
     record(edit db, tx, user, id, :deleted(was.text), paragraph_id)
   }
 
@@ -92,6 +114,11 @@ export mutation restore(
   paragraph_id: Int,
   seen: Seen<Wording>,
 ) {
+  claim if succeeds { edits_only(old db, db, id, paragraph_id) }
+  claim if succeeds {
+    wording_in(db, id, paragraph_id) == Wording { text: seen.value.text }
+  }
+
   var changed = access.editable(db, user, id)
   position = changed.find_paragraph(paragraph_id)
   was = copy changed.paragraphs[position].wording
@@ -112,6 +139,9 @@ export mutation move(
   paragraph_id: Int,
   before: Int?,
 ) {
+  // Even the paragraph that's moved keeps its approvals.
+  claim if succeeds { edits_only(old db, db, id, none) }
+
   var changed = access.editable(db, user, id)
   from = changed.find_paragraph(paragraph_id)
   place = place_before(changed, before)
@@ -121,6 +151,14 @@ export mutation move(
   reorder(edit changed.paragraphs, from, to)
   record(edit db, tx, user, id, :moved(from + 1, to + 1), paragraph_id)
   save(edit db, id, changed)
+}
+
+fn delete(edit changed: Document, position: Size) {
+  require position < changed.paragraphs.size
+  claim leaves_the_rest(old changed, changed, (old changed).paragraphs[position].id)
+  claim if (old changed).has_sound_ids() { changed.has_sound_ids() }
+
+  changed.paragraphs.remove(position)
 }
 
 fn reorder(edit paragraphs: List<Paragraph>, from: Size, to: Size) {
@@ -143,8 +181,11 @@ fn reword(edit changed: Document, position: Size, wording: Wording) {
   spec was = old changed
   claim changed.paragraphs.size == was.paragraphs.size
   claim changed.paragraphs[position] == Paragraph { id: was.paragraphs[position].id, wording }
+  claim every id: Int { changed.position_of(id) == was.position_of(id) }
+  claim if was.has_sound_ids() { changed.has_sound_ids() }
 
   // Everyone stands where they did on every other paragraph.
+  claim leaves_the_rest(was, changed, was.paragraphs[position].id)
   claim every other in 0..was.paragraphs.size {
     every reviewer: Address {
       other == position
@@ -162,4 +203,36 @@ fn reword(edit changed: Document, position: Size, wording: Wording) {
   }
 
   changed.paragraphs[position].wording = wording
+}
+
+// ## What the claims above mean
+
+spec fn edits_only(before: State, after: State, id: Str, edited_id: Int?) -> Bool {
+  before.document(id) is some(was)
+    and after.document(id) is some(now)
+    and after.documents.differs_only_at(before.documents, id)
+    and leaves_the_rest(was, now, edited_id)
+}
+
+// No verdict or reply is touched. Apart from the edited paragraph, none comes or goes, each reads
+// as it did, and everyone stands where they did on it.
+spec fn leaves_the_rest(was: Document, now: Document, edited_id: Int?) -> Bool {
+  Document { paragraphs, next_paragraph_id, .. } = now
+  identical(now, Document { ..was, paragraphs, next_paragraph_id })
+    and (every other in now.paragraphs { other.id == edited_id or was.paragraphs.has(other) })
+    and (every other in was.paragraphs { other.id == edited_id or now.paragraphs.has(other) })
+    and every other in was.paragraphs {
+      every reviewer: Address {
+        now.standing(other, reviewer) == was.standing(other, reviewer)
+      }
+    }
+}
+
+spec fn wording_in(db: State, id: Str, paragraph_id: Int) -> Wording? {
+  saved = try db.document(id)
+  saved.paragraphs[try saved.position_of(paragraph_id)].wording
+}
+
+spec fn is_judged(db: State, id: Str, paragraph_id: Int) -> Bool {
+  db.document(id) is some(saved) and any key, _ in saved.verdicts { key.0 == paragraph_id }
 }
