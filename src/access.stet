@@ -14,11 +14,20 @@ pub fn address(db: State, user: User) -> Address {
   db.address_of(user.id) else fail calls.forbidden("Your account has been removed.")
 }
 
+pub spec fn takes_part(db: State, user: User, id: Str) -> Bool {
+  db.document(id) is some(saved)
+    and db.address_of(user.id) is some(caller)
+    and (caller == saved.author or saved.reviewers.has(caller))
+}
+
 pub fn readable(db: State, user: User, id: Str) -> Document {
   claim if succeeds {
     db.address_of(user.id) is some(caller)
       and (caller == result.author or result.reviewers.has(caller))
   }
+
+  claim succeeds == takes_part(db, user, id)
+  claim if succeeds { db.document(id) is some(found) and identical(found, result) }
 
   stored = db.documents.get(id) else fail calls.not_found(no_such_document)
   saved = stored.read(private_rows.read_as(id)) else fail calls.not_found(no_such_document)

@@ -78,6 +78,7 @@ pub fn Document.standing(self, paragraph: Paragraph, reviewer: Address) -> Stand
   claim (result is :approved) == @has_approved(reviewer, paragraph)
   claim (result is :unread) == (last is none)
   claim (result is :changed) == (last is some(judged) and judged.wording != paragraph.wording)
+  claim (result is :objected) == @awaits_reply(reviewer, paragraph)
 
   key = (paragraph.id, reviewer)
   verdict = @verdicts.get(key) else return :unread
@@ -120,6 +121,14 @@ pub spec fn Document.has_approved(self, reviewer: Address, paragraph: Paragraph)
   @verdicts.get((paragraph.id, reviewer)) is some(verdict)
     and verdict.opinion is :approval
     and verdict.wording == paragraph.wording
+}
+
+// They've objected to these very words, and the author hasn't answered.
+pub spec fn Document.awaits_reply(self, reviewer: Address, paragraph: Paragraph) -> Bool {
+  @verdicts.get((paragraph.id, reviewer)) is some(verdict)
+    and verdict.opinion is :objection(_)
+    and verdict.wording == paragraph.wording
+    and not @replies.has((paragraph.id, reviewer))
 }
 
 pub spec fn Document.is_unanimous(self) -> Bool {

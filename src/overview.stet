@@ -46,6 +46,17 @@ pub data Overview {
 }
 
 export query show(user: User, db: State, id: Text) -> Overview {
+  claim succeeds == access.takes_part(db, user, id)
+  claim if succeeds {
+    db.document(id) is some(stored)
+      and db.address_of(user.id) is some(reader)
+      and result.stage == stored.stage()
+      and result.paragraphs.size == stored.paragraphs.size
+      and every place in 0..stored.paragraphs.size {
+        is_true_to(result.paragraphs[place], stored, stored.paragraphs[place], reader)
+      }
+  }
+
   (saved, caller) = (access.readable(db, user, id), access.address(db, user))
   reviewers = saved.reviewers.map(address => participant(db, saved, address))
 
@@ -80,6 +91,11 @@ export query show(user: User, db: State, id: Text) -> Overview {
 // Someone goes by their address until they take part. Otherwise anyone could find out who is behind
 // an address, just by naming it.
 pub fn participant(db: State, saved: Document, address: Address) -> Participant {
+  claim result.address == address
+  claim if address != saved.author and (every key, _ in saved.verdicts { key.1 != address }) {
+    result.name == address
+  }
+
   has_taken_part = address == saved.author or saved.verdicts.any((key, _) => key.1 == address)
   if has_taken_part and db.profiles.find(it => it.address, address) is some((_, profile)) {
     return Participant { address, name: profile.name }
@@ -111,4 +127,31 @@ fn own_review(saved: Document, paragraph: Paragraph, caller: Address) -> OwnRevi
     has_objected: verdict?.opinion is some(:objection(_)),
     verdict_count: verdict?.count else 0,
   }
+}
+
+// ## What the claims above mean
+
+spec fn is_true_to(
+  shown: ShownParagraph,
+  saved: Document,
+  paragraph: Paragraph,
+  reader: Address,
+) -> Bool {
+  shown.id == paragraph.id
+    and shown.wording == paragraph.wording
+    and shown.is_holding_up
+      == (any reviewer in saved.reviewers { not saved.has_approved(reviewer, paragraph) })
+    and shown.stances.size == saved.reviewers.size
+    and (every place, theirs in shown.stances {
+      theirs.reviewer.address == saved.reviewers[place]
+        and theirs.standing == saved.standing(paragraph, saved.reviewers[place])
+    })
+    and if saved.reviewers.has(reader) {
+      shown.own is some(own)
+        and own.last_judged == saved.verdicts.get((paragraph.id, reader))?.wording
+        and own.verdict_count == (saved.verdicts.get((paragraph.id, reader))?.count else 0)
+        and own.standing == saved.standing(paragraph, reader)
+    } else {
+      shown.own is none
+    }
 }

@@ -49,7 +49,12 @@ pub type State {
 
 pub State is store.Tables
 
-pub fn State.address_of(self, user_id: Str) -> Address? { @profiles.get(user_id)?.address }
+pub fn State.address_of(self, user_id: Str) -> Address? {
+  // The code, its claims and the rules all call this, so nothing else would notice a mistake in it.
+  claim result == @profiles.row(user_id)?.address
+
+  @profiles.get(user_id)?.address
+}
 
 // The saved document, for claims. Code has to ask access.stet for it.
 pub spec fn State.document(self, id: Str) -> Document? {

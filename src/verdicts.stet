@@ -102,6 +102,10 @@ fn judge(edit changed: Document, reviewer: Address, seen: Reading, opinion: Opin
     adds_verdicts(old changed, changed, reviewer, [seen], opinion)
   }
 
+  claim if succeeds and (old changed).reviewers.has(reviewer) {
+    rules.only_judges(rules.Change { by: reviewer, was: old changed, now: changed })
+  }
+
   position = changed.find_paragraph(seen.paragraph_id)
   if changed.paragraphs[position].wording != seen.wording {
     fail calls.invalid(
@@ -199,6 +203,7 @@ spec fn adds_verdicts(
     })
     and every key: (Int, Address) {
       (key.1 == reviewer and any seen in readings { seen.paragraph_id == key.0 })
-        or now.verdicts.get(key) == was.verdicts.get(key)
+        or (now.verdicts.get(key) == was.verdicts.get(key)
+          and now.replies.get(key) == was.replies.get(key))
     }
 }
