@@ -37,6 +37,12 @@ pub fn readable(db: State, user: User, id: Str) -> Document {
 
 // The documents that the user writes or reviews, newest first.
 pub fn document_ids(db: State, user: User) -> List<Text> {
+  claim if succeeds {
+    every id: Text {
+      if takes_part(db, user, id) { result.has(id) }
+    }
+  }
+
   db.documents.all_with_key(it => it.person, address(db, user)).reversed().keys()
 }
 

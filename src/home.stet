@@ -22,6 +22,22 @@ pub data Summary {
 }
 
 export query summaries(user: User, db: State) -> List<Summary> {
+  claim if succeeds {
+    every summary in result {
+      access.takes_part(db, user, summary.id)
+        and db.document(summary.id) is some(stored)
+        and db.address_of(user.id) is some(reader)
+        and lists_what_waits(summary.errands, stored, reader)
+    }
+  }
+
+  // No document is left off their desk.
+  claim if succeeds {
+    every id: Text {
+      if access.takes_part(db, user, id) { result.any(it => it.id == id) }
+    }
+  }
+
   caller = access.address(db, user)
   access.document_ids(db, user).map(id => {
     saved = access.readable(db, user, id)
@@ -41,6 +57,8 @@ export query summaries(user: User, db: State) -> List<Summary> {
 }
 
 fn errands(saved: Document, person: Address) -> List<Errand> {
+  claim lists_what_waits(result, saved, person)
+
   var found = List<Errand>()
   for index, paragraph in saved.paragraphs {
     standing = reason_to_look(saved, paragraph, person) else continue
@@ -65,6 +83,8 @@ fn reason_to_look(saved: Document, paragraph: Paragraph, person: Address) -> Sta
     saved.verdicts.get((paragraph.id, person))?.wording == paragraph.wording
   }
 
+  claim (result is not none) == waits_for(saved, paragraph, person)
+
   if person == saved.author {
     is_disputed = saved.reviewers.any(it => saved.standing(paragraph, it) is :objected)
     return if is_disputed { :objected } else { none }
@@ -72,4 +92,34 @@ fn reason_to_look(saved: Document, paragraph: Paragraph, person: Address) -> Sta
 
   standing = saved.standing(paragraph, person)
   if standing.needs_reading() { standing } else { none }
+}
+
+// ## What the claims above mean
+
+// A paragraph that lacks a reviewer's approval waits for them, unless their objection to it waits
+// for the author.
+spec fn waits_for(saved: Document, paragraph: Paragraph, person: Address) -> Bool {
+  if person == saved.author {
+    any reviewer in saved.reviewers { saved.awaits_reply(reviewer, paragraph) }
+  } else {
+    not saved.has_approved(person, paragraph) and not saved.awaits_reply(person, paragraph)
+  }
+}
+
+spec fn lists_what_waits(listed: [Errand], saved: Document, person: Address) -> Bool {
+  (every errand in listed {
+    1 <= errand.number <= saved.paragraphs.size
+      and waits_for(saved, saved.paragraphs[errand.number - 1], person)
+  })
+    and every place, paragraph in saved.paragraphs {
+      if waits_for(saved, paragraph, person) { listed.any(it => it.number == place + 1) }
+    }
+}
+
+// A review never stalls with everyone told that they're up to date.
+pub proof fn what_holds_up_is_on_a_desk(saved: Document, paragraph: Paragraph) {
+  require not saved.reviewers.has(saved.author)
+  claim saved.is_held_up_by(paragraph)
+    == (reason_to_look(saved, paragraph, saved.author) is not none
+      or any reviewer in saved.reviewers { reason_to_look(saved, paragraph, reviewer) is not none })
 }

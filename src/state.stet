@@ -28,9 +28,23 @@ pub data DocumentIndexes { person: store.Index<Address> }
 
 pub DocumentIndexes is store.Indexes<Text, Private<Document>> {
   fn add_keys(edit self, _id: Text, stored: Private<Document>) {
+    claim every address: Address {
+      @person.has(address)
+        == ((old @person).has(address) or contents(stored)?.includes(address) == true)
+    }
+
     saved = stored.read_for_index(@person)
     @person.add(saved.author)
-    for reviewer in saved.reviewers { @person.add(reviewer) }
+    for done, reviewer in saved.reviewers {
+      invariant every address: Address {
+        @person.has(address)
+          == ((old @person).has(address)
+            or address == saved.author
+            or saved.reviewers[..done].has(address))
+      }
+
+      @person.add(reviewer)
+    }
   }
 }
 
