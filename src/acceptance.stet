@@ -65,6 +65,11 @@ export mutation delete(user: User, edit db: State, id: Text, seen: Seen<Edition>
     db.documents.row(id) is none and every number: Int { db.history.row((id, number)) is none }
   }
 
+  claim db.documents.differs_only_at((old db).documents, id)
+  claim every key: (Text, Int) {
+    key.0 == id or identical(db.history.row(key), (old db).history.row(key))
+  }
+
   seen.check_unchanged(edition_of(access.editable(db, user, id)))
   db.documents.remove(id)
   for key in db.history.all().under(id).keys() { db.history.remove(key) }

@@ -6,7 +6,7 @@ import ../share/wording { ParagraphText, Title, Wording, max_paragraphs, split_p
 import ./access
 import ./document { Document, Paragraph }
 import ./reviewers { name_reviewers }
-import ./saving { record, save }
+import ./saving { record, record_naming, save }
 import ./state { State }
 
 // Returns the new document's id.
@@ -28,8 +28,9 @@ export mutation create(
 
   named = name_reviewers(edit draft, reviewers)
   id = tx.new_id()
+  if db.history.count_under(id) > 0 { panic("a new id has no history") }
   db.documents.insert(id, Private(id, draft))
-  for reviewer in named { record(edit db, tx, user, id, :named(reviewer)) }
+  record_naming(edit db, tx, user, id, named)
   id
 }
 

@@ -32,8 +32,10 @@ export mutation add(
   }
 
   added = Paragraph { id: changed.next_paragraph_id, wording: Wording { text: trimmed(text) } }
+  spec was = changed
   changed.paragraphs.insert(place_before(changed, before), added)
   changed.next_paragraph_id += 1
+  prove leaves_the_rest(was, changed, added.id)
   record(edit db, tx, user, id, :added(added.wording.text), added.id)
   save(edit db, id, changed)
 }
@@ -148,7 +150,9 @@ export mutation move(
   to = if place > from { place - 1 } else { place }
   if to == from { return }
 
+  spec was = changed
   reorder(edit changed.paragraphs, from, to)
+  prove leaves_the_rest(was, changed, none)
   record(edit db, tx, user, id, :moved(from + 1, to + 1), paragraph_id)
   save(edit db, id, changed)
 }
@@ -156,7 +160,6 @@ export mutation move(
 fn delete(edit changed: Document, position: Size) {
   require position < changed.paragraphs.size
   claim leaves_the_rest(old changed, changed, (old changed).paragraphs[position].id)
-  claim if (old changed).has_sound_ids() { changed.has_sound_ids() }
 
   changed.paragraphs.remove(position)
 }
@@ -182,7 +185,6 @@ fn reword(edit changed: Document, position: Size, wording: Wording) {
   claim changed.paragraphs.size == was.paragraphs.size
   claim changed.paragraphs[position] == Paragraph { id: was.paragraphs[position].id, wording }
   claim every id: Int { changed.position_of(id) == was.position_of(id) }
-  claim if was.has_sound_ids() { changed.has_sound_ids() }
 
   // Everyone stands where they did on every other paragraph.
   claim leaves_the_rest(was, changed, was.paragraphs[position].id)
@@ -219,6 +221,8 @@ spec fn edits_only(before: State, after: State, id: Str, edited_id: Int?) -> Boo
 spec fn leaves_the_rest(was: Document, now: Document, edited_id: Int?) -> Bool {
   Document { paragraphs, next_paragraph_id, .. } = now
   identical(now, Document { ..was, paragraphs, next_paragraph_id })
+    and next_paragraph_id >= was.next_paragraph_id
+    and (if was.has_sound_ids() { now.has_sound_ids() })
     and (every other in now.paragraphs { other.id == edited_id or was.paragraphs.has(other) })
     and (every other in was.paragraphs { other.id == edited_id or now.paragraphs.has(other) })
     and every other in was.paragraphs {

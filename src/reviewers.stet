@@ -6,7 +6,7 @@ import ../share/review { max_reviewers }
 import ./access
 import ./document { Address, Document }
 import ./overview { Participant, participant }
-import ./saving { record, save }
+import ./saving { record, record_naming, save }
 import ./state { State }
 
 // The other people on the user's documents. There's no directory, since anyone may join.
@@ -25,14 +25,28 @@ export query colleagues(user: User, db: State) -> List<Participant> {
 }
 
 export mutation add(user: User, edit db: State, edit tx: Tx, id: Text, reviewers: List<Text>) {
+  // Naming a reviewer costs nobody their verdicts, and the author can't be one.
+  claim if succeeds {
+    (old db).document(id) is some(was)
+      and db.document(id) is some(now)
+      and identical(now, Document { ..was, reviewers: now.reviewers })
+      and now.reviewers.has(now.author) == was.reviewers.has(was.author)
+      and db.documents.differs_only_at((old db).documents, id)
+  }
+
   var changed = access.editable(db, user, id)
   named = name_reviewers(edit changed, reviewers)
-  for reviewer in named { record(edit db, tx, user, id, :named(reviewer)) }
+  record_naming(edit db, tx, user, id, named)
   save(edit db, id, changed)
 }
 
 // Returns those who weren't reviewers already.
 pub fn name_reviewers(edit changed: Document, typed: [Text]) -> List<Address> {
+  claim identical(changed, Document { ..old changed, reviewers: changed.reviewers })
+  claim if succeeds {
+    changed.reviewers == (old changed).reviewers + result and not result.has(changed.author)
+  }
+
   addresses = Set.of(typed.map(it => read_address(it))).into_list()
   named = addresses.filter(it => not changed.reviewers.has(it))
   if named.has(changed.author) {

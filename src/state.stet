@@ -113,13 +113,41 @@ pub State is saved_state.Stored {
       count == 0 or now is none or now == was or history.count_under(id) > count
     })
 
-    tx.guard_rule("once a history has begun, it records every change", is_recorded)
+    kept_record = tx.keeps_rule("once a history has begun, it records every change", is_recorded)
+    proved require kept_record
 
     history_is_kept =
       history.all_changes(before.history, (key, was, _) => was is none or not documents.has(key.0))
-    tx.guard_rule("a history is never rewritten", history_is_kept)
+    kept_history = tx.keeps_rule("a history is never rewritten", history_is_kept)
+    proved require kept_history
+
+    has_begun = documents.all_changes(before.documents, (id, was, now) => {
+      has_reviewers(was) or not has_reviewers(now) or history.count_under(id) > 0
+    })
+
+    kept_beginning = tx.keeps_rule("naming the first reviewer begins the history", has_begun)
+    proved require kept_beginning
+
+    leaves_out_drafts = history.all_changes(before.history, (key, _, now) => {
+      now is none or before.history.count_under(key.0) > 0 or has_reviewers(documents.get(key.0))
+    })
+
+    kept_drafts = tx.keeps_rule("a private draft has no history", leaves_out_drafts)
+    proved require kept_drafts
 
     by = before.address_of(tx.user_id)
+    is_appended = history.all_changes(before.history, ((id, number), _, now) => {
+      stored = now else return true
+      event = stored.read(private_rows.read_as(id)) else return false
+      before.history.count_under(id) <= number < history.count_under(id)
+        and by == event.by
+        and event.at == tx.now
+    })
+
+    kept_events =
+      tx.keeps_rule("an event goes at the end, with its true person and time", is_appended)
+    proved require kept_events
+
     kept_start = tx.keeps_rule(
       "a document starts in its author's name, with no verdicts",
       documents_follow(before, after, by, rules.starts_unjudged),
@@ -209,6 +237,10 @@ fn documents_follow(
   after.documents.all_changes(before.documents, (_, was, now) => {
     rule(rules.Change { by, was: contents(was), now: contents(now) })
   })
+}
+
+fn has_reviewers(row: Private<Document>?) -> Bool {
+  contents(row) is some(saved) and not saved.reviewers.is_empty()
 }
 
 fn contents(row: Private<Document>?) -> Document? {

@@ -10,18 +10,22 @@ fn with_people() -> State {
   db
 }
 
-fn event(action: Action) -> Private<Event> {
-  Private("d", Event { by: "ann", at: Moment.epoch(), action, paragraph_id: none })
+fn event(action: Action, by: Str = "ann") -> Private<Event> {
+  Private("d", Event { by, at: Moment.epoch(), action, paragraph_id: none })
 }
 
 fn is_allowed(user_id: Str, role: Int = 0, make_edit: fn(edit State)) -> Bool {
+  broken_in_review(user_id, role, make_edit) is none
+}
+
+fn broken_in_review(user_id: Str, role: Int = 0, make_edit: fn(edit State)) -> Text? {
   var before = with_people()
   before.documents.put("d", Private("d", unread_document()))
   before.history.put(("d", 0), event(:named("bo")))
   var after = copy before, tx = saved_state.fake_tx(user_id, Moment.epoch(), role)
   make_edit(edit after)
   saved_state.run_rules(before, after, edit tx)
-  tx.broken_rule is none
+  tx.broken_rule.map(it => "{it.text()}")
 }
 
 test "only staff can set someone else's name" {
@@ -45,8 +49,36 @@ test "once a history has begun, it records every change" {
 }
 
 test "a history is never rewritten" {
-  expect not is_allowed("ann", db => db.history.put(("d", 0), event(:named("cy"))))
-  expect not is_allowed("ann", db => db.history.remove(("d", 0)))
+  rule = "a history is never rewritten"
+  expect broken_in_review("ann", db => db.history.put(("d", 0), event(:named("cy")))) == rule
+  expect broken_in_review("ann", db => db.history.remove(("d", 0))) == rule
+}
+
+test "a history begins when the first reviewer is named, and no sooner" {
+  var before = with_people()
+  draft = Private("d", Document { ..unread_document(), reviewers: [] })
+  if each(false, true) { before.documents.put("d", draft) }
+
+  var after = copy before
+  after.documents.put("d", Private("d", unread_document()))
+  expect first_broken("ann", before, after) == "naming the first reviewer begins the history"
+  after.history.put(("d", 0), event(:named("bo")))
+  expect first_broken("ann", before, after) is none
+  after.documents.put("d", draft)
+  expect first_broken("ann", before, after) == "a private draft has no history"
+}
+
+test "an event goes at the end, with its true person and time" {
+  reopening = Event { by: "ann", at: Moment.epoch(), action: :reopened, paragraph_id: none }
+  expect is_allowed("ann", db => db.history.put(("d", 1), Private("d", reopening)))
+  (number, row) = each(
+    (-1, Private("d", reopening)),
+    (1, Private("e", reopening)),
+    (1, Private("d", Event { ..reopening, by: "bo" })),
+    (1, Private("d", Event { ..reopening, at: Moment.epoch() + 1h })),
+  )
+  expect broken_in_review("ann", db => db.history.put(("d", number), row))
+    == "an event goes at the end, with its true person and time"
 }
 
 // Returns the name of the first rule that's broken if this person replaces `was` with `now`.
@@ -54,6 +86,14 @@ fn broken_by(user_id: Str, was: Document?, now: Document?) -> Text? {
   var before = with_people(), after = with_people()
   if was is some(saved) { before.documents.put("d", Private("d", saved)) }
   if now is some(saved) { after.documents.put("d", Private("d", saved)) }
+  if was is none {
+    after.history.put(("d", 0), event(:named("bo"), by: user_id))
+  }
+
+  first_broken(user_id, before, after)
+}
+
+fn first_broken(user_id: Str, before: State, after: State) -> Text? {
   var tx = saved_state.fake_tx(user_id, Moment.epoch())
   saved_state.run_rules(before, after, edit tx)
   tx.broken_rule.map(it => "{it.text()}")

@@ -7,7 +7,7 @@ import ./access
 import ./document { Address, Document, Reply, Verdict }
 import ./overview { Objection, last_objection }
 import ./rules
-import ./saving { record, save }
+import ./saving { appends_events, record, save }
 import ./state { State }
 
 // A paragraph as a reviewer's screen showed it. `verdict_count` is how many verdicts they had given
@@ -66,8 +66,11 @@ export mutation approve_all(
   var changed = access.reviewable(db, user, id)
   reviewer = access.address(db, user)
   spec was = changed
+  spec has_history = db.history.count_in(:under(id)) > 0
   for done, reading in seen.value {
     invariant rules.only_judges(rules.Change { by: reviewer, was, now: changed })
+    invariant appends_events(old db, db, tx.now, user, id, if has_history { done } else { 0 })
+    invariant if done == 0 { identical(changed, was) }
     invariant adds_verdicts(was, changed, reviewer, seen.value[..done], :approval)
     invariant if seen.value.all_distinct(it => it.paragraph_id) {
       every earlier in seen.value[..done] { is_up_to_date(earlier, was, reviewer) }
