@@ -29,9 +29,10 @@ pub fn readable(db: State, user: User, id: Str) -> Document {
   claim succeeds == takes_part(db, user, id)
   claim if succeeds { db.document(id) is some(found) and identical(found, result) }
 
+  person = address(db, user)  // This comes first, since its refusal is a different one.
   stored = db.documents.get(id) else fail calls.not_found(no_such_document)
   saved = stored.read(private_rows.read_as(id)) else fail calls.not_found(no_such_document)
-  if not saved.includes(address(db, user)) { fail calls.not_found(no_such_document) }
+  if not saved.includes(person) { fail calls.not_found(no_such_document) }
   saved
 }
 

@@ -1,11 +1,14 @@
 import calls { Edit, Seen }
 import server/access_test { Customer }
-import server/scenarios { TestClient, anonymous }
+import server/scenarios { Reply, TestClient, anonymous }
 import server/two_worlds
+import ../share/wording { ParagraphText, Wording }
 import ./acceptance
 import ./account { joined, signed_in }
 import ./documents
+import ./home
 import ./main { play }
+import ./overview { Objection }
 import ./paragraphs
 import ./people { invited }
 import ./reviewers
@@ -49,7 +52,67 @@ test "neither a stranger nor an admin can tell what a document says" with scenar
       () => team.ann.post_call(Server.paragraphs.add(team.id, none, "We will merge.")),
       () => team.ann.post_call(Server.paragraphs.add(team.id, none, "We will split.")),
     )
-    for outsider in outsiders { try_edits(outsider, team.id) }
+    for outsider in outsiders { try_guesses(outsider, team.id) }
+  })
+}
+
+test "a reviewer can't tell what a draft said before anyone was named" with scenarios {
+  set_time_limit(5m)
+  two_worlds.run(play, worlds => {
+    (ann, (bo, _)) = (joined("Ann"), invited("bo"))
+    _ = worlds.secretly_either(
+      owner: ann,
+      outsiders: [bo],
+      () => ann.post_call(Server.documents.create("Desks", "Bo is noisy.\n\nMove him.")),
+      () => ann.post_call(Server.documents.create("Desks", "Cy hums all day.\n\nMove her.")),
+    )
+
+    team = Team { ann, bo, cy: bo, id: ann.send(Server.home.summaries())[0].id }
+    team.rewrite(1, "We need a quiet room.")
+    team.remove(2)
+    ann.send(Server.reviewers.add(team.id, ["bo@example.com"]))
+    team.object(bo, 1, "Why?")
+    bo.send(Server.verdicts.approve_all(team.id, Seen.of([team.reading(bo, 1).value].list())))
+    try_guesses(bo, team.id, paragraph_id: 1, text: "Bo is noisy.")
+  })
+}
+
+test "a reviewer who has been dropped can't tell what the document says now" with scenarios {
+  set_time_limit(5m)
+  two_worlds.run(play, worlds => {
+    team = new_team()
+    team.approve(team.bo, 3)
+    team.object(team.bo, 2, "Too low.")
+    team.bo.send(
+      Server.verdicts.approve_all(team.id, Seen.of([team.reading(team.bo, 1).value].list()))
+    )
+    team.ann.send(Server.reviewers.drop(team.id, "bo@example.com"))
+    _ = worlds.secretly_either(
+      owner: team.ann,
+      outsiders: [copy team.bo, invited("mal").0],
+      () => team.ann.post_call(Server.paragraphs.add(team.id, none, "We will merge.")),
+      () => team.ann.post_call(Server.paragraphs.add(team.id, none, "We will split.")),
+    )
+    try_guesses(team.bo, team.id)
+  })
+}
+
+test "naming an address doesn't tell the author whether it has an account" with scenarios {
+  set_time_limit(5m)
+  two_worlds.run(play, worlds => {
+    (admin, (ann, _), reviewer) = (signed_in("admin"), invited("ann"), joined("reviewer-ann"))
+    _ = worlds.secretly(
+      owner: admin,
+      outsiders: [ann],
+      () => admin.post_call(Server.people.invite("Diana", "di@example.com", :member)),
+    )
+
+    team = Team { ann, bo: reviewer, cy: reviewer, id: run_a_review("ann", ann, reviewer) }
+    ann.send(Server.reviewers.add(team.id, ["di@example.com"]))
+    _ = ann.send(Server.documents.rename(team.id, Edit.of("Plans", "Bait")))
+    team.rewrite(1, "Who are you?")
+    team.remove(2)
+    ann.send(Server.paragraphs.restore(team.id, 2, Seen.of(team.paragraph(ann, 2).wording)))
   })
 }
 
@@ -57,6 +120,33 @@ test "neither a stranger nor an admin can tell what a document says" with scenar
 fn try_edits(outsider: TestClient, id: Str) {
   _ = outsider.post_call(Server.documents.rename(id, Edit.of("Travel", "Trips")))
   _ = outsider.post_call(Server.paragraphs.rewrite(id, 4, Edit.of("We will merge.", "No.")))
+}
+
+// Sends a guess at a paragraph's words by each call that compares them with the saved ones.
+fn try_guesses(
+  outsider: TestClient,
+  id: Str,
+  paragraph_id: Int = 4,
+  text: ParagraphText = "We will merge.",
+) {
+  guess = Wording { text }
+  reading = verdicts.Reading { paragraph_id, wording: guess, verdict_count: 0 }
+  objection = Objection { comment: "Too low.", at: Moment.epoch(), reply: none }
+  edition = acceptance.Edition { title: "Desks", wordings: [guess], reviewers: ["bo@example.com"] }
+  for call in [
+    Server.verdicts.approve(id, Seen.of(reading)),
+    Server.verdicts.object(id, Seen.of(reading), "No."),
+    Server.verdicts.approve_all(id, Seen.of([reading].list())),
+    Server.verdicts.reply(id, paragraph_id, "bo@example.com", Seen.of(objection), "No."),
+    Server.paragraphs.remove(id, paragraph_id, Seen.of(guess)),
+    Server.paragraphs.restore(id, paragraph_id, Seen.of(guess)),
+    Server.acceptance.accept(id, Seen.of(edition)),
+    Server.acceptance.delete(id, Seen.of(edition)),
+  ] {
+    _ = outsider.post_call(call)
+  }
+
+  try_edits(outsider, id)
 }
 
 // List what a lower role may use after `except`, so that a route that's added later is refused too.

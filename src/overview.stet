@@ -1,4 +1,5 @@
 // A document as one of its people is shown it.
+import calls
 import server/backend { User }
 import ../share/review { Stage, Standing }
 import ../share/wording { Title, Wording }
@@ -47,6 +48,7 @@ pub data Overview {
 
 export query show(user: User, db: State, id: Text) -> Overview {
   claim succeeds == access.takes_part(db, user, id)
+  claim if access.readable(db, user, id) fails refusal { fails calls.CallError(refusal) }
   claim if succeeds {
     db.document(id) is some(stored)
       and db.address_of(user.id) is some(reader)

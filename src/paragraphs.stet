@@ -26,6 +26,13 @@ export mutation add(
       }
   }
 
+  // It takes no other paragraph's place.
+  claim if succeeds {
+    (old db).document(id) is some(earlier)
+      and db.document(id) is some(later)
+      and every kept in earlier.paragraphs { later.paragraphs.has(kept) }
+  }
+
   var changed = access.editable(db, user, id)
   if changed.paragraphs.size >= max_paragraphs {
     fail calls.invalid("A document can have up to {max_paragraphs} paragraphs.")

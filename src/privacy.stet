@@ -1,0 +1,31 @@
+// Proves that asking for someone else's document gives nothing away. Nothing calls this code.
+import server/backend { User }
+import ./access
+import ./history
+import ./overview
+import ./state { State }
+
+// The two stores may differ in anything but the stranger's own address, so the document may say
+// something else in one, or not be there at all.
+pub proof fn a_stranger_gets_the_same_refusal(
+  one: State,
+  other: State,
+  user: User,
+  id: Text,
+  paragraph_id: Int?,
+  cursor: Text,
+) {
+  require not access.takes_part(one, user, id) and not access.takes_part(other, user, id)
+  require one.address_of(user.id) == other.address_of(user.id)
+  claim overview.show(user, one, id) fails refusal and overview.show(user, other, id) fails refusal
+  claim history.page(user, one, id, paragraph_id, cursor) fails refusal
+    and history.page(user, other, id, paragraph_id, cursor) fails refusal
+
+  // Each mutation of a document begins with one of these.
+  claim access.authored(one, user, id) fails refusal
+    and access.authored(other, user, id) fails refusal
+  claim access.editable(one, user, id) fails refusal
+    and access.editable(other, user, id) fails refusal
+  claim access.reviewable(one, user, id) fails refusal
+    and access.reviewable(other, user, id) fails refusal
+}
