@@ -16,6 +16,10 @@ pub fn fits(text: Str, max_characters: Int) -> Bool {
   not unicode.trim(text).is_empty() and text.char_count() <= max_characters
 }
 
+expect Title.of("é".repeat(120)) is not none and Title.of("é".repeat(121)) is none
+expect Comment.of("é".repeat(1_000)) is not none and Comment.of("é".repeat(1_001)) is none
+expect Comment.of(each("", " \n", "\u{a0}")) is none
+
 pub fn trimmed(text: ParagraphText) -> ParagraphText {
   claim result == unicode.trim(text)
 

@@ -132,6 +132,16 @@ test "a paragraph that nobody has judged is deleted, unless it's the last" {
   })
 }
 
+test "an approval of a deleted paragraph doesn't land on a new one with the same words" {
+  play(() => {
+    team = new_team()
+    late = Server.verdicts.approve(team.id, team.reading(team.bo, 3))
+    team.remove(3)
+    team.ann.send(Server.paragraphs.add(team.id, none, "Keep receipts."))
+    expect team.bo.send(late) fails e and e.message == "That paragraph has been deleted."
+  })
+}
+
 test "a full document takes no more paragraphs" {
   play(() => {
     ann = new_team().ann

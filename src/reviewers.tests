@@ -1,7 +1,8 @@
 import server/scenarios
-import ./account { joined }
+import ./account { joined, signed_in }
 import ./home
 import ./main { play }
+import ./people
 import ./team { new_team }
 
 with scenarios
@@ -15,6 +16,19 @@ test "someone who is named before they join finds the document waiting, in any c
     expect team.seen_by(team.ann).reviewers.map(it => it.name)
       == ["bo@example.com", "cy@example.com", "di@example.com"]
     expect team.standings(joined("Di")) == [:unread, :unread, :unread]
+  })
+}
+
+test "staff can't get at a document by inviting its reviewer's address again" {
+  play(() => {
+    (team, admin) = (new_team(), signed_in("admin"))
+    team.approve(team.bo, 1)
+    for address in ["bo@example.com", "BO@Example.com"] {
+      expect admin.send(Server.people.invite("Mal", address, :member)) fails e
+        and e.kind is :invalid
+    }
+
+    expect team.seen_by(team.bo).reviewers[0].name == "Bo"
   })
 }
 

@@ -30,6 +30,18 @@ test "an approval that arrives late doesn't undo a newer objection" {
   })
 }
 
+test "the server itself refuses an objection with no comment" {
+  play(() => {
+    team = new_team()
+    seen = `{"paragraph_id":1,"wording":{"text":"Go by train."},"verdict_count":0}`
+    for (comment, status) in [("", 400), ("  ", 400), ("Too slow.", 200)] {
+      body = "\{\"id\":\"{team.id}\",\"seen\":{seen},\"comment\":\"{comment}\"}"
+      expect team.bo.post("/_calls/verdicts/object", body).status() == status
+      expect team.standings(team.bo)[0] == if status == 200 { :objected } else { :unread }
+    }
+  })
+}
+
 test "only a named reviewer can give a verdict" {
   play(() => {
     team = new_team()
