@@ -33,6 +33,8 @@ The brief is silent on these. Each says what the app does today.
 - Nobody can change or remove someone else's verdict, short of deleting the whole document.
 - Editing one paragraph leaves the approvals on the others intact.
 - An approval never counts for words other than those that were approved.
+- Each paragraph of a document has an id of its own, which is never given again.
+- Every paragraph that holds a document up is on a reviewer's list or the author's.
 - A document is accepted only when every named reviewer has approved the current wording of every
   paragraph. It needs at least one reviewer, and one paragraph that isn't struck out.
 - An accepted document can't be changed or deleted until its author reopens it.
@@ -42,6 +44,8 @@ The brief is silent on these. Each says what the app does today.
 ## Other rules that a user would notice
 - A reviewer's list has each paragraph that they haven't judged, that has changed since they last
   judged it, or where the author has replied to their objection.
+- The author's list on their desk has each paragraph with an unanswered objection to its current
+  wording.
 - A reviewer can change their mind until the document is accepted. Their last verdict counts.
 - A reply doesn't clear an objection. Only its reviewer's approval does.
 - Reviewers are named by email address, in any case, and needn't have an account yet. The document
@@ -52,5 +56,6 @@ The brief is silent on these. Each says what the app does today.
 - Blank lines divide a new document's text into paragraphs. Space around a paragraph is dropped, and
   saving one unchanged sends nobody back to it.
 - A paragraph that's struck out keeps its number, so that references to the later ones stay right.
+- Deleting a document deletes its history too.
 - A document has up to 200 paragraphs of 4,000 characters, and up to 12 reviewers. A title has up to
   120 characters, and a comment up to 1,000.

@@ -9,26 +9,37 @@ Document review where approvals belong to paragraphs. An author enters a policy 
 It starts with no settings, and these commands need Node 22.15 or later. Anyone can join by confirming their email address, unless you turn that off in share/joining.stet. Reviewers aren't mailed, so send them the document's link. NOTES.md has the rules, and the questions that the brief left open.
 
 ## What's proved
-These hold for every mutation, including any that's added later (src/rules.stet):
+These hold for every mutation, including any that's added later, and are checked on each save as well (src/state.stet and src/rules.stet):
 - A document is accepted only when it has a reviewer, and every named reviewer has approved the current wording of every paragraph. It can't then be changed or deleted until it's reopened.
 - A verdict is saved only for a named reviewer, in their own name, on the paragraph's current wording.
 - Nobody changes or removes someone else's verdict, or deletes a paragraph that has been judged, short of the author deleting the whole document.
+- No two paragraphs of a document share an id, and no id is given again. So none gets another's verdicts.
 - Only the author edits a document, apart from a reviewer judging or leaving it. The author never changes, and is never made a reviewer.
+- A history begins when the first reviewer is named, and no sooner. From then on each change adds to its end, with the true person and time. Nothing in it is changed or removed while the document exists. What an entry says was done is only tested.
 
-These are proved of the function that decides. That each query or mutation calls it rightly is only tested:
-- A verdict is refused if the wording that it was sent with is outdated. One from an up-to-date screen is saved as it was given (`judge`).
-- Rewording a paragraph leaves everyone where they stood on the others, and an approval of its old words doesn't count for different ones (`reword`).
-- A paragraph holds a document up just when a named reviewer's approval of it is missing (`is_held_up_by`).
-- A reviewer's desk never has a paragraph whose wording they've approved, and has each whose wording isn't what they last judged (`reason_to_look`).
-- A document or its history is opened only for its author or a current reviewer (`readable` and `events`). No other query code can look inside those rows.
+These are proved of today's queries and mutations, from what's sent to what's saved or returned. One that's added later needs claims of its own:
+- An approval or an objection is refused if the wording that it was sent with is outdated, and so is a batch of approvals that has one such. Until the document is accepted, a reviewer's verdict from an up-to-date screen is taken, and saved as it was given (src/verdicts.stet).
+- Adding, rewriting, removing or restoring a paragraph leaves every other one as it was, with everyone standing where they did on it. Moving one changes nobody's standing. A new paragraph has no verdicts, and an approval of old words doesn't count for different ones. That a valid edit is taken, and the order that it leaves, are only tested (src/paragraphs.stet).
+- If every reviewer has approved everything, the author's acceptance from an up-to-date screen succeeds. Accepting and reopening change nothing else in the document. Deleting it deletes its history (src/acceptance.stet).
+- A document's author and reviewers are sent its current wording, where each reviewer stands, and just which paragraphs lack an approval. A reviewer is also sent the wording that they last judged (src/overview.stet).
+- A person's desk has all of their documents, and no others. A reviewer's list has just the paragraphs that lack their approval, apart from those where their objection to the current words is unanswered. The author's has just those with such an objection. So whatever holds a document up is on someone's list. That the desk's query is never refused, and the excerpts, labels and counts in it, are only tested (src/home.stet).
+- A document or its history is opened only for its author or a current reviewer, and no other query code can look inside those rows. Anyone else gets the same refusal, whatever the document says and whether or not it exists. That's proved of the two queries that take a document's id, and of the checks that the mutations call. That each mutation calls its check first is only tested (src/access.stet and src/privacy.stet).
 
-The proofs take the store's own code on trust.
+The proofs take the store's own code on trust, including that a refused call saves nothing, and trust sign-in to say who is calling. They say nothing of a call that panics, or of how long one takes.
+
+## What's only checked as it runs
+- An account's address never changes, and only staff can set someone else's name.
+- An objection has a comment, and titles, paragraphs and comments are within their limits. Their types refuse any other text.
 
 ## What's only tested
-- Everything that the page shows and sends, including the comparison, and that a press carries the wording on the screen.
+- Everything that the page shows and sends, including the comparison, the reading list beside a document, and that a press carries the wording on the screen.
 - Accounts, and that each is tied to its own email address.
-- Races, lost replies, crashes and restarts, and strangers calling each route.
-- What the history says. That it grows with each change once it has begun, and is never rewritten, is also checked on every save.
+- Races, lost replies, crashes and restarts, and strangers calling each route. Each of the three race tests tries about ten orders.
+- That no reply gives away a draft's earlier words, what's written after a reviewer is dropped, or whether a named address has an account (src/access.tests).
+- The limits of 200 paragraphs and 12 reviewers, and how a text is divided into paragraphs.
+- Replying, renaming, and who is named, dropped or leaves, beyond the rules above.
+
+src/model.tests also plays random reviews, with every kind of change short of deleting the document, from fresh and stale screens and from the wrong people. After each step it compares everyone's document, desk and history with a plain version (src/plain_review.tests).
 
 ## The code
 Start at src/document.stet, which has the data, and src/rules.stet. src/access.stet says who may see and do what, and the files beside it export what the screens in site/src/ call. share/ has what both sides use. Run `stet accept` after changing a saved type.
