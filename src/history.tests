@@ -92,3 +92,19 @@ test "a rewrite's entry shows the words that went and those that came" {
     expect tab.texts(css(".entry del")) == ["train"] and tab.texts(css(".entry ins")) == ["bus"]
   })
 }
+
+test "a rewrite that's undone doesn't hide that a dropped reviewer objected" {
+  play(() => {
+    team = new_team()
+    team.approve_everything()
+    team.object(team.bo, 2, "Too low.")
+    team.rewrite(2, "Spend $90.")
+    team.ann.send(Server.reviewers.drop(team.id, "bo@example.com"))
+    team.rewrite(2, "Spend up to $80 a night.")
+    team.accept()
+
+    tab = team.open(team.cy)
+    tab.click("History")
+    expect tab.texts(css(".deed"))[2] == "Ann dropped bo@example.com, who had 1 open objection"
+  })
+}
