@@ -127,7 +127,7 @@ fn PlainReview.carry_out(
     :drop(reviewer) => {
       if not @reviewers.has(reviewer) { return [] }
       @reviewers.retain(it => it != reviewer)
-      [(:dropped(reviewer, @paragraphs.count(it => @objects(reviewer, it))), none)]
+      [(:dropped(reviewer, @open_objections(reviewer)), none)]
     }
     :rename(seen, title) => {
       insist(@title == seen)
@@ -162,6 +162,16 @@ fn PlainReview.judge(
   }
 
   readings.map(it => (Action.judged(opinion), some(it.paragraph_id)))
+}
+
+// Only its reviewer's approval clears an objection.
+fn PlainReview.open_objections(self, reviewer: Str) -> Int {
+  var disputed = Set<Int>()
+  for said in @log.filter(it => it.by == reviewer) {
+    if said.opinion is :approval { disputed.swap_remove(said.on.id) } else { disputed.add(said.on.id) }
+  }
+
+  disputed.size
 }
 
 fn PlainReview.reword(edit self, id: Int, wording: Wording) -> List<(Action, Int?)> {

@@ -67,6 +67,15 @@ fn read_address(typed: Str) -> Address {
 }
 
 export mutation drop(user: User, edit db: State, edit tx: Tx, id: Text, reviewer: Text) {
+  // The others are told of each objection that the reviewer hasn't withdrawn, whatever the author
+  // has done to its paragraph.
+  claim before record(action: entry) {
+    (old db).document(id) is some(was)
+      and entry is :dropped(person, count)
+      and person == reviewer
+      and count == was.paragraphs.count(it => was.verdicts.get((it.id, reviewer))?.opinion is some(:objection(_)))
+  }
+
   var changed = access.editable(db, user, id)
   if not changed.reviewers.has(reviewer) { return }
 
