@@ -7,7 +7,7 @@ The brief is silent on these. Each says what the app does today.
   could collect approvals and then drop the clause that won them. It stays in its place, struck out,
   and every reviewer has to approve its removal. A paragraph that nobody has judged is just deleted.
 - **May the author drop a reviewer who objects?** Yes, since people leave. The history tells the
-  others who was dropped, and how many objections they had open.
+  others who was dropped, and how many objections they had open, counting those to earlier wording.
 - **Does moving a paragraph or changing the title need approval?** No, since approvals belong to a
   paragraph's wording. Both are shown in the history.
 - **Does an approval count again if the author restores the words?** Yes, if it's still that

@@ -5,7 +5,7 @@ import server/backend { Tx, User }
 import ../share/review { max_reviewers }
 import ./access
 import ./document { Address, Document }
-import ./overview { Participant, participant }
+import ./overview { Participant, last_objection, participant }
 import ./saving { record, record_naming, save }
 import ./state { State }
 
@@ -79,7 +79,7 @@ export mutation drop(user: User, edit db: State, edit tx: Tx, id: Text, reviewer
   var changed = access.editable(db, user, id)
   if not changed.reviewers.has(reviewer) { return }
 
-  objections = changed.paragraphs.count(it => changed.standing(it, reviewer).is_objection())
+  objections = changed.paragraphs.count(it => last_objection(changed, (it.id, reviewer)) is not none)
   changed.reviewers.retain(it => it != reviewer)
   record(edit db, tx, user, id, :dropped(reviewer, objections))
   save(edit db, id, changed)
