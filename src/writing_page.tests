@@ -4,6 +4,7 @@ import server/scenarios
 import ./account { joined }
 import ./main { play }
 import ./team { new_team }
+import ./documents
 
 with scenarios, test_tabs
 
@@ -89,5 +90,16 @@ test "an address that's typed in full isn't swapped for a colleague's that conta
     tab.type("Reviewers", "n@example.com")
     tab.press("enter")
     expect tab.has_text(css(".chip"), "n@example.com") and not tab.has_text(css(".chip"), "ann@")
+  })
+}
+
+test "a stranger can't get themselves suggested by naming an author as their reviewer" {
+  play(() => {
+    team = new_team()
+    _ = joined("Bo.B").send(Server.documents.create("Bait", "Hello.", ["ann@example.com"]))
+    tab = team.ann.open_tab("/new")
+    tab.type("Reviewers", "bo")
+    tab.press("enter")
+    expect tab.has_text(css(".chip"), "bo@example.com")
   })
 }
