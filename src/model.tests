@@ -149,6 +149,7 @@ fn compare_screens(db: State, model: PlainReview, id: Text, person: Text) {
   if person == author or model.reviewers.has(person) {
     expect overview.show(user, db, id) == model.overview(id, person)
     expect home.summaries(user, db) == [model.summary(id, person)]
+    expect reviewers.colleagues(user, db) == model.colleagues(person)
     events = model.history()
     expect access.events(db, user, id, none, "").items.map(it => it.1)
       == events[..min(events.size, 100)]

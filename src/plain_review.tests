@@ -311,6 +311,11 @@ pub fn PlainReview.summary(self, id: Text, person: Str) -> Summary {
   }
 }
 
+pub fn PlainReview.colleagues(self, person: Str) -> List<Participant> {
+  if person != author and not @log.any(it => it.by == person) { return [] }
+  (@reviewers + [author]).filter(it => it != person).sorted().map(it => @participant(it))
+}
+
 // Newest first, back to when the first reviewer was named.
 pub fn PlainReview.history(self) -> List<Event> {
   first = @events.find_where(it => it.action is :named(_)) else return []

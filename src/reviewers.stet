@@ -11,6 +11,11 @@ import ./state { State }
 
 // The other people on the user's documents. There's no directory, since anyone may join.
 export query colleagues(user: User, db: State) -> List<Participant> {
+  // Nobody gets here by their own doing alone.
+  claim if succeeds {
+    every person in result { any id: Text { has_worked_with(db, user, id, person.address) } }
+  }
+
   caller = access.address(db, user)
   var found = Map<Address, Participant>()
   for id in access.document_ids(db, user) {
@@ -92,4 +97,14 @@ export mutation leave(user: User, edit db: State, edit tx: Tx, id: Text) {
   changed.reviewers.retain(it => it != caller)
   record(edit db, tx, user, id, :left)
   save(edit db, id, changed)
+}
+
+// ## What the claims above mean
+
+// The user wrote this document or gave a verdict on it, and the other person is on it too.
+spec fn has_worked_with(db: State, user: User, id: Str, other: Address) -> Bool {
+  db.document(id) is some(saved)
+    and db.address_of(user.id) is some(caller)
+    and (caller == saved.author or any key, _ in saved.verdicts { key.1 == caller })
+    and (other == saved.author or saved.reviewers.has(other))
 }
