@@ -52,6 +52,7 @@ The brief is silent on these. Each says what the app does today.
   is waiting when they join. The app doesn't mail them, so the author sends them the link.
 - A reviewer is shown by their address until they give a verdict on that document, so that naming an
   address doesn't reveal whether it has an account, or whose.
+- The people suggested as reviewers come only from documents that the user wrote or has judged.
 - A reviewer who is dropped and named again gets their verdicts back.
 - Blank lines divide a new document's text into paragraphs. Space around a paragraph is dropped, and
   saving one unchanged sends nobody back to it.

@@ -37,6 +37,11 @@ pub fn Document.includes(self, person: Address) -> Bool {
   person == @author or @reviewers.has(person)
 }
 
+// Whether they wrote it or have given a verdict on it, and haven't just been named.
+pub fn Document.has_heard_from(self, person: Address) -> Bool {
+  person == @author or @verdicts.any((key, _) => key.1 == person)
+}
+
 pub fn Document.position_of(self, paragraph_id: Int) -> Size? {
   // The code and its claims both call this, so nothing else would notice a mistake in it.
   claim if result is some(at) {

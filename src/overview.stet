@@ -98,8 +98,7 @@ pub fn participant(db: State, saved: Document, address: Address) -> Participant 
     result.name == address
   }
 
-  has_taken_part = address == saved.author or saved.verdicts.any((key, _) => key.1 == address)
-  if has_taken_part and db.profiles.find(it => it.address, address) is some((_, profile)) {
+  if saved.has_heard_from(address) and db.profiles.find(it => it.address, address) is some((_, profile)) {
     return Participant { address, name: profile.name }
   }
 

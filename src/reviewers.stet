@@ -9,7 +9,8 @@ import ./overview { Participant, last_objection, participant }
 import ./saving { record, record_naming, save }
 import ./state { State }
 
-// The other people on the user's documents. There's no directory, since anyone may join.
+// The other people on the documents that the user has written or judged. There's no directory, since
+// anyone may join, and being named isn't enough, since anyone may name them.
 export query colleagues(user: User, db: State) -> List<Participant> {
   // Nobody gets here by their own doing alone.
   claim if succeeds {
@@ -20,6 +21,7 @@ export query colleagues(user: User, db: State) -> List<Participant> {
   var found = Map<Address, Participant>()
   for id in access.document_ids(db, user) {
     saved = access.readable(db, user, id)
+    if not saved.has_heard_from(caller) { continue }
     for address in saved.reviewers + [copy saved.author] {
       has_name = found.get(address) is some(known) and known.name != address
       if address != caller and not has_name { found[address] = participant(db, saved, address) }

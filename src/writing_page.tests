@@ -38,6 +38,7 @@ test "a mistyped address is explained, and the text stays" {
 test "the people from an author's other documents are suggested, and nobody else" {
   play(() => {
     (team, _) = (new_team(), joined("Mal"))
+    team.approve(team.bo, 1)
     tab = team.bo.open_tab("/new")
     tab.type("Reviewers", "example")
     expect tab.texts(css("[role=option]")) == ["Ann (ann@example.com)", "cy@example.com"]
@@ -86,7 +87,9 @@ test "the author inserts, adds, removes and restores paragraphs" {
 
 test "an address that's typed in full isn't swapped for a colleague's that contains it" {
   play(() => {
-    tab = new_team().bo.open_tab("/new")
+    team = new_team()
+    team.approve(team.bo, 1)
+    tab = team.bo.open_tab("/new")
     tab.type("Reviewers", "n@example.com")
     tab.press("enter")
     expect tab.has_text(css(".chip"), "n@example.com") and not tab.has_text(css(".chip"), "ann@")
