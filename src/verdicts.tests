@@ -30,6 +30,16 @@ test "an approval that arrives late doesn't undo a newer objection" {
   })
 }
 
+test "a batch is refused if it approves one paragraph over and over, or none" {
+  play(() => {
+    team = new_team()
+    first = copy team.reading(team.bo, 1).value
+    batch = List.filled_by(each(500, 0), count => Reading { ..first, verdict_count: count })
+    expect team.bo.send(Server.verdicts.approve_all(team.id, Seen.of(batch))) fails e
+      and e.kind is :invalid
+  })
+}
+
 test "the server itself refuses an objection with no comment" {
   play(() => {
     team = new_team()
