@@ -189,7 +189,7 @@ fn draw_request(edit rng: random.Rng, screen: PlainReview) -> (Text, Request) {
   match rng.below(24) {
     0..=1 => (reviewer, :approve(screen.reading(reviewer, paragraph)))
     2..=4 => (reviewer, :object(screen.reading(reviewer, paragraph), pick(edit rng, comments)))
-    5..=7 => (reviewer, :approve_all(screen.paragraphs.map(it => screen.reading(reviewer, it))))
+    5..=7 => (reviewer, :approve_all(draw_batch(edit rng, screen, reviewer)))
     8 => (reviewer, :leave)
     9..=11 => (writer, :reply(paragraph.id, reviewer, objection, pick(edit rng, comments)))
     12 if screen.paragraphs.size < 6 => (writer, :add(before, pick(edit rng, sentences)))
@@ -203,6 +203,21 @@ fn draw_request(edit rng: random.Rng, screen: PlainReview) -> (Text, Request) {
     21..=22 => (writer, :accept(screen.edition()))
     else => (writer, :reopen(screen.accepted_at else Moment.epoch()))
   }
+}
+
+// Usually this is every paragraph. Otherwise it's any few, and one that repeats has its next count.
+fn draw_batch(edit rng: random.Rng, screen: PlainReview, reviewer: Str) -> List<verdicts.Reading> {
+  whole = screen.paragraphs.map(it => screen.reading(reviewer, it))
+  if rng.below(4) > 0 { return whole }
+
+  var batch = List<verdicts.Reading>()
+  for _ in 0..rng.below(4) {
+    var reading = pick(edit rng, whole)
+    reading.verdict_count += batch.count(it => it.paragraph_id == reading.paragraph_id)
+    batch.push(reading)
+  }
+
+  batch
 }
 
 // Does what the store would: keeps nothing of a call that's refused, and runs the rules on the

@@ -72,7 +72,10 @@ fn PlainReview.carry_out(
   match request {
     :approve(seen) => @judge(by, at, [seen], :approval)
     :object(seen, comment) => @judge(by, at, [seen], :objection(comment))
-    :approve_all(seen) => @judge(by, at, seen, :approval)
+    :approve_all(seen) => {
+      insist(not seen.is_empty() and Set.of(seen.map(it => it.paragraph_id)).size == seen.size)
+      @judge(by, at, seen, :approval)
+    }
     :leave => {
       @reviewers.retain(it => it != by)
       [(:left, none)]

@@ -57,10 +57,10 @@ export mutation approve_all(
   id: Text,
   seen: Seen<List<Reading>>,
 ) {
-  claim if seen.value.size > 0 and seen.value.all_distinct(it => it.paragraph_id) {
-    succeeds == every reading in seen.value { may_judge(old db, user, id, reading) }
-  }
-
+  claim succeeds
+    == (seen.value.size > 0
+      and seen.value.all_distinct(it => it.paragraph_id)
+      and every reading in seen.value { may_judge(old db, user, id, reading) })
   claim if succeeds { saves_verdicts(old db, db, user, id, seen.value, :approval) }
 
   var changed = access.reviewable(db, user, id)
