@@ -43,6 +43,8 @@ export mutation add(user: User, edit db: State, edit tx: Tx, id: Text, reviewers
 
   var changed = access.editable(db, user, id)
   named = name_reviewers(edit changed, reviewers)
+  if named.is_empty() { return }
+
   record_naming(edit db, tx, user, id, named)
   save(edit db, id, changed)
 }

@@ -65,15 +65,19 @@ export mutation approve_all(
 
   var changed = access.reviewable(db, user, id)
   reviewer = access.address(db, user)
+  if seen.value.is_empty() { fail calls.invalid("There's nothing to approve.") }
+
   spec was = changed
   spec has_history = db.history.count_in(:under(id)) > 0
   for done, reading in seen.value {
     invariant rules.only_judges(rules.Change { by: reviewer, was, now: changed })
     invariant appends_events(old db, db, tx.now, user, id, if has_history { done } else { 0 })
-    invariant if done == 0 { identical(changed, was) }
     invariant adds_verdicts(was, changed, reviewer, seen.value[..done], :approval)
-    invariant if seen.value.all_distinct(it => it.paragraph_id) {
-      every earlier in seen.value[..done] { is_up_to_date(earlier, was, reviewer) }
+    invariant seen.value[..done].all_distinct(it => it.paragraph_id)
+    invariant every earlier in seen.value[..done] { is_up_to_date(earlier, was, reviewer) }
+
+    if seen.value[..done].any(it => it.paragraph_id == reading.paragraph_id) {
+      fail calls.invalid("A paragraph was listed twice, so nothing was saved.")
     }
 
     judge(edit changed, reviewer, reading, :approval, tx.now)
