@@ -71,6 +71,20 @@ test "reviewers don't see what a private draft used to say" {
   })
 }
 
+test "a draft isn't called private once its reviewers have gone, since its history goes on" {
+  play(() => {
+    people = new_team()
+    team = Team { ..people, id: people.ann.send(Server.documents.create("Desks", "Be quiet.")) }
+    expect team.open(team.ann).has_text(css(".standing"), "Only you can see this draft.")
+
+    team.ann.send(Server.reviewers.add(team.id, ["bo@example.com"]))
+    team.bo.send(Server.reviewers.leave(team.id))
+    expect team.open(team.ann).texts(css(".standing p")) == [
+      "This has no reviewers now. Anyone you name will see each of your changes in its history.",
+    ]
+  })
+}
+
 test "a long history goes on where its first page ends" {
   play(() => {
     team = new_team()
