@@ -111,8 +111,6 @@ pub fn Document.stage(self) -> Stage {
   // The page offers to accept a document that's `:ready`.
   claim (result is :ready) == (@accepted_at is none and @is_unanimous())
   claim (result is :accepted) == (@accepted_at is not none)
-
-  // The page tells the author that only they can see a draft.
   claim if result is :draft { @reviewers.is_empty() }
 
   if @accepted_at is not none { return :accepted }

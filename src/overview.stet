@@ -41,6 +41,7 @@ pub data Overview {
   may_edit: Bool,
   may_judge: Bool,
   stage: Stage,
+  is_private: Bool,  // The page tells the author that nobody else will see their changes.
   accepted_at: Moment?,
   reviewers: List<Participant>,
   paragraphs: List<ShownParagraph>,
@@ -57,6 +58,12 @@ export query show(user: User, db: State, id: Text) -> Overview {
       and every place in 0..stored.paragraphs.size {
         is_true_to(result.paragraphs[place], stored, stored.paragraphs[place], reader)
       }
+  }
+
+  // Nobody else can open a private draft, and `State.rules` keeps its changes out of the history.
+  claim if succeeds {
+    db.document(id) is some(stored)
+      and result.is_private == (stored.stage() is :draft and db.history.count_in(:under(id)) == 0)
   }
 
   (saved, caller) = (access.readable(db, user, id), access.address(db, user))
@@ -84,6 +91,7 @@ export query show(user: User, db: State, id: Text) -> Overview {
     may_edit: saved.author == caller and is_open,
     may_judge: saved.reviewers.has(caller) and is_open,
     stage: saved.stage(),
+    is_private: saved.stage() is :draft,
     accepted_at: saved.accepted_at,
     reviewers,
     paragraphs,

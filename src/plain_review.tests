@@ -254,6 +254,7 @@ pub fn PlainReview.overview(self, id: Text, person: Str) -> Overview {
     may_edit: person == author and @accepted_at is none,
     may_judge: person != author and @accepted_at is none,
     stage: @stage(),
+    is_private: @history().is_empty(),
     accepted_at: @accepted_at,
     reviewers: @reviewers.map(it => @participant(it)),
     paragraphs: List.filled_by(@paragraphs.size, place => @shown_paragraph(person, place)),

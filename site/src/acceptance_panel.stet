@@ -20,7 +20,7 @@ pub view AcceptancePanel(shown: Overview) {
       <Accepted shown={shown} at={at}/>
     } else if shown.stage is :ready {
       <Ready shown={shown}/>
-    } else if shown.stage is :draft {
+    } else if shown.is_private {
       <Icon name={icons.eye_off}/>
       <p>"Only you can see this draft. Name its reviewers when it's ready."</p>
     } else {
