@@ -39,7 +39,8 @@ The brief is silent on these. Each says what the app does today.
   paragraph. It needs at least one reviewer, and one paragraph that isn't struck out.
 - An accepted document can't be changed or deleted until its author reopens it.
 - From when its first reviewer is named, every change to a document is recorded in its history,
-  which is never rewritten. What a draft said before that is never shown.
+  which is never rewritten. What a draft said before that is never shown. The history goes on if
+  every reviewer has gone, and the page then doesn't call the draft private.
 
 ## Other rules that a user would notice
 - A reviewer's list has each paragraph that they haven't judged, that has changed since they last

@@ -91,7 +91,7 @@ export query show(user: User, db: State, id: Text) -> Overview {
     may_edit: saved.author == caller and is_open,
     may_judge: saved.reviewers.has(caller) and is_open,
     stage: saved.stage(),
-    is_private: saved.stage() is :draft,
+    is_private: saved.stage() is :draft and db.history.count_under(id) == 0,
     accepted_at: saved.accepted_at,
     reviewers,
     paragraphs,
