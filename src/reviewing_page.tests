@@ -1,10 +1,12 @@
 // A reviewer's scenes, through the page.
+import calls { Seen }
 import test_tabs { css, open_tab }
 import server/scenarios { wait }
 import ./account { join_by_form }
 import ./main { play }
 import ./reviewers
 import ./team { new_team }
+import ./paragraphs
 
 with scenarios, test_tabs
 
@@ -51,6 +53,24 @@ test "a removal is shown beside what it takes away" {
     expect tab.has_text(css(".before"), "Keep receipts.")
     expect tab.has_text(css(".after"), "the paragraph is removed")
       and tab.has_text(css("#p3"), "Approve removal")
+  })
+}
+
+test "a second removal, of other words, is shown beside the first" {
+  play(() => {
+    team = new_team()
+    team.approve_everything()
+    team.remove(3)
+    team.approve(team.bo, 3)
+    team.ann.send(
+      Server.paragraphs.restore(team.id, 3, Seen.of(team.paragraph(team.ann, 3).wording))
+    )
+    team.rewrite(3, "Keep tickets.")
+    team.remove(3)
+
+    tab = team.open(team.bo)
+    expect tab.texts(css("figure .wording")) == ["Keep receipts.", "Keep tickets."]
+    expect tab.texts(css("figcaption")) == ["You approved removing", "It now removes"]
   })
 }
 
