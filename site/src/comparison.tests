@@ -15,3 +15,14 @@ test "each side has exactly its own wording" (shared: List<u8>, first: List<u8>,
   expect text_of(without(rows, :added)) == before.text
   expect text_of(without(rows, :removed)) == after.text
 }
+
+test "two wordings that differ never look alike" (
+  first: List<u8>,
+  second: List<u8>,
+  struck: (Bool, Bool),
+) {
+  before = Wording { ..wording_from(first) else return, is_struck: struck.0 }
+  after = Wording { ..wording_from(each(first, second)) else return, is_struck: struck.1 }
+  rows = compare(before, after)
+  expect (text_of(without(rows, :added)) == text_of(without(rows, :removed))) == (before == after)
+}
