@@ -4,14 +4,20 @@ import ../../share/wording { Wording }
 
 pub view Comparison(before: Wording, after: Wording, has_objected: Bool) {
   live rows = compare(before, after)
+  live are_removals = before.is_struck and after.is_struck
+  live verdict: Text = if has_objected { "You objected to" } else { "You approved" }
 
   <div class="comparison">
     <Side
       class="before"
-      caption={if has_objected { "You objected to" } else { "You approved" }}
+      caption={if @are_removals { "{@verdict} removing" } else { @verdict }}
       pieces={without(@rows, :added)}
     />
-    <Side class="after" caption="It now reads" pieces={without(@rows, :removed)}/>
+    <Side
+      class="after"
+      caption={if @are_removals { "It now removes" } else { "It now reads" }}
+      pieces={without(@rows, :removed)}
+    />
   </div>
 }
 
@@ -31,13 +37,14 @@ view Side(caption: Str, pieces: [Piece], ...figure) {
   </figure>
 }
 
-// Each wording is passed as one block, so that its line breaks are compared like any other text.
 pub fn compare(before: Wording, after: Wording) -> List<Row> {
-  prose_diff.compare(blocks(before), blocks(after))
+  prose_diff.compare(blocks(before, beside: after), blocks(after, beside: before))
 }
 
-fn blocks(wording: Wording) -> List<prose_diff.Paragraph> {
-  if wording.is_struck { return [] }
+// A wording is one block, so that its line breaks are compared like any other text. A removal has
+// no words, except beside another, since those two differ only in what they remove.
+fn blocks(wording: Wording, beside: Wording) -> List<prose_diff.Paragraph> {
+  if wording.is_struck and not beside.is_struck { return [] }
   [prose_diff.Paragraph { spans: [Span { text: wording.text }] }]
 }
 
