@@ -79,3 +79,19 @@ test "an objection marks its paragraph for the author, until they rewrite it" {
     expect tab.is_visible("objected to earlier wording") and not tab.is_visible("Reply to Bo")
   })
 }
+
+test "a printed reading list can't be taken for the whole accepted document" {
+  play(() => {
+    team = new_team()
+    team.approve_everything()
+    team.rewrite(1, "Go by bus.")
+    team.approve(team.cy, 1)
+    tab = team.open(team.bo)
+    tab.click("Approve paragraph 1")
+    team.accept()
+    wait(3s)
+    tab.set_printing(true)
+    expect tab.texts(css(".wording")) == ["Go by bus."]
+    expect tab.is_visible("This shows only 1 of the document's 3 paragraphs.")
+  })
+}
