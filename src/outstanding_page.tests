@@ -95,3 +95,20 @@ test "a printed reading list can't be taken for the whole accepted document" {
     expect tab.is_visible("This shows only 1 of the document's 3 paragraphs.")
   })
 }
+
+test "whoever prints a tab gets every paragraph, or is told how many" {
+  set_time_limit(2m)
+  play(() => {
+    team = team_in_mid_review()
+    for person in [copy team.ann, copy team.bo, copy team.cy] {
+      for section in ["outstanding", "whole"] {
+        tab = person.open_tab("/documents/{team.id}?show={section}")
+        tab.set_printing(true)
+        count = tab.count(css(".paragraph"))
+        expect tab.is_visible("This shows only {count} of the document's 4 paragraphs.")
+          == (count < 4)
+        tab.close()
+      }
+    }
+  })
+}
