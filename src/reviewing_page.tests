@@ -74,6 +74,23 @@ test "a second removal, of other words, is shown beside the first" {
   })
 }
 
+test "a reviewer is warned if invisible characters make $19 read as $91" {
+  play(() => {
+    team = new_team()
+    team.rewrite(2, "Spend up to $19 a night.")
+    team.approve_everything()
+    team.rewrite(1, "Go by bus.")
+    team.rewrite(2, "Spend up to $\u{202e}19\u{202c} per night.")
+
+    tab = team.open(team.bo)
+    expect tab.count(css("#p1 .alert")) == 0 and tab.count(css("#p2 .alert")) == 1
+    tab.click("History")
+    expect tab.texts(css(".entry .alert")) == [
+      "This has invisible characters, which can change how unmarked words read. Read all of it.",
+    ]
+  })
+}
+
 test "an approval that a rewrite overtakes is refused, and the reviewer is told why" {
   play(() => {
     team = new_team()
