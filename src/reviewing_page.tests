@@ -2,6 +2,7 @@
 import calls { Seen }
 import test_tabs { css, open_tab }
 import server/scenarios { wait }
+import ../share/wording { ParagraphText }
 import ./account { join_by_form }
 import ./main { play }
 import ./reviewers
@@ -88,6 +89,22 @@ test "a reviewer is warned if invisible characters make $19 read as $91" {
     expect tab.texts(css(".entry .alert")) == [
       "This has invisible characters, which can change how unmarked words read. Read all of it.",
     ]
+  })
+}
+
+test "a reviewer is warned of any kind of invisible character that comes or goes" {
+  set_time_limit(2m)
+  play(() => {
+    team = new_team()
+    tab = team.open(team.bo)
+    for hidden in "\u{ad}\u{61c}\u{200b}\u{200d}\u{200f}\u{202b}\u{202d}\u{2060}\u{2067}\u{fe0f}\u{e0041}".chars {
+      for text in ["Pay 1 {hidden}9.", "Pay 1 9."] {
+        team.approve(team.bo, 2)
+        team.rewrite(2, ParagraphText.of(text) else panic("it's short"))
+        wait(3s)
+        expect (text, tab.count(css("#p2 .alert"))) == (text, 1)
+      }
+    }
   })
 }
 
