@@ -47,6 +47,8 @@ The brief is silent on these. Each says what the app does today.
   judged it, or where the author has replied to their objection.
 - The author's list on their desk has each paragraph with an unanswered objection to its current
   wording.
+- A reviewer's comparison has a warning if invisible characters came or went, or if it has a control
+  that sets the text's direction, since those can change how unmarked words read.
 - A reviewer can change their mind until the document is accepted. Their last verdict counts.
 - A reply doesn't clear an objection. Only its reviewer's approval does.
 - Reviewers are named by email address, in any case, and needn't have an account yet. The document

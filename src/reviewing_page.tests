@@ -84,11 +84,13 @@ test "a reviewer is warned if invisible characters make $19 read as $91" {
     team.rewrite(2, "Spend up to $\u{202e}19\u{202c} per night.")
 
     tab = team.open(team.bo)
-    expect tab.count(css("#p1 .alert")) == 0 and tab.count(css("#p2 .alert")) == 1
-    tab.click("History")
-    expect tab.texts(css(".entry .alert")) == [
+    expect tab.count(css("#p1 .alert")) == 0
+    expect tab.texts(css("#p2 .alert")) == [
       "This has invisible characters, which can change how unmarked words read. Read all of it.",
     ]
+
+    tab.click("History")
+    expect tab.texts(css(".entry ins")).has("<U+202E>")
   })
 }
 

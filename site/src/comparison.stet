@@ -1,4 +1,5 @@
 // The wording that a reviewer last judged, beside the current one.
+import unicode
 import extra/prose_diff { Change, Piece, Row, Span }
 import ../../share/wording { Wording }
 
@@ -19,7 +20,26 @@ pub view Comparison(before: Wording, after: Wording, has_objected: Bool) {
       pieces={without(@rows, :removed)}
     />
   </div>
+  if @rows.any(row => row.pieces.any(it => may_hide_a_change(it))) {
+    <p class="alert warning">
+      "This has invisible characters, which can change how unmarked words read. Read all of it."
+    </p>
+  }
 }
+
+// A mark on an invisible character can't be seen. A direction control matters even if it was there
+// before, since an edit can change how far it reaches.
+fn may_hide_a_change(piece: Piece) -> Bool {
+  for character in piece.text.chars {
+    if character is '\u{202a}'..='\u{202e}' | '\u{2066}'..='\u{2069}' { return true }
+    if piece.change is not :same and unicode.is_default_ignorable(character) { return true }
+  }
+
+  false
+}
+
+expect may_hide_a_change(Piece { change: :same, text: "$\u{202e}91" })
+expect not may_hide_a_change(Piece { change: :same, text: "re\u{ad}ceipts" })
 
 view Side(caption: Str, pieces: [Piece], ...figure) {
   <figure ...>
