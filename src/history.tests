@@ -1,5 +1,5 @@
 import test_tabs { css }
-import server/scenarios
+import server/scenarios { wait }
 import ./documents
 import ./main { play }
 import ./paragraphs
@@ -120,5 +120,19 @@ test "a rewrite that's undone doesn't hide that a dropped reviewer objected" {
     tab = team.open(team.cy)
     tab.click("History")
     expect tab.texts(css(".deed"))[2] == "Ann dropped bo@example.com, who had 1 open objection"
+  })
+}
+
+test "the keyboard can find out whose address is behind a name" {
+  play(() => {
+    team = new_team()
+    team.object(team.bo, 2, "Too low.")
+    team.ann.send(Server.reviewers.drop(team.id, "bo@example.com"))
+    tab = team.open(team.cy)
+    tab.click("History")
+    tab.type("History of", "Paragraph 2")
+    tab.press_in("History of", "tab")
+    wait(1s)
+    expect tab.is_visible("bo@example.com")
   })
 }
