@@ -112,3 +112,13 @@ test "whoever prints a tab gets every paragraph, or is told how many" {
     }
   })
 }
+
+// The strips of progress are left out, since the paragraphs say the same.
+test "the keyboard can reach every tooltip" {
+  play(() => {
+    team = team_in_mid_review()
+    tab = each(team.ann, team.bo)
+      .open_tab("/documents/{team.id}?show={each("outstanding", "whole", "history")}")
+    expect tab.texts(css(`[data-tip]:not(button):not([tabindex="0"]):not(.strip span)`)).is_empty()
+  })
+}
