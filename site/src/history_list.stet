@@ -40,7 +40,7 @@ view EntryRow(entry: Entry) {
   <article class="entry">
     <Avatar name={entry.by.name}/>
     <p class="deed">
-      <strong data-tip={entry.by.address}>{entry.by.name}</strong> " {describe(entry)}"
+      <strong tabindex="0" data-tip={entry.by.address}>{entry.by.name}</strong> " {describe(entry)}"
     </p>
     <RelativeTime class="muted" at={entry.at} is_past={true}/>
     <Details action={entry.action}/>

@@ -13,7 +13,7 @@ pub view Objections(id: Str, paragraph: ShownParagraph, may_reply: Bool) {
     <div class="objection stack" class.is-objected={is_current}>
       <div class="row who">
         <Avatar name={stance.reviewer.name}/>
-        <strong data-tip={stance.reviewer.address}>{stance.reviewer.name}</strong>
+        <strong tabindex="0" data-tip={stance.reviewer.address}>{stance.reviewer.name}</strong>
         <span>
           if is_current { "objected" } else { "objected to earlier wording" }
         </span>
