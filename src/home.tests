@@ -62,3 +62,14 @@ test "a reply or a removal moves an objection from the author's desk to the revi
       == ["The author replied", "The author wants to remove it", "New to you"]
   })
 }
+
+test "a stranger's long document adds little to a desk" {
+  play(() => {
+    (mal, bo) = (joined("Mal"), joined("Bo"))
+
+    // Accents take no width, however many there are.
+    text = each("a{"\u{301}".repeat(3_999)}", "a\n\n".repeat(200))
+    _ = mal.send(Server.documents.create("Hello", text, ["bo@example.com"]))
+    expect bo.post_call(Server.home.summaries()).body.size < 1_000
+  })
+}
