@@ -38,6 +38,13 @@ export query summaries(user: User, db: State) -> List<Summary> {
     }
   }
 
+  // Anyone can put a document on a desk, so none may take much room there.
+  claim if succeeds {
+    every summary in result {
+      summary.errands.size <= 4 and every errand in summary.errands { errand.excerpt.size <= 600 }
+    }
+  }
+
   caller = access.address(db, user)
   access.document_ids(db, user).map(id => {
     saved = access.readable(db, user, id)
