@@ -18,8 +18,11 @@ pub data Summary {
   stage: Stage,
   paragraph_count: Int,
   settled_count: Int,  // These are the paragraphs that every reviewer has approved.
-  errands: List<Errand>,
+  errand_count: Int,
+  errands: List<Errand>,  // These are only the first few.
 }
+
+const errands_per_card = 4
 
 export query summaries(user: User, db: State) -> List<Summary> {
   claim if succeeds {
@@ -27,6 +30,7 @@ export query summaries(user: User, db: State) -> List<Summary> {
       access.takes_part(db, user, summary.id)
         and db.document(summary.id) is some(stored)
         and db.address_of(user.id) is some(reader)
+        and summary.errand_count == stored.paragraphs.count(it => waits_for(stored, it, reader))
         and lists_what_waits(summary.errands, stored, reader)
     }
   }
@@ -40,9 +44,7 @@ export query summaries(user: User, db: State) -> List<Summary> {
 
   // Anyone can put a document on a desk, so none may take much room there.
   claim if succeeds {
-    every summary in result {
-      summary.errands.size <= 4 and every errand in summary.errands { errand.excerpt.size <= 600 }
-    }
+    every summary in result { is_short(summary.errands) }
   }
 
   caller = access.address(db, user)
@@ -58,13 +60,21 @@ export query summaries(user: User, db: State) -> List<Summary> {
       settled_count: saved.paragraphs.count(
         it => not saved.reviewers.is_empty() and not saved.is_held_up_by(it)
       ),
+      errand_count: errand_count(saved, caller),
       errands: errands(saved, caller),
     }
   })
 }
 
+fn errand_count(saved: Document, person: Address) -> Int {
+  claim result == saved.paragraphs.count(it => waits_for(saved, it, person))
+
+  saved.paragraphs.count(it => reason_to_look(saved, it, person) is not none)
+}
+
 fn errands(saved: Document, person: Address) -> List<Errand> {
   claim lists_what_waits(result, saved, person)
+  claim is_short(result)
 
   var found = List<Errand>()
   for index, paragraph in saved.paragraphs {
@@ -72,10 +82,12 @@ fn errands(saved: Document, person: Address) -> List<Errand> {
     excerpt = unicode.truncate(paragraph.wording.text.replace("\n", " "), 140)
     found.push(Errand {
       number: index + 1,
-      excerpt,
+      excerpt: excerpt.first_bytes(600),  // Any number of accents fit in one column.
       is_struck: paragraph.wording.is_struck,
       standing,
     })
+
+    if found.size == errands_per_card { break }
   }
 
   found
@@ -113,14 +125,22 @@ spec fn waits_for(saved: Document, paragraph: Paragraph, person: Address) -> Boo
   }
 }
 
+// The list has the paragraphs that wait, in order, and only stops early once it has four.
 spec fn lists_what_waits(listed: [Errand], saved: Document, person: Address) -> Bool {
   (every errand in listed {
     1 <= errand.number <= saved.paragraphs.size
       and waits_for(saved, saved.paragraphs[errand.number - 1], person)
   })
+    and (every later in 1..listed.size { listed[later - 1].number < listed[later].number })
     and every place, paragraph in saved.paragraphs {
-      if waits_for(saved, paragraph, person) { listed.any(it => it.number == place + 1) }
+      if waits_for(saved, paragraph, person) {
+        listed.any(it => it.number == place + 1) or (listed.size == 4 and listed[3].number <= place)
+      }
     }
+}
+
+spec fn is_short(listed: [Errand]) -> Bool {
+  listed.size <= 4 and every errand in listed { errand.excerpt.size <= 600 }
 }
 
 // A review never stalls with everyone told that they're up to date.

@@ -311,7 +311,8 @@ pub fn PlainReview.summary(self, id: Text, person: Str) -> Summary {
     stage: @stage(),
     paragraph_count: @paragraphs.size,
     settled_count: if @reviewers.is_empty() { 0 } else { unopposed },
-    errands,
+    errand_count: errands.size,
+    errands: errands[..min(errands.size, 4)],
   }
 }
 

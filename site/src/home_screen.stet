@@ -5,8 +5,6 @@ import ./document_table { DocumentTable }
 import ./labels { StandingIcon, reason_to_read }
 import ./layout { Shell }
 
-const errands_per_card = 4
-
 view HomeScreen() at "/" in Shell {
   live summaries = await Server.home.summaries()
   live waiting =
@@ -49,15 +47,15 @@ view WaitingCard(summary: Summary) {
         if summary.is_author { "By you" } else { "By {summary.author}" }
       </p>
     </hgroup>
-    for errand in summary.errands[..min(errands_per_card, summary.errands.size)] {
+    for errand in summary.errands {
       <div class="errand">
         <StandingIcon standing={errand.standing}/>
         <span class="excerpt">"{errand.number}. {errand.excerpt}"</span>
         <small class="muted">{reason_to_read(errand.standing, errand.is_struck)}</small>
       </div>
     }
-    if summary.errands.size > errands_per_card {
-      <p class="muted">"And {summary.errands.size - errands_per_card} more."</p>
+    if summary.errand_count > summary.errands.size {
+      <p class="muted">"And {summary.errand_count - summary.errands.size} more."</p>
     } else if summary.errands.is_empty() {
       <p class="errand">
         <StandingIcon standing={:approved}/>"Everyone has approved every paragraph."
@@ -75,8 +73,8 @@ view WaitingCard(summary: Summary) {
 
 fn next_step(summary: Summary) -> Text {
   if summary.errands.is_empty() { return "Go and accept it" }
-  paragraphs = summary.errands.size.with_noun("paragraph", "paragraphs")
+  paragraphs = summary.errand_count.with_noun("paragraph", "paragraphs")
   if summary.is_author { return "See objections to {paragraphs}" }
-  if summary.errands.size == summary.paragraph_count { return "Read {paragraphs}" }
-  "Read {summary.errands.size} of {summary.paragraph_count} paragraphs"
+  if summary.errand_count == summary.paragraph_count { return "Read {paragraphs}" }
+  "Read {summary.errand_count} of {summary.paragraph_count} paragraphs"
 }
