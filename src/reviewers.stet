@@ -9,12 +9,14 @@ import ./overview { Participant, last_objection, participant }
 import ./saving { record, record_naming, save }
 import ./state { State }
 
-// The other people on the documents that the user has written or judged. There's no directory, since
-// anyone may join, and being named isn't enough, since anyone may name them.
+// The other people on the documents that the user has written or judged. There's no directory,
+// since anyone may join, and being named isn't enough, since anyone may name them.
 export query colleagues(user: User, db: State) -> List<Participant> {
   // Nobody gets here by their own doing alone.
   claim if succeeds {
-    every person in result { any id: Text { has_worked_with(db, user, id, person.address) } }
+    every person in result {
+      any id: Text { has_worked_with(db, user, id, person.address) }
+    }
   }
 
   caller = access.address(db, user)
@@ -82,13 +84,16 @@ export mutation drop(user: User, edit db: State, edit tx: Tx, id: Text, reviewer
     (old db).document(id) is some(was)
       and entry is :dropped(person, count)
       and person == reviewer
-      and count == was.paragraphs.count(it => was.verdicts.get((it.id, reviewer))?.opinion is some(:objection(_)))
+      and count == was.paragraphs.count(
+        it => was.verdicts.get((it.id, reviewer))?.opinion is some(:objection(_))
+      )
   }
 
   var changed = access.editable(db, user, id)
   if not changed.reviewers.has(reviewer) { return }
 
-  objections = changed.paragraphs.count(it => last_objection(changed, (it.id, reviewer)) is not none)
+  objections =
+    changed.paragraphs.count(it => last_objection(changed, (it.id, reviewer)) is not none)
   changed.reviewers.retain(it => it != reviewer)
   record(edit db, tx, user, id, :dropped(reviewer, objections))
   save(edit db, id, changed)

@@ -4,6 +4,7 @@ import ./home
 import ./main { play }
 import ./people
 import ./team { new_team }
+import ./documents
 
 with scenarios
 
@@ -57,5 +58,25 @@ test "a reviewer who leaves or is dropped no longer sees the document" {
     }
 
     expect team.seen_by(team.ann).stage is :draft
+  })
+}
+
+test "one author can leave 500 documents on a desk, and another for each that its owner starts" {
+  set_time_limit(5m)
+  play(() => {
+    team = new_team()
+    creating = Server.documents.create("Hello", "Hello.", ["bo@example.com"])
+    for _ in 1..500 { _ = team.ann.send(creating) }
+
+    refusal =
+      "bo@example.com hasn't started on 500 of your documents, so can't be named on more yet."
+    draft = team.ann.send(Server.documents.create("Hello", "Hello.", ["cy@example.com"]))
+    naming = Server.reviewers.add(draft, ["bo@example.com"])
+    expect team.ann.send(creating) fails e and e.message == refusal
+    expect team.ann.send(naming) fails e and e.message == refusal
+
+    _ = team.cy.send(creating)
+    team.approve(team.bo, 1)
+    team.ann.send(naming)
   })
 }
