@@ -23,8 +23,13 @@ pub ProfileIndexes is store.Indexes<Text, Profile> {
   fn add_keys(edit self, _id: Text, profile: Profile) { @address.add_unique(profile.address) }
 }
 
-// Finds the documents that someone writes or reviews.
-pub data DocumentIndexes { person: store.Index<Address> }
+pub data DocumentIndexes {
+  // Finds the documents that someone writes or reviews.
+  person: store.Index<Address>,
+
+  // The key is an author, and a reviewer who has given no verdict on the document.
+  unstarted: store.Index<(Address, Address)>,
+}
 
 pub DocumentIndexes is store.Indexes<Text, Private<Document>> {
   fn add_keys(edit self, _id: Text, stored: Private<Document>) {
@@ -44,6 +49,7 @@ pub DocumentIndexes is store.Indexes<Text, Private<Document>> {
       }
 
       @person.add(reviewer)
+      if not saved.has_heard_from(reviewer) { @unstarted.add((saved.author, reviewer)) }
     }
   }
 }
@@ -68,6 +74,13 @@ pub fn State.address_of(self, user_id: Str) -> Address? {
   claim result == @profiles.row(user_id)?.address
 
   @profiles.get(user_id)?.address
+}
+
+// Anyone can name anyone, so this limits how far a stranger can fill a desk.
+pub const max_unstarted = 500
+
+pub fn State.unstarted_count(self, author: Address, reviewer: Address) -> Int {
+  @documents.count_by(it => it.unstarted, (author, reviewer))
 }
 
 // The saved document, for claims. Code has to ask access.stet for it.
@@ -107,6 +120,16 @@ pub State is saved_state.Stored {
     })
 
     tx.guard_rule("an account's address never changes", same_address)
+
+    has_room = documents_follow(before, after, none, change => {
+      now = change.now else return true
+      now.reviewers.all(reviewer => {
+        change.was?.reviewers.has(reviewer) == true
+          or after.unstarted_count(now.author, reviewer) <= max_unstarted
+      })
+    })
+
+    tx.guard_rule("one author can't flood a desk", has_room)
 
     is_recorded = documents.all_changes(before.documents, (id, was, now) => {
       count = before.history.count_under(id)

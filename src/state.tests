@@ -39,6 +39,19 @@ test "an account's address never changes" {
   expect not is_allowed("mal", db => db.profiles.put("mal", Profile("Mal", "di")))
 }
 
+test "one author can't flood a desk" {
+  var before = with_people()
+  for id in 0..each(499, 500) {
+    before.documents.put("{id}", Private("{id}", unread_document()))
+  }
+
+  var after = copy before
+  after.documents.put("d", Private("d", unread_document()))
+  after.history.put(("d", 0), event(:named("bo")))
+  expect first_broken("ann", before, after)
+    == if after.documents.size() > 500 { some("one author can't flood a desk") } else { none }
+}
+
 test "once a history has begun, it records every change" {
   renamed = Private("d", Document { ..unread_document(), title: "Trips" })
   expect not is_allowed("ann", db => db.documents.put("d", renamed))
