@@ -55,6 +55,7 @@ The brief is silent on these. Each says what the app does today.
   is waiting when they join. The app doesn't mail them, so the author sends them the link.
 - A reviewer is shown by their address until they give a verdict on that document, so that naming an
   address doesn't reveal whether it has an account, or whose.
+- An author can't name someone who has yet to give any verdict on 500 of that author's documents.
 - The people suggested as reviewers come only from documents that the user wrote or has judged.
 - A reviewer who is dropped and named again gets their verdicts back.
 - Blank lines divide a new document's text into paragraphs. Space around a paragraph is dropped, and

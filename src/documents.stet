@@ -5,7 +5,7 @@ import server/private_rows { Private }
 import ../share/wording { ParagraphText, Title, Wording, max_paragraphs, split_paragraphs }
 import ./access
 import ./document { Document, Paragraph }
-import ./reviewers { name_reviewers }
+import ./reviewers { check_room_on_desks, name_reviewers }
 import ./saving { record, record_naming, save }
 import ./state { State }
 
@@ -27,6 +27,7 @@ export mutation create(
   }
 
   named = name_reviewers(edit draft, reviewers)
+  check_room_on_desks(db, draft.author, named)
   id = tx.new_id()
   if db.history.count_under(id) > 0 { panic("a new id has no history") }
   db.documents.insert(id, Private(id, draft))

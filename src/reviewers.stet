@@ -7,7 +7,7 @@ import ./access
 import ./document { Address, Document }
 import ./overview { Participant, last_objection, participant }
 import ./saving { record, record_naming, save }
-import ./state { State }
+import ./state { State, max_unstarted }
 
 // The other people on the documents that the user has written or judged. There's no directory,
 // since anyone may join, and being named isn't enough, since anyone may name them.
@@ -47,6 +47,7 @@ export mutation add(user: User, edit db: State, edit tx: Tx, id: Text, reviewers
   named = name_reviewers(edit changed, reviewers)
   if named.is_empty() { return }
 
+  check_room_on_desks(db, changed.author, named)
   record_naming(edit db, tx, user, id, named)
   save(edit db, id, changed)
 }
@@ -70,6 +71,15 @@ pub fn name_reviewers(edit changed: Document, typed: [Text]) -> List<Address> {
 
   changed.reviewers.extend(named)
   named
+}
+
+pub fn check_room_on_desks(db: State, author: Address, named: [Address]) {
+  if named.first_where(it => db.unstarted_count(author, it) >= max_unstarted) is some(reviewer) {
+    fail calls.invalid(
+      "{reviewer} hasn't started on {max_unstarted} of your documents, so can't be named on more yet.",
+      field: "reviewers",
+    )
+  }
 }
 
 fn read_address(typed: Str) -> Address {
