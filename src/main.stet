@@ -26,6 +26,9 @@ claim never uses private_rows.read_as except [
   state.State.invariants,
 ]
 
+// An index can look inside too, and any query can search one.
+claim never uses private_rows.Private.read_for_index except [state.DocumentIndexes.add_keys]
+
 fn main() {
   system.private_file_modes()  // so that this machine's other users can't read what it saves
   host = settings.host("HOST") else "127.0.0.1"

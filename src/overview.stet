@@ -106,7 +106,8 @@ pub fn participant(db: State, saved: Document, address: Address) -> Participant 
     result.name == address
   }
 
-  if saved.has_heard_from(address) and db.profiles.find(it => it.address, address) is some((_, profile)) {
+  if saved.has_heard_from(address)
+      and db.profiles.find(it => it.address, address) is some((_, profile)) {
     return Participant { address, name: profile.name }
   }
 

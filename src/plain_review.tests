@@ -171,7 +171,11 @@ fn PlainReview.judge(
 fn PlainReview.open_objections(self, reviewer: Str) -> Int {
   var disputed = Set<Int>()
   for said in @log.filter(it => it.by == reviewer) {
-    if said.opinion is :approval { disputed.swap_remove(said.on.id) } else { disputed.add(said.on.id) }
+    if said.opinion is :approval {
+      disputed.swap_remove(said.on.id)
+    } else {
+      disputed.add(said.on.id)
+    }
   }
 
   disputed.size

@@ -25,7 +25,9 @@ pub view AcceptancePanel(shown: Overview) {
       <p>"Only you can see this draft. Name its reviewers when it's ready."</p>
     } else if shown.stage is :draft {
       <Icon name={icons.eye}/>
-      <p>"This has no reviewers now. Anyone you name will see each of your changes in its history."</p>
+      <p>
+        "This has no reviewers now. Anyone you name will see each of your changes in its history."
+      </p>
     } else {
       (settled, total) = (shown.paragraphs.count(it => not it.is_holding_up), shown.paragraphs.size)
       <p>

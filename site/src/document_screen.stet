@@ -110,7 +110,9 @@ view OutstandingParagraphs(shown: Overview) {
   if not @listed.is_empty() {
     // The tabs aren't printed, so on paper nothing else would say so.
     if @listed.size < shown.paragraphs.size {
-      <p class="hint">"This shows only {@listed.size} of the document's {shown.paragraphs.size} paragraphs."</p>
+      <p class="hint">
+        "This shows only {@listed.size} of the document's {shown.paragraphs.size} paragraphs."
+      </p>
     }
     <div class="paper">
       for paragraph in @listed { <ParagraphBlock shown={shown} paragraph={paragraph}/> }
