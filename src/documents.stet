@@ -65,6 +65,13 @@ export mutation rename(
   id: Text,
   title: Edit<Title>,
 ) -> Title {
+  claim if succeeds {
+    (old db).document(id) is some(was)
+      and db.document(id) is some(now)
+      and identical(now, Document { ..was, title: result })
+      and db.documents.differs_only_at((old db).documents, id)
+  }
+
   saved = access.editable(db, user, id)
   new_title = title.over(saved.title)
   if new_title != saved.title {

@@ -34,11 +34,12 @@ export query colleagues(user: User, db: State) -> List<Participant> {
 }
 
 export mutation add(user: User, edit db: State, edit tx: Tx, id: Text, reviewers: List<Text>) {
-  // Naming a reviewer costs nobody their verdicts, and the author can't be one.
+  // Naming a reviewer costs nobody their place or their verdicts, and the author can't be one.
   claim if succeeds {
     (old db).document(id) is some(was)
       and db.document(id) is some(now)
       and identical(now, Document { ..was, reviewers: now.reviewers })
+      and (every earlier in was.reviewers { now.reviewers.has(earlier) })
       and now.reviewers.has(now.author) == was.reviewers.has(was.author)
       and db.documents.differs_only_at((old db).documents, id)
   }
@@ -88,6 +89,8 @@ fn read_address(typed: Str) -> Address {
 }
 
 export mutation drop(user: User, edit db: State, edit tx: Tx, id: Text, reviewer: Text) {
+  claim if succeeds { excuses_only(old db, db, id, reviewer) }
+
   // The others are told of each objection that the reviewer hasn't withdrawn, whatever the author
   // has done to its paragraph.
   claim before record(action: entry) {
@@ -111,6 +114,10 @@ export mutation drop(user: User, edit db: State, edit tx: Tx, id: Text, reviewer
 
 // Anyone can name anyone, so a reviewer needs a way out.
 export mutation leave(user: User, edit db: State, edit tx: Tx, id: Text) {
+  claim if succeeds {
+    (old db).address_of(user.id) is some(leaver) and excuses_only(old db, db, id, leaver)
+  }
+
   var changed = access.reviewable(db, user, id)
   caller = access.address(db, user)
   changed.reviewers.retain(it => it != caller)
@@ -126,4 +133,13 @@ spec fn has_worked_with(db: State, user: User, id: Str, other: Address) -> Bool 
     and db.address_of(user.id) is some(caller)
     and (caller == saved.author or any key, _ in saved.verdicts { key.1 == caller })
     and (other == saved.author or saved.reviewers.has(other))
+}
+
+// This person's approval is no longer needed, and everyone else's still is.
+spec fn excuses_only(before: State, after: State, id: Str, gone: Address) -> Bool {
+  before.document(id) is some(was)
+    and after.document(id) is some(now)
+    and identical(now, Document { ..was, reviewers: now.reviewers })
+    and now.reviewers == was.reviewers.filter(it => it != gone)
+    and after.documents.differs_only_at(before.documents, id)
 }

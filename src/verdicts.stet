@@ -144,6 +144,13 @@ export mutation reply(
   seen: Seen<Objection>,
   text: Comment,
 ) {
+  claim if succeeds {
+    (old db).document(id) is some(was)
+      and db.document(id) is some(now)
+      and identical(now, Document { ..was, replies: now.replies })
+      and db.documents.differs_only_at((old db).documents, id)
+  }
+
   var changed = access.editable(db, user, id)
   standing = changed.standing(changed.paragraphs[changed.find_paragraph(paragraph_id)], reviewer)
   still_stands = changed.reviewers.has(reviewer) and standing.is_objection()
