@@ -1,19 +1,32 @@
 # Notes
 
 ## Open questions
-The brief is silent on these. Each says what the app does today.
+The brief is silent on these. Each says what the app does today. The first five allow real harm, so
+**the owner should answer them before a release.**
 
-- **Does removing a paragraph need approval?** Yes, once anyone has judged it. Otherwise an author
-  could collect approvals and then drop the clause that won them. It stays in its place, struck out,
-  and every reviewer has to approve its removal. A paragraph that nobody has judged is just deleted.
-- **May the author drop a reviewer who objects?** Yes, since people leave. The history tells the
-  others who was dropped, and how many objections they had open, counting those to earlier wording.
+- **May the author drop a reviewer who objects?** Yes, since people leave. So an author can drop
+  every objector and accept at once, even with only a second account of their own as reviewer. The
+  question before a drop doesn't mention objections, even one that has just arrived. Only the
+  history tells of it, and those who were dropped can't see that. The alternative is that the other
+  reviewers have to agree, or that the accepted document says who was dropped while objecting.
 - **Does moving a paragraph or changing the title need approval?** No, since approvals belong to a
-  paragraph's wording. Both are shown in the history.
+  paragraph's wording. So after the last approval an author can retitle a proposal as binding, or
+  change what "the above" or "paragraph 3" refers to, and accept. Only the history shows it. The
+  alternative is that reviewers approve the title and the order too.
+- **Does removing a paragraph need approval?** Only once anyone has judged it. It then stays in its
+  place, struck out, and every reviewer has to approve its removal. Otherwise it's just deleted. So
+  an author can still delete a clause that won the others their approvals, if nobody has judged that
+  one yet, and accept. The alternative is to strike out any paragraph once the review has begun.
+- **Is acceptance automatic, or final?** Neither. The author accepts the document once nothing holds
+  it up, and can reopen it to amend it. The history keeps each text that was accepted. But they can
+  reopen it and then delete it, which leaves its reviewers no record. The alternative is that a
+  document that was ever accepted can't be deleted.
+- **May anyone join, and how much may they save?** Anyone may, with no quota. So one account can
+  fill the server's memory, and then nobody can save: 172 requests filled 512 MB. A stranger can
+  also name someone again each time that they leave, and use more accounts to fill their desk. The
+  alternative is to join by invitation (share/joining.stet), or a quota and a way to block someone.
 - **Does an approval count again if the author restores the words?** Yes, if it's still that
   reviewer's last verdict on the paragraph. So does an objection.
-- **Is acceptance automatic, or final?** Neither. The author accepts the document once nothing holds
-  it up, and can reopen it to amend it. The history keeps each text that was accepted.
 
 ## Rules that must always hold
 ### Who may see and do what
@@ -41,6 +54,7 @@ The brief is silent on these. Each says what the app does today.
 - From when its first reviewer is named, every change to a document is recorded in its history,
   which is never rewritten. What a draft said before that is never shown. The history goes on if
   every reviewer has gone, and the page then doesn't call the draft private.
+- The history says how many objections a dropped reviewer hadn't withdrawn, even to earlier wording.
 
 ## Other rules that a user would notice
 - A reviewer's list has each paragraph that they haven't judged, that has changed since they last
@@ -50,9 +64,11 @@ The brief is silent on these. Each says what the app does today.
 - A reviewer's comparison has a warning if invisible characters came or went, or if it has a control
   that sets the text's direction, since those can change how unmarked words read.
 - A reviewer can change their mind until the document is accepted. Their last verdict counts.
-- A reply doesn't clear an objection. Only its reviewer's approval does.
+- A reply doesn't clear an objection. Only its reviewer's approval does. After their next verdict,
+  the reply is only in the history.
 - Reviewers are named by email address, in any case, and needn't have an account yet. The document
-  is waiting when they join. The app doesn't mail them, so the author sends them the link.
+  is waiting when they join. The app doesn't mail them, so the author sends them the link. An
+  address with letters outside ASCII can join, but can't be named.
 - A reviewer is shown by their address until they give a verdict on that document, so that naming an
   address doesn't reveal whether it has an account, or whose.
 - An author can't name someone who has yet to give any verdict on 500 of that author's documents.
@@ -62,5 +78,5 @@ The brief is silent on these. Each says what the app does today.
   saving one unchanged sends nobody back to it.
 - A paragraph that's struck out keeps its number, so that references to the later ones stay right.
 - Deleting a document deletes its history too.
-- A document has up to 200 paragraphs of 4,000 characters, and up to 12 reviewers. A title has up to
-  120 characters, and a comment up to 1,000.
+- A document has up to 200 paragraphs of 4,000 characters, counting any that are struck out, and up
+  to 12 reviewers. A title has up to 120 characters, and a comment up to 1,000.

@@ -18,17 +18,20 @@ These hold for every mutation, including any that's added later, and are checked
 - A history begins when the first reviewer is named, and no sooner. From then on each change adds to its end, with the true person and time. Nothing in it is changed or removed while the document exists. What an entry says was done is only tested.
 
 These are proved of today's queries and mutations, from what's sent to what's saved or returned. One that's added later needs claims of its own:
-- An approval or an objection is refused if the wording that it was sent with is outdated, and so is a batch of approvals that has one such. Until the document is accepted, a reviewer's verdict from an up-to-date screen is taken, and saved as it was given (src/verdicts.stet).
+- An approval or an objection is refused if the wording that it was sent with is outdated, and so is a batch of approvals that has one such, or that repeats a paragraph. Until the document is accepted, a reviewer's verdict from an up-to-date screen is taken, and saved as it was given (src/verdicts.stet).
 - Adding, rewriting, removing or restoring a paragraph leaves every other one as it was, with everyone standing where they did on it. Moving one changes nobody's standing. A new paragraph has no verdicts, and an approval of old words doesn't count for different ones. That a valid edit is taken, and the order that it leaves, are only tested (src/paragraphs.stet).
 - If every reviewer has approved everything, the author's acceptance from an up-to-date screen succeeds. Accepting and reopening change nothing else in the document. Deleting it deletes its history (src/acceptance.stet).
-- A document's author and reviewers are sent its current wording, where each reviewer stands, and just which paragraphs lack an approval. A reviewer is also sent the wording that they last judged (src/overview.stet).
-- A person's desk has all of their documents, and no others. A reviewer's list has just the paragraphs that lack their approval, apart from those where their objection to the current words is unanswered. The author's has just those with such an objection. So whatever holds a document up is on someone's list. That the desk's query is never refused, and the excerpts, labels and counts in it, are only tested (src/home.stet).
+- Naming a reviewer, renaming and replying take nobody off the review, and change no paragraph or verdict. Dropping or leaving takes off just that person. A drop counts every objection that they hadn't withdrawn, though that the history then shows this count is only tested (src/reviewers.stet, src/documents.stet and src/verdicts.stet).
+- Only people from a document that the user wrote or judged are suggested as reviewers. That all of those are suggested is only tested (src/reviewers.stet).
+- A document's author and reviewers are sent its current wording, where each reviewer stands, and just which paragraphs lack an approval. A reviewer is also sent the wording that they last judged. A draft is marked private only while it has no reviewers and no history (src/overview.stet).
+- A person's desk has all of their documents, and no others. A reviewer's list has just the paragraphs that lack their approval, apart from those where their objection to the current words is unanswered. The author's has just those with such an objection. So whatever holds a document up is on someone's list. The desk is sent each list's exact length and its first four paragraphs, with up to 600 bytes of each. That its query is never refused, what the excerpts and labels say, and its other counts are only tested (src/home.stet).
 - A document or its history is opened only for its author or a current reviewer, and no other query code can look inside those rows. Anyone else gets the same refusal, whatever the document says and whether or not it exists. That's proved of the two queries that take a document's id, and of the checks that the mutations call. That each mutation calls its check first is only tested (src/access.stet and src/privacy.stet).
 
 The proofs take the store's own code on trust, including that a refused call saves nothing, and trust sign-in to say who is calling. They say nothing of a call that panics, or of how long one takes.
 
 ## What's only checked as it runs
 - An account's address never changes, and only staff can set someone else's name.
+- An author can't leave more than 500 documents waiting for one person's first verdict.
 - An objection has a comment, and titles, paragraphs and comments are within their limits. Their types refuse any other text.
 
 ## What's only tested
@@ -37,21 +40,21 @@ The proofs take the store's own code on trust, including that a refused call sav
 - Races, lost replies, crashes and restarts, and strangers calling each route. Each of the three race tests tries about ten orders.
 - That no reply gives away a draft's earlier words, what's written after a reviewer is dropped, or whether a named address has an account (src/access.tests).
 - The limits of 200 paragraphs and 12 reviewers, and how a text is divided into paragraphs.
-- Replying, renaming, and who is named, dropped or leaves, beyond the rules above.
+- That a new document, a title or a reply is saved as it was sent, and that the addresses which were typed are the ones named.
 
-src/model.tests also plays random reviews, with every kind of change short of deleting the document, from fresh and stale screens and from the wrong people. After each step it compares everyone's document, desk and history with a plain version (src/plain_review.tests).
+src/model.tests also plays random reviews, with every kind of change short of deleting the document, from fresh and stale screens and from the wrong people. After each step it compares everyone's document, desk, suggestions and history with a plain version (src/plain_review.tests).
 
 ## The code
 Start at src/document.stet, which has the data, and src/rules.stet. src/access.stet says who may see and do what, and the files beside it export what the screens in site/src/ call. share/ has what both sides use. Run `stet accept` after changing a saved type.
 
-A document is saved whole at each change, and each verdict has a copy of its wording. That suits policies and proposals. At the very limits (test/largest_document.py), an approval took half a second, and the server 260 MB.
+A document is saved whole at each change, and each verdict has a copy of its wording. That suits policies and proposals. At the very limits (test/largest_document.py), an approval took half a second, and the server 260 MB. Dropped reviewers' verdicts stay too, so at those limits the twentieth person to approve everything is refused for lack of memory.
 
 The page uses Stet's look, data table, sortable list, diff view, MultiSelect, dialogs, menus, tabs, toasts and tooltips. Two parts were left:
 - The side-by-side comparison draws extra/prose_diff's pieces itself, since extra/diff_view shows prose in one column only. The history uses extra/diff_view.
 - There are no keyboard shortcuts, so that a stray key can't approve anything.
 
 ## Putting it online
-Stet's pages are experimental, and `stet doc KNOWN.pages` lists their known bugs.
+Stet's pages are experimental, and `stet doc KNOWN.pages` lists their known bugs. Accounts have no quota, so read the open questions in NOTES.md before you let strangers join.
 
 For a hosting service, run `stet release --verify --target x86_64-linux-gnu` and then `stet deploy docker`, which adds a Dockerfile and out/backup. Ship everything in out/, and give it these settings. `stet doc DEPLOY BACKUPS` has the rest.
 - HOST=0.0.0.0 serves other machines, and PORT is 8080 by default. HOSTS lists the names that people call it by, separated by commas, such as notes.example.com or a router's nas.lan or nas.fritz.box. The server refuses any other, apart from an address or a local name such as localhost.
