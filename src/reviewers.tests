@@ -1,5 +1,5 @@
 import server/scenarios
-import ./account { joined, signed_in }
+import ./account { joined, joined_as, signed_in }
 import ./home
 import ./main { play }
 import ./people
@@ -17,6 +17,20 @@ test "someone who is named before they join finds the document waiting, in any c
     expect team.seen_by(team.ann).reviewers.map(it => it.name)
       == ["bo@example.com", "cy@example.com", "di@example.com"]
     expect team.standings(joined("Di")) == [:unread, :unread, :unread]
+  })
+}
+
+test "an address with letters beyond ASCII can be named, and isn't taken for one without them" {
+  play(() => {
+    team = new_team()
+    (address, lookalike) =
+      each(("zoë@example.com", "zoe@example.com"), ("zed@bücher.example", "zed@bucher.example"))
+    team.ann.send(Server.reviewers.add(team.id, [address]))
+    reviewer = joined_as(address)
+    expect reviewer.send(Server.home.summaries()).map(it => it.id) == [team.id]
+    team.approve(reviewer, 1)
+    expect team.standings(reviewer) == [:approved, :unread, :unread]
+    expect team.seen_by(joined_as(lookalike)) fails e and e.kind is :not_found
   })
 }
 
