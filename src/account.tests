@@ -16,14 +16,14 @@ pub fn joined(name: Str) -> TestClient {
   as_user(name).with_login(post_join(name, mailed_code(name, since)))
 }
 
-// Like `joined`, for an address that's spelled in any way at all.
+// Like `joined`, for an address that's spelled in any way at all. That's their name too.
 pub fn joined_as(email: Str) -> TestClient {
-  since = checkpoint()
+  (name, since) = (UserName.of(Text(email)) else panic("it's short"), checkpoint())
   if anyone_may_join {
-    anonymous().send(Server.account.join("Someone", email, "a-password", none))
-    anonymous().send(Server.account.join("Someone", email, "a-password", code_in("MAIL", since)))
+    anonymous().send(Server.account.join(name, email, "a-password", none))
+    anonymous().send(Server.account.join(name, email, "a-password", code_in("MAIL", since)))
   } else {
-    signed_in("admin").send(Server.people.invite("Someone", email, :member))
+    signed_in("admin").send(Server.people.invite(name, email, :member))
     anonymous().send(Server.reset.set_password(code_in("MAIL", since), "a-password"))
   }
 
