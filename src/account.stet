@@ -1,5 +1,7 @@
 // Joining, signing in, and a user's own account.
 import calls
+import error
+import smtp
 import server/backend { Password, Session, User }
 import ../share/joining { anyone_may_join }
 import ./account_mail
@@ -30,7 +32,7 @@ export mutation join(
 
   if not anyone_may_join { fail calls.forbidden("You need an invitation to join.") }
   account_mail.check_can_send()
-  backend.sign_up_with_code(edit session, email, password, code, database, (draft, user) => {
+  backend.sign_up_with_code(edit session, email.trim(), password, code, database, (draft, user) => {
     draft.state.profiles.insert(user.id, Profile(name, user.name))
   })
 }
@@ -38,8 +40,24 @@ export mutation join(
 export mutation sign_in(edit session: Session, email: Text, password: Password) by anyone {
   safe to repeat
 
-  backend.sign_in(edit session, email, password, database)
+  backend.sign_in(edit session, email.trim(), password, database) catch error.Error(refusal) {
+    if refusal.reason != "bad_password" { fail refusal }
+    other = ascii_spelling(email.trim()) else fail refusal
+    fail calls.invalid(
+      "Those details don't match an account. Your browser may have signed you up as {other}."
+    )
+  }
 }
+
+// An account that was made through a browser's email field may have its domain spelled like this.
+fn ascii_spelling(email: Str) -> Text? {
+  address = try smtp.Address.parse_international(email)
+  other = Text(address.with_ascii_domain().as_str())
+  if other == email { none } else { other }
+}
+
+expect ascii_spelling("zed@bücher.example") == "zed@xn--bcher-kva.example"
+expect ascii_spelling(each("Ann@Example.com", "zoë@example.com", "ann")) is none
 
 export mutation change_password(
   edit session: Session,

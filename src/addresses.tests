@@ -1,10 +1,12 @@
 // Holds naming to what sign-in does, which is the judge of whose an address is.
 import test_tabs { css, open_tab }
 import server/scenarios { anonymous }
-import ./account { joined, joined_as, signed_in, signed_in_as }
+import ./account { join_by_form, joined, joined_as, signed_in, signed_in_as }
 import ./documents
 import ./home
 import ./main { play }
+import ./reviewers
+import ./team { new_team }
 
 with scenarios, test_tabs
 
@@ -56,5 +58,39 @@ test "no address is typed into a browser's own kind of email field" {
     ] {
       expect tab.count(css("input[name=email]")) == 1 and tab.count(css("input[type=email]")) == 0
     }
+  })
+}
+
+test "zoë is named, joins and approves, all through the page" {
+  play(() => {
+    team = new_team()
+    _ = team.ann.send(Server.documents.create("Lunch", "Soup.", ["chloë.zoë@example.com"]))
+    (ann, zoe) = (team.open(team.ann), open_tab("/"))
+    ann.click("Name reviewers")
+    ann.type("Who should review it?", "zoë@example.com")
+    ann.press("enter")
+    ann.click("Name them")
+    expect ann.texts(css(".reviewer strong")).last() == "zoë@example.com"
+
+    join_by_form(zoe, "zoë")
+    zoe.click("Read 3 paragraphs")
+    zoe.click("Approve paragraph 1")
+    expect zoe.is_visible("zoë approved")
+  })
+}
+
+test "someone whose browser respelled their domain is told what to sign in with" {
+  play(() => {
+    _ = joined_as("zed@xn--bcher-kva.example")
+    expect anonymous().send(Server.account.sign_in("zed@bücher.example", "a-password")) fails e
+      and e.message.ends_with("may have signed you up as zed@xn--bcher-kva.example.")
+  })
+}
+
+test "space around an address is ignored" {
+  play(() => {
+    team = new_team()
+    team.ann.send(Server.reviewers.add(team.id, ["di@example.com"]))
+    expect team.standings(joined_as(" di@example.com ")) == [:unread, :unread, :unread]
   })
 }

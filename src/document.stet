@@ -3,11 +3,13 @@
 // Each verdict keeps a copy of the wording that was judged, and counts only while the paragraph
 // reads the same. So an edit has no approvals to clear, and can't forget to.
 import calls
+import server/store
+import ../share/addresses { address_key }
 import ../share/review { Opinion, Stage, Standing }
 import ../share/wording { Comment, Title, Wording }
 
-// A person's email address, in lower case. Documents know people by this, and not by an account's
-// id, so that an author can name someone who hasn't joined yet.
+// The `address_key` of a person's email address. Documents know people by this, and not by an
+// account's id, so that an author can name someone who hasn't joined yet.
 pub type Address = Text
 
 // A paragraph keeps its id when it's rewritten or moved, and no later one is given it.
@@ -32,6 +34,37 @@ pub data Document {
   // The author's replies to those verdicts, by the same key.
   replies: Map<(Int, Address), Reply> = Map(),
 }
+
+pub Document is store.Row {
+  version = 2
+
+  fn upgrade(take old: DocumentV1) -> Document {
+    Document {
+      author: address_key(old.author),
+      title: old.title,
+      paragraphs: old.paragraphs,
+      next_paragraph_id: old.next_paragraph_id,
+      reviewers: old.reviewers,
+      accepted_at: old.accepted_at,
+      verdicts: old.verdicts,
+      replies: old.replies,
+    }
+  }
+}
+
+// In this version, only an author's address could go beyond ASCII, and it wasn't yet a key.
+data DocumentV1 {
+  author: Address,
+  title: Title,
+  paragraphs: List<Paragraph> = [],
+  next_paragraph_id: Int = 1,
+  reviewers: List<Address> = [],
+  accepted_at: Moment? = none,
+  verdicts: Map<(Int, Address), Verdict> = Map(),
+  replies: Map<(Int, Address), Reply> = Map(),
+}
+
+pub DocumentV1 is store.Row
 
 pub fn Document.includes(self, person: Address) -> Bool {
   person == @author or @reviewers.has(person)

@@ -73,3 +73,34 @@ test "a document with no reviewers or no text can't be accepted" {
   expect not Document { ..approved_document(), reviewers: [] }.is_acceptable()
   expect not Document { ..approved_document(), paragraphs: [] }.is_acceptable()
 }
+
+fn as_version_1(sample: Document) -> DocumentV1 {
+  Document {
+    author,
+    title,
+    paragraphs,
+    next_paragraph_id,
+    reviewers,
+    accepted_at,
+    verdicts,
+    replies,
+    ..,
+  } = sample
+
+  DocumentV1 {
+    author,
+    title,
+    paragraphs,
+    next_paragraph_id,
+    reviewers,
+    accepted_at,
+    verdicts,
+    replies,
+  }
+}
+
+test "a document from version 1 keeps everything, and its author can still open it" {
+  var sample = Document { ..approved_document(), author: "zoË", accepted_at: Moment.epoch() }
+  sample.replies[(2, "bo")] = Reply { text: "Thanks.", at: Moment.epoch() }
+  expect Document.upgrade(as_version_1(sample)) == Document { ..sample, author: "zoë" }
+}

@@ -1,7 +1,8 @@
 // Who reviews a document.
 import calls
-import email { Email }
+import server/account as accounts
 import server/backend { Tx, User }
+import ../share/addresses { address_key }
 import ../share/review { max_reviewers }
 import ./access
 import ./document { Address, Document }
@@ -83,8 +84,9 @@ pub fn check_room_on_desks(db: State, author: Address, named: [Address]) {
   }
 }
 
+// This takes just the addresses that joining does.
 fn read_address(typed: Str) -> Address {
-  if Email.read(typed.trim()) is some(address) { return "{address}" }
+  if accounts.is_email(typed.trim()) { return address_key(typed.trim()) }
   fail calls.invalid("“{typed.first_bytes(80)}” isn't an email address.", field: "reviewers")
 }
 

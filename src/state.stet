@@ -3,6 +3,7 @@ import server/members
 import server/private_rows { Private }
 import server/saved_state
 import server/store
+import ../share/addresses { address_key }
 import ../share/events { Action }
 import ./document { Address, Document }
 import ./roles { Role }
@@ -14,8 +15,19 @@ pub type UserName = Text
 pub data Profile { name: UserName, address: Address }
 
 pub fn Profile.new(name: UserName, email: Str) -> Profile {
-  Profile { name, address: email.lower_ascii() }
+  Profile { name, address: address_key(email) }
 }
+
+pub Profile is store.Row {
+  version = 2
+
+  fn upgrade(take old: ProfileV1) -> Profile { Profile(old.name, old.address) }
+}
+
+// In this version and in EventV1, an address wasn't yet a key.
+data ProfileV1 { name: UserName, address: Address }
+
+pub ProfileV1 is store.Row
 
 pub data ProfileIndexes { address: store.Index<Address> }
 
@@ -55,6 +67,23 @@ pub DocumentIndexes is store.Indexes<Text, Private<Document>> {
 }
 
 pub data Event { by: Address, at: Moment, action: Action, paragraph_id: Int? }
+
+pub Event is store.Row {
+  version = 2
+
+  fn upgrade(take old: EventV1) -> Event {
+    Event {
+      by: address_key(old.by),
+      at: old.at,
+      action: old.action,
+      paragraph_id: old.paragraph_id,
+    }
+  }
+}
+
+data EventV1 { by: Address, at: Moment, action: Action, paragraph_id: Int? }
+
+pub EventV1 is store.Row
 
 // A private row's owner is its document's id. access.stet decides who may look inside.
 pub type State {

@@ -231,3 +231,17 @@ test "an accepted document can only be reopened" {
   expect broken_by("ann", accepted, none) == rule
   expect broken_by_edit("ann", accepted, it => it.title = "Perks") == rule
 }
+
+test "an account and an event from version 1 get their address's key" {
+  expect Profile.upgrade(ProfileV1 { name: "Zoë", address: "zoË@example.com" })
+    == Profile { name: "Zoë", address: "zoë@example.com" }
+  saved = EventV1 {
+    by: "zoË@example.com",
+    at: Moment.epoch(),
+    action: :moved(1, 2),
+    paragraph_id: 3,
+  }
+
+  expect Event.upgrade(saved)
+    == Event { by: "zoë@example.com", at: Moment.epoch(), action: :moved(1, 2), paragraph_id: 3 }
+}

@@ -67,3 +67,12 @@ pub view Shell(children: view()) in Layout {
 // An input and its label. If what's typed is refused, Stet puts the reason after the label, inside
 // the div.
 pub view Field(label: Str, ...input) {<div><label>{label} <input .../></label></div>}
+
+// With type="email", Chromium would refuse zoë@example.com, and respell zed@bücher.example.
+pub view EmailField(label: Str, ...input) {
+  <div>
+    <label>
+      {label} <input inputmode="email" autocapitalize="none" spellcheck="false" .../>
+    </label>
+  </div>
+}

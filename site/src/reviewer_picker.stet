@@ -1,7 +1,7 @@
 // A field for reviewers' addresses, which suggests the people from the user's other documents.
-import email { Email }
 import text_search
 import widgets/combobox
+import ../../share/addresses { address_key }
 import ../../src/reviewers
 
 pub view ReviewerPicker(
@@ -40,6 +40,14 @@ pub view ReviewerPicker(
 // Enter picks the first suggestion. So once a whole address has been typed, no other is offered, or
 // a document that's meant for ann@example.com could go to joann@example.com.
 fn matches(option: combobox.Option, search: Str) -> Bool {
-  if Email.read(search.trim()) is some(address) { return option.value == "{address}" }
+  if looks_whole(search.trim()) { return option.value == address_key(search.trim()) }
   text_search.contains(option.label, search)
 }
+
+fn looks_whole(typed: Str) -> Bool {
+  (name, some(domain)) = typed.cut('@') else return false
+  not name.is_empty() and not name.has(' ') and domain.has('.') and not domain.ends_with(".")
+}
+
+expect looks_whole(each("bo@example.co", "zoë@bücher.example"))
+expect not looks_whole(each("bo", "bo@example", "bo@example.", "@example.com"))
