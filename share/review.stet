@@ -9,12 +9,17 @@ pub type Opinion = approval | objection(Comment)
 pub type Standing =
   | unread   // They've never judged it.
   | changed  // The wording that they last judged isn't the current one.
+  | moved    // It has been moved since they last judged it.
+  | moved_and_changed
   | objected
   | answered  // They object, and the author has replied.
   | approved
 
+// Whether a rewrite or a move has overtaken their last verdict.
+pub fn Standing.is_outdated(self) -> Bool { self is :changed | :moved | :moved_and_changed }
+
 // Whether the paragraph is on the reviewer's list.
-pub fn Standing.needs_reading(self) -> Bool { self is :unread | :changed | :answered }
+pub fn Standing.needs_reading(self) -> Bool { self is :unread | :answered or @is_outdated() }
 
 pub fn Standing.is_objection(self) -> Bool { self is :objected | :answered }
 

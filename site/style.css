@@ -10,7 +10,7 @@
 
 /* Each of these sets the color for a standing, which the elements inside it then use. */
 .is-unread { --standing: light-dark(#9a958d, #7d786f) }
-.is-changed { --standing: light-dark(#b86a00, #e9a93d) }
+.is-changed, .is-moved, .is-moved_and_changed { --standing: light-dark(#b86a00, #e9a93d) }
 .is-objected { --standing: light-dark(#c2372e, #f08379) }
 .is-answered { --standing: light-dark(#7a4fbf, #b79af0) }
 .is-approved { --standing: light-dark(#27804a, #63c48a) }

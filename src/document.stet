@@ -1,7 +1,8 @@
 // A document as it's saved, and what its verdicts add up to.
 //
 // Each verdict keeps a copy of the wording that was judged, and counts only while the paragraph
-// reads the same. So an edit has no approvals to clear, and can't forget to.
+// reads the same and hasn't been moved again. So an edit has no approvals to clear, and can't
+// forget to.
 import calls
 import server/store
 import ../share/addresses { address_key }
@@ -13,10 +14,18 @@ import ../share/wording { Comment, Title, Wording }
 pub type Address = Text
 
 // A paragraph keeps its id when it's rewritten or moved, and no later one is given it.
-pub data Paragraph { id: Int, wording: Wording }
+// `move_count` is how often it has been moved itself, and not just renumbered.
+pub data Paragraph { id: Int, wording: Wording, move_count: Int = 0 }
 
 // `count` is how many verdicts its reviewer has given on the paragraph, including this one.
-pub data Verdict { wording: Wording, opinion: Opinion, at: Moment, count: Int = 1 }
+// `move_count` is the paragraph's, as it was then.
+pub data Verdict {
+  wording: Wording,
+  opinion: Opinion,
+  at: Moment,
+  count: Int = 1,
+  move_count: Int = 0,
+}
 
 pub data Reply { text: Comment, at: Moment }
 
@@ -115,12 +124,20 @@ pub fn Document.standing(self, paragraph: Paragraph, reviewer: Address) -> Stand
   spec last = @verdicts.get((paragraph.id, reviewer))
   claim (result is :approved) == @has_approved(reviewer, paragraph)
   claim (result is :unread) == (last is none)
-  claim (result is :changed) == (last is some(judged) and judged.wording != paragraph.wording)
+  claim (result is :changed | :moved_and_changed)
+    == (last is some(judged) and judged.wording != paragraph.wording)
+  claim (result is :moved | :moved_and_changed)
+    == (last is some(judged) and judged.move_count != paragraph.move_count)
   claim (result is :objected) == @awaits_reply(reviewer, paragraph)
 
   key = (paragraph.id, reviewer)
   verdict = @verdicts.get(key) else return :unread
-  if verdict.wording != paragraph.wording { return :changed }
+  is_changed = verdict.wording != paragraph.wording
+  if verdict.move_count != paragraph.move_count {
+    return if is_changed { :moved_and_changed } else { :moved }
+  }
+
+  if is_changed { return :changed }
   if verdict.opinion is :approval { return :approved }
   if @replies.has(key) { :answered } else { :objected }
 }
@@ -157,13 +174,15 @@ pub spec fn Document.has_approved(self, reviewer: Address, paragraph: Paragraph)
   @verdicts.get((paragraph.id, reviewer)) is some(verdict)
     and verdict.opinion is :approval
     and verdict.wording == paragraph.wording
+    and verdict.move_count == paragraph.move_count
 }
 
-// They've objected to these very words, and the author hasn't answered.
+// They've objected to these very words in this place, and the author hasn't answered.
 pub spec fn Document.awaits_reply(self, reviewer: Address, paragraph: Paragraph) -> Bool {
   @verdicts.get((paragraph.id, reviewer)) is some(verdict)
     and verdict.opinion is :objection(_)
     and verdict.wording == paragraph.wording
+    and verdict.move_count == paragraph.move_count
     and not @replies.has((paragraph.id, reviewer))
 }
 

@@ -28,6 +28,7 @@ pub fn force_verdict(edit sample: Document, position: Int, reviewer: Address, op
     wording: paragraph.wording,
     opinion,
     at: Moment.epoch(),
+    move_count: paragraph.move_count,
   }
 }
 

@@ -27,6 +27,7 @@ pub data ShownParagraph {
   key id: Int,
   number: Int,
   wording: Wording,
+  move_count: Int,
   is_holding_up: Bool,
   has_been_judged: Bool,
   stances: List<Stance>,
@@ -75,6 +76,7 @@ export query show(user: User, db: State, id: Text) -> Overview {
       id: paragraph.id,
       number: index + 1,
       wording: paragraph.wording,
+      move_count: paragraph.move_count,
       is_holding_up: saved.is_held_up_by(paragraph),
       has_been_judged: saved.has_been_judged(paragraph.id),
       stances: reviewers.map(reviewer => stance(saved, paragraph, reviewer)),
@@ -149,6 +151,7 @@ spec fn is_true_to(
 ) -> Bool {
   shown.id == paragraph.id
     and shown.wording == paragraph.wording
+    and shown.move_count == paragraph.move_count
     and shown.is_holding_up
       == (any reviewer in saved.reviewers { not saved.has_approved(reviewer, paragraph) })
     and shown.stances.size == saved.reviewers.size

@@ -140,6 +140,7 @@ export mutation restore(
   save(edit db, id, changed)
 }
 
+// A move sends everyone who had judged the paragraph back to it.
 export mutation move(
   user: User,
   edit db: State,
@@ -148,8 +149,16 @@ export mutation move(
   paragraph_id: Int,
   before: Int?,
 ) {
-  // Even the paragraph that's moved keeps its approvals.
-  claim if succeeds { edits_only(old db, db, id, none) }
+  claim if succeeds { edits_only(old db, db, id, paragraph_id) }
+
+  // Unless nothing changes at all, the move is counted, and costs the paragraph its approvals.
+  claim if succeeds {
+    (old db).document(id) is some(earlier)
+      and db.document(id) is some(later)
+      and earlier.position_of(paragraph_id) is some(at)
+      and (identical(later, earlier)
+        or any moved in later.paragraphs { is_sent_back(earlier.paragraphs[at], moved, later) })
+  }
 
   var changed = access.editable(db, user, id)
   from = changed.find_paragraph(paragraph_id)
@@ -158,8 +167,9 @@ export mutation move(
   if to == from { return }
 
   spec was = changed
+  count_move(edit changed, from)
   reorder(edit changed.paragraphs, from, to)
-  prove leaves_the_rest(was, changed, none)
+  prove leaves_the_rest(was, changed, paragraph_id)
   record(edit db, tx, user, id, :moved(from + 1, to + 1), paragraph_id)
   save(edit db, id, changed)
 }
@@ -169,6 +179,13 @@ fn delete(edit changed: Document, position: Size) {
   claim leaves_the_rest(old changed, changed, (old changed).paragraphs[position].id)
 
   changed.paragraphs.remove(position)
+}
+
+fn count_move(edit changed: Document, position: Size) {
+  require position < changed.paragraphs.size
+  claim leaves_the_rest(old changed, changed, (old changed).paragraphs[position].id)
+
+  changed.paragraphs[position].move_count += 1
 }
 
 fn reorder(edit paragraphs: List<Paragraph>, from: Size, to: Size) {
@@ -190,7 +207,7 @@ fn reword(edit changed: Document, position: Size, wording: Wording) {
   require position < changed.paragraphs.size
   spec was = old changed
   claim changed.paragraphs.size == was.paragraphs.size
-  claim changed.paragraphs[position] == Paragraph { id: was.paragraphs[position].id, wording }
+  claim changed.paragraphs[position] == Paragraph { ..was.paragraphs[position], wording }
   claim every id: Int { changed.position_of(id) == was.position_of(id) }
 
   // Everyone stands where they did on every other paragraph.
@@ -216,7 +233,7 @@ fn reword(edit changed: Document, position: Size, wording: Wording) {
 
 // ## What the claims above mean
 
-spec fn edits_only(before: State, after: State, id: Str, edited_id: Int?) -> Bool {
+spec fn edits_only(before: State, after: State, id: Str, edited_id: Int) -> Bool {
   before.document(id) is some(was)
     and after.document(id) is some(now)
     and after.documents.differs_only_at(before.documents, id)
@@ -225,7 +242,7 @@ spec fn edits_only(before: State, after: State, id: Str, edited_id: Int?) -> Boo
 
 // No verdict or reply is touched. Apart from the edited paragraph, none comes or goes, each reads
 // as it did, and everyone stands where they did on it.
-spec fn leaves_the_rest(was: Document, now: Document, edited_id: Int?) -> Bool {
+spec fn leaves_the_rest(was: Document, now: Document, edited_id: Int) -> Bool {
   Document { paragraphs, next_paragraph_id, .. } = now
   identical(now, Document { ..was, paragraphs, next_paragraph_id })
     and next_paragraph_id >= was.next_paragraph_id
@@ -235,6 +252,19 @@ spec fn leaves_the_rest(was: Document, now: Document, edited_id: Int?) -> Bool {
     and every other in was.paragraphs {
       every reviewer: Address {
         now.standing(other, reviewer) == was.standing(other, reviewer)
+      }
+    }
+}
+
+// It reads as it did, and no approval from any of its earlier places counts for it.
+spec fn is_sent_back(was: Paragraph, now: Paragraph, saved: Document) -> Bool {
+  now.id == was.id
+    and now.wording == was.wording
+    and now.move_count == was.move_count + 1
+    and every reviewer: Address {
+      if saved.verdicts.get((was.id, reviewer)) is some(given)
+          and given.move_count <= was.move_count {
+        not saved.has_approved(reviewer, now)
       }
     }
 }

@@ -2,7 +2,7 @@ import tasks
 import server/scenarios
 import ./documents
 import ./main { play }
-import ./team { Team, new_team }
+import ./team { Team, new_pair, new_team }
 import ./verdicts
 
 with scenarios
@@ -98,9 +98,59 @@ test "approvals follow their paragraphs as others are added and moved" {
     team.ann.send(Server.paragraphs.move(team.id, 1, 3))
     expect order(team) == [4, 2, 1, 3, 5]
     team.ann.send(Server.paragraphs.move(team.id, 5, 4))
+    expect team.standings(team.bo) == [:unread, :unread, :approved, :unread, :unread]
     team.ann.send(Server.paragraphs.move(team.id, 2, none))
     expect order(team) == [5, 4, 1, 3, 2]
-    expect team.standings(team.bo) == [:unread, :unread, :unread, :unread, :approved]
+    expect team.standings(team.bo) == [:unread, :unread, :unread, :unread, :moved]
+  })
+}
+
+test "a verdict from before a move is refused, with any that were sent beside it" {
+  play(() => {
+    team = new_pair(["A", "B", "C"])
+    screen = [1, 2, 3].map(it => team.reading(team.bo, it).value)
+    team.move(3, before: 1)
+    for call in [
+      Server.verdicts.approve(team.id, Seen.of(screen[2])),
+      Server.verdicts.object(team.id, Seen.of(screen[2]), "No."),
+      Server.verdicts.approve_all(team.id, Seen.of(screen)),
+    ] {
+      expect team.bo.send(call) fails e
+        and e.message.starts_with("Paragraph 1 has been moved since")
+    }
+
+    expect team.standings(team.bo) == [:unread, :unread, :unread]
+    team.bo.send(Server.verdicts.approve(team.id, Seen.of(screen[0])))
+    expect team.standings(team.bo) == [:unread, :approved, :unread]
+  })
+}
+
+test "neither moving a paragraph back nor restoring its words undoes a move" {
+  play(() => {
+    team = new_pair(["A", "B", "C"])
+    team.approve_everything()
+    team.move(2, before: each(3, 2))
+    expect team.seen_by(team.ann).stage is :ready
+
+    team.move(2, before: none)
+    team.move(2, before: 3)
+    expect team.standings(team.bo) == [:approved, :moved, :approved]
+    team.rewrite(2, "Bee")
+    team.rewrite(2, "B")
+    expect team.standings(team.bo) == [:approved, :moved, :approved]
+  })
+}
+
+test "an approval that races a move never counts for the new place" {
+  play(() => {
+    team = new_pair(["A", "B"])
+    people = [copy team.bo, copy team.ann]
+    racing = [
+      Server.verdicts.approve(team.id, team.reading(team.bo, 1)),
+      Server.paragraphs.move(team.id, 1, none),
+    ]
+    replies = simulate(only: [], () => tasks.map_index(2, n => people[n].post_call(racing[n])))
+    expect team.standings(team.bo)[1] == if replies[0].status() == 200 { :moved } else { :unread }
   })
 }
 

@@ -29,7 +29,14 @@ pub type Request =
   | accept(Edition)
   | reopen(Moment)
 
-data Said { by: Text, on: Paragraph, opinion: Opinion, at: Moment, reply: Text? = none }
+data Said {
+  by: Text,
+  on: Paragraph,
+  opinion: Opinion,
+  at: Moment,
+  reply: Text? = none,
+  is_before_move: Bool = false,
+}
 
 pub data PlainReview {
   title: Title,
@@ -114,7 +121,13 @@ fn PlainReview.carry_out(
         @insert(moved, before)
       }
 
-      if @place(id) == from { [] } else { [(:moved(from + 1, @place(id) + 1), id)] }
+      if @place(id) == from { return [] }
+      @paragraphs[@place(id)].move_count += 1
+      for edit said in @log {
+        if said.on.id == id { said.is_before_move = true }
+      }
+
+      [(:moved(from + 1, @place(id) + 1), id)]
     }
     :name(addresses) => {
       insist(not addresses.has(author))
@@ -159,7 +172,7 @@ fn PlainReview.judge(
   opinion: Opinion,
 ) -> List<(Action, Int?)> {
   for seen in readings {
-    on = Paragraph { id: seen.paragraph_id, wording: seen.wording }
+    on = Paragraph { id: seen.paragraph_id, wording: seen.wording, move_count: seen.move_count }
     insist(@paragraphs.has(on) and seen == @reading(by, on))
     @log.push(Said { by, on, opinion, at })
   }
@@ -207,7 +220,9 @@ fn PlainReview.last_said(self, reviewer: Str, id: Int) -> Said? {
 fn PlainReview.standing(self, reviewer: Str, paragraph: Paragraph) -> Standing {
   last = @last_said(reviewer, paragraph.id) else return :unread
   match last.opinion {
-    _ if last.on != paragraph => :changed
+    _ if last.is_before_move and last.on.wording != paragraph.wording => :moved_and_changed
+    _ if last.is_before_move => :moved
+    _ if last.on.wording != paragraph.wording => :changed
     :approval => :approved
     :objection(_) => if last.reply is none { :objected } else { :answered }
   }
@@ -242,7 +257,12 @@ pub fn PlainReview.objection(self, reviewer: Str, id: Int) -> Objection? {
 
 pub fn PlainReview.reading(self, reviewer: Str, paragraph: Paragraph) -> Reading {
   verdict_count = @log.count(it => it.by == reviewer and it.on.id == paragraph.id)
-  Reading { paragraph_id: paragraph.id, wording: paragraph.wording, verdict_count }
+  Reading {
+    paragraph_id: paragraph.id,
+    wording: paragraph.wording,
+    verdict_count,
+    move_count: paragraph.move_count,
+  }
 }
 
 pub fn PlainReview.edition(self) -> Edition {
@@ -279,6 +299,7 @@ fn PlainReview.shown_paragraph(self, person: Str, place: Int) -> ShownParagraph 
     id: paragraph.id,
     number: place + 1,
     wording: paragraph.wording,
+    move_count: paragraph.move_count,
     is_holding_up: @lacks_approval(paragraph),
     has_been_judged: @log.any(it => it.on.id == paragraph.id),
     stances: @reviewers.map(it => Stance {

@@ -44,7 +44,21 @@ pub fn judges_current_wording(change: Change) -> Bool {
 
     change.by == reviewer
       and was.reviewers.has(reviewer)
-      and was.paragraphs.any(it => it.id == paragraph_id and it.wording == verdict.wording)
+      and was.paragraphs.any(
+        it => it.id == paragraph_id
+          and it.wording == verdict.wording
+          and it.move_count == verdict.move_count
+      )
+  })
+}
+
+// If a count went back, so would the verdicts from before a move.
+pub fn keeps_moves(change: Change) -> Bool {
+  was = change.was else return true
+  now = change.now else return true
+  now.paragraphs.all(paragraph => {
+    paragraph.id >= was.next_paragraph_id
+      or was.paragraphs.any(it => it.id == paragraph.id and it.move_count <= paragraph.move_count)
   })
 }
 

@@ -242,6 +242,12 @@ pub State is saved_state.Stored {
     )
     proved require kept_ids
 
+    kept_moves = tx.keeps_rule(
+      "a move is never forgotten",
+      documents_follow(before, after, by, rules.keeps_moves),
+    )
+    proved require kept_moves
+
     kept_roles = tx.keeps_rule(
       "an author doesn't review their own document",
       documents_follow(before, after, by, rules.author_is_not_named),

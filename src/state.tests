@@ -174,6 +174,22 @@ test "a verdict is a named reviewer's, on the current wording" {
   expect broken_by_edit("bo", sample, it => it.verdicts[(1, "bo")] = outdated) == rule
 }
 
+test "a verdict is on the paragraph where it is now" {
+  var was = unread_document(), now = unread_document()
+  now.paragraphs[0].move_count = each(0, 2)
+  force_verdict(edit now, 0, "bo", :approval)
+  was.paragraphs[0].move_count = 1
+  now.paragraphs[0].move_count = 1
+  expect broken_by("bo", was, now) == "a verdict is a named reviewer's, on the current wording"
+}
+
+test "a move is never forgotten" {
+  var moved = approved_document()
+  moved.paragraphs[0].move_count = 1
+  expect broken_by("ann", approved_document(), moved) is none
+  expect broken_by("ann", moved, approved_document()) == "a move is never forgotten"
+}
+
 test "a paragraph that has been judged isn't deleted" {
   expect broken_by_edit("ann", unread_document(), it => it.paragraphs.truncate(1)) is none
   expect broken_by_edit("ann", approved_document(), it => it.paragraphs.truncate(1))

@@ -21,6 +21,13 @@ pub fn new_team() -> Team {
   Team { ann, bo, cy, id }
 }
 
+// Here Bo is the only reviewer.
+pub fn new_pair(texts: [Str]) -> Team {
+  (ann, bo) = (joined("Ann"), joined("Bo"))
+  id = ann.send(Server.documents.create("Travel", texts.join("\n\n"), ["bo@example.com"]))
+  Team { ann, bo, cy: bo, id }
+}
+
 pub fn Team.seen_by(self, person: TestClient) -> Overview { person.send(Server.overview.show(@id)) }
 
 pub fn Team.open(self, person: TestClient) -> BrowserTab { person.open_tab("/documents/{@id}") }
@@ -41,6 +48,7 @@ pub fn Team.reading(self, reviewer: TestClient, paragraph_id: Int) -> Seen<Readi
     paragraph_id,
     wording: shown.wording,
     verdict_count: shown.own?.verdict_count else 0,
+    move_count: shown.move_count,
   })
 }
 
@@ -68,6 +76,10 @@ pub fn Team.approve_everything(self) {
 pub fn Team.rewrite(self, paragraph_id: Int, text: ParagraphText) {
   change = Edit.of(@paragraph(@ann, paragraph_id).wording.text, text)
   _ = @ann.send(Server.paragraphs.rewrite(@id, paragraph_id, change))
+}
+
+pub fn Team.move(self, paragraph_id: Int, before: Int?) {
+  @ann.send(Server.paragraphs.move(@id, paragraph_id, before))
 }
 
 pub fn Team.remove(self, paragraph_id: Int) {

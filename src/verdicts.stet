@@ -12,7 +12,12 @@ import ./state { State }
 
 // A paragraph as a reviewer's screen showed it. `verdict_count` is how many verdicts they had given
 // on it by then, so that an approval which arrives late can't undo a newer objection.
-pub data Reading { key paragraph_id: Int, wording: Wording, verdict_count: Int }
+pub data Reading {
+  key paragraph_id: Int,
+  wording: Wording,
+  verdict_count: Int,
+  move_count: Int = 0,
+}
 
 export mutation approve(user: User, edit db: State, edit tx: Tx, id: Text, seen: Seen<Reading>) {
   claim succeeds == may_judge(old db, user, id, seen.value)
@@ -91,6 +96,7 @@ fn judge(edit changed: Document, reviewer: Address, seen: Reading, opinion: Opin
   spec own = (seen.paragraph_id, reviewer)
   spec is_current = (old changed).position_of(seen.paragraph_id) is some(at)
     and (old changed).paragraphs[at].wording == seen.wording
+    and (old changed).paragraphs[at].move_count == seen.move_count
 
   // A verdict is taken just when the screen was up to date, and is saved as it was given.
   claim succeeds
@@ -99,6 +105,7 @@ fn judge(edit changed: Document, reviewer: Address, seen: Reading, opinion: Opin
     changed.verdicts.get(own) is some(given)
       and given.opinion == opinion
       and given.wording == seen.wording
+      and given.move_count == seen.move_count
   }
 
   claim every other: (Int, Address) {
@@ -120,6 +127,12 @@ fn judge(edit changed: Document, reviewer: Address, seen: Reading, opinion: Opin
     )
   }
 
+  if changed.paragraphs[position].move_count != seen.move_count {
+    fail calls.invalid(
+      "Paragraph {position + 1} has been moved since your screen showed it, so nothing was saved. Read it where it is now, and decide again."
+    )
+  }
+
   key = (seen.paragraph_id, reviewer)
   count = changed.verdicts.get(key)?.count else 0
   if count != seen.verdict_count {
@@ -128,7 +141,14 @@ fn judge(edit changed: Document, reviewer: Address, seen: Reading, opinion: Opin
     )
   }
 
-  changed.verdicts[key] = Verdict { wording: seen.wording, opinion, at: now, count: count + 1 }
+  changed.verdicts[key] = Verdict {
+    wording: seen.wording,
+    opinion,
+    at: now,
+    count: count + 1,
+    move_count: seen.move_count,
+  }
+
   _ = changed.replies.swap_remove(key)
 }
 
@@ -175,12 +195,14 @@ spec fn may_judge(db: State, user: User, id: Str, seen: Reading) -> Bool {
 }
 
 spec fn is_up_to_date(seen: Reading, saved: Document, reviewer: Address) -> Bool {
-  shows_current_wording(seen, saved)
+  shows_current_paragraph(seen, saved)
     and seen.verdict_count == (saved.verdicts.get((seen.paragraph_id, reviewer))?.count else 0)
 }
 
-spec fn shows_current_wording(seen: Reading, saved: Document) -> Bool {
-  saved.position_of(seen.paragraph_id) is some(at) and saved.paragraphs[at].wording == seen.wording
+spec fn shows_current_paragraph(seen: Reading, saved: Document) -> Bool {
+  saved.position_of(seen.paragraph_id) is some(at)
+    and saved.paragraphs[at].wording == seen.wording
+    and saved.paragraphs[at].move_count == seen.move_count
 }
 
 spec fn saves_verdicts(
@@ -198,7 +220,7 @@ spec fn saves_verdicts(
     and adds_verdicts(was, now, caller, readings, opinion)
 }
 
-// Each paragraph had the wording that was sent, and now has this verdict on it, with no reply yet.
+// Each paragraph was as the screen showed it, and now has this verdict on it, with no reply yet.
 // No other verdict is touched, and no wording.
 spec fn adds_verdicts(
   was: Document,
@@ -209,9 +231,10 @@ spec fn adds_verdicts(
 ) -> Bool {
   identical(now, Document { ..was, verdicts: now.verdicts, replies: now.replies })
     and (every seen in readings {
-      shows_current_wording(seen, was)
+      shows_current_paragraph(seen, was)
         and now.verdicts.get((seen.paragraph_id, reviewer)) is some(given)
         and given.wording == seen.wording
+        and given.move_count == seen.move_count
         and given.opinion == opinion
         and not now.replies.has((seen.paragraph_id, reviewer))
     })

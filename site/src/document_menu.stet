@@ -115,7 +115,7 @@ view ReorderDialog(shown: Overview, on.close) {
     <div class="stack">
       <h2>"Order of paragraphs"</h2>
       <p class="muted">
-        "Drag a paragraph to move it. Its approvals go with it, and the history shows the move."
+        "Drag a paragraph to move it. Everyone who has judged it will have to reread it, even if you move it back. The others keep their approvals."
       </p>
       <Sortable
         items={with_moves(shown.paragraphs, @unsaved)}

@@ -22,19 +22,22 @@ pub view StageBadge(stage: Stage) {
 
 // These follow a reviewer's name.
 pub table standing_label(standing: Standing) -> Str {
-  :unread   => "to read"
-  :changed  => "to reread"
-  :objected => "objects"
-  :answered => "has a reply"
-  :approved => "approved"
+  :unread                                  => "to read"
+  :changed or :moved or :moved_and_changed => "to reread"
+  :objected                                => "objects"
+  :answered                                => "has a reply"
+  :approved                                => "approved"
 }
 
 pub table reason_to_read(standing: Standing, is_struck: Bool) -> Str {
-  :objected | _     => "A reviewer objects"
-  :answered | _     => "The author replied"
-  _         | true  => "The author wants to remove it"
-  :changed  | false => "Changed since you judged it"
-  _         | false => "New to you"
+  :objected          | _     => "A reviewer objects"
+  :answered          | _     => "The author replied"
+  :moved             | _     => "Moved since you judged it"
+  :moved_and_changed | false => "Moved and changed since you judged it"
+  :moved_and_changed | true  => "Moved, and the author wants to remove it"
+  _                  | true  => "The author wants to remove it"
+  :changed           | false => "Changed since you judged it"
+  _                  | false => "New to you"
 }
 
 pub view StandingIcon(standing: Standing) {
@@ -42,6 +45,7 @@ pub view StandingIcon(standing: Standing) {
     match standing {
       :unread => <Icon name={icons.circle_dashed}/>
       :changed => <Icon name={icons.refresh_cw}/>
+      :moved | :moved_and_changed => <Icon name={icons.arrow_up_down}/>
       :objected => <Icon name={icons.message_square_warning}/>
       :answered => <Icon name={icons.reply}/>
       :approved => <Icon name={icons.circle_check}/>

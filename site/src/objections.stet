@@ -15,7 +15,11 @@ pub view Objections(id: Str, paragraph: ShownParagraph, may_reply: Bool) {
         <Avatar name={stance.reviewer.name}/>
         <strong tabindex="0" data-tip={stance.reviewer.address}>{stance.reviewer.name}</strong>
         <span>
-          if is_current { "objected" } else { "objected to earlier wording" }
+          match stance.standing {
+            :moved => "objected before the move"
+            :changed | :moved_and_changed => "objected to earlier wording"
+            else => "objected"
+          }
         </span>
         <RelativeTime at={objection.at} is_past={true}/>
       </div>

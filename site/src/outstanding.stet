@@ -45,7 +45,9 @@ fn reason(paragraph: ShownParagraph) -> Text {
 
   var parts = List<Text>()
   for standing in [Standing.objected, :answered, :changed, :unread] {
-    names = paragraph.stances.filter(it => it.standing == standing).map(it => it.reviewer.name)
+    names = paragraph.stances
+      .filter(it => lead_in(it.standing) == lead_in(standing))
+      .map(it => it.reviewer.name)
     if not names.is_empty() { parts.push("{lead_in(standing)} {names.join(", ")}.") }
   }
 
@@ -53,9 +55,9 @@ fn reason(paragraph: ShownParagraph) -> Text {
 }
 
 table lead_in(standing: Standing) -> Str {
-  :objected => "Objection from"
-  :answered => "You've replied to"
-  :changed  => "To be reread by"
-  :unread   => "Not yet read by"
-  :approved => "Approved by"
+  :objected                                => "Objection from"
+  :answered                                => "You've replied to"
+  :changed or :moved or :moved_and_changed => "To be reread by"
+  :unread                                  => "Not yet read by"
+  :approved                                => "Approved by"
 }

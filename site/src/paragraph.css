@@ -11,6 +11,7 @@
 .badge { font-family: var(--font-sans) }
 .stack { --gap: 0.75rem }
 .wording { margin: 0 }
+.move { display: flex; align-items: center; gap: 0.375rem; margin: 0; font-size: 0.875rem; overflow-wrap: anywhere }
 .numeral { font: 600 1rem/1.8rem var(--font-prose); color: var(--muted-foreground) }
 
 .stances {

@@ -1,4 +1,5 @@
 // One paragraph of a document, with where each reviewer stands on it.
+import unicode
 import ../../share/review { Standing }
 import ../../src/overview { Overview, ShownParagraph, Stance }
 import ./comparison { Comparison }
@@ -22,6 +23,12 @@ pub view ParagraphBlock(shown: Overview, paragraph: ShownParagraph) {
   >
     <span class="numeral">"{paragraph.number}"</span>
     <div class="stack">
+      if paragraph.own?.standing is some(:moved | :moved_and_changed) {
+        <p class="move">
+          <StandingIcon standing={:moved}/>
+          <span><strong>"Moved."</strong> " {new_place(shown.paragraphs, paragraph.number)}"</span>
+        </p>
+      }
       if @is_rewriting {
         <RewriteForm id={shown.id} paragraph={paragraph} on.close={@is_rewriting = false}/>
       } else {
@@ -49,13 +56,21 @@ pub view ParagraphBlock(shown: Overview, paragraph: ShownParagraph) {
 // A reviewer's margin shows their own standing, and the author's shows the most pressing one.
 pub fn highlight(paragraph: ShownParagraph) -> Standing {
   if paragraph.own is some(own) { return own.standing }
-  by_urgency: [Standing] = [:objected, :answered, :changed, :unread]
+  by_urgency: [Standing] = [:objected, :answered, :moved_and_changed, :changed, :moved, :unread]
   by_urgency.first_where(standing => paragraph.stances.any(it => it.standing == standing))
     else :approved
 }
 
+fn new_place(paragraphs: [ShownParagraph], number: Int) -> Text {
+  above = paragraphs.last_where(it => it.number < number and not it.wording.is_struck)
+    else return "It now comes first."
+  "It now follows “{unicode.truncate(above.wording.text.replace("\n", " "), 80)}”"
+}
+
 view Words(paragraph: ShownParagraph) {
-  if paragraph.own is some(own) and own.standing is :changed and own.last_judged is some(judged) {
+  if paragraph.own is some(own)
+      and own.standing is :changed | :moved_and_changed
+      and own.last_judged is some(judged) {
     <Comparison before={judged} after={paragraph.wording} has_objected={own.has_objected}/>
   } else if paragraph.wording.is_struck {
     <p class="wording muted">

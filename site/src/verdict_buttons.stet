@@ -1,4 +1,4 @@
-// What a reviewer presses. Each call carries the wording that was on their screen.
+// What a reviewer presses. Each call carries the paragraph as their screen showed it.
 import calls
 import icons { Icon }
 import widgets/dialog
@@ -10,6 +10,7 @@ fn reading_of(paragraph: ShownParagraph) -> Reading {
     paragraph_id: paragraph.id,
     wording: paragraph.wording,
     verdict_count: paragraph.own?.verdict_count else 0,
+    move_count: paragraph.move_count,
   }
 }
 
@@ -63,7 +64,9 @@ pub view VerdictButtons(id: Str, paragraph: ShownParagraph) {
 // This leaves out paragraphs where the reviewer's objection stands, so none is withdrawn by
 // accident.
 pub view ApproveRest(id: Str, paragraphs: [ShownParagraph]) {
-  live rest = paragraphs.filter(it => it.own?.standing is some(:unread | :changed))
+  live rest = paragraphs.filter(
+    it => it.own is some(own) and (own.standing is :unread or own.standing.is_outdated())
+  )
   live decision = calls.deciding_on(@rest.map(it => reading_of(it)))
 
   if @rest.size > 1 {
