@@ -59,7 +59,7 @@ fn refusals_of_edits(team: Team, person: scenarios.TestClient) -> Set<Text> {
   var reasons = Set<Text>()
   for call in [
     Server.paragraphs.add(id, none, "More."),
-    Server.paragraphs.remove(id, 1, wording),
+    Server.paragraphs.remove(id, 1, wording, true),
     Server.paragraphs.restore(id, 1, wording),
     Server.paragraphs.move(id, 1, none),
     Server.reviewers.add(id, ["di@example.com"]),

@@ -138,7 +138,8 @@ fn try_guesses(
     Server.verdicts.object(id, Seen.of(reading), "No."),
     Server.verdicts.approve_all(id, Seen.of([reading].list())),
     Server.verdicts.reply(id, paragraph_id, "bo@example.com", Seen.of(objection), "No."),
-    Server.paragraphs.remove(id, paragraph_id, Seen.of(guess)),
+    Server.paragraphs.remove(id, paragraph_id, Seen.of(guess), false),
+    Server.paragraphs.remove(id, paragraph_id, Seen.of(guess), true),
     Server.paragraphs.restore(id, paragraph_id, Seen.of(guess)),
     Server.acceptance.accept(id, Seen.of(edition)),
     Server.acceptance.delete(id, Seen.of(edition)),
@@ -194,7 +195,8 @@ fn run_a_review(name: Str, author: TestClient, reviewer: TestClient) -> Text {
   author.send(team.reply_to_bo(1, "Because."))
 
   // This text has no name in it, since the test has others copy the call and read what they made.
-  scrap = Team { ..team, id: author.send(Server.documents.create("Scrap", "Never mind.")) }
+  scrap = Team { ..team, id: author.send(Server.documents.create("Scrap", "Never\n\nmind.")) }
+  scrap.remove(2)
   author.send(Server.acceptance.delete(scrap.id, scrap.edition()))
   id
 }

@@ -42,21 +42,30 @@ pub data Document {
 
   // The author's replies to those verdicts, by the same key.
   replies: Map<(Int, Address), Reply> = Map(),
+
+  // This is what `next_paragraph_id` was at the latest verdict, or none if there has been none.
+  next_id_at_last_verdict: Int? = none,
 }
 
 pub Document is store.Row {
   version = 2
 
-  fn upgrade(take old: DocumentV1) -> Document {
+  fn upgrade(take saved: DocumentV1) -> Document {
+    // Its paragraphs count as having been there from the start.
+    claim every id: Int {
+      result.may_be_relied_on(id) == (saved.verdicts.size > 0 and id < saved.next_paragraph_id)
+    }
+
     Document {
-      author: address_key(old.author),
-      title: old.title,
-      paragraphs: old.paragraphs,
-      next_paragraph_id: old.next_paragraph_id,
-      reviewers: old.reviewers,
-      accepted_at: old.accepted_at,
-      verdicts: old.verdicts,
-      replies: old.replies,
+      next_id_at_last_verdict: if saved.verdicts.size > 0 { saved.next_paragraph_id } else { none },
+      author: address_key(saved.author),
+      title: saved.title,
+      paragraphs: saved.paragraphs,
+      next_paragraph_id: saved.next_paragraph_id,
+      reviewers: saved.reviewers,
+      accepted_at: saved.accepted_at,
+      verdicts: saved.verdicts,
+      replies: saved.replies,
     }
   }
 }
@@ -116,8 +125,9 @@ pub fn Document.has_sound_ids(self) -> Bool {
     and @verdicts.all((key, _) => key.0 < @next_paragraph_id)
 }
 
-pub fn Document.has_been_judged(self, paragraph_id: Int) -> Bool {
-  @verdicts.any((key, _) => key.0 == paragraph_id)
+// Whether anyone has given a verdict, anywhere in the document, since this paragraph was added.
+pub fn Document.may_be_relied_on(self, paragraph_id: Int) -> Bool {
+  @next_id_at_last_verdict is some(next_id) and paragraph_id < next_id
 }
 
 pub fn Document.standing(self, paragraph: Paragraph, reviewer: Address) -> Standing {

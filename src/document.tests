@@ -30,6 +30,8 @@ pub fn force_verdict(edit sample: Document, position: Int, reviewer: Address, op
     at: Moment.epoch(),
     move_count: paragraph.move_count,
   }
+
+  sample.next_id_at_last_verdict = sample.next_paragraph_id
 }
 
 fn standings(sample: Document, reviewer: Address) -> List<Standing> {
@@ -104,4 +106,5 @@ test "a document from version 1 keeps everything, and its author can still open 
   var sample = Document { ..approved_document(), author: "zoË", accepted_at: Moment.epoch() }
   sample.replies[(2, "bo")] = Reply { text: "Thanks.", at: Moment.epoch() }
   expect Document.upgrade(as_version_1(sample)) == Document { ..sample, author: "zoë" }
+  expect Document.upgrade(as_version_1(unread_document())) == unread_document()
 }

@@ -194,7 +194,10 @@ fn draw_request(edit rng: random.Rng, screen: PlainReview) -> (Text, Request) {
     9..=11 => (writer, :reply(paragraph.id, reviewer, objection, pick(edit rng, comments)))
     12 if screen.paragraphs.size < 6 => (writer, :add(before, pick(edit rng, sentences)))
     12..=13 => (writer, :rewrite(paragraph.id, paragraph.wording.text, pick(edit rng, sentences)))
-    14 => (writer, :remove(paragraph.id, paragraph.wording))
+    14 => (
+      writer,
+      :remove(paragraph.id, paragraph.wording, screen.was_there_for_a_verdict(paragraph.id)),
+    )
     15 => (writer, :restore(paragraph.id, paragraph.wording))
     16 => (writer, :move(paragraph.id, before))
     17..=18 => (writer, :name(List.filled_by(rng.below(3), _ => pick(edit rng, everyone))))
@@ -244,7 +247,9 @@ fn send(user: User, edit db: State, edit tx: Tx, id: Text, request: Request) {
     :rewrite(on, seen, text) => {
       _ = paragraphs.rewrite(user, edit db, edit tx, id, on, Edit.of(seen, text))
     }
-    :remove(on, seen) => paragraphs.remove(user, edit db, edit tx, id, on, Seen.of(seen))
+    :remove(on, seen, strikes_out) => {
+      paragraphs.remove(user, edit db, edit tx, id, on, Seen.of(seen), strikes_out)
+    }
     :restore(on, seen) => paragraphs.restore(user, edit db, edit tx, id, on, Seen.of(seen))
     :move(on, before) => paragraphs.move(user, edit db, edit tx, id, on, before)
     :name(addresses) => reviewers.add(user, edit db, edit tx, id, addresses)

@@ -29,7 +29,7 @@ pub data ShownParagraph {
   wording: Wording,
   move_count: Int,
   is_holding_up: Bool,
-  has_been_judged: Bool,
+  may_be_relied_on: Bool,  // If so, removing it only strikes it out.
   stances: List<Stance>,
   own: OwnReview?,  // This is none for the author.
 }
@@ -78,7 +78,7 @@ export query show(user: User, db: State, id: Text) -> Overview {
       wording: paragraph.wording,
       move_count: paragraph.move_count,
       is_holding_up: saved.is_held_up_by(paragraph),
-      has_been_judged: saved.has_been_judged(paragraph.id),
+      may_be_relied_on: saved.may_be_relied_on(paragraph.id),
       stances: reviewers.map(reviewer => stance(saved, paragraph, reviewer)),
       own: own_review(saved, paragraph, caller),
     })
@@ -152,6 +152,7 @@ spec fn is_true_to(
   shown.id == paragraph.id
     and shown.wording == paragraph.wording
     and shown.move_count == paragraph.move_count
+    and shown.may_be_relied_on == saved.may_be_relied_on(paragraph.id)
     and shown.is_holding_up
       == (any reviewer in saved.reviewers { not saved.has_approved(reviewer, paragraph) })
     and shown.stances.size == saved.reviewers.size

@@ -79,7 +79,8 @@ export mutation rewrite(
   now.text
 }
 
-// A paragraph that anyone has judged is only struck out, so that its removal is reviewed too.
+// A paragraph that people may have relied on is only struck out, so that its removal is reviewed
+// too. `strikes_out` is whether the author was told that it would be.
 export mutation remove(
   user: User,
   edit db: State,
@@ -87,9 +88,20 @@ export mutation remove(
   id: Text,
   paragraph_id: Int,
   seen: Seen<Wording>,
+  strikes_out: Bool,
 ) {
   claim if succeeds { edits_only(old db, db, id, paragraph_id) }
-  claim if succeeds and is_judged(old db, id, paragraph_id) {
+
+  // What happens is what the author was told.
+  claim if succeeds {
+    (old db).document(id) is some(earlier)
+      and strikes_out == earlier.may_be_relied_on(paragraph_id)
+      and if not strikes_out and earlier.has_sound_ids() {
+        wording_in(db, id, paragraph_id) is none
+      }
+  }
+
+  claim if succeeds and strikes_out {
     wording_in(db, id, paragraph_id) == Wording { text: seen.value.text, is_struck: true }
   }
 
@@ -97,9 +109,14 @@ export mutation remove(
   position = changed.find_paragraph(paragraph_id)
   was = copy changed.paragraphs[position].wording
   seen.check_unchanged(was)
-  if was.is_struck { return }
+  if strikes_out != changed.may_be_relied_on(paragraph_id) {
+    fail calls.invalid(
+      "Someone has given a verdict since you were asked, so nothing was removed. That paragraph can now only be struck out."
+    )
+  }
 
-  if changed.has_been_judged(paragraph_id) {
+  if strikes_out {
+    if was.is_struck { return }
     now = Wording { text: was.text, is_struck: true }
     reword(edit changed, position, now)
     record(edit db, tx, user, id, :reworded(was, now), paragraph_id)

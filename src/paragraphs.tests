@@ -170,7 +170,42 @@ test "removing a paragraph that has been judged needs everyone's approval" {
   })
 }
 
-test "a paragraph that nobody has judged is deleted, unless it's the last" {
+test "a removal is reviewed if anyone has given a verdict since the paragraph was added" {
+  play(() => {
+    team = new_pair(["A", "B"])
+    team.approve(team.bo, 1)
+    team.remove(2)
+    expect team.paragraph(team.bo, 2).wording.is_struck
+    expect team.accept() fails e and e.message.starts_with("It can't be accepted until")
+    team.approve(team.bo, 2)
+
+    team.ann.send(Server.paragraphs.add(team.id, none, "C"))
+    team.remove(3)
+    expect order(team) == [1, 2] and team.seen_by(team.ann).stage is :ready
+
+    team.ann.send(Server.paragraphs.add(team.id, none, "D"))
+    team.ann.send(Server.paragraphs.add(team.id, none, "E"))
+    team.approve(team.bo, 4)
+    team.remove(5)
+    expect team.paragraph(team.bo, 5).wording == Wording { text: "E", is_struck: true }
+  })
+}
+
+test "a deletion that races a verdict never turns into a striking out" {
+  play(() => {
+    team = new_pair(["A", "B"])
+    people = [copy team.bo, copy team.ann]
+    racing = [
+      Server.verdicts.approve(team.id, team.reading(team.bo, 1)),
+      Server.paragraphs.remove(team.id, 2, Seen.of(Wording { text: "B" }), false),
+    ]
+    replies = simulate(only: [], () => tasks.map_index(2, n => people[n].post_call(racing[n])))
+    expect team.edition().value.wordings[1..].map(it => it.is_struck)
+      == if replies[1].status() == 200 { List<Bool>() } else { [false] }
+  })
+}
+
+test "before any verdict, a paragraph is deleted, unless it's the last" {
   play(() => {
     team = new_team()
     late = Server.verdicts.approve(team.id, team.reading(team.bo, 3))

@@ -20,7 +20,7 @@ pub type Request =
   | reply(paragraph_id: Int, reviewer: Text, seen: Objection, text: Comment)
   | add(before: Int?, text: ParagraphText)
   | rewrite(paragraph_id: Int, seen: ParagraphText, text: ParagraphText)
-  | remove(paragraph_id: Int, seen: Wording)
+  | remove(paragraph_id: Int, seen: Wording, strikes_out: Bool)
   | restore(paragraph_id: Int, seen: Wording)
   | move(paragraph_id: Int, before: Int?)
   | name(List<Text>)
@@ -32,6 +32,7 @@ pub type Request =
 data Said {
   by: Text,
   on: Paragraph,
+  among: List<Int>,  // These are the ids of all the paragraphs that were there.
   opinion: Opinion,
   at: Moment,
   reply: Text? = none,
@@ -103,10 +104,10 @@ fn PlainReview.carry_out(
       insist(@wording(id) == Wording { text: seen })
       @reword(id, Wording { text })
     }
-    :remove(id, seen) => {
-      insist(@wording(id) == seen)
+    :remove(id, seen, strikes_out) => {
+      insist(@wording(id) == seen and strikes_out == @was_there_for_a_verdict(id))
       insist(@paragraphs.any(it => it.id != id and not it.wording.is_struck))
-      if @log.any(it => it.on.id == id) { return @reword(id, Wording { ..seen, is_struck: true }) }
+      if strikes_out { return @reword(id, Wording { ..seen, is_struck: true }) }
       @paragraphs.retain(it => it.id != id)
       [(:deleted(seen.text), id)]
     }
@@ -174,10 +175,14 @@ fn PlainReview.judge(
   for seen in readings {
     on = Paragraph { id: seen.paragraph_id, wording: seen.wording, move_count: seen.move_count }
     insist(@paragraphs.has(on) and seen == @reading(by, on))
-    @log.push(Said { by, on, opinion, at })
+    @log.push(Said { by, on, among: @paragraphs.map(it => it.id), opinion, at })
   }
 
   readings.map(it => (Action.judged(opinion), some(it.paragraph_id)))
+}
+
+pub fn PlainReview.was_there_for_a_verdict(self, id: Int) -> Bool {
+  @log.any(it => it.among.has(id))
 }
 
 // Only its reviewer's approval clears an objection.
@@ -301,7 +306,7 @@ fn PlainReview.shown_paragraph(self, person: Str, place: Int) -> ShownParagraph 
     wording: paragraph.wording,
     move_count: paragraph.move_count,
     is_holding_up: @lacks_approval(paragraph),
-    has_been_judged: @log.any(it => it.on.id == paragraph.id),
+    may_be_relied_on: @was_there_for_a_verdict(paragraph.id),
     stances: @reviewers.map(it => Stance {
       reviewer: @participant(it),
       standing: @standing(it, paragraph),

@@ -62,12 +62,19 @@ pub fn keeps_moves(change: Change) -> Bool {
   })
 }
 
-pub fn keeps_judged_paragraphs(change: Change) -> Bool {
+// With the next rule, this keeps every paragraph that was there when anyone gave a verdict.
+pub fn verdict_relies_on_all(change: Change) -> Bool {
+  was = change.was else return true
+  now = change.now else return true
+  now.verdicts == was.verdicts or now.next_id_at_last_verdict == was.next_paragraph_id
+}
+
+pub fn keeps_what_is_relied_on(change: Change) -> Bool {
   was = change.was else return true
   now = change.now else return true
   was.paragraphs.all(paragraph => {
-    now.paragraphs.any(it => it.id == paragraph.id)
-      or was.verdicts.all((key, _) => key.0 != paragraph.id)
+    not was.may_be_relied_on(paragraph.id)
+      or (now.may_be_relied_on(paragraph.id) and now.paragraphs.any(it => it.id == paragraph.id))
   })
 }
 
@@ -103,5 +110,9 @@ pub fn accepted_is_locked(change: Change) -> Bool {
 
 // These are the rules that a loop of verdicts has to be shown to keep at each step.
 pub spec fn only_judges(change: Change) -> Bool {
-  only_author_edits(change) and keeps_others_verdicts(change) and judges_current_wording(change)
+  only_author_edits(change)
+    and keeps_others_verdicts(change)
+    and judges_current_wording(change)
+    and verdict_relies_on_all(change)
+    and keeps_what_is_relied_on(change)
 }

@@ -230,9 +230,15 @@ pub State is saved_state.Stored {
     )
     proved require kept_wording
 
+    kept_reliance = tx.keeps_rule(
+      "a verdict may rely on every paragraph",
+      documents_follow(before, after, by, rules.verdict_relies_on_all),
+    )
+    proved require kept_reliance
+
     kept_paragraphs = tx.keeps_rule(
-      "a paragraph that has been judged isn't deleted",
-      documents_follow(before, after, by, rules.keeps_judged_paragraphs),
+      "a paragraph that may be relied on isn't deleted",
+      documents_follow(before, after, by, rules.keeps_what_is_relied_on),
     )
     proved require kept_paragraphs
 

@@ -190,10 +190,22 @@ test "a move is never forgotten" {
   expect broken_by("ann", moved, approved_document()) == "a move is never forgotten"
 }
 
-test "a paragraph that has been judged isn't deleted" {
+test "a verdict may rely on every paragraph" {
+  expect broken_by_edit("bo", unread_document(), it => {
+    force_verdict(edit it, 0, "bo", :approval)
+    it.next_id_at_last_verdict = each(none, some(2))
+  }) == "a verdict may rely on every paragraph"
+}
+
+test "a paragraph that may be relied on isn't deleted" {
+  rule = "a paragraph that may be relied on isn't deleted"
   expect broken_by_edit("ann", unread_document(), it => it.paragraphs.truncate(1)) is none
-  expect broken_by_edit("ann", approved_document(), it => it.paragraphs.truncate(1))
-    == "a paragraph that has been judged isn't deleted"
+  expect broken_by_edit("ann", approved_document(), it => it.paragraphs.truncate(1)) == rule
+
+  var begun = unread_document()
+  force_verdict(edit begun, 0, "bo", :approval)
+  expect broken_by_edit("ann", begun, it => it.paragraphs.truncate(1)) == rule
+  expect broken_by_edit("ann", begun, it => it.next_id_at_last_verdict = 2) == rule
 }
 
 test "a paragraph's id is never given again" {

@@ -83,8 +83,9 @@ pub fn Team.move(self, paragraph_id: Int, before: Int?) {
 }
 
 pub fn Team.remove(self, paragraph_id: Int) {
+  shown = @paragraph(@ann, paragraph_id)
   @ann.send(
-    Server.paragraphs.remove(@id, paragraph_id, Seen.of(@paragraph(@ann, paragraph_id).wording))
+    Server.paragraphs.remove(@id, paragraph_id, Seen.of(shown.wording), shown.may_be_relied_on)
   )
 }
 

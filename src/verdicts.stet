@@ -150,6 +150,7 @@ fn judge(edit changed: Document, reviewer: Address, seen: Reading, opinion: Opin
   }
 
   _ = changed.replies.swap_remove(key)
+  changed.next_id_at_last_verdict = changed.next_paragraph_id
 }
 
 // Puts the paragraph back on the objector's list, without a change that everyone would have to
@@ -229,7 +230,8 @@ spec fn adds_verdicts(
   readings: [Reading],
   opinion: Opinion,
 ) -> Bool {
-  identical(now, Document { ..was, verdicts: now.verdicts, replies: now.replies })
+  Document { verdicts, replies, next_id_at_last_verdict, .. } = now
+  identical(now, Document { ..was, verdicts, replies, next_id_at_last_verdict })
     and (every seen in readings {
       shows_current_paragraph(seen, was)
         and now.verdicts.get((seen.paragraph_id, reviewer)) is some(given)

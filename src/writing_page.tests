@@ -1,6 +1,6 @@
 // An author's scenes, through the page.
 import test_tabs { css }
-import server/scenarios
+import server/scenarios { wait }
 import ./account { joined }
 import ./main { play }
 import ./team { new_team }
@@ -72,16 +72,46 @@ test "the author inserts, adds, removes and restores paragraphs" {
     tab.click("Add a paragraph")
     tab.type("New paragraph", "Have fun.")
     tab.click("Add paragraph")
-    for number in [3, 1] {
+    tab.click("Add a paragraph")
+    tab.type("New paragraph", "Never mind.")
+    tab.click("Add paragraph")
+    for number in [6, 3, 1] {
       tab.click("More for paragraph {number}")
       tab.click("Remove")
       tab.click("Remove it")
     }
 
-    expect tab.texts(css(".wording"))
-      == ["Removed Go by train.", "Book early.", "Keep receipts.", "Have fun."]
+    expect tab.texts(css(".wording")) == [
+      "Removed Go by train.",
+      "Book early.",
+      "Removed Spend up to $80 a night.",
+      "Keep receipts.",
+      "Have fun.",
+    ]
     tab.click("Restore paragraph 1")
     expect tab.texts(css("#p1 .wording")) == ["Go by train."] and tab.is_visible("Bo approved")
+  })
+}
+
+test "a removal is refused if a verdict makes its question untrue" {
+  play(() => {
+    team = new_team()
+    tab = team.open(team.ann)
+    tab.click("More for paragraph 2")
+    tab.click("Remove")
+    expect tab.is_visible("Nobody has given a verdict since it was added, so it's simply deleted.")
+    team.approve(team.bo, 1)
+    wait(each(0s, 3s))
+    tab.click("Remove it")
+    expect tab.has_text(css("body"), "so nothing was removed")
+    expect tab.texts(css("#p2 .wording")) == ["Spend up to $80 a night."]
+
+    wait(3s)
+    tab.click("More for paragraph 2")
+    tab.click("Remove")
+    expect tab.has_text(css("dialog"), "It stays in place, struck out")
+    tab.click("Remove it")
+    expect tab.texts(css("#p2 .wording")) == ["Removed Spend up to $80 a night."]
   })
 }
 

@@ -13,10 +13,11 @@ pub view AuthorButtons(id: Str, paragraph: ShownParagraph, on.rewrite, on.insert
   action remove() {
     skip if running
 
-    detail = if paragraph.has_been_judged {
+    strikes_out = paragraph.may_be_relied_on
+    detail = if strikes_out {
       "It stays in place, struck out, and every reviewer is asked to approve its removal."
     } else {
-      "Nobody has judged it, so it's simply deleted."
+      "Nobody has given a verdict since it was added, so it's simply deleted."
     }
 
     if await dialog.confirm(
@@ -25,7 +26,7 @@ pub view AuthorButtons(id: Str, paragraph: ShownParagraph, on.rewrite, on.insert
       accept: "Remove it",
       is_destructive: true,
     ) {
-      await Server.paragraphs.remove(id, paragraph.id, @decision.seen)
+      await Server.paragraphs.remove(id, paragraph.id, @decision.seen, strikes_out)
     }
   }
 
