@@ -63,7 +63,7 @@ fn refusals_of_edits(team: Team, person: scenarios.TestClient) -> Set<Text> {
     Server.paragraphs.restore(id, 1, wording),
     Server.paragraphs.move(id, 1, none),
     Server.reviewers.add(id, ["di@example.com"]),
-    Server.reviewers.drop(id, "cy@example.com"),
+    Server.reviewers.drop(id, "cy@example.com", Seen.of(0)),
     Server.acceptance.accept(id, team.edition()),
     Server.acceptance.delete(id, team.edition()),
   ] {

@@ -35,6 +35,7 @@ test "the last approval lets the author accept, which locks the page until they 
     ann.click("Accept document")
     wait(3s)
     expect bo.has_text(css(".standing"), "Accepted on Mar 1, 2027")
+    expect bo.has_text(css(".standing"), "with every reviewer's approval.")
     expect ann.count(css(".paper button")) == 0 and bo.count(css(".paper button")) == 0
 
     ann.click("Reopen to amend")

@@ -86,7 +86,7 @@ test "a reviewer who has been dropped can't tell what the document says now" wit
     team.bo.send(
       Server.verdicts.approve_all(team.id, Seen.of([team.reading(team.bo, 1).value].list()))
     )
-    team.ann.send(Server.reviewers.drop(team.id, "bo@example.com"))
+    team.drop_reviewer("bo@example.com", objections: 1)
     _ = worlds.secretly_either(
       owner: team.ann,
       outsiders: [copy team.bo, invited("mal").0],
@@ -166,7 +166,7 @@ fn set_up_users(name: Str) -> Customer {
   (reviewer, dropped) = (joined("reviewer-{name}"), joined("dropped-{name}"))
   id = run_a_review(name, user, reviewer)
   user.send(Server.reviewers.add(id, ["left-{name}@example.com", "dropped-{name}@example.com"]))
-  dropping = user.new_call(Server.reviewers.drop(id, "dropped-{name}@example.com"))
+  dropping = user.new_call(Server.reviewers.drop(id, "dropped-{name}@example.com", Seen.of(0)))
   Customer {
     people: [user, reviewer],
     staff: [copy admin, copy clerk],

@@ -17,7 +17,7 @@ test "the history says who did what, and can be narrowed to a paragraph" {
     team.object(team.bo, 2, "Too low.")
     team.rewrite(2, "Spend $90.")
     team.object(team.bo, 2, "Still too low.")
-    team.ann.send(Server.reviewers.drop(team.id, "bo@example.com"))
+    team.drop_reviewer("bo@example.com", objections: 1)
     team.remove(3)
     team.ann.send(Server.paragraphs.move(team.id, 2, 1))
 
@@ -113,7 +113,7 @@ test "a rewrite that's undone doesn't hide that a dropped reviewer objected" {
     team.approve_everything()
     team.object(team.bo, 2, "Too low.")
     team.rewrite(2, "Spend $90.")
-    team.ann.send(Server.reviewers.drop(team.id, "bo@example.com"))
+    team.drop_reviewer("bo@example.com", objections: 1)
     team.rewrite(2, "Spend up to $80 a night.")
     team.accept()
 
@@ -127,7 +127,7 @@ test "the keyboard can find out whose address is behind a name" {
   play(() => {
     team = new_team()
     team.object(team.bo, 2, "Too low.")
-    team.ann.send(Server.reviewers.drop(team.id, "bo@example.com"))
+    team.drop_reviewer("bo@example.com", objections: 1)
     tab = team.open(team.cy)
     tab.click("History")
     tab.type("History of", "Paragraph 2")

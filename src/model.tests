@@ -147,7 +147,9 @@ fn play_review(seed: u32, step_count: Int) -> PlainReview {
 fn compare_screens(db: State, model: PlainReview, id: Text, person: Text) {
   user = fake_user(person)
   if person == author or model.reviewers.has(person) {
-    expect overview.show(user, db, id) == model.overview(id, person)
+    var shown = overview.show(user, db, id)
+    shown.parting_objections.sort_by(it => (it.by.address[..], it.number))  // as the page does
+    expect shown == model.overview(id, person)
     expect home.summaries(user, db) == [model.summary(id, person)]
     expect reviewers.colleagues(user, db) == model.colleagues(person)
     events = model.history()
@@ -201,7 +203,7 @@ fn draw_request(edit rng: random.Rng, screen: PlainReview) -> (Text, Request) {
     15 => (writer, :restore(paragraph.id, paragraph.wording))
     16 => (writer, :move(paragraph.id, before))
     17..=18 => (writer, :name(List.filled_by(rng.below(3), _ => pick(edit rng, everyone))))
-    19 => (writer, :drop(anyone))
+    19 => (writer, :drop(anyone, screen.open_objections(anyone)))
     20 => (writer, :rename(screen.title, pick(edit rng, titles)))
     21..=22 => (writer, :accept(screen.edition()))
     else => (writer, :reopen(screen.accepted_at else Moment.epoch()))
@@ -253,7 +255,7 @@ fn send(user: User, edit db: State, edit tx: Tx, id: Text, request: Request) {
     :restore(on, seen) => paragraphs.restore(user, edit db, edit tx, id, on, Seen.of(seen))
     :move(on, before) => paragraphs.move(user, edit db, edit tx, id, on, before)
     :name(addresses) => reviewers.add(user, edit db, edit tx, id, addresses)
-    :drop(reviewer) => reviewers.drop(user, edit db, edit tx, id, reviewer)
+    :drop(reviewer, seen) => reviewers.drop(user, edit db, edit tx, id, reviewer, Seen.of(seen))
     :rename(seen, title) => _ = documents.rename(user, edit db, edit tx, id, Edit.of(seen, title))
     :accept(seen) => acceptance.accept(user, edit db, edit tx, id, Seen.of(seen))
     :reopen(seen) => acceptance.reopen(user, edit db, edit tx, id, Seen.of(seen))

@@ -34,6 +34,10 @@ pub data ShownParagraph {
   own: OwnReview?,  // This is none for the author.
 }
 
+// An objection that its reviewer hadn't withdrawn when they were dropped or left. `number` is its
+// paragraph's present one.
+pub data PartingObjection { by: Participant, number: Int, comment: Text }
+
 pub data Overview {
   id: Text,
   title: Title,
@@ -46,6 +50,7 @@ pub data Overview {
   accepted_at: Moment?,
   reviewers: List<Participant>,
   paragraphs: List<ShownParagraph>,
+  parting_objections: List<PartingObjection>,
 }
 
 export query show(user: User, db: State, id: Text) -> Overview {
@@ -59,6 +64,10 @@ export query show(user: User, db: State, id: Text) -> Overview {
       and every place in 0..stored.paragraphs.size {
         is_true_to(result.paragraphs[place], stored, stored.paragraphs[place], reader)
       }
+  }
+
+  claim if succeeds {
+    db.document(id) is some(stored) and are_those_left_behind(result.parting_objections, stored)
   }
 
   // Nobody else can open a private draft, and `State.rules` keeps its changes out of the history.
@@ -97,7 +106,27 @@ export query show(user: User, db: State, id: Text) -> Overview {
     accepted_at: saved.accepted_at,
     reviewers,
     paragraphs,
+    parting_objections: parting_objections(db, saved),
   }
+}
+
+fn parting_objections(db: State, saved: Document) -> List<PartingObjection> {
+  claim are_those_left_behind(result, saved)
+
+  var found = List<PartingObjection>()
+  for key, verdict in saved.verdicts {
+    (paragraph_id, reviewer) = key
+    :objection(comment) = verdict.opinion else continue
+    if saved.reviewers.has(reviewer) { continue }
+    position = saved.position_of(paragraph_id) else panic("a judged paragraph is never deleted")
+    found.push(PartingObjection {
+      by: participant(db, saved, reviewer),
+      number: position + 1,
+      comment,
+    })
+  }
+
+  found
 }
 
 // Someone goes by their address until they take part. Otherwise anyone could find out who is behind
@@ -142,6 +171,27 @@ fn own_review(saved: Document, paragraph: Paragraph, caller: Address) -> OwnRevi
 }
 
 // ## What the claims above mean
+
+// The list has every objection that's the last word of someone who has gone, and nothing else.
+spec fn are_those_left_behind(listed: [PartingObjection], saved: Document) -> Bool {
+  (every key, verdict in saved.verdicts {
+    if verdict.opinion is :objection(comment) and not saved.reviewers.has(key.1) {
+      any shown in listed {
+        shown.by.address == key.1
+          and saved.position_of(key.0) is some(at)
+          and shown.number == at + 1
+          and shown.comment == comment
+      }
+    }
+  })
+    and every shown in listed {
+      not saved.reviewers.has(shown.by.address)
+        and 1 <= shown.number <= saved.paragraphs.size
+        and saved.verdicts.get((saved.paragraphs[shown.number - 1].id, shown.by.address))?.opinion
+          is some(:objection(comment))
+        and shown.comment == comment
+    }
+}
 
 spec fn is_true_to(
   shown: ShownParagraph,

@@ -6,7 +6,9 @@ import ../share/wording { Comment, ParagraphText, Title, Wording }
 import ./acceptance { Edition }
 import ./document { Paragraph }
 import ./home { Errand, Summary }
-import ./overview { Objection, Overview, OwnReview, Participant, ShownParagraph, Stance }
+import ./overview {
+  Objection, Overview, OwnReview, Participant, PartingObjection, ShownParagraph, Stance,
+}
 import ./state { Event }
 import ./verdicts { Reading }
 
@@ -24,7 +26,7 @@ pub type Request =
   | restore(paragraph_id: Int, seen: Wording)
   | move(paragraph_id: Int, before: Int?)
   | name(List<Text>)
-  | drop(Text)
+  | drop(reviewer: Text, seen_objections: Int)
   | rename(seen: Title, title: Title)
   | accept(Edition)
   | reopen(Moment)
@@ -141,7 +143,8 @@ fn PlainReview.carry_out(
 
       done
     }
-    :drop(reviewer) => {
+    :drop(reviewer, seen_objections) => {
+      insist(seen_objections == @open_objections(reviewer))
       if not @reviewers.has(reviewer) { return [] }
       @reviewers.retain(it => it != reviewer)
       [(:dropped(reviewer, @open_objections(reviewer)), none)]
@@ -186,7 +189,7 @@ pub fn PlainReview.was_there_for_a_verdict(self, id: Int) -> Bool {
 }
 
 // Only its reviewer's approval clears an objection.
-fn PlainReview.open_objections(self, reviewer: Str) -> Int {
+pub fn PlainReview.open_objections(self, reviewer: Str) -> Int {
   var disputed = Set<Int>()
   for said in @log.filter(it => it.by == reviewer) {
     if said.opinion is :approval {
@@ -287,7 +290,21 @@ pub fn PlainReview.overview(self, id: Text, person: Str) -> Overview {
     accepted_at: @accepted_at,
     reviewers: @reviewers.map(it => @participant(it)),
     paragraphs: List.filled_by(@paragraphs.size, place => @shown_paragraph(person, place)),
+    parting_objections: @parting_objections(),
   }
+}
+
+fn PlainReview.parting_objections(self) -> List<PartingObjection> {
+  gone = Set.of(@log.map(it => it.by)).into_list().filter(it => not @reviewers.has(it))
+  var found = List<PartingObjection>()
+  for person in gone.sorted() {
+    for place, paragraph in @paragraphs {
+      comment = @objection(person, paragraph.id)?.comment else continue
+      found.push(PartingObjection { by: @participant(person), number: place + 1, comment })
+    }
+  }
+
+  found
 }
 
 fn PlainReview.shown_paragraph(self, person: Str, place: Int) -> ShownParagraph {

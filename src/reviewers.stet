@@ -1,5 +1,5 @@
 // Who reviews a document.
-import calls
+import calls { Seen }
 import server/account as accounts
 import server/backend { Tx, User }
 import ../share/addresses { address_key }
@@ -90,8 +90,20 @@ fn read_address(typed: Str) -> Address {
   fail calls.invalid("“{typed.first_bytes(80)}” isn't an email address.", field: "reviewers")
 }
 
-export mutation drop(user: User, edit db: State, edit tx: Tx, id: Text, reviewer: Text) {
+// `seen` is how many objections the author was told that the reviewer hasn't withdrawn.
+export mutation drop(
+  user: User,
+  edit db: State,
+  edit tx: Tx,
+  id: Text,
+  reviewer: Text,
+  seen: Seen<Int>,
+) {
   claim if succeeds { excuses_only(old db, db, id, reviewer) }
+
+  claim if succeeds {
+    (old db).document(id) is some(was) and seen.value == open_objections(was, reviewer)
+  }
 
   // The others are told of each objection that the reviewer hasn't withdrawn, whatever the author
   // has done to its paragraph.
@@ -99,16 +111,18 @@ export mutation drop(user: User, edit db: State, edit tx: Tx, id: Text, reviewer
     (old db).document(id) is some(was)
       and entry is :dropped(person, count)
       and person == reviewer
-      and count == was.paragraphs.count(
-        it => was.verdicts.get((it.id, reviewer))?.opinion is some(:objection(_))
-      )
+      and count == open_objections(was, reviewer)
   }
 
   var changed = access.editable(db, user, id)
-  if not changed.reviewers.has(reviewer) { return }
-
   objections =
     changed.paragraphs.count(it => last_objection(changed, (it.id, reviewer)) is not none)
+  seen.check_unchanged(
+    objections,
+    message: "Their objections have changed since you were asked, so they weren't dropped.",
+  )
+  if not changed.reviewers.has(reviewer) { return }
+
   changed.reviewers.retain(it => it != reviewer)
   record(edit db, tx, user, id, :dropped(reviewer, objections))
   save(edit db, id, changed)
@@ -135,6 +149,12 @@ spec fn has_worked_with(db: State, user: User, id: Str, other: Address) -> Bool 
     and db.address_of(user.id) is some(caller)
     and (caller == saved.author or any key, _ in saved.verdicts { key.1 == caller })
     and (other == saved.author or saved.reviewers.has(other))
+}
+
+spec fn open_objections(saved: Document, reviewer: Address) -> Int {
+  saved.paragraphs.count(
+    it => saved.verdicts.get((it.id, reviewer))?.opinion is some(:objection(_))
+  )
 }
 
 // This person's approval is no longer needed, and everyone else's still is.

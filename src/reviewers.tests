@@ -65,7 +65,7 @@ test "a reviewer who leaves or is dropped no longer sees the document" {
     team = new_team()
     team.bo.send(Server.reviewers.leave(team.id))
     expect team.seen_by(team.cy).reviewers.size == 1
-    team.ann.send(Server.reviewers.drop(team.id, "cy@example.com"))
+    team.drop_reviewer("cy@example.com")
     for gone in [team.bo, team.cy] {
       expect team.seen_by(gone) fails e and e.kind is :not_found
       expect gone.send(Server.home.summaries()).is_empty()

@@ -9,6 +9,7 @@ import ./account { joined }
 import ./documents
 import ./overview { Overview, ShownParagraph }
 import ./paragraphs
+import ./reviewers
 import ./verdicts { Reading }
 
 // Ann wrote the document, and Bo and Cy review it. Its paragraphs have the ids 1, 2 and 3.
@@ -87,6 +88,10 @@ pub fn Team.remove(self, paragraph_id: Int) {
   @ann.send(
     Server.paragraphs.remove(@id, paragraph_id, Seen.of(shown.wording), shown.may_be_relied_on)
   )
+}
+
+pub fn Team.drop_reviewer(self, address: Str, objections: Int = 0) {
+  @ann.send(Server.reviewers.drop(@id, address, Seen.of(objections)))
 }
 
 pub fn Team.edition(self) -> Seen<Edition> {

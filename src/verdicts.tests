@@ -56,7 +56,7 @@ test "only a named reviewer can give a verdict" {
   play(() => {
     team = new_team()
     seen = team.reading(team.bo, 1)
-    team.ann.send(Server.reviewers.drop(team.id, "cy@example.com"))
+    team.drop_reviewer("cy@example.com")
     strangers = [joined("mal"), signed_in("admin"), copy team.cy]
     for call in [
       Server.verdicts.approve(team.id, seen),
@@ -74,7 +74,7 @@ test "a reviewer who is named again has their old objection back" {
   play(() => {
     team = new_team()
     team.object(team.bo, 2, "Too low.")
-    team.ann.send(Server.reviewers.drop(team.id, "bo@example.com"))
+    team.drop_reviewer("bo@example.com", objections: 1)
     team.ann.send(Server.reviewers.add(team.id, ["bo@example.com"]))
     expect team.standings(team.bo) == [:unread, :objected, :unread]
   })

@@ -48,7 +48,11 @@ view Ready(shown: Overview) {
 
   <Icon name={icons.circle_check}/>
   <p>
-    "Everyone has approved every paragraph."
+    if shown.parting_objections.is_empty() {
+      "Everyone has approved every paragraph."
+    } else {
+      "Every remaining reviewer has approved every paragraph."
+    }
     if not shown.is_author { " {shown.author.name} can now accept it." }
   </p>
   if shown.may_edit {
@@ -71,6 +75,13 @@ view Accepted(shown: Overview, at: Moment) {
   }
 
   <Icon name={icons.badge_check}/>
-  <p><strong>"Accepted on {locale.date_time(at)}"</strong> ", with every reviewer's approval."</p>
+  <p>
+    <strong>"Accepted on {locale.date_time(at)}"</strong>
+    if shown.parting_objections.is_empty() {
+      ", with every reviewer's approval."
+    } else {
+      ", with the approval of the remaining reviewers, and over the objections below."
+    }
+  </p>
   if shown.is_author { <button on.click={reopen()}>"Reopen to amend"</button> }
 }

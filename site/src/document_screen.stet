@@ -10,6 +10,7 @@ import ./layout { Shell }
 import ./outstanding { OutstandingPanel, outstanding }
 import ./paragraph { ParagraphBlock }
 import ./paragraph_editing { AddAtEnd }
+import ./parting_objections { PartingObjections }
 import ./reviewers_panel { ReviewersPanel }
 import ./verdict_buttons { ApproveRest }
 
@@ -46,6 +47,7 @@ view DocumentScreen(id: Text, edit show: Section? = none) at "/documents/{id}" i
   <div class="workspace">
     <div class="stack">
       <AcceptancePanel shown={@shown}/>
+      <PartingObjections objections={@shown.parting_objections}/>
       <SectionTabs shown={@shown} section={@section} on.select={@show = value}/>
       <tabs.Panel id="sections" class="stack">
         match @section {
@@ -126,6 +128,8 @@ view OutstandingParagraphs(shown: Overview) {
           "You're up to date. If a paragraph changes, it will come back here."
         } else if shown.stage is :draft {
           "Name a reviewer to start the review."
+        } else if not shown.parting_objections.is_empty() {
+          "Every remaining reviewer has approved every paragraph."
         } else {
           "Every reviewer has approved every paragraph."
         }

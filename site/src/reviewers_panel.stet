@@ -1,5 +1,6 @@
 // A document's reviewers, and how far each has got.
 import avatar { Avatar }
+import calls { Seen }
 import icons { Icon }
 import widgets/combobox
 import widgets/dialog
@@ -32,20 +33,33 @@ fn standings_of(shown: Overview, reviewer: Participant) -> List<Standing> {
   )
 }
 
+// This includes those to earlier wording.
+fn open_objections(shown: Overview, reviewer: Participant) -> Int {
+  shown.paragraphs.count(
+    paragraph => paragraph.stances.any(it => it.reviewer == reviewer and it.objection is not none)
+  )
+}
+
+fn objections_warning(count: Int) -> Text {
+  if count == 0 { return "They have no open objections." }
+  "They have {count.with_noun("open objection", "open objections")}, which will stay at the top of the document."
+}
+
 view ReviewerRow(shown: Overview, reviewer: Participant) {
   live standings = standings_of(shown, reviewer)
 
   action drop() {
     skip if running
 
-    detail = "Their approval will no longer be needed, and they won't see the document. The history will show that you dropped them."
+    objections = open_objections(shown, reviewer)
+    detail = "{objections_warning(objections)} Their approval will no longer be needed, and they won't see the document. The history will show that you dropped them."
     if await dialog.confirm(
       "Drop {reviewer.name}?",
       detail: detail,
       accept: "Drop them",
       is_destructive: true,
     ) {
-      await Server.reviewers.drop(shown.id, reviewer.address)
+      await Server.reviewers.drop(shown.id, reviewer.address, Seen.of(objections))
     }
   }
 
