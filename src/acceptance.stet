@@ -60,6 +60,14 @@ export mutation reopen(user: User, edit db: State, edit tx: Tx, id: Text, seen: 
 }
 
 export mutation delete(user: User, edit db: State, id: Text, seen: Seen<Edition>) {
+  // Its author can delete any document that was never accepted.
+  claim succeeds
+    == ((old db).document(id) is some(was)
+      and (old db).address_of(user.id) == was.author
+      and was.accepted_at is none
+      and not (old db).was_ever_accepted(id)
+      and shows(seen.value, was))
+
   // The history quotes the document, so none of it may stay behind.
   claim if succeeds {
     db.documents.row(id) is none and every number: Int { db.history.row((id, number)) is none }
@@ -70,7 +78,14 @@ export mutation delete(user: User, edit db: State, id: Text, seen: Seen<Edition>
     key.0 == id or identical(db.history.row(key), (old db).history.row(key))
   }
 
-  seen.check_unchanged(edition_of(access.editable(db, user, id)))
+  saved = access.authored(db, user, id)
+  if saved.accepted_at is not none or db.was_ever_accepted(id) {
+    fail calls.invalid(
+      "A document that was ever accepted can't be deleted, since it's the record of what was agreed."
+    )
+  }
+
+  seen.check_unchanged(edition_of(saved))
   db.documents.remove(id)
   for key in db.history.all().under(id).keys() { db.history.remove(key) }
 }

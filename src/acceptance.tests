@@ -2,6 +2,7 @@ import calls { Edit }
 import tasks
 import server/scenarios { kill, start }
 import ./documents
+import ./history
 import ./main { play }
 import ./paragraphs
 import ./reviewers
@@ -9,6 +10,9 @@ import ./team { Team, new_team }
 import ./verdicts
 
 with scenarios
+
+const kept_for_good =
+  "A document that was ever accepted can't be deleted, since it's the record of what was agreed."
 
 test "a document isn't accepted while a single approval is missing" {
   play(() => {
@@ -97,7 +101,7 @@ test "an accepted document stays locked through a restart, until its author reop
     kill()
     start([])
     expect refusals_of_edits(team, team.ann).into_list()
-      == ["This document has been accepted. Reopen it to make changes."]
+      == ["This document has been accepted. Reopen it to make changes.", kept_for_good]
     expect team.object(team.bo, 1, "Wait!") fails e and e.message.contains("its review is over")
     expect team.bo.send(Server.reviewers.leave(team.id)) fails e and e.kind is :invalid
 
@@ -123,4 +127,34 @@ test "a document isn't accepted or deleted from a screen that's out of date" {
     team.ann.send(Server.acceptance.delete(team.id, team.edition()))
     expect team.seen_by(team.bo) fails e and e.kind is :not_found
   })
+}
+
+test "a reopened document can't be deleted, even with no reviewers or after a restart" {
+  play(() => {
+    team = new_team()
+    team.approve_everything()
+    team.accept()
+    accepted_at = team.seen_by(team.ann).accepted_at else panic("it was accepted")
+    team.ann.send(Server.acceptance.reopen(team.id, Seen.of(accepted_at)))
+    expect refusal_to_delete(team) == kept_for_good
+    for reviewer in ["bo@example.com", "cy@example.com"] { team.drop_reviewer(reviewer) }
+    expect refusal_to_delete(team) == kept_for_good
+    kill()
+    start([])
+    expect refusal_to_delete(team) == kept_for_good
+    entries = team.ann.send(Server.history.page(team.id, none, "")).entries
+    expect entries.any(it => it.action is :accepted(_))
+
+    other = Team {
+      ..team,
+      id: team.ann.send(Server.documents.create("Lunch", "Soup.", ["bo@example.com"])),
+    }
+
+    other.approve(other.bo, 1)
+    expect refusal_to_delete(other) == "It wasn't refused."
+  })
+}
+
+fn refusal_to_delete(team: Team) -> Text {
+  refusal(team.ann, Server.acceptance.delete(team.id, team.edition()))
 }

@@ -41,6 +41,8 @@ test "the last approval lets the author accept, which locks the page until they 
     ann.click("Reopen to amend")
     ann.click("Reopen it")
     expect ann.is_visible("Rewrite paragraph 1") and ann.is_visible("Ready to accept")
+    ann.click("More for this document")
+    expect ann.texts(css("[role=menuitem]")) == ["Print", "Change the title", "Reorder paragraphs"]
   })
 }
 

@@ -27,7 +27,10 @@ claim never uses private_rows.read_as except [
 ]
 
 // An index can look inside too, and any query can search one.
-claim never uses private_rows.Private.read_for_index except [state.DocumentIndexes.add_keys]
+claim never uses private_rows.Private.read_for_index except [
+  state.DocumentIndexes.add_keys,
+  state.EventIndexes.add_keys,
+]
 
 fn main() {
   system.private_file_modes()  // so that this machine's other users can't read what it saves

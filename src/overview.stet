@@ -44,6 +44,7 @@ pub data Overview {
   author: Participant,
   is_author: Bool,
   may_edit: Bool,
+  may_delete: Bool,
   may_judge: Bool,
   stage: Stage,
   is_private: Bool,  // The page tells the author that nobody else will see their changes.
@@ -100,6 +101,7 @@ export query show(user: User, db: State, id: Text) -> Overview {
     author: participant(db, saved, saved.author),
     is_author: saved.author == caller,
     may_edit: saved.author == caller and is_open,
+    may_delete: saved.author == caller and not db.was_ever_accepted(id),
     may_judge: saved.reviewers.has(caller) and is_open,
     stage: saved.stage(),
     is_private: saved.stage() is :draft and db.history.count_under(id) == 0,

@@ -284,6 +284,7 @@ pub fn PlainReview.overview(self, id: Text, person: Str) -> Overview {
     author: @participant(author),
     is_author: person == author,
     may_edit: person == author and @accepted_at is none,
+    may_delete: person == author and not @events.any(it => it.action is :accepted(_)),
     may_judge: person != author and @accepted_at is none,
     stage: @stage(),
     is_private: @history().is_empty(),

@@ -85,6 +85,15 @@ data EventV1 { by: Address, at: Moment, action: Action, paragraph_id: Int? }
 
 pub EventV1 is store.Row
 
+// Finds the times that a document was accepted, by its id.
+pub data EventIndexes { acceptances: store.Index<Text> }
+
+pub EventIndexes is store.Indexes<(Text, Int), Private<Event>> {
+  fn add_keys(edit self, key: (Text, Int), stored: Private<Event>) {
+    if stored.read_for_index(@acceptances).action is :accepted(_) { @acceptances.add(key.0) }
+  }
+}
+
 // A private row's owner is its document's id. access.stet decides who may look inside.
 pub type State {
   // The key is an account's id.
@@ -93,7 +102,8 @@ pub type State {
     store.Table(),
 
   // The key is a document's id, and how many of its events came before this one.
-  pub history: store.Table<(Text, Int), Private<Event>> = store.Table(),
+  pub history: store.Table<(Text, Int), Private<Event>, store.InMemory, EventIndexes> =
+    store.Table(),
 }
 
 pub State is store.Tables
@@ -110,6 +120,11 @@ pub const max_unstarted = 500
 
 pub fn State.unstarted_count(self, author: Address, reviewer: Address) -> Int {
   @documents.count_by(it => it.unstarted, (author, reviewer))
+}
+
+// This goes by the history, since a document that has been reopened shows no sign of it.
+pub fn State.was_ever_accepted(self, id: Str) -> Bool {
+  @history.count_by(it => it.acceptances, id) > 0
 }
 
 // The saved document, for claims. Code has to ask access.stet for it.
@@ -271,6 +286,21 @@ pub State is saved_state.Stored {
       documents_follow(before, after, by, rules.accepted_is_locked),
     )
     proved require kept_lock
+
+    is_remembered = documents.all_changes(before.documents, (id, was, now) => {
+      is_accepted(was) or not is_accepted(now) or after.was_ever_accepted(id)
+    })
+
+    kept_memory = tx.keeps_rule("an acceptance goes into the history", is_remembered)
+    proved require kept_memory
+
+    accepted_is_kept = documents.all_changes(before.documents, (id, _, now) => {
+      now is not none or not before.was_ever_accepted(id)
+    })
+
+    kept_accepted =
+      tx.keeps_rule("a document that was ever accepted isn't deleted", accepted_is_kept)
+    proved require kept_accepted
   }
 
   // A new release also tests these on every row before it starts.
@@ -306,6 +336,8 @@ fn documents_follow(
 fn has_reviewers(row: Private<Document>?) -> Bool {
   contents(row) is some(saved) and not saved.reviewers.is_empty()
 }
+
+fn is_accepted(row: Private<Document>?) -> Bool { contents(row)?.accepted_at is not none }
 
 fn contents(row: Private<Document>?) -> Document? {
   stored = try row

@@ -103,6 +103,10 @@ fn broken_by(user_id: Str, was: Document?, now: Document?) -> Text? {
     after.history.put(("d", 0), event(:named("bo"), by: user_id))
   }
 
+  if was is some(earlier) and earlier.accepted_at is none and now?.accepted_at is not none {
+    after.history.put(("d", 0), event(:accepted([]), by: user_id))
+  }
+
   first_broken(user_id, before, after)
 }
 
@@ -258,6 +262,30 @@ test "an accepted document can only be reopened" {
   expect broken_by("ann", accepted, approved_document()) is none
   expect broken_by("ann", accepted, none) == rule
   expect broken_by_edit("ann", accepted, it => it.title = "Perks") == rule
+}
+
+test "an acceptance goes into the history" {
+  var before = with_people()
+  before.documents.put("d", Private("d", approved_document()))
+  var after = copy before
+  after.documents.put("d", Private("d", Document {
+    ..approved_document(),
+    accepted_at: Moment.epoch(),
+  }))
+
+  after.history.put(("d", 0), event(:reopened))
+  expect first_broken("ann", before, after) == "an acceptance goes into the history"
+}
+
+test "a document that was ever accepted isn't deleted" {
+  var before = with_people()
+  before.documents.put("d", Private("d", approved_document()))
+  before.history.put(("d", 0), event(:named("bo")))
+  expect first_broken("ann", before, with_people()) is none
+  before.history.put(("d", 1), event(:accepted([])))
+  before.history.put(("d", 2), event(:reopened))
+  expect first_broken("ann", before, with_people())
+    == "a document that was ever accepted isn't deleted"
 }
 
 test "an account and an event from version 1 get their address's key" {

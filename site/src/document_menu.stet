@@ -61,6 +61,8 @@ pub view DocumentMenu(shown: Overview) {
       if shown.may_edit {
         <menus.MenuItem on.click={@is_renaming = true}>"Change the title"</menus.MenuItem>
         <menus.MenuItem on.click={@is_reordering = true}>"Reorder paragraphs"</menus.MenuItem>
+      }
+      if shown.may_delete {
         <menus.MenuItem on.click={delete()}>"Delete the document"</menus.MenuItem>
       }
       if shown.may_judge {
