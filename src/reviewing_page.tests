@@ -2,7 +2,7 @@
 import calls { Seen }
 import test_tabs { css, open_tab }
 import server/scenarios { wait }
-import ../share/wording { ParagraphText }
+import ../share/wording { Comment, ParagraphText }
 import ./account { join_by_form }
 import ./main { play }
 import ./reviewers
@@ -25,6 +25,20 @@ test "a reviewer approves one paragraph and objects to another, which needs a co
 
     expect tab.texts(css(".stances li:first-child")) == ["Bo approved", "Bo objects", "Bo to read"]
     expect team.open(team.cy).texts(css("#p2 .comment")) == ["Too low."]
+  })
+}
+
+test "an objection was made just now, until a minute has passed" {
+  play(() => {
+    team = new_team()
+    tab = team.open(team.ann)
+    for comment in ["Too low.", "Still too low."] {
+      team.object(team.bo, 2, Comment.of(comment) else panic("it's short"))
+      wait(58s)
+      expect tab.texts(css(".objection time")) == ["just now"]
+      wait(3s)
+      expect tab.texts(css(".objection time")) == ["1 minute ago"]
+    }
   })
 }
 

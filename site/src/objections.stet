@@ -1,6 +1,7 @@
 // The objections under a paragraph, and the author's replies to them.
 import avatar { Avatar }
 import calls
+import locale
 import widgets/relative_time { RelativeTime }
 import ../../src/overview { Objection, ShownParagraph, Stance }
 import ../../src/verdicts
@@ -21,7 +22,7 @@ pub view Objections(id: Str, paragraph: ShownParagraph, may_reply: Bool) {
             else => "objected"
           }
         </span>
-        <RelativeTime at={objection.at} is_past={true}/>
+        <HowLongAgo key={objection.at.ms()} at={objection.at}/>
       </div>
       <p class="comment">{objection.comment}</p>
       if objection.reply is some(reply) {
@@ -30,6 +31,24 @@ pub view Objections(id: Str, paragraph: ShownParagraph, may_reply: Bool) {
         <ReplyForm id={id} paragraph_id={paragraph.id} stance={stance} objection={objection}/>
       }
     </div>
+  }
+}
+
+// For the first minute, RelativeTime says "now", which reads oddly after "objected".
+view HowLongAgo(at: Moment) {
+  var is_recent = Clock.now() < at + 1m
+
+  task grow_old {
+    run while @is_recent
+
+    await sleep(at + 1m - Clock.now())
+    @is_recent = false
+  }
+
+  if @is_recent {
+    <time datetime="{at}" title={locale.date_time(at)}>"just now"</time>
+  } else {
+    <RelativeTime at={at} is_past={true}/>
   }
 }
 
