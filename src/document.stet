@@ -45,7 +45,7 @@ pub data Document {
 
   // This is what `next_paragraph_id` was at the latest verdict, or none if there has been none.
   next_id_at_last_verdict: Int? = none,
-}
+} where (next_id_at_last_verdict else next_paragraph_id) <= next_paragraph_id
 
 pub Document is store.Row {
   version = 2

@@ -115,17 +115,40 @@ export query show(user: User, db: State, id: Text) -> Overview {
 fn parting_objections(db: State, saved: Document) -> List<PartingObjection> {
   claim are_those_left_behind(result, saved)
 
-  var found = List<PartingObjection>()
+  var objectors = Set<Address>()
   for key, verdict in saved.verdicts {
-    (paragraph_id, reviewer) = key
-    :objection(comment) = verdict.opinion else continue
-    if saved.reviewers.has(reviewer) { continue }
-    position = saved.position_of(paragraph_id) else panic("a judged paragraph is never deleted")
-    found.push(PartingObjection {
-      by: participant(db, saved, reviewer),
-      number: position + 1,
-      comment,
-    })
+    invariant every objector in objectors { not saved.reviewers.has(objector) }
+    invariant every other, given in saved.verdicts {
+      _rest.has(other)
+        or given.opinion is :approval
+        or saved.reviewers.has(other.1)
+        or objectors.has(other.1)
+    }
+
+    if verdict.opinion is :objection(_) and not saved.reviewers.has(key.1) { objectors.add(key.1) }
+  }
+
+  var found = List<PartingObjection>()
+  for objector in objectors {
+    invariant every done in objectors { _rest.has(done) or has_all_by(found, saved, done) }
+    invariant every shown in found {
+      not saved.reviewers.has(shown.by.address) and is_last_word(shown, saved)
+    }
+
+    found.append(objections_by(saved, participant(db, saved, objector)))
+  }
+
+  found
+}
+
+fn objections_by(saved: Document, by: Participant) -> List<PartingObjection> {
+  claim has_all_by(result, saved, by.address)
+  claim every shown in result { shown.by == by and is_last_word(shown, saved) }
+
+  var found = List<PartingObjection>()
+  for index, paragraph in saved.paragraphs {
+    objection = last_objection(saved, (paragraph.id, by.address)) else continue
+    found.push(PartingObjection { by, number: index + 1, comment: objection.comment })
   }
 
   found
@@ -176,23 +199,27 @@ fn own_review(saved: Document, paragraph: Paragraph, caller: Address) -> OwnRevi
 
 // The list has every objection that's the last word of someone who has gone, and nothing else.
 spec fn are_those_left_behind(listed: [PartingObjection], saved: Document) -> Bool {
-  (every key, verdict in saved.verdicts {
-    if verdict.opinion is :objection(comment) and not saved.reviewers.has(key.1) {
-      any shown in listed {
-        shown.by.address == key.1
-          and saved.position_of(key.0) is some(at)
-          and shown.number == at + 1
-          and shown.comment == comment
-      }
-    }
+  (every person: Address {
+    saved.reviewers.has(person) or has_all_by(listed, saved, person)
   })
     and every shown in listed {
-      not saved.reviewers.has(shown.by.address)
-        and 1 <= shown.number <= saved.paragraphs.size
-        and saved.verdicts.get((saved.paragraphs[shown.number - 1].id, shown.by.address))?.opinion
-          is some(:objection(comment))
-        and shown.comment == comment
+      not saved.reviewers.has(shown.by.address) and is_last_word(shown, saved)
     }
+}
+
+spec fn has_all_by(listed: [PartingObjection], saved: Document, person: Address) -> Bool {
+  every place, paragraph in saved.paragraphs {
+    if saved.verdicts.get((paragraph.id, person))?.opinion is some(:objection(_)) {
+      any shown in listed { shown.by.address == person and shown.number == place + 1 }
+    }
+  }
+}
+
+spec fn is_last_word(shown: PartingObjection, saved: Document) -> Bool {
+  1 <= shown.number <= saved.paragraphs.size
+    and saved.verdicts.get((saved.paragraphs[shown.number - 1].id, shown.by.address)) is some(last)
+    and last.opinion is :objection(comment)
+    and shown.comment == comment
 }
 
 spec fn is_true_to(

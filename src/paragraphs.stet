@@ -4,6 +4,7 @@ import server/backend { Tx, User }
 import ../share/wording { ParagraphText, Wording, max_paragraphs, trimmed }
 import ./access
 import ./document { Address, Document, Paragraph }
+import ./rules
 import ./saving { record, save }
 import ./state { State }
 
@@ -185,7 +186,9 @@ export mutation move(
 
   spec was = changed
   count_move(edit changed, from)
+  spec counted = changed.paragraphs[from]
   reorder(edit changed.paragraphs, from, to)
+  prove changed.paragraphs.has(counted) and is_sent_back(was.paragraphs[from], counted, changed)
   prove leaves_the_rest(was, changed, paragraph_id)
   record(edit db, tx, user, id, :moved(from + 1, to + 1), paragraph_id)
   save(edit db, id, changed)
@@ -201,6 +204,8 @@ fn delete(edit changed: Document, position: Size) {
 fn count_move(edit changed: Document, position: Size) {
   require position < changed.paragraphs.size
   claim leaves_the_rest(old changed, changed, (old changed).paragraphs[position].id)
+  claim changed.paragraphs.size == (old changed).paragraphs.size
+  claim is_sent_back((old changed).paragraphs[position], changed.paragraphs[position], changed)
 
   changed.paragraphs[position].move_count += 1
 }
@@ -263,6 +268,7 @@ spec fn leaves_the_rest(was: Document, now: Document, edited_id: Int) -> Bool {
   Document { paragraphs, next_paragraph_id, .. } = now
   identical(now, Document { ..was, paragraphs, next_paragraph_id })
     and next_paragraph_id >= was.next_paragraph_id
+    and rules.keeps_moves(rules.Change { by: none, was, now })
     and (if was.has_sound_ids() { now.has_sound_ids() })
     and (every other in now.paragraphs { other.id == edited_id or was.paragraphs.has(other) })
     and (every other in was.paragraphs { other.id == edited_id or now.paragraphs.has(other) })

@@ -1,5 +1,5 @@
 // How a document may change. `State.rules` holds every change to these.
-import ./document { Address, Document }
+import ./document { Address, Document, Paragraph }
 
 // `was` is none for a new document, and `now` is none for one that's deleted.
 pub data Change { by: Address?, was: Document?, now: Document? }
@@ -106,6 +106,22 @@ pub fn accepted_is_locked(change: Change) -> Bool {
   was.accepted_at is none
     or change.now == was
     or change.now == Document { ..was, accepted_at: none }
+}
+
+// A paragraph that's there when anyone gives a verdict can't be deleted by the next change, which
+// then leaves it just as safe from the one after.
+pub proof fn what_a_verdict_saw_stays(judging: Change, next: Change, paragraph: Paragraph) {
+  require judging.was is some(was)
+    and judging.now is some(now)
+    and was.has_sound_ids()
+    and was.paragraphs.has(paragraph)
+    and now.paragraphs.has(paragraph)
+    and now.verdicts != was.verdicts
+  require verdict_relies_on_all(judging) and keeps_what_is_relied_on(next)
+  require identical(next.was, judging.now)
+  claim if next.now is some(later) {
+    later.paragraphs.any(it => it.id == paragraph.id) and later.may_be_relied_on(paragraph.id)
+  }
 }
 
 // These are the rules that a loop of verdicts has to be shown to keep at each step.

@@ -11,6 +11,7 @@ pub fn save(edit db: State, id: Str, take changed: Document) {
 }
 
 // A history begins when the first reviewer is named, so an author's earlier drafts stay their own.
+// An acceptance is always recorded, since that's what keeps a document from being deleted.
 pub fn record(
   edit db: State,
   tx: Tx,
@@ -19,13 +20,15 @@ pub fn record(
   action: Action,
   paragraph_id: Int? = none,
 ) {
-  spec is_wanted = (old db).history.count_in(:under(id)) > 0 or action is :named(_)
+  spec is_wanted = (old db).history.count_in(:under(id)) > 0 or action is :named(_) | :accepted(_)
   claim if succeeds {
     appends_events(old db, db, tx.now, user, id, if is_wanted { 1 } else { 0 })
   }
 
+  claim if succeeds and action is :accepted(_) { db.was_ever_accepted(id) }
+
   count = db.history.count_under(id)
-  if count == 0 and action is not :named(_) { return }
+  if count == 0 and not (action is :named(_) | :accepted(_)) { return }
 
   event = Event { by: access.address(db, user), at: tx.now, action, paragraph_id }
   db.history.insert((id, count), Private(id, event))

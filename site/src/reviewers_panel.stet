@@ -59,6 +59,7 @@ view ReviewerRow(shown: Overview, reviewer: Participant) {
       accept: "Drop them",
       is_destructive: true,
     ) {
+      // allow(unchecked-edit): This is the number that the question showed, and no refresh changes it.
       await Server.reviewers.drop(shown.id, reviewer.address, Seen.of(objections))
     }
   }
