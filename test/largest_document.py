@@ -68,9 +68,20 @@ def review(log):
         reviewer.call("verdicts/approve", id=id, seen=readings[0])
     print(f"The last approval took {time.monotonic() - started:.2f} s.")
 
-    edition = dict(title="Long", wordings=[dict(text=text) for text in texts], reviewers=addresses)
+    # The last reviewer objects and is dropped, and the first paragraph is moved and struck out.
+    reviewers.pop().call("verdicts/object", id=id, seen=dict(readings[0], verdict_count=1), comment="𠮷" * 1000)
+    author.call("reviewers/drop", id=id, reviewer=addresses.pop(), seen=1)
+    author.call("paragraphs/move", id=id, paragraph_id=1)
+    author.call("paragraphs/remove", id=id, paragraph_id=1, seen=dict(text=texts[0]), strikes_out=True)
+    removal = dict(text=texts[0], is_struck=True)
+    for reviewer in reviewers:
+        reviewer.call("verdicts/approve", id=id, seen=dict(readings[0], wording=removal, verdict_count=1, move_count=1))
+
+    edition = dict(title="Long", wordings=[dict(text=text) for text in texts[1:]] + [removal], reviewers=addresses)
     author.call("acceptance/accept", id=id, seen=edition)
-    assert author.call("overview/show", id=id)["stage"] == "accepted"
+    shown = author.call("overview/show", id=id)
+    assert shown["stage"] == "accepted"
+    assert [objection["number"] for objection in shown["parting_objections"]] == [PARAGRAPHS]
     assert author.call("history/page", id=id, cursor="")["entries"]
 
 
