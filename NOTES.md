@@ -68,6 +68,9 @@ There are none.
   the reply is only in the history.
 - Reviewers are named by email address, in any case, and needn't have an account yet. The document
   is waiting when they join. The app doesn't mail them, so the author sends them the link.
+- How an accent was typed doesn't matter in an address, but the accent does. A domain's `xn--`
+  spelling is another address. A browser may have given an older account that spelling, so a failed
+  sign-in suggests it, and that account is named by it too.
 - A reviewer is shown by their address until they give a verdict on that document, so that naming an
   address doesn't reveal whether it has an account, or whose.
 - An author can't name someone who has yet to give any verdict on 500 of that author's documents.

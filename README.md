@@ -1,31 +1,32 @@
 # Reread
 
-Document review where approvals belong to paragraphs. An author enters a policy or a proposal and names its reviewers, who approve each paragraph or object with a comment. When the author rewrites one, reviewers go back to that one alone, and see the wording that they last judged beside the new. Each person's desk lists what's waiting for them, and the author sees which paragraphs hold up acceptance, and because of whom.
+Document review where approvals belong to paragraphs. An author enters a policy or a proposal and names its reviewers, who approve each paragraph or object with a comment. When the author rewrites one, reviewers go back to that one alone, and see the wording that they last judged beside the new. They also reread a paragraph that's moved, and approve the removal of one that they may have relied on. The objections of a reviewer who has gone stay at the top of the document. Each person's desk lists what's waiting for them, and the author sees which paragraphs hold up acceptance, and because of whom.
 
     stet run --watch    # serves it at http://127.0.0.1:8081, and prints the codes that it would mail
     stet test           # runs the tests; --scripts also tries the built server
     stet prove          # proves the claims
 
-It starts with no settings, and these commands need Node 22.15 or later. Anyone can join by confirming their email address, unless you turn that off in share/joining.stet. Reviewers aren't mailed, so send them the document's link. NOTES.md has the rules, and the questions that the brief left open.
+It starts with no settings, and these commands need Node 22.15 or later. Anyone can join by confirming their email address, unless you turn that off in share/joining.stet. Reviewers aren't mailed, so send them the document's link. NOTES.md has the rules.
 
 ## What's proved
 These hold for every mutation, including any that's added later, and are checked on each save as well (src/state.stet and src/rules.stet):
-- A document is accepted only when it has a reviewer, and every named reviewer has approved the current wording of every paragraph. It can't then be changed or deleted until it's reopened.
-- A verdict is saved only for a named reviewer, in their own name, on the paragraph's current wording.
-- Nobody changes or removes someone else's verdict, or deletes a paragraph that has been judged, short of the author deleting the whole document.
+- A document is accepted only when it has a reviewer, and every named reviewer has approved the current wording of every paragraph. It can't then be changed until it's reopened.
+- Each acceptance goes into the history, and a document whose history has one is never deleted.
+- A verdict is saved only for a named reviewer, in their own name, on the paragraph's current wording and after its latest move. A move that has been counted is never forgotten.
+- Nobody changes or removes someone else's verdict, or deletes a paragraph that was there when anyone gave a verdict, short of the author deleting the whole document.
 - No two paragraphs of a document share an id, and no id is given again. So none gets another's verdicts.
 - Only the author edits a document, apart from a reviewer judging or leaving it. The author never changes, and is never made a reviewer.
 - A history begins when the first reviewer is named, and no sooner. From then on each change adds to its end, with the true person and time. Nothing in it is changed or removed while the document exists. What an entry says was done is only tested.
 
 These are proved of today's queries and mutations, from what's sent to what's saved or returned. One that's added later needs claims of its own:
-- An approval or an objection is refused if the wording that it was sent with is outdated, and so is a batch of approvals that has one such, or that repeats a paragraph. Until the document is accepted, a reviewer's verdict from an up-to-date screen is taken, and saved as it was given (src/verdicts.stet).
-- Adding, rewriting, removing or restoring a paragraph leaves every other one as it was, with everyone standing where they did on it. Moving one changes nobody's standing. A new paragraph has no verdicts, and an approval of old words doesn't count for different ones. That a valid edit is taken, and the order that it leaves, are only tested (src/paragraphs.stet).
-- If every reviewer has approved everything, the author's acceptance from an up-to-date screen succeeds. Accepting and reopening change nothing else in the document. Deleting it deletes its history (src/acceptance.stet).
-- Naming a reviewer, renaming and replying take nobody off the review, and change no paragraph or verdict. Dropping or leaving takes off just that person. A drop counts every objection that they hadn't withdrawn, though that the history then shows this count is only tested (src/reviewers.stet, src/documents.stet and src/verdicts.stet).
+- An approval or an objection is refused if the wording that it was sent with is outdated, or if the paragraph has been moved since, and so is a batch of approvals that has one such, or that repeats a paragraph. Until the document is accepted, a reviewer's verdict from an up-to-date screen is taken, and saved as it was given (src/verdicts.stet).
+- Adding, rewriting, moving, removing or restoring a paragraph leaves every other one as it was, with everyone standing where they did on it. A move that changes anything is counted, and no approval from before it counts for that paragraph. A removal deletes or strikes out just as the page said that it would, or is refused. A new paragraph has no verdicts, and an approval of old words doesn't count for different ones. That a valid edit is taken, the order that it leaves, and that a paragraph added since the last verdict can be deleted outright are only tested (src/paragraphs.stet).
+- If every reviewer has approved everything, the author's acceptance from an up-to-date screen succeeds. Accepting and reopening change nothing else in the document. Its author can delete one that was never accepted, which deletes its history (src/acceptance.stet).
+- Naming a reviewer, renaming and replying take nobody off the review, and change no paragraph or verdict. Dropping or leaving takes off just that person. A drop counts every objection that they hadn't withdrawn, and is refused if the page sent another number. That the history then shows this count is only tested (src/reviewers.stet, src/documents.stet and src/verdicts.stet).
 - Only people from a document that the user wrote or judged are suggested as reviewers. That all of those are suggested is only tested (src/reviewers.stet).
-- A document's author and reviewers are sent its current wording, where each reviewer stands, and just which paragraphs lack an approval. A reviewer is also sent the wording that they last judged. A draft is marked private only while it has no reviewers and no history (src/overview.stet).
+- A document's author and reviewers are sent its current wording, where each reviewer stands, and just which paragraphs lack an approval. They're sent every objection that a reviewer who has gone hadn't withdrawn, with its comment and its paragraph's present number, and no others as such. A reviewer is also sent the wording that they last judged. A draft is marked private only while it has no reviewers and no history (src/overview.stet).
 - A person's desk has all of their documents, and no others. A reviewer's list has just the paragraphs that lack their approval, apart from those where their objection to the current words is unanswered. The author's has just those with such an objection. So whatever holds a document up is on someone's list. The desk is sent each list's exact length and its first four paragraphs, with up to 600 bytes of each. That its query is never refused, what the excerpts and labels say, and its other counts are only tested (src/home.stet).
-- A document or its history is opened only for its author or a current reviewer, and no other query code can look inside those rows. Anyone else gets the same refusal, whatever the document says and whether or not it exists. That's proved of the two queries that take a document's id, and of the checks that the mutations call. That each mutation calls its check first is only tested (src/access.stet and src/privacy.stet).
+- A document or its history is opened only for its author or a current reviewer, and no other query code can look inside those rows. Their indexes tell it only who is on a document, who hasn't started on it, and whether it was accepted. Anyone else gets the same refusal, whatever the document says and whether or not it exists. That's proved of the two queries that take a document's id, and of the checks that the mutations call. That each mutation calls its check first is only tested (src/access.stet and src/privacy.stet).
 
 The proofs take the store's own code on trust, including that a refused call saves nothing, and trust sign-in to say who is calling. They say nothing of a call that panics, or of how long one takes.
 
@@ -35,9 +36,10 @@ The proofs take the store's own code on trust, including that a refused call sav
 - An objection has a comment, and titles, paragraphs and comments are within their limits. Their types refuse any other text.
 
 ## What's only tested
-- Everything that the page shows and sends, including the comparison, the reading list beside a document, and that a press carries the wording on the screen.
-- Accounts, and that each is tied to its own email address.
-- Races, lost replies, crashes and restarts, and strangers calling each route. Each of the three race tests tries about ten orders.
+- Everything that the page shows and sends, including the comparison, what a moved paragraph follows, the questions before a removal or a drop, the reading list beside a document, and that a press carries the wording on the screen.
+- Accounts, that each is tied to its own email address, and that naming an address in any spelling reaches just the account that signs in with it (src/addresses.tests).
+- That rows from earlier releases keep their verdicts, stage and author when they're upgraded.
+- Races, lost replies, crashes and restarts, and strangers calling each route. Each of the five race tests tries about ten orders.
 - That no reply gives away a draft's earlier words, what's written after a reviewer is dropped, or whether a named address has an account (src/access.tests).
 - The limits of 200 paragraphs and 12 reviewers, and how a text is divided into paragraphs.
 - That a new document, a title or a reply is saved as it was sent, and that the addresses which were typed are the ones named.
@@ -47,18 +49,22 @@ src/model.tests also plays random reviews, with every kind of change short of de
 ## The code
 Start at src/document.stet, which has the data, and src/rules.stet. src/access.stet says who may see and do what, and the files beside it export what the screens in site/src/ call. share/ has what both sides use. Run `stet accept` after changing a saved type.
 
-A document is saved whole at each change, and each verdict has a copy of its wording. That suits policies and proposals. At the very limits (test/largest_document.py), an approval took half a second, and the server 260 MB. Dropped reviewers' verdicts stay too, so at those limits the twentieth person to approve everything is refused for lack of memory.
+A document is saved whole at each change, and each verdict has a copy of its wording. That suits policies and proposals. At the very limits (test/largest_document.py), an approval took under a second, and the server 280 MB. Dropped reviewers' verdicts stay too, so at those limits the twentieth person to approve everything is refused for lack of memory.
 
 The page uses Stet's look, data table, sortable list, diff view, MultiSelect, dialogs, menus, tabs, toasts and tooltips. Two parts were left:
 - The side-by-side comparison draws extra/prose_diff's pieces itself, since extra/diff_view shows prose in one column only. The history uses extra/diff_view.
 - There are no keyboard shortcuts, so that a stray key can't approve anything.
 
 ## Putting it online
-Stet's pages are experimental, and `stet doc KNOWN.pages` lists their known bugs. Accounts have no quota, so read the open questions in NOTES.md before you let strangers join.
+Stet's pages are experimental, and `stet doc KNOWN.pages` lists their known bugs.
+
+**If strangers can reach it, turn open joining off,** by setting `anyone_may_join` to false in share/joining.stet. Staff then invite each person. It's made for one organisation, so accounts have no quota. One stranger could fill the server's memory in a few hundred requests, after which nobody could save, or use many accounts to fill someone's desk.
+
+Take a backup before you deploy a new release, since an earlier one may not start on data that it has upgraded.
 
 For a hosting service, run `stet release --verify --target x86_64-linux-gnu` and then `stet deploy docker`, which adds a Dockerfile and out/backup. Ship everything in out/, and give it these settings. `stet doc DEPLOY BACKUPS` has the rest.
 - HOST=0.0.0.0 serves other machines, and PORT is 8080 by default. HOSTS lists the names that people call it by, separated by commas, such as notes.example.com or a router's nas.lan or nas.fritz.box. The server refuses any other, apart from an address or a local name such as localhost.
 - STET_BEHIND_PROXY=https says that a proxy in front of it handles TLS. With no proxy, as on a local network, set it to `none`. Passwords and cookies then travel unencrypted.
 - DATA is the folder that it saves in, which has to be on a disk that lasts. After the first start, set DATA_THERE=1, so that it won't start empty if that disk is missing. Back it up with `out/backup --from FOLDER --to NEW_FOLDER`, and never with cp.
 - ADMIN_EMAIL and ADMIN_PASSWORD add an admin. Use an address that's yours, since its mail can reset the password. Admins give roles, and can demote or disable each other. If no admin can sign in, a new address adds another.
-- SMTP is the mail relay's HOST:PORT, and SMTP_LOGIN is user:password@HOST if it needs a login. MAIL_FROM is the sender's address, and SITE_URL is where a mail's links lead.
+- SMTP is the mail relay's HOST:PORT, and SMTP_LOGIN is user:password@HOST if it needs a login. For addresses beyond ASCII, the relay has to offer SMTPUTF8. MAIL_FROM is the sender's address, and SITE_URL is where a mail's links lead.
