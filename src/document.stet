@@ -5,9 +5,9 @@
 // forget to.
 import calls
 import server/store
-import ../share/addresses { address_key }
 import ../share/review { Opinion, Stage, Standing }
 import ../share/wording { Comment, Title, Wording }
+import ./addresses { address_key }
 
 // The `address_key` of a person's email address. Documents know people by this, and not by an
 // account's id, so that an author can name someone who hasn't joined yet.

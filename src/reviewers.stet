@@ -2,9 +2,9 @@
 import calls { Seen }
 import server/account as accounts
 import server/backend { Tx, User }
-import ../share/addresses { address_key }
 import ../share/review { max_reviewers }
 import ./access
+import ./addresses { address_key }
 import ./document { Address, Document }
 import ./overview { Participant, last_objection, participant }
 import ./saving { record, record_naming, save }

@@ -3,8 +3,8 @@ import server/members
 import server/private_rows { Private }
 import server/saved_state
 import server/store
-import ../share/addresses { address_key }
 import ../share/events { Action }
+import ./addresses { address_key }
 import ./document { Address, Document }
 import ./roles { Role }
 import ./rules

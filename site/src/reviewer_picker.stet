@@ -1,7 +1,6 @@
 // A field for reviewers' addresses, which suggests the people from the user's other documents.
 import text_search
 import widgets/combobox
-import ../../share/addresses { address_key }
 import ../../src/reviewers
 
 pub view ReviewerPicker(
@@ -40,7 +39,7 @@ pub view ReviewerPicker(
 // Enter picks the first suggestion. So once a whole address has been typed, no other is offered, or
 // a document that's meant for ann@example.com could go to joann@example.com.
 fn matches(option: combobox.Option, search: Str) -> Bool {
-  if looks_whole(search.trim()) { return option.value == address_key(search.trim()) }
+  if looks_whole(search.trim()) { return option.value == search.trim().lower_ascii() }
   text_search.contains(option.label, search)
 }
 
