@@ -42,6 +42,16 @@ There are none.
 - While anyone who was dropped or who left has such objections, the top of the document names them,
   with each paragraph's present number and their comment, for everyone, at every stage and in print.
 
+### Revising the whole text
+- Only the author previews or sends a revision, and not while the document is accepted. Nobody else
+  sees anything of it until it's sent.
+- A revision makes exactly the changes that its preview showed, or none. The paragraphs that aren't
+  struck out are then just those of the text that was sent, in its order.
+- A paragraph that a revision doesn't rewrite, move, remove or restore keeps every verdict and reply.
+- No revision keeps an approval that the same changes, made singly, would have cost. Two paragraphs
+  never change order without one of them being reread.
+- A private draft's revisions and notes are never shown.
+
 ## Other rules that a user would notice
 - A reviewer's list has each paragraph that they haven't judged, that has changed or been moved
   since they last judged it, or where the author has replied to their objection.
@@ -49,13 +59,14 @@ There are none.
   of the nearest paragraph above it that isn't struck out, or word that it now comes first. If its
   words changed too, they also get the comparison.
 - Paragraphs that are merely renumbered keep their verdicts, and a move to where a paragraph already
-  is changes nothing.
+  is changes nothing. A heading is a paragraph like any other, so moving one sends people back to it
+  alone.
 - Restored words get a reviewer's last verdict back, unless the paragraph has been moved since.
 - A removed paragraph is deleted outright if nobody has given a verdict anywhere in the document
   since it was added. The question says which will happen, and the removal is refused if that has
   changed since.
-- The objections of someone who has gone don't hold up acceptance, but the page then speaks only of
-  the remaining reviewers' approval. Naming them again takes their notice away.
+- The objections of someone who has gone don't hold up acceptance, but the document and the desk
+  then speak only of the remaining reviewers' approval. Naming them again takes their notice away.
 - The title is a label, and changing it needs no approval.
 - In a document that was saved before moves were reread, the earlier moves send nobody back, and its
   paragraphs count as having been there from the start.
@@ -81,4 +92,26 @@ There are none.
 - A paragraph that's struck out keeps its number, so that references to the later ones stay right.
 - Deleting a document deletes its history too.
 - A document has up to 200 paragraphs of 4,000 characters, counting any that are struck out, and up
-  to 12 reviewers. A title has up to 120 characters, and a comment up to 1,000.
+  to 12 reviewers. A title has up to 120 characters, and a comment or a note up to 1,000.
+- Anyone who can open a document can copy its clean text: the paragraphs that aren't struck out,
+  unnumbered, with blank lines between.
+- A revision's text is divided as a new document's is. The same words are then the same paragraph,
+  even where they repeat or a saved paragraph has a blank line inside. Words that match only a
+  struck paragraph restore it.
+- Which of the other paragraphs replace missing ones is a guess, which the author can correct in the
+  preview. The rest are added, or removed as a single paragraph would be.
+- After a revision, a struck paragraph is directly after the nearest one above it that was neither
+  moved nor deleted, or else comes first.
+- As few unchanged paragraphs as possible count as moved by a revision, and then as few rewritten or
+  restored ones.
+- The preview shows each change, and how many of the changed paragraphs would be on each reviewer's
+  list. A text that changes nothing saves nothing, not even its note.
+- Sending is refused if the result breaks a limit, if the paragraphs have changed since the editor
+  took them up, or if a verdict has since turned a deletion into a striking out. If the reason is
+  there already at the preview, that's refused. The author keeps what they typed, and their next
+  preview is against the present document.
+- A reviewer sees a revision's note above their list while that list has a paragraph which the
+  revision changed and they haven't judged since, even if they were named later. The newest note
+  comes first.
+- The history has one entry for a revision, with its note and every change. A paragraph's own
+  history has the note and that paragraph's change.
