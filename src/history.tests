@@ -136,3 +136,17 @@ test "the keyboard can find out whose address is behind a name" {
     expect tab.is_visible("bo@example.com")
   })
 }
+
+test "an entry was made just now, until a minute has passed" {
+  play(() => {
+    team = new_team()
+    tab = team.open(team.bo)
+    tab.click("History")
+    wait(30s)
+    team.approve(team.bo, 1)
+    wait(25s)
+    expect tab.texts(css(".entry time")) == ["just now", "just now", "just now"]
+    wait(10s)
+    expect tab.texts(css(".entry time")) == ["just now", "1 minute ago", "1 minute ago"]
+  })
+}

@@ -1,12 +1,12 @@
 // A document's history, for all of its paragraphs or for one.
 import avatar { Avatar }
 import extra/diff_view
-import widgets/relative_time { RelativeTime }
 import ../../share/events { Action }
 import ../../share/wording { Wording }
 import ../../src/history { Entry }
 import ../../src/overview { Overview }
 import ./comparison { compare }
+import ./how_long_ago { HowLongAgo }
 
 pub view HistoryList(shown: Overview) {
   var paragraph_id: Int? = none
@@ -42,7 +42,7 @@ view EntryRow(entry: Entry) {
     <p class="deed">
       <strong tabindex="0" data-tip={entry.by.address}>{entry.by.name}</strong> " {describe(entry)}"
     </p>
-    <RelativeTime class="muted" at={entry.at} is_past={true}/>
+    <span class="muted"><HowLongAgo at={entry.at}/></span>
     <Details action={entry.action}/>
   </article>
 }

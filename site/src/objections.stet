@@ -1,10 +1,9 @@
 // The objections under a paragraph, and the author's replies to them.
 import avatar { Avatar }
 import calls
-import locale
-import widgets/relative_time { RelativeTime }
 import ../../src/overview { Objection, ShownParagraph, Stance }
 import ../../src/verdicts
+import ./how_long_ago { HowLongAgo }
 
 pub view Objections(id: Str, paragraph: ShownParagraph, may_reply: Bool) {
   for stance in paragraph.stances key stance.reviewer.address {
@@ -31,24 +30,6 @@ pub view Objections(id: Str, paragraph: ShownParagraph, may_reply: Bool) {
         <ReplyForm id={id} paragraph_id={paragraph.id} stance={stance} objection={objection}/>
       }
     </div>
-  }
-}
-
-// For the first minute, RelativeTime says "now", which reads oddly after "objected".
-view HowLongAgo(at: Moment) {
-  var is_recent = Clock.now() < at + 1m
-
-  task grow_old {
-    run while @is_recent
-
-    await sleep(at + 1m - Clock.now())
-    @is_recent = false
-  }
-
-  if @is_recent {
-    <time datetime="{at}" title={locale.date_time(at)}>"just now"</time>
-  } else {
-    <RelativeTime at={at} is_past={true}/>
   }
 }
 
