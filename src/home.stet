@@ -18,6 +18,7 @@ pub data Summary {
   stage: Stage,
   paragraph_count: Int,
   settled_count: Int,  // These are the paragraphs that every reviewer has approved.
+  has_parting_objections: Bool,
   errand_count: Int,
   errands: List<Errand>,  // These are only the first few.
 }
@@ -59,6 +60,9 @@ export query summaries(user: User, db: State) -> List<Summary> {
       paragraph_count: saved.paragraphs.size,
       settled_count: saved.paragraphs.count(
         it => not saved.reviewers.is_empty() and not saved.is_held_up_by(it)
+      ),
+      has_parting_objections: saved.verdicts.any(
+        (key, verdict) => verdict.opinion is :objection(_) and not saved.reviewers.has(key.1)
       ),
       errand_count: errand_count(saved, caller),
       errands: errands(saved, caller),

@@ -95,3 +95,26 @@ test "the notice has each objector once, with present numbers, even with no revi
     ]
   })
 }
+
+test "the desk speaks of the remaining reviewers while someone who has gone objects" {
+  play(() => {
+    team = new_team()
+    team.approve_everything()
+    team.object(team.cy, 2, "Too low.")
+    team.drop_reviewer("cy@example.com", objections: 1)
+    desk = team.ann.open_tab("/")
+    expect desk.texts(css(".errand")) == ["Every remaining reviewer has approved every paragraph."]
+    expect desk.is_visible("3 of 3 paragraphs, by the remaining reviewers")
+
+    team.object(team.bo, 1, "Too slow.")
+    expect team.open(team.ann).texts(css(".standing p"))
+      == ["2 of 3 paragraphs approved by the remaining reviewers"]
+
+    team.ann.send(Server.reviewers.add(team.id, ["cy@example.com"]))
+    team.approve_everything()
+    team.drop_reviewer("cy@example.com")
+    wait(3s)
+    expect desk.texts(css(".errand")) == ["Everyone has approved every paragraph."]
+    expect desk.is_visible("3 of 3 paragraphs")
+  })
+}

@@ -359,6 +359,7 @@ pub fn PlainReview.summary(self, id: Text, person: Str) -> Summary {
     stage: @stage(),
     paragraph_count: @paragraphs.size,
     settled_count: if @reviewers.is_empty() { 0 } else { unopposed },
+    has_parting_objections: not @parting_objections().is_empty(),
     errand_count: errands.size,
     errands: errands[..min(errands.size, 4)],
   }

@@ -32,7 +32,11 @@ pub view AcceptancePanel(shown: Overview) {
       (settled, total) = (shown.paragraphs.count(it => not it.is_holding_up), shown.paragraphs.size)
       <p>
         <strong>"{settled} of {total.with_noun("paragraph", "paragraphs")}"</strong>
-        " approved by everyone"
+        if shown.parting_objections.is_empty() {
+          " approved by everyone"
+        } else {
+          " approved by the remaining reviewers"
+        }
       </p>
       <progress
         aria-label="Paragraphs that everyone has approved"

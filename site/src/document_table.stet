@@ -33,10 +33,16 @@ pub view DocumentTable(summaries: [Summary]) {
       match field {
         "title" => <a class="row-link" href="/documents/{row.summary.id}">{row.title}</a>
         "status" => <StageBadge stage={row.summary.stage}/>
-        "progress" => "{row.summary.settled_count} of {row.summary.paragraph_count.with_noun("paragraph", "paragraphs")}"
+        "progress" => "{progress(row.summary)}"
         else => "{@table.cell_text(row, field)}"
       }
     }
   </data_table.Table>
   if @table.page_count > 1 { <data_table.Footer table={@table}/> }
+}
+
+fn progress(summary: Summary) -> Text {
+  total = summary.paragraph_count.with_noun("paragraph", "paragraphs")
+  whose = if summary.has_parting_objections { ", by the remaining reviewers" } else { "" }
+  "{summary.settled_count} of {total}{whose}"
 }

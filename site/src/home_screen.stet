@@ -58,7 +58,12 @@ view WaitingCard(summary: Summary) {
       <p class="muted">"And {summary.errand_count - summary.errands.size} more."</p>
     } else if summary.errands.is_empty() {
       <p class="errand">
-        <StandingIcon standing={:approved}/>"Everyone has approved every paragraph."
+        <StandingIcon standing={:approved}/>
+        if summary.has_parting_objections {
+          "Every remaining reviewer has approved every paragraph."
+        } else {
+          "Everyone has approved every paragraph."
+        }
       </p>
     }
     <a
