@@ -26,7 +26,8 @@ claim never uses private_rows.read_as except [
   state.State.invariants,
 ]
 
-// An index can look inside too, and any query can search one.
+// An index can look inside too, and any query can search one. privacy.stet proves that the
+// history's reveals only its acceptances.
 claim never uses private_rows.Private.read_for_index except [
   state.DocumentIndexes.add_keys,
   state.EventIndexes.add_keys,
