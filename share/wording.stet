@@ -44,3 +44,8 @@ pub fn split_paragraphs(text: Str) -> List<Text> {
 expect split_paragraphs("One.\n\nTwo:\n- a\n- b") == ["One.", "Two:\n- a\n- b"]
 expect split_paragraphs("\n  One.\r\n \u{a0}\r\n\r\nTwo\r\nlines. \n") == ["One.", "Two\nlines."]
 expect split_paragraphs(each("", " \n\n")).is_empty()
+
+// The text that people copy, and that a revision starts from.
+pub fn clean_text(wordings: [Wording]) -> Text {
+  wordings.filter(it => not it.is_struck).map(it => it.text).join("\n\n")
+}

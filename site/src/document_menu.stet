@@ -8,6 +8,7 @@ import extra/sortable { Sortable }
 import widgets/dialog
 import widgets/menus
 import widgets/toasts
+import ../../share/wording { clean_text }
 import ../../src/acceptance
 import ../../src/documents
 import ../../src/overview { Overview, ShownParagraph }
@@ -20,6 +21,18 @@ pub view DocumentMenu(shown: Overview) {
   live decision = calls.deciding_on(edition_of(shown))
   var is_renaming = false
   var is_reordering = false
+  var uncopied: Text? = none
+
+  action copy_text() {
+    skip if running
+
+    text = clean_text(shown.paragraphs.map(it => it.wording))
+    if await Clipboard.write(text) {
+      toasts.show("Text copied, without numbers or removed paragraphs.", kind: :success)
+    } else {
+      @uncopied = text
+    }
+  }
 
   action delete() {
     skip if running
@@ -58,6 +71,7 @@ pub view DocumentMenu(shown: Overview) {
     <menus.Menu class="ghost icon" aria-label="More for this document">
       view label() { <Icon name={icons.ellipsis}/> }
       <menus.MenuItem on.click={Window.print()}>"Print"</menus.MenuItem>
+      <menus.MenuItem on.click={copy_text()}>"Copy the text"</menus.MenuItem>
       if shown.may_edit {
         <menus.MenuItem on.click={@is_renaming = true}>"Change the title"</menus.MenuItem>
         <menus.MenuItem on.click={@is_reordering = true}>"Reorder paragraphs"</menus.MenuItem>
@@ -76,6 +90,22 @@ pub view DocumentMenu(shown: Overview) {
   if @is_reordering {
     <ReorderDialog shown={shown} on.close={@is_reordering = false}/>
   }
+  if @uncopied is some(text) {
+    <CopyByHandDialog text={text} on.close={@uncopied = none}/>
+  }
+}
+
+// A browser may refuse the clipboard, as it does on a local network with no TLS.
+view CopyByHandDialog(text: Str, on.close) {
+  <dialog.Dialog aria-label="Copy the text" on.close={on.close()}>
+    <div class="stack">
+      <label>
+        "Your browser didn't copy the text, so copy it from here."
+        <textarea class="wording" style.max-height="60vh" value={text} readonly></textarea>
+      </label>
+      <div class="row actions"><button class="primary" on.click={on.close()}>"Done"</button></div>
+    </div>
+  </dialog.Dialog>
 }
 
 // The link leaves out the tab that's open, so that each reviewer starts at their own list.

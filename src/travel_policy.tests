@@ -1,0 +1,18 @@
+// The document that the tests of revisions start from.
+import ../share/wording { ParagraphText }
+import ./team { Team, new_pair }
+
+pub const scope: ParagraphText = "This policy covers staff travel."
+pub const train: ParagraphText = "Go by train where you can."
+pub const hotels: ParagraphText = "Hotels may cost up to $120 a night."
+pub const dearer_hotels: ParagraphText = "Hotels may cost up to $180 a night."
+pub const alcohol: ParagraphText = "Alcohol is never reimbursed."
+pub const claims: ParagraphText = "Submit claims within 30 days."
+
+// Bo, the only reviewer, has approved all five paragraphs, whose ids are 1 to 5.
+pub fn approved_policy() -> Team {
+  team = new_pair([scope, train, hotels, alcohol, claims])
+  for id in 1..=5 { team.approve(team.bo, id) }
+
+  team
+}
