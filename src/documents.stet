@@ -2,8 +2,9 @@
 import calls { Edit }
 import server/backend { Tx, User }
 import server/private_rows { Private }
-import ../share/wording { ParagraphText, Title, Wording, max_paragraphs, split_paragraphs }
+import ../share/wording { Title, Wording }
 import ./access
+import ./dividing { divide }
 import ./document { Document, Paragraph }
 import ./reviewers { check_room_on_desks, name_reviewers }
 import ./saving { record, record_naming, save }
@@ -40,18 +41,8 @@ fn read_paragraphs(text: Str) -> List<Paragraph> {
     every place in 0..result.size { result[place].id == place + 1 }
   }
 
-  parts = split_paragraphs(text)
-  if not (1 <= parts.size <= max_paragraphs) {
-    fail calls.invalid("Write from 1 to {max_paragraphs} paragraphs.", field: "text")
-  }
-
   var paragraphs = List<Paragraph>()
-  for index, part in parts {
-    checked = ParagraphText.of(part) else fail calls.invalid(
-      "Paragraph {index + 1} is over 4,000 characters. Divide it with a blank line.",
-      field: "text",
-    )
-
+  for index, checked in divide(text, saved: []) {
     paragraphs.push(Paragraph { id: index + 1, wording: Wording { text: checked } })
   }
 
