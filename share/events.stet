@@ -16,3 +16,8 @@ pub type Action =
   | moved(from: Int, to: Int)
   | judged(Opinion)
   | replied(text: Text)
+
+pub data Numbered { number: Int, wording: Wording }
+
+// What a revision does to one paragraph. `was` is none if it's added, and `now` if it's deleted.
+pub data Change { key paragraph_id: Int, was: Numbered?, now: Numbered?, is_moved: Bool }

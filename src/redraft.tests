@@ -1,0 +1,50 @@
+import ./document { unread_document }
+import ./matching { numbered }
+
+// Paragraphs up to the id `relied_on` were there for a verdict.
+fn document_of(texts: [Str], relied_on: Int) -> Document {
+  Document {
+    ..unread_document(),
+    paragraphs: numbered(texts),
+    next_paragraph_id: texts.size + 1,
+    next_id_at_last_verdict: min(relied_on, texts.size) + 1,
+  }
+}
+
+// Each word is a paragraph. It starts with "-" if it's struck out, and ends with "*" if it's moved.
+fn revised(saved: Str, text: Str, relied_on: Int = 200) -> Text {
+  sample = document_of(saved.words().list(), relied_on)
+  Redraft(sample.paragraphs, text.replace(" ", "\n\n"), [])
+    .applied_to(sample).paragraphs
+    .map(it => {
+      "{if it.wording.is_struck { "-" } else { "" }}{it.wording.text}{"*".repeat(it.move_count)}"
+    })
+    .join(" ")
+}
+
+test "a struck paragraph follows the nearest one above that's neither moved nor deleted" {
+  expect revised("a b c", "a x c") == "a -b x c"
+  expect revised("a b -c d e", "a d e b") == "a -c d e b*"
+  expect revised("a b -c d e", "x d e a") == "-b -c x d e a*"
+  expect revised("a -b -c d e", "a d e b") == "a -c d e b*"
+  expect revised("a -b -c d", "a b x d") == "a b -c x d"
+}
+
+test "a missing paragraph is deleted if it was added since the last verdict" {
+  expect revised("a b c d", "a d", relied_on: 2) == "a -b d"
+}
+
+test "struck paragraphs count toward the limit, and deleted ones don't" {
+  rest = List.filled_by(199, it => "{it}").join(" ")
+  expect revised("a {rest}", "x {rest}") fails e and e.message.starts_with("That makes 201 ")
+  expect revised("a {rest}", "x {rest}", relied_on: 0) == "x {rest}"
+}
+
+test "the checks refuse an uncounted move, a lost paragraph and other words" {
+  was = document_of(["a", "-b", "c"], relied_on: 3)
+  [a, b, c] = was.paragraphs else panic("there are three")
+  expect is_safe(was, Document { ..was, paragraphs: [Paragraph { ..c, move_count: 1 }, a, b] })
+  expect not is_safe(was, Document { ..was, paragraphs: each([a, c, b], [a, c], [a, b, c, c]) })
+  expect reads_as(was.paragraphs, ["a", "c"])
+  expect not reads_as(was.paragraphs, ["c", "a"]) and not reads_as(was.paragraphs, ["a"])
+}
