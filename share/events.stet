@@ -9,6 +9,7 @@ pub type Action =
   | left
   | accepted(paragraphs: List<Wording>)
   | reopened
+  | revised(note: Text?, changes: List<Change>)
   // The rest are about one paragraph.
   | added(text: Text)
   | reworded(from: Wording, to: Wording)

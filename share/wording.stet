@@ -9,6 +9,8 @@ pub type ParagraphText = Text where fits(it, 4_000), "Write a paragraph of up to
 
 pub type Comment = Text where fits(it, 1_000), "Write a comment of up to 1,000 characters."
 
+pub type NoteText = Text where fits(it, 1_000), "Write a note of up to 1,000 characters."
+
 // What a reviewer judges. Striking a paragraph out changes its wording, just as rewriting it does.
 pub data Wording { text: ParagraphText, is_struck: Bool = false }
 
@@ -18,6 +20,7 @@ pub fn fits(text: Str, max_characters: Int) -> Bool {
 
 expect Title.of("é".repeat(120)) is not none and Title.of("é".repeat(121)) is none
 expect Comment.of("é".repeat(1_000)) is not none and Comment.of("é".repeat(1_001)) is none
+expect NoteText.of("é".repeat(1_000)) is not none and NoteText.of("é".repeat(1_001)) is none
 expect Comment.of(each("", " \n", "\u{a0}")) is none
 
 pub fn trimmed(text: ParagraphText) -> ParagraphText {

@@ -5,13 +5,16 @@ import server/two_worlds
 import ../share/wording { ParagraphText, Wording }
 import ./acceptance
 import ./account { joined, signed_in }
+import ./document { Paragraph }
 import ./documents
 import ./home
 import ./main { play }
 import ./overview { Objection }
 import ./paragraphs
 import ./people { invited }
+import ./redraft { Basis }
 import ./reviewers
+import ./revisions
 import ./team { Team, new_team }
 import ./verdicts
 
@@ -77,6 +80,28 @@ test "a reviewer can't tell what a draft said before anyone was named" with scen
   })
 }
 
+test "a reviewer can't tell what a private draft's revision or its note said" with scenarios {
+  set_time_limit(5m)
+  two_worlds.run(play, worlds => {
+    (ann, (bo, _)) = (joined("Ann"), invited("bo"))
+    team = Team { ann, bo, cy: bo, id: ann.send(Server.documents.create("Plans", "We will see.")) }
+    merging = team.revision(["We will merge."], note: "Before Legal sees it")
+    splitting = team.revision(["We will split."])
+    _ = worlds.secretly_either(
+      owner: ann,
+      outsiders: [bo],
+      () => ann.post_call(merging),
+      () => ann.post_call(splitting),
+    )
+
+    team.revise(["We will grow."])
+    ann.send(Server.reviewers.add(team.id, ["bo@example.com"]))
+    team.object(bo, 1, "Why?")
+    bo.send(Server.verdicts.approve_all(team.id, Seen.of([team.reading(bo, 1).value].list())))
+    try_guesses(bo, team.id, paragraph_id: 1)
+  })
+}
+
 test "a reviewer who has been dropped can't tell what the document says now" with scenarios {
   set_time_limit(5m)
   two_worlds.run(play, worlds => {
@@ -133,7 +158,15 @@ fn try_guesses(
   reading = verdicts.Reading { paragraph_id, wording: guess, verdict_count: 0 }
   objection = Objection { comment: "Too low.", at: Moment.epoch(), reply: none }
   edition = acceptance.Edition { title: "Desks", wordings: [guess], reviewers: ["bo@example.com"] }
+  basis = Basis {
+    paragraphs: [Paragraph { id: paragraph_id, wording: guess }],
+    next_paragraph_id: paragraph_id + 1,
+    deleted_ids: [],
+  }
+
+  _ = outsider.post_call(Server.revisions.preview(id, text, []))
   for call in [
+    Server.revisions.send(id, text, [], Seen.of(basis), none),
     Server.verdicts.approve(id, Seen.of(reading)),
     Server.verdicts.object(id, Seen.of(reading), "No."),
     Server.verdicts.approve_all(id, Seen.of([reading].list())),
@@ -193,6 +226,7 @@ fn run_a_review(name: Str, author: TestClient, reviewer: TestClient) -> Text {
   author.send(Server.acceptance.reopen(id, Seen.of(team.seen_by(author).accepted_at else never)))
   team.object(reviewer, 1, "Why?")
   author.send(team.reply_to_bo(1, "Because."))
+  team.revise(["By {name}.", "For {name}.", "From {name}."], note: "One more.")
 
   // This text has no name in it, since the test has others copy the call and read what they made.
   scrap = Team { ..team, id: author.send(Server.documents.create("Scrap", "Never\n\nmind.")) }

@@ -12,13 +12,14 @@ import ./paragraphs
 import ./people
 import ./reset
 import ./reviewers
+import ./revisions
 import ./state { database }
 import ./verdicts
 
 // To keep one user from filling the server, add `calls_per_tenant` (`stet doc OVERLOAD`).
 pub fn config() -> http.Config {
   http.Config {
-    max_body: 5_000_000,    // The longest document fits, in any script.
+    max_body: 10_000_000,   // The longest document and its revised text fit, in any script.
     logged_params: ["id"],  // The log shows each mutation's id, so it mustn't be a secret.
   }
 }
@@ -35,6 +36,7 @@ pub fn add(edit router: backend.Router) {
   people.add_routes(edit router)
   reset.add_routes(edit router)
   reviewers.add_routes(edit router)
+  revisions.add_routes(edit router)
   verdicts.add_routes(edit router)
   backend.add_sign_out(edit router, database)
   router.background(() => account_mail.send_codes(database))

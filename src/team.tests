@@ -3,13 +3,14 @@ import calls { Edit, ExportCall, Seen }
 import test_tabs { BrowserTab }
 import server/scenarios { TestClient }
 import ../share/review { Standing }
-import ../share/wording { Comment, ParagraphText }
+import ../share/wording { Comment, NoteText, ParagraphText }
 import ./acceptance { Edition }
 import ./account { joined }
 import ./documents
 import ./overview { Overview, ShownParagraph }
 import ./paragraphs
 import ./reviewers
+import ./revisions { Preview }
 import ./verdicts { Reading }
 
 // Ann wrote the document, and Bo and Cy review it. Its paragraphs have the ids 1, 2 and 3.
@@ -35,6 +36,19 @@ pub fn Team.open(self, person: TestClient) -> BrowserTab { person.open_tab("/doc
 
 pub fn Team.standings(self, reviewer: TestClient) -> List<Standing> {
   @seen_by(reviewer).paragraphs.filter_map(it => it.own?.standing)
+}
+
+// The numbers of the paragraphs on the reviewer's list, and why each is there.
+pub fn Team.list_of(self, reviewer: TestClient) -> List<(Int, Standing)> {
+  @seen_by(reviewer)
+    .paragraphs
+    .filter_map(it => it.own.map(own => (it.number, own.standing)))
+    .filter(it => it.1.needs_reading())
+}
+
+// One that's struck out starts with "-".
+pub fn Team.texts(self) -> List<Text> {
+  @edition().value.wordings.map(it => "{if it.is_struck { "-" } else { "" }}{it.text}")
 }
 
 pub fn Team.paragraph(self, person: TestClient, paragraph_id: Int) -> ShownParagraph {
@@ -89,6 +103,17 @@ pub fn Team.remove(self, paragraph_id: Int) {
     Server.paragraphs.remove(@id, paragraph_id, Seen.of(shown.wording), shown.may_be_relied_on)
   )
 }
+
+pub fn Team.preview(self, texts: [Str]) -> Preview {
+  @ann.send(Server.revisions.preview(@id, texts.join("\n\n"), []))
+}
+
+// Previews the texts now, and returns the call that sends them.
+pub fn Team.revision(self, texts: [Str], note: NoteText? = none) -> ExportCall<()> {
+  Server.revisions.send(@id, texts.join("\n\n"), [], Seen.of(@preview(texts).basis), note)
+}
+
+pub fn Team.revise(self, texts: [Str], note: NoteText? = none) { @ann.send(@revision(texts, note)) }
 
 pub fn Team.drop_reviewer(self, address: Str, objections: Int = 0) {
   @ann.send(Server.reviewers.drop(@id, address, Seen.of(objections)))

@@ -63,6 +63,7 @@ fn describe(entry: Entry) -> Text {
     :left => "left the review"
     :accepted(_) => "accepted the document"
     :reopened => "reopened the document"
+    :revised(_, _) => "revised the text"
     :added(_) => "added {subject}"
     :reworded(_, to) if to.is_struck => "removed {subject}"
     :reworded(from, _) if from.is_struck => "restored {subject}"

@@ -1,0 +1,83 @@
+// Revising a document's whole text at once.
+import calls { Seen }
+import server/backend { Tx, User }
+import ../share/events { Change }
+import ../share/wording { NoteText }
+import ./access
+import ./document { Address, Document, Paragraph }
+import ./matching { Correction }
+import ./overview { Participant, participant }
+import ./redraft { Basis, Redraft, changes_between }
+import ./saving { record, save }
+import ./state { State }
+
+// `count` is how many of the changed paragraphs would be on the reviewer's list.
+pub data ToRead { reviewer: Participant, count: Int }
+
+pub data Preview {
+  basis: Basis,
+  changes: List<Change>,
+  to_read: List<ToRead>,
+  text_ids: List<Int>,  // These are the ids of the text's paragraphs, by a Correction's `place`.
+}
+
+export query preview(
+  user: User,
+  db: State,
+  id: Text,
+  text: Text,
+  corrections: List<Correction>,
+) -> Preview {
+  saved = access.editable(db, user, id)
+  redraft = Redraft(saved.paragraphs, text, corrections)
+  revised = redraft.applied_to(saved)
+  Preview {
+    basis: redraft.basis_in(saved),
+    changes: changes_between(saved.paragraphs, revised.paragraphs),
+    to_read: saved.reviewers.map(reviewer => ToRead {
+      reviewer: participant(db, saved, reviewer),
+      count: count_to_read(saved.paragraphs, revised, reviewer),
+    }),
+    text_ids: revised.paragraphs.filter(it => not it.wording.is_struck).map(it => it.id),
+  }
+}
+
+fn count_to_read(earlier: [Paragraph], revised: Document, reviewer: Address) -> Int {
+  revised.paragraphs.count(
+    it => not earlier.has(it) and revised.standing(it, reviewer).needs_reading()
+  )
+}
+
+// Takes the text and the corrections that were previewed, and that preview's basis.
+export mutation send(
+  user: User,
+  edit db: State,
+  edit tx: Tx,
+  id: Text,
+  text: Text,
+  corrections: List<Correction>,
+  seen: Seen<Basis>,
+  note: NoteText?,
+) {
+  saved = access.editable(db, user, id)
+  if seen.value.paragraphs != saved.paragraphs
+      or seen.value.next_paragraph_id != saved.next_paragraph_id {
+    fail calls.invalid(
+      "The paragraphs have changed since the editor took them up, so nothing was sent. Preview your text again, against the document as it is now."
+    )
+  }
+
+  redraft = Redraft(saved.paragraphs, text, corrections)
+  if seen.value != redraft.basis_in(saved) {
+    fail calls.invalid(
+      "Someone has given a verdict since your preview, so nothing was sent. A paragraph that it showed as deleted can now only be struck out. Preview your text again."
+    )
+  }
+
+  revised = redraft.applied_to(saved)
+  changes = changes_between(saved.paragraphs, revised.paragraphs)
+  if changes.is_empty() { return }
+
+  record(edit db, tx, user, id, :revised(note, changes))
+  save(edit db, id, revised)
+}
