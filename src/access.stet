@@ -79,6 +79,7 @@ pub fn reviewable(db: State, user: User, id: Str) -> Document {
 }
 
 const events_per_page = 100
+const changes_per_page = 200
 
 // One page of a document's events, newest first, each with its place in the history.
 pub fn events(
@@ -93,12 +94,32 @@ pub fn events(
 
   _ = readable(db, user, id)
   reader = private_rows.read_as(id)
-  db.history.all().under(id).reversed().page(cursor, events_per_page, (key, stored) => {
-    event = try stored.read(reader)
-    if paragraph_id is none or event.paragraph_id == paragraph_id {
-      some((key.1, copy event))
-    } else {
-      none
+
+  // One revision can quote the whole document twice, so a page of long ones ends early.
+  var size = events_per_page
+  if paragraph_id is none {
+    counts = db.history.all().under(id).reversed().page(cursor, size, (_, stored) => {
+      some(if stored.read(reader)?.action is some(:revised(_, changes)) { changes.size } else { 0 })
+    })
+
+    var total = 0
+    for index, count in counts.items {
+      total += count
+      if total >= changes_per_page {
+        size = index + 1
+        break
+      }
     }
+  }
+
+  db.history.all().under(id).reversed().page(cursor, size, (key, stored) => {
+    some((key.1, try part_about(try stored.read(reader), paragraph_id)))
   })
+}
+
+fn part_about(event: Event, paragraph_id: Int?) -> Event? {
+  if paragraph_id is none or event.paragraph_id == paragraph_id { return event }
+  :revised(note, changes) = event.action else return none
+  change = try changes.first_where(it => it.paragraph_id == paragraph_id)
+  Event { by: event.by, at: event.at, action: :revised(note, [change]), paragraph_id }
 }

@@ -4,7 +4,7 @@ import ./documents
 import ./main { play }
 import ./paragraphs
 import ./reviewers
-import ./team { Team, new_team }
+import ./team { Team, new_pair, new_team }
 
 with scenarios, test_tabs
 
@@ -148,5 +148,46 @@ test "an entry was made just now, until a minute has passed" {
     expect tab.texts(css(".entry time")) == ["just now", "just now", "just now"]
     wait(10s)
     expect tab.texts(css(".entry time")) == ["just now", "1 minute ago", "1 minute ago"]
+  })
+}
+
+test "a revision is one entry, and each paragraph's history has its part" {
+  play(() => {
+    team = new_pair(["Go by train.", "Ask.", "Dine.", "Tip.", "Walk.", "Rest."])
+    team.approve(team.bo, 1)
+    team.remove(4)
+    team.ann.send(Server.paragraphs.add(team.id, none, "Fly."))
+    team.revise(["Ask.", "Pay.", "Tip.", "Walk.", "Go by bus.", "Rest."], note: "From Finance.")
+
+    tab = team.open(team.bo)
+    tab.click("History")
+    expect tab.texts(css(".deed"))[..2] == ["Ann revised the text", "Ann added a paragraph"]
+    expect tab.texts(css(".entry .comment")) == ["From Finance."]
+    expect tab.texts(css(".change-label")) == [
+      "Paragraph 2: struck out",
+      "Paragraph 3: added",
+      "Paragraph 4: restored",
+      "Paragraph 6: rewritten and moved from number 1",
+      "Former paragraph 7: deleted",
+    ]
+    expect tab.texts(css(".change > p.wording")) == ["Dine.", "Pay.", "Tip.", "Fly."]
+
+    tab.type("History of", "Paragraph 6")
+    expect tab.texts(css(".entry .comment, .change-label, .change del, .change ins"))
+      == ["From Finance.", "Paragraph 6: rewritten and moved from number 1", "train", "bus"]
+    tab.type("History of", "Paragraph 5")
+    expect tab.count(css(".entry")) == 0
+  })
+}
+
+test "a page of the history ends once its revisions have 200 changes" {
+  play(() => {
+    team = new_pair(["Go."])
+    for word in ["a", "b", "c"] { team.revise(["Go {word}.\n\n".repeat(100)]) }
+
+    first = team.bo.send(Server.history.page(team.id, none, ""))
+    expect first.entries.map(it => it.id) == [3, 2]
+    rest = team.bo.send(Server.history.page(team.id, none, first.next else panic("there's more")))
+    expect rest.entries.map(it => it.id) == [1, 0] and rest.next is none
   })
 }

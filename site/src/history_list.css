@@ -11,6 +11,6 @@ select { width: 14rem }
 .muted { font-size: 0.8125rem }
 .details { grid-column: 2 / -1 }
 
-/* An entry is always about one paragraph, so the comparison needn't count them. */
+/* A comparison is always of one paragraph, so it needn't count them. */
 .entry :global(.prose-toolbar) { display: none }
 details p { margin-top: 0.5rem }

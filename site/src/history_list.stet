@@ -7,6 +7,7 @@ import ../../src/history { Entry }
 import ../../src/overview { Overview }
 import ./comparison { compare }
 import ./how_long_ago { HowLongAgo }
+import ./revision_change { RevisionChange }
 
 pub view HistoryList(shown: Overview) {
   var paragraph_id: Int? = none
@@ -87,6 +88,10 @@ view Details(action: Action) {
       whole_text={true}
     />
     :accepted(paragraphs) => <AcceptedText paragraphs={paragraphs}/>
+    :revised(note, changes) => <div class="details stack">
+      if note is some(text) { <p class="comment">{text}</p> }
+      for change in changes { <RevisionChange change={change}/> }
+    </div>
     else => {}
   }
 }

@@ -1,0 +1,44 @@
+// What a revision does to one paragraph, as its preview and the history show it.
+import extra/diff_view
+import ../../share/events { Change }
+import ./comparison { compare }
+
+pub view RevisionChange(change: Change) {
+  <div class="change">
+    <p class="change-label">{label(change)}</p>
+    if change.was is some(was) and change.now is some(now) and is_rewrite(change) {
+      <diff_view.ProseRows class="wording" rows={compare(was.wording, now.wording)} whole_text={true}/>
+    } else {
+      <p class="wording" class.struck={is_removal(change)}>{words_of(change)}</p>
+    }
+  </div>
+}
+
+pub fn is_rewrite(change: Change) -> Bool {
+  change.was is some(was) and change.now is some(now) and was.wording.text != now.wording.text
+}
+
+pub fn is_removal(change: Change) -> Bool { change.now?.wording.is_struck != false }
+
+fn words_of(change: Change) -> Text {
+  match (change.was, change.now) {
+    (_, some(shown)) | (some(shown), none) => shown.wording.text
+    (none, none) => panic("a change has a paragraph")
+  }
+}
+
+fn label(change: Change) -> Text {
+  match (change.was, change.now) {
+    (none, none) => panic("a change has a paragraph")
+    (none, some(now)) => "Paragraph {now.number}: added"
+    (some(was), none) => "Former paragraph {was.number}: deleted"
+    (some(was), some(now)) => {
+      var parts = List<Text>()
+      if now.wording.is_struck { parts.push("struck out") }
+      if was.wording.is_struck { parts.push("restored") }
+      if is_rewrite(change) { parts.push("rewritten") }
+      if change.is_moved { parts.push("moved from number {was.number}") }
+      "Paragraph {now.number}: {parts.join(" and ")}"
+    }
+  }
+}
