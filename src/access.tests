@@ -94,10 +94,13 @@ test "a reviewer can't tell what a private draft's revision or its note said" wi
       () => ann.post_call(splitting),
     )
 
-    team.revise(["We will grow."])
+    team.revise(["We will grow.", "Soon."])
     ann.send(Server.reviewers.add(team.id, ["bo@example.com"]))
-    team.object(bo, 1, "Why?")
-    bo.send(Server.verdicts.approve_all(team.id, Seen.of([team.reading(bo, 1).value].list())))
+
+    // He leaves the first paragraph on his list, where a note on it would show.
+    team.approve(bo, 2)
+    team.object(bo, 2, "Why?")
+    bo.send(Server.verdicts.approve_all(team.id, Seen.of([team.reading(bo, 2).value].list())))
     try_guesses(bo, team.id, paragraph_id: 1)
   })
 }

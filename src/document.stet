@@ -6,7 +6,7 @@
 import calls
 import server/store
 import ../share/review { Opinion, Stage, Standing }
-import ../share/wording { Comment, Title, Wording }
+import ../share/wording { Comment, NoteText, Title, Wording }
 import ./addresses { address_key }
 
 // The `address_key` of a person's email address. Documents know people by this, and not by an
@@ -18,16 +18,20 @@ pub type Address = Text
 pub data Paragraph { id: Int, wording: Wording, move_count: Int = 0 }
 
 // `count` is how many verdicts its reviewer has given on the paragraph, including this one.
-// `move_count` is the paragraph's, as it was then.
+// `move_count` is the paragraph's, as it was then, and `note_count` is the document's.
 pub data Verdict {
   wording: Wording,
   opinion: Opinion,
   at: Moment,
   count: Int = 1,
   move_count: Int = 0,
+  note_count: Int = 0,
 }
 
 pub data Reply { text: Comment, at: Moment }
+
+// What the author said of a revision, and the paragraphs that it changed.
+pub data Note { text: NoteText, at: Moment, paragraph_ids: List<Int> }
 
 pub data Document {
   author: Address,
@@ -45,6 +49,10 @@ pub data Document {
 
   // This is what `next_paragraph_id` was at the latest verdict, or none if there has been none.
   next_id_at_last_verdict: Int? = none,
+
+  // These are oldest first. They all stay, since a reviewer who's named later has read none of
+  // them.
+  notes: List<Note> = [],
 } where (next_id_at_last_verdict else next_paragraph_id) <= next_paragraph_id
 
 pub Document is store.Row {
@@ -150,6 +158,16 @@ pub fn Document.standing(self, paragraph: Paragraph, reviewer: Address) -> Stand
   if is_changed { return :changed }
   if verdict.opinion is :approval { return :approved }
   if @replies.has(key) { :answered } else { :objected }
+}
+
+// Whether the note at `index` is about a paragraph that's on the reviewer's list, and that they
+// haven't judged since.
+pub fn Document.shows_note(self, index: Size, reviewer: Address) -> Bool {
+  @reviewers.has(reviewer) and @paragraphs.any(paragraph => {
+    @notes[index].paragraph_ids.has(paragraph.id)
+      and @standing(paragraph, reviewer).needs_reading()
+      and (@verdicts.get((paragraph.id, reviewer))?.note_count else 0) <= index
+  })
 }
 
 // Whether this paragraph keeps the document from being accepted.

@@ -4,7 +4,7 @@ import server/backend { User }
 import ../share/review { Stage, Standing }
 import ./access
 import ./document { Address, Document, Paragraph }
-import ./overview { participant }
+import ./overview { notes_for, participant }
 import ./state { State }
 
 // A paragraph that's waiting for this person.
@@ -21,6 +21,7 @@ pub data Summary {
   has_parting_objections: Bool,
   errand_count: Int,
   errands: List<Errand>,  // These are only the first few.
+  notes: List<Text>,      // These are excerpts of the newest few.
 }
 
 const errands_per_card = 4
@@ -66,6 +67,7 @@ export query summaries(user: User, db: State) -> List<Summary> {
       ),
       errand_count: errand_count(saved, caller),
       errands: errands(saved, caller),
+      notes: note_excerpts(saved, caller),
     }
   })
 }
@@ -83,10 +85,9 @@ fn errands(saved: Document, person: Address) -> List<Errand> {
   var found = List<Errand>()
   for index, paragraph in saved.paragraphs {
     standing = reason_to_look(saved, paragraph, person) else continue
-    excerpt = unicode.truncate(paragraph.wording.text.replace("\n", " "), 140)
     found.push(Errand {
       number: index + 1,
-      excerpt: excerpt.first_bytes(600),  // Any number of accents fit in one column.
+      excerpt: excerpt(paragraph.wording.text),
       is_struck: paragraph.wording.is_struck,
       standing,
     })
@@ -95,6 +96,17 @@ fn errands(saved: Document, person: Address) -> List<Errand> {
   }
 
   found
+}
+
+fn note_excerpts(saved: Document, person: Address) -> List<Text> {
+  var notes = notes_for(saved, person)
+  notes.truncate(errands_per_card)
+  notes.map(it => excerpt(it.text))
+}
+
+fn excerpt(text: Str) -> Text {
+  line = unicode.truncate(text.replace("\n", " "), 140)
+  line.first_bytes(600)  // Any number of accents fit in one column.
 }
 
 // A reviewer has paragraphs to read, and an author has objections to deal with.

@@ -38,6 +38,8 @@ pub data ShownParagraph {
 // paragraph's present one.
 pub data PartingObjection { by: Participant, number: Int, comment: Text }
 
+pub data ShownNote { key index: Int, text: Text, at: Moment }
+
 pub data Overview {
   id: Text,
   title: Title,
@@ -52,6 +54,7 @@ pub data Overview {
   reviewers: List<Participant>,
   paragraphs: List<ShownParagraph>,
   parting_objections: List<PartingObjection>,
+  notes: List<ShownNote>,
 }
 
 export query show(user: User, db: State, id: Text) -> Overview {
@@ -109,7 +112,18 @@ export query show(user: User, db: State, id: Text) -> Overview {
     reviewers,
     paragraphs,
     parting_objections: parting_objections(db, saved),
+    notes: notes_for(saved, caller),
   }
+}
+
+// The notes that go above this person's list, newest first.
+pub fn notes_for(saved: Document, person: Address) -> List<ShownNote> {
+  var found = List<ShownNote>()
+  for index, note in reverse saved.notes {
+    if saved.shows_note(index, person) { found.push(ShownNote { index, text: note.text, at: note.at }) }
+  }
+
+  found
 }
 
 fn parting_objections(db: State, saved: Document) -> List<PartingObjection> {

@@ -292,6 +292,7 @@ pub fn PlainReview.overview(self, id: Text, person: Str) -> Overview {
     reviewers: @reviewers.map(it => @participant(it)),
     paragraphs: List.filled_by(@paragraphs.size, place => @shown_paragraph(person, place)),
     parting_objections: @parting_objections(),
+    notes: [],
   }
 }
 
@@ -362,6 +363,7 @@ pub fn PlainReview.summary(self, id: Text, person: Str) -> Summary {
     has_parting_objections: not @parting_objections().is_empty(),
     errand_count: errands.size,
     errands: errands[..min(errands.size, 4)],
+    notes: [],
   }
 }
 

@@ -4,7 +4,7 @@ import server/backend { Tx, User }
 import ../share/events { Change }
 import ../share/wording { NoteText }
 import ./access
-import ./document { Address, Document, Paragraph }
+import ./document { Address, Document, Note, Paragraph }
 import ./matching { Correction }
 import ./overview { Participant, participant }
 import ./redraft { Basis, Redraft, changes_between }
@@ -74,9 +74,14 @@ export mutation send(
     )
   }
 
-  revised = redraft.applied_to(saved)
+  var revised = redraft.applied_to(saved)
   changes = changes_between(saved.paragraphs, revised.paragraphs)
   if changes.is_empty() { return }
+
+  // A private draft has no history, and keeps no notes either.
+  if note is some(said) and db.history.count_under(id) > 0 {
+    revised.notes.push(Note { text: said, at: tx.now, paragraph_ids: changes.map(it => it.paragraph_id) })
+  }
 
   record(edit db, tx, user, id, :revised(note, changes))
   save(edit db, id, revised)

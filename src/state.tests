@@ -1,7 +1,7 @@
 // These tests break each rule in `State.rules` on purpose. The mutations never do, so nothing else
 // would notice if a rule were weakened or removed.
 import ../share/wording { Wording }
-import ./document { Reply, approved_document, force_verdict, unread_document }
+import ./document { Note, Reply, approved_document, force_verdict, unread_document }
 
 // In these tests, a person's address is the same as their account's id.
 fn with_people() -> State {
@@ -142,6 +142,7 @@ test "only its author edits a document" {
     Document { ..sample, reviewers: ["bo"] },
     Document { ..sample, reviewers: ["bo", "cy", "mal"] },
     Document { ..sample, accepted_at: Moment.epoch() },
+    Document { ..sample, notes: [Note { text: "Mine.", at: Moment.epoch(), paragraph_ids: [1] }] },
   )
   expect broken_by("ann", sample, edited) is none
   expect broken_by("bo", sample, edited) == rule

@@ -147,6 +147,7 @@ fn judge(edit changed: Document, reviewer: Address, seen: Reading, opinion: Opin
     at: now,
     count: count + 1,
     move_count: seen.move_count,
+    note_count: changed.notes.size,
   }
 
   _ = changed.replies.swap_remove(key)

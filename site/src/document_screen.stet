@@ -12,6 +12,7 @@ import ./paragraph { ParagraphBlock }
 import ./paragraph_editing { AddAtEnd }
 import ./parting_objections { PartingObjections }
 import ./reviewers_panel { ReviewersPanel }
+import ./revision_notes { RevisionNotes }
 import ./verdict_buttons { ApproveRest }
 
 type Section = outstanding | whole | history
@@ -48,6 +49,7 @@ view DocumentScreen(id: Text, edit show: Section? = none) at "/documents/{id}" i
     <div class="stack">
       <AcceptancePanel shown={@shown}/>
       <PartingObjections objections={@shown.parting_objections}/>
+      <RevisionNotes shown={@shown}/>
       <SectionTabs shown={@shown} section={@section} on.select={@show = value}/>
       <tabs.Panel id="sections" class="stack">
         match @section {

@@ -47,6 +47,9 @@ view WaitingCard(summary: Summary) {
         if summary.is_author { "By you" } else { "By {summary.author}" }
       </p>
     </hgroup>
+    for index, note in summary.notes key index {
+      <div class="revision-note" role="note"><p class="comment">{note}</p></div>
+    }
     for errand in summary.errands {
       <div class="errand">
         <StandingIcon standing={errand.standing}/>

@@ -1,0 +1,64 @@
+// When a reviewer sees a revision's note.
+import test_tabs { BrowserTab, css }
+import server/scenarios { wait }
+import ./account { joined }
+import ./documents
+import ./history
+import ./main { play }
+import ./reviewers
+import ./team { Team, new_pair }
+
+with scenarios, test_tabs
+
+pub fn notes_in(tab: BrowserTab) -> List<Text> { tab.texts(css(".revision-note .comment")) }
+
+test "notes show newest first, each until its own paragraphs have been judged" {
+  play(() => {
+    team = new_pair(["A", "B", "C"])
+    team.approve(team.bo, 1)
+    team.revise(["A!", "B!", "C"], note: "First.")
+    team.revise(["A!", "B?", "C"], note: "Second.")
+    team.revise(["A!", "B.", "C"])
+    (tab, desk) = (team.open(team.bo), team.bo.open_tab("/"))
+    expect notes_in(tab) == ["Second.", "First."] and notes_in(desk) == ["Second.", "First."]
+    expect notes_in(team.open(team.ann)).is_empty()
+
+    team.object(team.bo, 2, "Why?")
+    wait(3s)
+    expect notes_in(tab) == ["First."] and notes_in(desk) == ["First."]
+    tab.click("Approve paragraph 1")
+    expect notes_in(tab).is_empty()
+
+    // Both are back on his list, but he has judged them since the revisions.
+    team.rewrite(1, "A?")
+    team.ann.send(team.reply_to_bo(2, "Because."))
+    wait(3s)
+    expect team.list_of(team.bo).size == 3 and notes_in(tab).is_empty()
+
+    cy = joined("Cy")
+    team.ann.send(Server.reviewers.add(team.id, ["cy@example.com"]))
+    expect notes_in(team.open(cy)) == ["Second.", "First."]
+  })
+}
+
+test "a note goes when its paragraph is back to the words that were approved" {
+  play(() => {
+    team = new_pair(["A", "B"])
+    team.approve(team.bo, 1)
+    team.revise(["A!", "B"], note: "Louder.")
+    team.rewrite(1, "A")
+    expect team.seen_by(team.bo).notes.is_empty()
+  })
+}
+
+test "a private draft's revision leaves no note and no entry" {
+  play(() => {
+    people = new_pair(["A"])
+    team = Team { ..people, id: people.ann.send(Server.documents.create("Plans", "We merge.")) }
+    team.revise(["We grow."], note: "Before Legal sees it")
+    team.ann.send(Server.reviewers.add(team.id, ["bo@example.com"]))
+    expect team.texts() == ["We grow."] and team.seen_by(team.bo).notes.is_empty()
+    entries = team.bo.send(Server.history.page(team.id, none, "")).entries
+    expect entries.map(it => it.action) == [:named("bo@example.com")]
+  })
+}
