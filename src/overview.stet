@@ -120,7 +120,9 @@ export query show(user: User, db: State, id: Text) -> Overview {
 pub fn notes_for(saved: Document, person: Address) -> List<ShownNote> {
   var found = List<ShownNote>()
   for index, note in reverse saved.notes {
-    if saved.shows_note(index, person) { found.push(ShownNote { index, text: note.text, at: note.at }) }
+    if saved.shows_note(index, person) {
+      found.push(ShownNote { index, text: note.text, at: note.at })
+    }
   }
 
   found

@@ -64,7 +64,7 @@ export mutation send(
       or seen.value.next_paragraph_id != saved.next_paragraph_id {
     fail calls.invalid(
       "The paragraphs have changed since the editor took them up, so nothing was sent. Preview your text again, against the document as it is now."
-    )
+    ).with_code("paragraphs_changed")
   }
 
   redraft = Redraft(saved.paragraphs, text, corrections)
@@ -80,7 +80,11 @@ export mutation send(
 
   // A private draft has no history, and keeps no notes either.
   if note is some(said) and db.history.count_under(id) > 0 {
-    revised.notes.push(Note { text: said, at: tx.now, paragraph_ids: changes.map(it => it.paragraph_id) })
+    revised.notes.push(Note {
+      text: said,
+      at: tx.now,
+      paragraph_ids: changes.map(it => it.paragraph_id),
+    })
   }
 
   record(edit db, tx, user, id, :revised(note, changes))

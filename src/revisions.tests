@@ -1,6 +1,5 @@
 import tasks
 import server/scenarios
-import ../share/wording { ParagraphText }
 import ./history
 import ./main { play }
 import ./paragraphs

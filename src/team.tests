@@ -40,8 +40,7 @@ pub fn Team.standings(self, reviewer: TestClient) -> List<Standing> {
 
 // The numbers of the paragraphs on the reviewer's list, and why each is there.
 pub fn Team.list_of(self, reviewer: TestClient) -> List<(Int, Standing)> {
-  @seen_by(reviewer)
-    .paragraphs
+  @seen_by(reviewer).paragraphs
     .filter_map(it => it.own.map(own => (it.number, own.standing)))
     .filter(it => it.1.needs_reading())
 }

@@ -9,6 +9,7 @@ import ./layout { Layout }
 import ./new_document_screen
 import ./people_screen
 import ./reset_screens
+import ./revision_screen
 import ./welcome { Welcome }
 
 // The page's settings, which an ordinary app leaves as they are.

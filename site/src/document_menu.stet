@@ -65,6 +65,11 @@ pub view DocumentMenu(shown: Overview) {
   }
 
   <div class="row actions">
+    if shown.may_edit {
+      <a class="button" href="/documents/{shown.id}/revise">
+        <Icon name={icons.file_pen_line}/>"Revise the text"
+      </a>
+    }
     <button class="ghost" on.click={copy_link(shown.id)}>
       <Icon name={icons.link}/>"Copy link"
     </button>

@@ -7,7 +7,11 @@ pub view RevisionChange(change: Change) {
   <div class="change">
     <p class="change-label">{label(change)}</p>
     if change.was is some(was) and change.now is some(now) and is_rewrite(change) {
-      <diff_view.ProseRows class="wording" rows={compare(was.wording, now.wording)} whole_text={true}/>
+      <diff_view.ProseRows
+        class="wording"
+        rows={compare(was.wording, now.wording)}
+        whole_text={true}
+      />
     } else {
       <p class="wording" class.struck={is_removal(change)}>{words_of(change)}</p>
     }
