@@ -5,7 +5,7 @@ import server/backend { Tx, User, fake_user }
 import server/saved_state
 import server/scenarios { TestClient }
 import ../share/review { Standing }
-import ../share/wording { Comment, ParagraphText, Title, Wording }
+import ../share/wording { Comment, NoteText, ParagraphText, Title, Wording }
 import ./acceptance
 import ./access
 import ./document { Paragraph }
@@ -17,6 +17,7 @@ import ./overview { Objection }
 import ./paragraphs
 import ./plain_review { PlainReview, Request, author, name_for }
 import ./reviewers
+import ./revisions
 import ./state { Profile, State, UserName }
 import ./team { Team, new_team }
 import ./verdicts
@@ -96,13 +97,14 @@ fn is_taken(team: Team, person: TestClient, said: Said) -> Bool {
 
 test "whatever is done to a document, everyone is shown what the plain review shows" (seed: u32) {
   set_time_limit(5m)
-  _ = play_review(seed, 80)
+  _ = play_review(seed, 80, revises: false)
+  _ = play_review(seed, 80, revises: true)
 }
 
 // Otherwise the test above could go on passing while its draws were all refused.
 test "a long random review makes every kind of change" {
   set_time_limit(5m)
-  done = play_review(1, 1_000).events.map(it => it.action)
+  done = play_review(1, 1_000, revises: false).events.map(it => it.action)
   expect done.any(it => it is :judged(:approval)) and done.any(it => it is :judged(:objection(_)))
   expect done.any(it => it is :replied(_)) and done.any(it => it is :renamed(_, _))
   expect done.any(it => it is :added(_)) and done.any(it => it is :deleted(_))
@@ -115,10 +117,21 @@ test "a long random review makes every kind of change" {
   expect done.any(it => it is :accepted(_)) and done.has(:reopened)
 }
 
+test "a long random review makes every kind of change in its revisions" {
+  set_time_limit(5m)
+  done = play_review(1, 1_000, revises: true).events.map(it => it.action)
+  revised = done.flat_map(it => if it is :revised(_, changes) { changes } else { [] })
+  expect revised.any(it => it.was is none) and revised.any(it => it.now is none)
+  expect revised.any(it => it.is_moved)
+  expect revised.any(it => it.was?.wording.is_struck == true)
+  expect revised.any(it => it.now?.wording.is_struck == true)
+}
+
 // Here an account's id is the same as its address.
 const everyone: List<Text> = [author, "bo@example.com", "cy@example.com", "di@example.com"]
 
-fn play_review(seed: u32, step_count: Int) -> PlainReview {
+// Revisions soon fill a document with struck paragraphs, which leaves few single ones to be added.
+fn play_review(seed: u32, step_count: Int, revises: Bool) -> PlainReview {
   var db = State {}, tx = saved_state.fake_tx(author, Moment.epoch())
   for person in everyone {
     db.profiles.insert(person, Profile(UserName.of(name_for(person)) else never, person))
@@ -127,17 +140,32 @@ fn play_review(seed: u32, step_count: Int) -> PlainReview {
   id = documents.create(fake_user(author), edit db, edit tx, "Travel", "Yes.\n\nYes.")
   twins = [1, 2].map(it => Paragraph { id: it, wording: Wording { text: "Yes." } })
   var model = PlainReview { title: "Travel", paragraphs: twins, last_id: 2 }
-  var old_screen = copy model, rng = random.new(seed)
+  var old_screen = copy model, old_db = copy db, rng = random.new(seed)
 
   for step in 1..=step_count {
-    if rng.below(8) == 0 { old_screen = model }
-    (by, request) = draw_request(edit rng, if rng.below(4) == 0 { old_screen } else { model })
+    if rng.below(8) == 0 {
+      old_screen = model
+      old_db = copy db
+    }
+
+    is_stale = rng.below(4) == 0
+    revision = if revises and rng.below(10) == 0 {
+      draw_revision(edit rng, if is_stale { old_db } else { db }, id)
+    } else {
+      none
+    }
+
+    (by, request) = revision else draw_request(edit rng, if is_stale { old_screen } else { model })
     now = Moment.epoch() + 1m * step
     expected = some(model.after(by, now, request)) catch _ { none }
     was_taken = transact(edit db, by, now, id, request)
     expect (by, request, was_taken) == (by, request, expected is not none)
 
     model = expected else model
+    if was_taken and not is_stale and request is :revise(_, seen, _) {
+      compare_counts(model, id, seen)
+    }
+
     for person in everyone { compare_screens(db, model, id, person) }
   }
 
@@ -162,6 +190,15 @@ fn compare_screens(db: State, model: PlainReview, id: Text, person: Text) {
   }
 }
 
+fn compare_counts(model: PlainReview, id: Text, seen: revisions.Preview) {
+  changed = seen.changes.map(it => it.paragraph_id)
+  expect seen.to_read.map(it => it.reviewer.address) == model.reviewers
+  for share in seen.to_read {
+    shown = model.overview(id, share.reviewer.address).paragraphs.filter(it => changed.has(it.id))
+    expect share.count == shown.count(it => not (it.own?.standing is some(:approved | :objected)))
+  }
+}
+
 fn pick<T: Copy + Owned>(edit rng: random.Rng, choices: [T]) -> T {
   choices[rng.below(choices.size)]
 }
@@ -170,6 +207,21 @@ fn pick<T: Copy + Owned>(edit rng: random.Rng, choices: [T]) -> T {
 const sentences: List<ParagraphText> = ["Yes.", "No.", "Maybe."]
 const comments: List<Comment> = ["Why?", "Why not?"]
 const titles: List<Title> = ["Travel", "Trips"]
+
+const redrafted: List<ParagraphText> = ["Yes.", "No.", "Yes, maybe."]
+const notes: List<NoteText?> = [none, "From Legal.", "From Finance."]
+
+// Previews a revision in `screen`, and returns who sends it.
+fn draw_revision(edit rng: random.Rng, screen: State, id: Text) -> (Text, Request)? {
+  texts = List.filled_by(1 + rng.below(3), _ => pick(edit rng, redrafted))
+  seen = revisions.preview(fake_user(author), screen, id, texts.join("\n\n"), []) catch _ {
+    expect overview.show(fake_user(author), screen, id).stage is :accepted
+    return none
+  }
+
+  by = if rng.below(10) == 0 { pick(edit rng, everyone) } else { author }
+  (by, :revise(texts, seen, pick(edit rng, notes)))
+}
 
 // Returns who sends what from this screen. Now and then it's someone who has no right to.
 fn draw_request(edit rng: random.Rng, screen: PlainReview) -> (Text, Request) {
@@ -254,6 +306,9 @@ fn send(user: User, edit db: State, edit tx: Tx, id: Text, request: Request) {
     }
     :restore(on, seen) => paragraphs.restore(user, edit db, edit tx, id, on, Seen.of(seen))
     :move(on, before) => paragraphs.move(user, edit db, edit tx, id, on, before)
+    :revise(texts, seen, note) => {
+      revisions.send(user, edit db, edit tx, id, texts.join("\n\n"), [], Seen.of(seen.basis), note)
+    }
     :name(addresses) => reviewers.add(user, edit db, edit tx, id, addresses)
     :drop(reviewer, seen) => reviewers.drop(user, edit db, edit tx, id, reviewer, Seen.of(seen))
     :rename(seen, title) => _ = documents.rename(user, edit db, edit tx, id, Edit.of(seen, title))

@@ -1,14 +1,15 @@
 // A slow, plain version of one document's review, written from SPEC.md and NOTES.md. It keeps a log
 // of all that was said, and shares only types with the server. model.tests compares the two.
-import ../share/events { Action }
+import ../share/events { Action, Numbered }
 import ../share/review { Opinion, Stage, Standing }
-import ../share/wording { Comment, ParagraphText, Title, Wording }
+import ../share/wording { Comment, NoteText, ParagraphText, Title, Wording }
 import ./acceptance { Edition }
 import ./document { Paragraph }
 import ./home { Errand, Summary }
 import ./overview {
-  Objection, Overview, OwnReview, Participant, PartingObjection, ShownParagraph, Stance,
+  Objection, Overview, OwnReview, Participant, PartingObjection, ShownNote, ShownParagraph, Stance,
 }
+import ./revisions { Preview }
 import ./state { Event }
 import ./verdicts { Reading }
 
@@ -25,6 +26,7 @@ pub type Request =
   | remove(paragraph_id: Int, seen: Wording, strikes_out: Bool)
   | restore(paragraph_id: Int, seen: Wording)
   | move(paragraph_id: Int, before: Int?)
+  | revise(texts: List<ParagraphText>, seen: Preview, note: NoteText?)
   | name(List<Text>)
   | drop(reviewer: Text, seen_objections: Int)
   | rename(seen: Title, title: Title)
@@ -125,13 +127,10 @@ fn PlainReview.carry_out(
       }
 
       if @place(id) == from { return [] }
-      @paragraphs[@place(id)].move_count += 1
-      for edit said in @log {
-        if said.on.id == id { said.is_before_move = true }
-      }
-
+      @count_move(id)
       [(:moved(from + 1, @place(id) + 1), id)]
     }
+    :revise(texts, seen, note) => @revise(texts, seen, note)
     :name(addresses) => {
       insist(not addresses.has(author))
       var done = List<(Action, Int?)>()
@@ -166,6 +165,60 @@ fn PlainReview.carry_out(
       [(:reopened, none)]
     }
   }
+}
+
+fn PlainReview.count_move(edit self, id: Int) {
+  @paragraphs[@place(id)].move_count += 1
+  for edit said in @log {
+    if said.on.id == id { said.is_before_move = true }
+  }
+}
+
+// Ties may go either way, so the preview says which paragraph is which, and which have moved.
+fn PlainReview.revise(
+  edit self,
+  texts: [ParagraphText],
+  seen: Preview,
+  note: NoteText?,
+) -> List<(Action, Int?)> {
+  insist(seen.basis.paragraphs == @paragraphs and seen.basis.next_paragraph_id == @last_id + 1)
+  insist(not seen.changes.any(it => it.now is none and @was_there_for_a_verdict(it.paragraph_id)))
+
+  earlier = replace(edit @paragraphs, [])
+  moved = seen.changes.filter(it => it.is_moved).map(it => it.paragraph_id)
+  for place, text in texts {
+    id = seen.text_ids[place]
+    move_count = earlier.first_where(it => it.id == id)?.move_count else 0
+    @paragraphs.push(Paragraph { id, wording: Wording { text }, move_count })
+    @last_id = max(@last_id, id)
+    if moved.has(id) { @count_move(id) }
+  }
+
+  var next_place = 0
+  for was in earlier.filter(it => not moved.has(it.id)) {
+    if not seen.text_ids.has(was.id) {
+      if not @was_there_for_a_verdict(was.id) { continue }
+      wording = Wording { text: was.wording.text, is_struck: true }
+      @paragraphs.insert(next_place, Paragraph { ..was, wording })
+    }
+
+    expect @place(was.id) >= next_place
+    next_place = @place(was.id) + 1
+  }
+
+  for id in 1..=@last_id {
+    (was, now) = (numbered(earlier, id), numbered(@paragraphs, id))
+    shown = seen.changes.filter(it => it.paragraph_id == id)
+    expect shown.size == if was?.wording != now?.wording or moved.has(id) { 1 } else { 0 }
+    expect shown.all(it => it.was == was and it.now == now)
+  }
+
+  if @paragraphs == earlier { [] } else { [(:revised(note, seen.changes), none)] }
+}
+
+fn numbered(paragraphs: [Paragraph], id: Int) -> Numbered? {
+  place = try paragraphs.find_where(it => it.id == id)
+  Numbered { number: place + 1, wording: paragraphs[place].wording }
 }
 
 fn PlainReview.judge(
@@ -292,8 +345,27 @@ pub fn PlainReview.overview(self, id: Text, person: Str) -> Overview {
     reviewers: @reviewers.map(it => @participant(it)),
     paragraphs: List.filled_by(@paragraphs.size, place => @shown_paragraph(person, place)),
     parting_objections: @parting_objections(),
-    notes: [],
+    notes: @notes(person),
   }
+}
+
+// This relies on each step of a review having its own time.
+fn PlainReview.notes(self, person: Str) -> List<ShownNote> {
+  if person == author { return [] }
+  listed = @paragraphs.filter(it => not (@standing(person, it) is :approved | :objected))
+
+  var found = List<ShownNote>(), index = 0
+  for event in @history().reversed() {
+    :revised(some(text), changes) = event.action else continue
+    unjudged = listed.filter(it => (@last_said(person, it.id)?.at else event.at) <= event.at)
+    if changes.any(change => unjudged.any(it => it.id == change.paragraph_id)) {
+      found.insert(0, ShownNote { index, text, at: event.at })
+    }
+
+    index += 1
+  }
+
+  found
 }
 
 fn PlainReview.parting_objections(self) -> List<PartingObjection> {
@@ -351,6 +423,7 @@ pub fn PlainReview.summary(self, id: Text, person: Str) -> Summary {
     }
   }
 
+  notes = @notes(person).map(it => it.text)
   unopposed = @paragraphs.count(it => not @lacks_approval(it))
   Summary {
     id,
@@ -363,7 +436,7 @@ pub fn PlainReview.summary(self, id: Text, person: Str) -> Summary {
     has_parting_objections: not @parting_objections().is_empty(),
     errand_count: errands.size,
     errands: errands[..min(errands.size, 4)],
-    notes: [],
+    notes: notes[..min(notes.size, 4)],
   }
 }
 
