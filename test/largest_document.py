@@ -2,6 +2,7 @@
 """Takes the largest document that's allowed through a whole review on the built server."""
 import json
 import os
+import random
 import re
 import subprocess
 import tempfile
@@ -30,6 +31,10 @@ def is_up():
         return False
 
 
+class Refused(Exception):
+    pass
+
+
 class Person:
     def __init__(self, name, log):
         self.address, self.cookie = f"{name}@example.com", ""
@@ -47,9 +52,13 @@ class Person:
         try:
             reply = urllib.request.urlopen(urllib.request.Request(f"{URL}/_calls/{export}", body, headers), timeout=60)
         except urllib.error.HTTPError as refusal:
-            raise SystemExit(f"{export} got {refusal.code}: {refusal.read().decode()}")
+            raise Refused(f"{export} got {refusal.code}: {refusal.read().decode()}")
         self.cookie = reply.headers.get("Set-Cookie", self.cookie).split(";")[0]
         return json.load(reply)
+
+
+def first_readings(texts):
+    return [dict(paragraph_id=n + 1, wording=dict(text=text), verdict_count=0) for n, text in enumerate(texts)]
 
 
 def review(log):
@@ -61,7 +70,7 @@ def review(log):
     texts = [f"{n} ".ljust(CHARACTERS, "𠮷") for n in range(PARAGRAPHS)]
     id = author.call("documents/create", title="Long", text="\n\n".join(texts), reviewers=addresses)
 
-    readings = [dict(paragraph_id=n + 1, wording=dict(text=text), verdict_count=0) for n, text in enumerate(texts)]
+    readings = first_readings(texts)
     for reviewer in reviewers:
         reviewer.call("verdicts/approve_all", id=id, seen=readings[1:])
         started = time.monotonic()
@@ -83,6 +92,42 @@ def review(log):
     assert shown["stage"] == "accepted"
     assert [objection["number"] for objection in shown["parting_objections"]] == [PARAGRAPHS]
     assert author.call("history/page", id=id, cursor="")["entries"]
+
+    author.call("acceptance/reopen", id=id, seen=shown["accepted_at"])
+    revise(author, id, [f"x{text[:-1]}" for text in texts[1:]] + texts[:1], replacing=range(2, PARAGRAPHS + 1))
+    revise_prose(author, reviewers[0])
+
+
+def revise(author, id, texts, replacing=()):
+    """Previews and sends a text that changes every paragraph, and moves none."""
+    corrections = [dict(place=place, replaces=replaced) for place, replaced in enumerate(replacing)]
+    revision = dict(id=id, text="\n\n".join(texts), corrections=corrections)
+    started = time.monotonic()
+    preview = author.call("revisions/preview", **revision)
+    previewed = time.monotonic()
+    author.call("revisions/send", seen=preview["basis"], note="𠮷" * 1000, **revision)
+    seconds = previewed - started, time.monotonic() - previewed
+    print("A preview took {:.2f} s, and sending it {:.2f} s.".format(*seconds))
+    assert max(seconds) < 10
+    assert all(share["count"] == PARAGRAPHS for share in preview["to_read"])
+    assert all(change["was"] and not change["is_moved"] for change in preview["changes"])
+    assert [shown["wording"]["text"] for shown in author.call("overview/show", id=id)["paragraphs"]] == texts
+
+
+def revise_prose(author, reviewer):
+    # Every paragraph has the same 800 words, in its own order, which gives the guess the most to do.
+    words, rng = [f"w{n:03}" for n in range(CHARACTERS // 5)], random.Random(1)
+    texts = [" ".join(rng.sample(words, len(words))) + "." for _ in range(PARAGRAPHS)]
+    id = author.call("documents/create", title="Prose", text="\n\n".join(texts), reviewers=[reviewer.address])
+    reviewer.call("verdicts/approve_all", id=id, seen=first_readings(texts))
+
+    try:
+        author.call("revisions/preview", id=id, text="\n\n".join(texts[1:] + ["Unrelated."]), corrections=[])
+        raise SystemExit("a 201st paragraph wasn't refused")
+    except Refused as refusal:
+        assert "That makes 201 paragraphs" in str(refusal)
+
+    revise(author, id, [text.replace("w000", "else") for text in texts])
 
 
 with tempfile.TemporaryDirectory() as folder:
