@@ -36,18 +36,20 @@ data Division {
   restored_pieces: Int = 0,
   last_kept: Int = -1,
   jumps_back: Int = 0,
+  passed_over: Int = 0,
 }
 
-// At each piece, only this many of the best divisions are carried on.
+// Only this many ends are kept in play, each with this many of its best divisions.
 const divisions_tried = 16
 
 // This is none if there are no paragraphs, or too many.
-fn best_division(pieces: [Text], saved: [Wording]) -> Division? {
-  if pieces.is_empty() { return none }
+fn best_division(texts: [Text], saved: [Wording]) -> Division? {
+  if texts.is_empty() { return none }
 
-  var places = Map<List<Text>, List<Int>>()
+  var codes = Map<Text, Int>(), places = Map<List<Int>, List<Int>>()
+  pieces = encode(edit codes, texts)
   for place, wording in saved {
-    places.get_or_insert(split_paragraphs(wording.text), []).push(place)
+    places.get_or_insert(encode(edit codes, split_paragraphs(wording.text)), []).push(place)
   }
 
   var ending_at = Map<Int, List<Division>>()
@@ -68,13 +70,31 @@ fn best_division(pieces: [Text], saved: [Wording]) -> Division? {
         if division.ends.size < max_paragraphs { rivals.push(division.then(size, twins, saved)) }
       }
 
-      rivals.sort_by(it => (-it.kept_pieces, -it.restored_pieces, it.jumps_back, it.last_kept))
+      rivals.sort_by(it => (-it.kept_pieces, -it.restored_pieces, it.jumps_back, it.passed_over))
       rivals.truncate(divisions_tried)
       if rivals.is_empty() { _ = ending_at.swap_remove(start + size) }
+    }
+
+    by_promise = ending_at.map((end, rivals) => (rivals[0].doubts(end), end)).sorted()
+    for rank, (_, end) in by_promise {
+      if rank >= divisions_tried { _ = ending_at.swap_remove(end) }
     }
   }
 
   (try ending_at.get(pieces.size)).first()
+}
+
+// Runs of numbers are much quicker to compare than runs of texts.
+fn encode(edit codes: Map<Text, Int>, pieces: [Text]) -> List<Int> {
+  pieces.map(piece => {
+    unused = codes.size
+    codes.get_or_insert(piece, unused)
+  })
+}
+
+// Unlike what a division has found, these can be compared between two that end in different places.
+fn Division.doubts(self, end: Int) -> (Int, Int, Int, Int) {
+  (end - @kept_pieces - @restored_pieces, @jumps_back, @passed_over, @restored_pieces)
 }
 
 // Adds a paragraph of `size` pieces, whose words are saved at each of the places in `twins`.
@@ -90,7 +110,11 @@ fn Division.then(self, size: Int, twins: [Int], saved: [Wording]) -> Division {
   } else {
     next.kept_pieces += size
     next.last_kept = place
-    if place < @last_kept { next.jumps_back += 1 }
+    if place < @last_kept {
+      next.jumps_back += 1
+    } else {
+      next.passed_over += saved[@last_kept + 1..place].count(it => not it.is_struck)
+    }
   }
 
   next

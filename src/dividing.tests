@@ -30,6 +30,12 @@ test "the limit counts paragraphs, and not their pieces" {
     and e.message == "Write from 1 to 200 paragraphs."
 }
 
+test "paragraphs that could start at any piece don't take long" {
+  texts = List.filled_by(60, it => List.filled(400 - it, "a").join("\n\n"))
+  saved = wordings(texts.map(it => it[..]))
+  expect divide(clean_text(saved), saved) == saved.map(it => it.text)
+}
+
 // With so few pieces, paragraphs repeat and overlap in every way.
 fn draw_wordings(edit rng: random.Rng, count: Int) -> List<Wording> {
   texts = List.filled_by(count, place => {
