@@ -120,6 +120,7 @@ test "the author can say that a new paragraph replaces a missing one" {
     expect changes(tab) == ["Paragraph 3: struck out", "Paragraph 4: added"]
     choose(tab, 4, "It replaces 3. {hotels}")
     expect changes(tab) == ["Paragraph 3: rewritten"]
+    expect tab.texts(css("figure .wording")) == [hotels, "Lodging: $180."]
     tab.click("Send revision")
     expect team.open(team.bo).texts(css(".numeral, figure .wording"))
       == ["3", hotels, "Lodging: $180."]

@@ -4,21 +4,23 @@ import extra/prose_diff { Change, Piece, Row, Span }
 import ../../share/wording { Wording }
 
 pub view Comparison(before: Wording, after: Wording, has_objected: Bool) {
-  live rows = compare(before, after)
   live are_removals = before.is_struck and after.is_struck
   live verdict: Text = if has_objected { "You objected to" } else { "You approved" }
 
+  <SideBySide
+    before={before}
+    after={after}
+    before_caption={if @are_removals { "{@verdict} removing" } else { @verdict }}
+    after_caption={if @are_removals { "It now removes" } else { "It now reads" }}
+  />
+}
+
+pub view SideBySide(before: Wording, after: Wording, before_caption: Str, after_caption: Str) {
+  live rows = compare(before, after)
+
   <div class="comparison">
-    <Side
-      class="before"
-      caption={if @are_removals { "{@verdict} removing" } else { @verdict }}
-      pieces={without(@rows, :added)}
-    />
-    <Side
-      class="after"
-      caption={if @are_removals { "It now removes" } else { "It now reads" }}
-      pieces={without(@rows, :removed)}
-    />
+    <Side class="before" caption={before_caption} pieces={without(@rows, :added)}/>
+    <Side class="after" caption={after_caption} pieces={without(@rows, :removed)}/>
   </div>
   if @rows.any(row => row.pieces.any(it => may_hide_a_change(it))) {
     <p class="alert warning">

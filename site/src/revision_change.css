@@ -1,3 +1,2 @@
 p { margin: 0 }
-.change-label { font-size: 0.8125rem; font-weight: 600; color: var(--muted-foreground) }
-.change :global(.prose-toolbar) { display: none }
+.change-label { margin-bottom: 0.25rem; font-size: 0.8125rem; font-weight: 600; color: var(--muted-foreground) }

@@ -1,16 +1,16 @@
 // What a revision does to one paragraph, as its preview and the history show it.
-import extra/diff_view
 import ../../share/events { Change }
-import ./comparison { compare }
+import ./comparison { SideBySide }
 
 pub view RevisionChange(change: Change) {
   <div class="change">
     <p class="change-label">{label(change)}</p>
     if change.was is some(was) and change.now is some(now) and is_rewrite(change) {
-      <diff_view.ProseRows
-        class="wording"
-        rows={compare(was.wording, now.wording)}
-        whole_text={true}
+      <SideBySide
+        before={was.wording}
+        after={now.wording}
+        before_caption="Before"
+        after_caption="After"
       />
     } else {
       <p class="wording" class.struck={is_removal(change)}>{words_of(change)}</p>
