@@ -46,7 +46,7 @@ export query summaries(user: User, db: State) -> List<Summary> {
 
   // Anyone can put a document on a desk, so none may take much room there.
   claim if succeeds {
-    every summary in result { is_short(summary.errands) }
+    every summary in result { is_short(summary.errands) and are_short(summary.notes) }
   }
 
   caller = access.address(db, user)
@@ -99,6 +99,8 @@ fn errands(saved: Document, person: Address) -> List<Errand> {
 }
 
 fn note_excerpts(saved: Document, person: Address) -> List<Text> {
+  claim are_short(result)
+
   var notes = notes_for(saved, person)
   notes.truncate(errands_per_card)
   notes.map(it => excerpt(it.text))
@@ -157,6 +159,10 @@ spec fn lists_what_waits(listed: [Errand], saved: Document, person: Address) -> 
 
 spec fn is_short(listed: [Errand]) -> Bool {
   listed.size <= 4 and every errand in listed { errand.excerpt.size <= 600 }
+}
+
+spec fn are_short(notes: [Text]) -> Bool {
+  notes.size <= 4 and every note in notes { note.size <= 600 }
 }
 
 // A review never stalls with everyone told that they're up to date.

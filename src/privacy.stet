@@ -3,7 +3,9 @@ import server/backend { User }
 import server/private_rows { Private }
 import ./access
 import ./history
+import ./matching { Correction }
 import ./overview
+import ./revisions
 import ./state { Event, EventIndexes, State }
 
 // The two stores may differ in anything but the stranger's own address, so the document may say
@@ -15,12 +17,16 @@ pub proof fn a_stranger_gets_the_same_refusal(
   id: Text,
   paragraph_id: Int?,
   cursor: Text,
+  text: Text,
+  corrections: List<Correction>,
 ) {
   require not access.takes_part(one, user, id) and not access.takes_part(other, user, id)
   require one.address_of(user.id) == other.address_of(user.id)
   claim overview.show(user, one, id) fails refusal and overview.show(user, other, id) fails refusal
   claim history.page(user, one, id, paragraph_id, cursor) fails refusal
     and history.page(user, other, id, paragraph_id, cursor) fails refusal
+  claim revisions.preview(user, one, id, text, corrections) fails refusal
+    and revisions.preview(user, other, id, text, corrections) fails refusal
 
   // Each mutation of a document begins with one of these.
   claim access.authored(one, user, id) fails refusal

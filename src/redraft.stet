@@ -24,6 +24,8 @@ fn Redraft.origin_at(self, position: Int) -> Origin? {
 pub data Basis { paragraphs: List<Paragraph>, next_paragraph_id: Int, deleted_ids: List<Int> }
 
 pub fn Redraft.basis_in(self, saved: Document) -> Basis {
+  claim result.paragraphs == saved.paragraphs
+
   var deleted_ids = List<Int>()
   for position, paragraph in saved.paragraphs {
     if @origin_at(position) is none and not saved.may_be_relied_on(paragraph.id) {
@@ -35,6 +37,16 @@ pub fn Redraft.basis_in(self, saved: Document) -> Basis {
 }
 
 pub fn Redraft.applied_to(self, saved: Document) -> Document {
+  claim if succeeds {
+    result.paragraphs == @laid_over(@basis_in(saved)) and reads_as(result.paragraphs, @texts)
+  }
+
+  claim if succeeds {
+    Document { paragraphs, next_paragraph_id, .. } = result
+    identical(result, Document { ..saved, paragraphs, next_paragraph_id })
+      and is_safe(saved, result)
+  }
+
   revised = Document {
     ..saved,
     paragraphs: @laid_over(@basis_in(saved)),
@@ -90,6 +102,8 @@ pub fn Redraft.laid_over(self, basis: Basis) -> List<Paragraph> {
 
 // The changes are in the new order, with any deletions last.
 pub fn changes_between(earlier: [Paragraph], later: [Paragraph]) -> List<Change> {
+  claim are_the_changes(result, earlier, later)
+
   var changes = List<Change>()
   for place, now in later {
     if earlier.has(now) { continue }
@@ -128,6 +142,8 @@ fn is_safe(was: Document, now: Document) -> Bool {
 
 // The paragraphs whose moves haven't gone up are in the order that they were.
 fn counts_every_move(earlier: [Paragraph], later: [Paragraph]) -> Bool {
+  claim if result and earlier.all_distinct(it => it.id) { moves_when_reordered(earlier, later) }
+
   var last = -1
   for now in later {
     position = earlier.find_where(it => it.id == now.id) else continue
@@ -151,4 +167,53 @@ pub fn reads_as(paragraphs: [Paragraph], texts: [ParagraphText]) -> Bool {
 
 fn has_words(paragraph: Paragraph, text: Str) -> Bool {
   paragraph.wording.text == text or tidied(paragraph.wording.text) == text
+}
+
+// ## What the claims above mean
+
+// Each paragraph that's new, different or gone is listed, and all that's listed is true.
+pub spec fn are_the_changes(listed: [Change], earlier: [Paragraph], later: [Paragraph]) -> Bool {
+  (every now in later {
+    earlier.has(now) or listed.any(it => it.paragraph_id == now.id)
+  })
+    and (every was in earlier {
+      later.any(it => it.id == was.id) or listed.any(it => it.paragraph_id == was.id)
+    })
+    and every change in listed { is_true_of(change, earlier, later) }
+}
+
+spec fn is_true_of(change: Change, earlier: [Paragraph], later: [Paragraph]) -> Bool {
+  locates(change.was, change.paragraph_id, earlier)
+    and locates(change.now, change.paragraph_id, later)
+    and (if change.now is some(now) { not earlier.has(later[now.number - 1]) })
+    and change.is_moved
+      == (change.was is some(was)
+        and change.now is some(now)
+        and earlier[was.number - 1].move_count != later[now.number - 1].move_count)
+}
+
+spec fn locates(shown: Numbered?, id: Int, paragraphs: [Paragraph]) -> Bool {
+  if shown is some(found) {
+    1 <= found.number <= paragraphs.size
+      and paragraphs[found.number - 1].id == id
+      and paragraphs[found.number - 1].wording == found.wording
+  } else {
+    every paragraph in paragraphs { paragraph.id != id }
+  }
+}
+
+// Of any two paragraphs that have changed order, one has had a move counted.
+pub spec fn moves_when_reordered(earlier: [Paragraph], later: [Paragraph]) -> Bool {
+  every second in 0..later.size {
+    every first in 0..second {
+      every below in 0..earlier.size {
+        every above in 0..below {
+          if later[first].id == earlier[below].id and later[second].id == earlier[above].id {
+            later[first].move_count > earlier[below].move_count
+              or later[second].move_count > earlier[above].move_count
+          }
+        }
+      }
+    }
+  }
 }

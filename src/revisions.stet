@@ -7,7 +7,9 @@ import ./access
 import ./document { Address, Document, Note, Paragraph }
 import ./matching { Correction }
 import ./overview { Participant, participant }
-import ./redraft { Basis, Redraft, changes_between }
+import ./redraft {
+  Basis, Redraft, are_the_changes, changes_between, moves_when_reordered, reads_as,
+}
 import ./saving { record, save }
 import ./state { State }
 
@@ -28,6 +30,15 @@ export query preview(
   text: Text,
   corrections: List<Correction>,
 ) -> Preview {
+  claim if succeeds { may_revise(db, user, id) }
+  claim if access.editable(db, user, id) fails refusal { fails calls.CallError(refusal) }
+
+  // With send's first claim, this says that sending makes exactly the changes that were shown.
+  claim if succeeds {
+    outcome(result.basis, text, corrections) is some(later)
+      and are_the_changes(result.changes, result.basis.paragraphs, later)
+  }
+
   saved = access.editable(db, user, id)
   redraft = Redraft(saved.paragraphs, text, corrections)
   revised = redraft.applied_to(saved)
@@ -59,6 +70,43 @@ export mutation send(
   seen: Seen<Basis>,
   note: NoteText?,
 ) {
+  claim if succeeds {
+    (old db).document(id)?.paragraphs == seen.value.paragraphs
+      and db.document(id)?.paragraphs == outcome(seen.value, text, corrections)
+  }
+
+  claim if succeeds { may_revise(old db, user, id) }
+
+  claim if succeeds {
+    db.document(id) is some(now)
+      and (reads_as(
+        now.paragraphs,
+        Redraft(seen.value.paragraphs, text, corrections).texts,
+      ) catch _ {
+        false
+      })
+  }
+
+  // No verdict or reply is touched, and a private draft keeps no note.
+  claim if succeeds {
+    (old db).document(id) is some(was)
+      and db.document(id) is some(now)
+      and identical(now, Document {
+        ..was,
+        paragraphs: now.paragraphs,
+        next_paragraph_id: now.next_paragraph_id,
+        notes: now.notes,
+      })
+      and db.documents.differs_only_at((old db).documents, id)
+      and if (old db).history.count_in(:under(id)) == 0 { now.notes == was.notes }
+  }
+
+  claim if succeeds {
+    (old db).document(id) is some(was)
+      and db.document(id) is some(now)
+      and if was.has_sound_ids() { moves_when_reordered(was.paragraphs, now.paragraphs) }
+  }
+
   saved = access.editable(db, user, id)
   if seen.value.paragraphs != saved.paragraphs
       or seen.value.next_paragraph_id != saved.next_paragraph_id {
@@ -75,8 +123,8 @@ export mutation send(
   }
 
   var revised = redraft.applied_to(saved)
+  if revised.paragraphs == saved.paragraphs { return }
   changes = changes_between(saved.paragraphs, revised.paragraphs)
-  if changes.is_empty() { return }
 
   // A private draft has no history, and keeps no notes either.
   if note is some(said) and db.history.count_under(id) > 0 {
@@ -89,4 +137,18 @@ export mutation send(
 
   record(edit db, tx, user, id, :revised(note, changes))
   save(edit db, id, revised)
+}
+
+// ## What the claims above mean
+
+spec fn may_revise(db: State, user: User, id: Str) -> Bool {
+  db.document(id) is some(saved)
+    and db.address_of(user.id) == saved.author
+    and saved.accepted_at is none
+}
+
+// This takes nothing from the store, so it's the same at the preview and when that's sent.
+spec fn outcome(basis: Basis, text: Str, corrections: [Correction]) -> List<Paragraph>? {
+  redraft = Redraft(basis.paragraphs, text, corrections) catch _ { return none }
+  redraft.laid_over(basis)
 }
