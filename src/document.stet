@@ -163,6 +163,15 @@ pub fn Document.standing(self, paragraph: Paragraph, reviewer: Address) -> Stand
 // Whether the note at `index` is about a paragraph that's on the reviewer's list, and that they
 // haven't judged since.
 pub fn Document.shows_note(self, index: Size, reviewer: Address) -> Bool {
+  require index < @notes.size
+  claim result
+    == (@reviewers.has(reviewer) and any paragraph in @paragraphs {
+      @notes[index].paragraph_ids.has(paragraph.id)
+        and not @has_approved(reviewer, paragraph)
+        and not @awaits_reply(reviewer, paragraph)
+        and not (@verdicts.get((paragraph.id, reviewer)) is some(last) and last.note_count > index)
+    })
+
   @reviewers.has(reviewer) and @paragraphs.any(paragraph => {
     @notes[index].paragraph_ids.has(paragraph.id)
       and @standing(paragraph, reviewer).needs_reading()

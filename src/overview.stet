@@ -74,6 +74,12 @@ export query show(user: User, db: State, id: Text) -> Overview {
     db.document(id) is some(stored) and are_those_left_behind(result.parting_objections, stored)
   }
 
+  claim if succeeds {
+    db.document(id) is some(stored)
+      and db.address_of(user.id) is some(reader)
+      and are_the_notes_for(result.notes, stored, reader)
+  }
+
   // Nobody else can open a private draft, and `State.rules` keeps its changes out of the history.
   claim if succeeds {
     db.document(id) is some(stored)
@@ -118,6 +124,8 @@ export query show(user: User, db: State, id: Text) -> Overview {
 
 // The notes that go above this person's list, newest first.
 pub fn notes_for(saved: Document, person: Address) -> List<ShownNote> {
+  claim are_the_notes_for(result, saved, person)
+
   var found = List<ShownNote>()
   for index, note in reverse saved.notes {
     if saved.shows_note(index, person) {
@@ -236,6 +244,18 @@ spec fn is_last_word(shown: PartingObjection, saved: Document) -> Bool {
     and saved.verdicts.get((saved.paragraphs[shown.number - 1].id, shown.by.address)) is some(last)
     and last.opinion is :objection(comment)
     and shown.comment == comment
+}
+
+spec fn are_the_notes_for(listed: [ShownNote], saved: Document, person: Address) -> Bool {
+  (every index in 0..saved.notes.size {
+    if saved.shows_note(index, person) { listed.any(it => it.index == index) }
+  })
+    and (every shown in listed {
+      0 <= shown.index < saved.notes.size
+        and saved.shows_note(shown.index, person)
+        and shown.text == saved.notes[shown.index].text
+    })
+    and every older in 1..listed.size { listed[older].index < listed[older - 1].index }
 }
 
 spec fn is_true_to(

@@ -107,6 +107,14 @@ export mutation send(
       and if was.has_sound_ids() { moves_when_reordered(was.paragraphs, now.paragraphs) }
   }
 
+  claim if succeeds {
+    (old db).document(id) is some(was)
+      and db.document(id) is some(now)
+      and every reviewer: Address {
+        if was.has_sound_ids() { is_fair_to(reviewer, was, now) }
+      }
+  }
+
   saved = access.editable(db, user, id)
   if seen.value.paragraphs != saved.paragraphs
       or seen.value.next_paragraph_id != saved.next_paragraph_id {
@@ -151,4 +159,22 @@ spec fn may_revise(db: State, user: User, id: Str) -> Bool {
 spec fn outcome(basis: Basis, text: Str, corrections: [Correction]) -> List<Paragraph>? {
   redraft = Redraft(basis.paragraphs, text, corrections) catch _ { return none }
   redraft.laid_over(basis)
+}
+
+// They stand where they did on a paragraph that's left alone. They're only counted as approving one
+// that was there before, in the words that they approved, and that hasn't been moved since.
+spec fn is_fair_to(reviewer: Address, was: Document, now: Document) -> Bool {
+  every paragraph in now.paragraphs {
+    now.standing(paragraph, reviewer) == was.standing(paragraph, reviewer)
+      and if now.has_approved(reviewer, paragraph) {
+        was.verdicts.get((paragraph.id, reviewer)) is some(given)
+          and given.wording == paragraph.wording
+          and any earlier in was.paragraphs {
+            earlier.id == paragraph.id
+              and if given.move_count <= earlier.move_count {
+                paragraph.move_count == earlier.move_count
+              }
+          }
+      }
+  }
 }
