@@ -112,6 +112,6 @@ There are none.
   preview is against the present document.
 - A reviewer sees a revision's note above their list while that list has a paragraph which the
   revision changed and they haven't judged since, even if they were named later. The newest note
-  comes first.
+  comes first. Their desk has only the opening words of the newest four.
 - The history has one entry for a revision, with its note and every change. A paragraph's own
-  history has the note and that paragraph's change.
+  history has the note and that paragraph's change. The numbers there are those of the time.

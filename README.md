@@ -1,12 +1,19 @@
 # Reread
 
-Document review where approvals belong to paragraphs. An author enters a policy or a proposal and names its reviewers, who approve each paragraph or object with a comment. When the author rewrites one, reviewers go back to that one alone, and see the wording that they last judged beside the new. They also reread a paragraph that's moved, and approve the removal of one that they may have relied on. The objections of a reviewer who has gone stay at the top of the document. Each person's desk lists what's waiting for them, and the author sees which paragraphs hold up acceptance, and because of whom.
+Document review where approvals belong to paragraphs. An author enters a policy or a proposal and names its reviewers, who approve each paragraph or object with a comment. When the author rewrites one, reviewers go back to that one alone, and see the wording that they last judged beside the new. They also reread a paragraph that's moved, and approve the removal of one that they may have relied on. The author can also revise the whole text at once, with a preview and a note that says why. The objections of a reviewer who has gone stay at the top of the document. Each person's desk lists what's waiting for them, and the author sees which paragraphs hold up acceptance, and because of whom.
 
     stet run --watch    # serves it at http://127.0.0.1:8081, and prints the codes that it would mail
     stet test           # runs the tests; --scripts also tries the built server
     stet prove          # proves the claims
 
 It starts with no settings, and these commands need Node 22.15 or later. Anyone can join by confirming their email address, unless you turn that off in share/joining.stet. Reviewers aren't mailed, so send them the document's link. NOTES.md has the rules.
+
+## How a revision's rewrites are guessed
+Once the paragraphs with the same words have been matched, a new paragraph replaces a missing one if at least half of all the words in the two are shared. The most alike are paired first. A word is a run of letters or digits, in any case, and counts as often as it's in both.
+
+The rule knows nothing of meaning or of word order. So it misses a thorough rewrite, or a new one-word heading, and may pair two different clauses with the same boilerplate. In a script with no spaces, a whole phrase is one word. If a paragraph is split, or one with a blank line inside is changed, only one part can replace it. The author corrects a wrong guess in the preview.
+
+Two searches are bounded: for paragraphs that have a blank line inside (src/dividing.stet), and for which of several identical paragraphs was the one rewritten or restored (src/matching.stet). If very many such paragraphs overlap and are reordered, the preview may show more changes than were needed. That only adds rereading.
 
 ## What's proved
 These hold for every mutation, including any that's added later, and are checked on each save as well (src/state.stet and src/rules.stet):
@@ -21,38 +28,40 @@ These hold for every mutation, including any that's added later, and are checked
 These are proved of today's queries and mutations, from what's sent to what's saved or returned. One that's added later needs claims of its own:
 - An approval or an objection is refused if the wording that it was sent with is outdated, or if the paragraph has been moved since, and so is a batch of approvals that has one such, or that repeats a paragraph. Until the document is accepted, a reviewer's verdict from an up-to-date screen is taken, and saved as it was given (src/verdicts.stet).
 - Adding, rewriting, moving, removing or restoring a paragraph leaves every other one as it was, with everyone standing where they did on it. A move that changes anything is counted, and no approval from before it counts for that paragraph. A removal deletes or strikes out just as the page said that it would, or is refused. A new paragraph has no verdicts, and an approval of old words doesn't count for different ones. That a valid edit is taken, the order that it leaves, and that a paragraph added since the last verdict can be deleted outright are only tested (src/paragraphs.stet).
+- Only the author previews or sends a revision, and not while the document is accepted. A preview lists just the paragraphs that would be new, different or gone, each with its true words and numbers. Sending it gives exactly those paragraphs, or is refused. It touches no verdict or reply, so everyone stands where they did on a paragraph that it leaves alone, and no approval counts for a new or moved paragraph, or for other words. A private draft keeps no note. That a valid revision is taken, which paragraph is taken for which, that the fewest are moved, where struck ones go, and each reviewer's count are only tested (src/revisions.stet and src/redraft.stet).
 - If every reviewer has approved everything, the author's acceptance from an up-to-date screen succeeds. Accepting and reopening change nothing else in the document. Its author can delete one that was never accepted, which deletes its history (src/acceptance.stet).
 - Naming a reviewer, renaming and replying take nobody off the review, and change no paragraph or verdict. Dropping or leaving takes off just that person. A drop counts every objection that they hadn't withdrawn, and is refused if the page sent another number. That the history then shows this count is only tested (src/reviewers.stet, src/documents.stet and src/verdicts.stet).
 - Only people from a document that the user wrote or judged are suggested as reviewers. That all of those are suggested is only tested (src/reviewers.stet).
-- A document's author and reviewers are sent its current wording, where each reviewer stands, and just which paragraphs lack an approval. They're sent every objection that a reviewer who has gone hadn't withdrawn, with its comment and its paragraph's present number, and no others as such. A reviewer is also sent the wording that they last judged. A draft is marked private only while it has no reviewers and no history (src/overview.stet).
-- A person's desk has all of their documents, and no others. A reviewer's list has just the paragraphs that lack their approval, apart from those where their objection to the current words is unanswered. The author's has just those with such an objection. So whatever holds a document up is on someone's list. The desk is sent each list's exact length and its first four paragraphs, with up to 600 bytes of each. That its query is never refused, what the excerpts and labels say, and its other counts are only tested (src/home.stet).
-- A document or its history is opened only for its author or a current reviewer, and no other query code can look inside those rows. Their indexes tell it only who is on a document, who hasn't started on it, and whether it was accepted. Anyone else gets the same refusal, whatever the document says and whether or not it exists. That's proved of the two queries that take a document's id, and of the checks that the mutations call. That each mutation calls its check first is only tested (src/access.stet and src/privacy.stet).
+- A document's author and reviewers are sent its current wording, where each reviewer stands, and just which paragraphs lack an approval. They're sent every objection that a reviewer who has gone hadn't withdrawn, with its comment and its paragraph's present number, and no others as such. A reviewer is also sent the wording that they last judged, and, newest first, just the notes about a paragraph on their list that they haven't judged since. That a note is saved with the right paragraphs, and a verdict as coming after the right notes, is only tested. A draft is marked private only while it has no reviewers and no history (src/overview.stet).
+- A person's desk has all of their documents, and no others. A reviewer's list has just the paragraphs that lack their approval, apart from those where their objection to the current words is unanswered. The author's has just those with such an objection. So whatever holds a document up is on someone's list. The desk is sent each list's exact length and its first four paragraphs, with up to 600 bytes of each, and as little of up to four notes. That its query is never refused, what the excerpts and labels say, and its other counts are only tested (src/home.stet).
+- A document or its history is opened only for its author or a current reviewer, and no other query code can look inside those rows. Their indexes tell it only who is on a document, who hasn't started on it, and which of its events are acceptances. It's proved that the history's index reveals nothing else of an event. Anyone else gets the same refusal, whatever the document says and whether or not it exists. That's proved of the three queries that take a document's id, and of the checks that the mutations call. That each mutation calls its check first is only tested (src/access.stet and src/privacy.stet).
 
 The proofs take the store's own code on trust, including that a refused call saves nothing, and trust sign-in to say who is calling. They say nothing of a call that panics, or of how long one takes.
 
 ## What's only checked as it runs
 - An account's address never changes, and only staff can set someone else's name.
 - An author can't leave more than 500 documents waiting for one person's first verdict.
-- An objection has a comment, and titles, paragraphs and comments are within their limits. Their types refuse any other text.
+- After a revision, the paragraphs that aren't struck out are just those that its text was divided into, in order. No two paragraphs have changed order without one counting as moved, and none that may be relied on has gone. The searches aren't proved, so each call checks their answer for these and for sound ids. It's proved that no revision is saved without passing.
+- An objection has a comment, and titles, paragraphs, notes and comments are within their limits. Their types refuse any other text.
 
 ## What's only tested
-- Everything that the page shows and sends, including the comparison, what a moved paragraph follows, the questions before a removal or a drop, the reading list beside a document, and that a press carries the wording on the screen.
+- Everything that the page shows and sends, including the comparison, what a moved paragraph follows, the questions before a removal or a drop, the reading list beside a document, the editor's refusal of a preview once the paragraphs have changed, and that a press carries the wording on the screen.
 - Accounts, that each is tied to its own email address, and that naming an address in any spelling reaches just the account that signs in with it (src/addresses.tests).
 - That rows from earlier releases keep their verdicts, stage and author when they're upgraded.
-- Races, lost replies, crashes and restarts, and strangers calling each route. Each of the five race tests tries about ten orders.
+- Races, lost replies, crashes and restarts, and strangers calling each route. Each of the six race tests tries about ten orders.
 - That no reply gives away a draft's earlier words, what's written after a reviewer is dropped, or whether a named address has an account (src/access.tests).
 - The limits of 200 paragraphs and 12 reviewers, and how a text is divided into paragraphs.
 - That a new document, a title or a reply is saved as it was sent, and that the addresses which were typed are the ones named.
 
-src/model.tests also plays random reviews, with every kind of change short of deleting the document, from fresh and stale screens and from the wrong people. After each step it compares everyone's document, desk, suggestions and history with a plain version (src/plain_review.tests).
+src/model.tests also plays random reviews, with every kind of change short of deleting the document, from fresh and stale screens and from the wrong people. After each step it compares everyone's document, desk, suggestions and history with a plain version (src/plain_review.tests). For a revision, that takes the preview's word for which paragraph is which. src/matching.tests compares the moves with trying every way of telling repeated words apart.
 
 ## The code
 Start at src/document.stet, which has the data, and src/rules.stet. src/access.stet says who may see and do what, and the files beside it export what the screens in site/src/ call. share/ has what both sides use. Run `stet accept` after changing a saved type.
 
-A document is saved whole at each change, and each verdict has a copy of its wording. That suits policies and proposals. At the very limits (test/largest_document.py), an approval took under a second, and the server 280 MB. Dropped reviewers' verdicts stay too, so at those limits the twentieth person to approve everything is refused for lack of memory.
+A document is saved whole at each change, and each verdict has a copy of its wording. That suits policies and proposals. At the very limits (test/largest_document.py), an approval took under a second, and the server 300 MB. Previewing or sending a change to every paragraph took under a second too, or under three with Chromium's drawing. A contrived document, of 200 paragraphs that each repeat one line over 1,000 times, took five. Each revision adds the old and new words of what it changed to the history, which is in memory too. Dropped reviewers' verdicts stay too, so at those limits the twentieth person to approve everything is refused for lack of memory.
 
 The page uses Stet's look, data table, sortable list, diff view, MultiSelect, dialogs, menus, tabs, toasts and tooltips. Two parts were left:
-- The side-by-side comparison draws extra/prose_diff's pieces itself, since extra/diff_view shows prose in one column only. The history uses extra/diff_view.
+- The side-by-side comparison draws extra/prose_diff's pieces itself, since extra/diff_view shows prose in one column only. The history uses extra/diff_view for single edits.
 - There are no keyboard shortcuts, so that a stray key can't approve anything.
 
 ## Putting it online
