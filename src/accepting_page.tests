@@ -42,7 +42,8 @@ test "the last approval lets the author accept, which locks the page until they 
     ann.click("Reopen it")
     expect ann.is_visible("Rewrite paragraph 1") and ann.is_visible("Ready to accept")
     ann.click("More for this document")
-    expect ann.texts(css("[role=menuitem]")) == ["Print", "Change the title", "Reorder paragraphs"]
+    expect ann.texts(css("[role=menuitem]"))
+      == ["Print", "Copy the text", "Change the title", "Reorder paragraphs"]
   })
 }
 
@@ -100,7 +101,7 @@ test "a reviewer leaves a review" {
     team = new_team()
     tab = team.open(team.bo)
     tab.click("More for this document")
-    expect tab.texts(css("[role=menuitem]")) == ["Print", "Leave the review"]
+    expect tab.texts(css("[role=menuitem]")) == ["Print", "Copy the text", "Leave the review"]
     tab.click("Leave the review")
     tab.click("Leave it")
     expect tab.address() == "/" and team.seen_by(team.ann).reviewers.size == 1
