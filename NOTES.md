@@ -1,7 +1,16 @@
 # Notes
 
 ## Open questions
-There are none.
+- **Should taking back a revision outrank the rules that must always hold?** Its ticket says that
+  what the revision added goes, and that nobody has to reread anything. In three cases that would
+  break a rule which the ticket doesn't name, so the rule is kept. The clean text is the same either
+  way, and the question before taking back warns of each.
+  - A paragraph that the revision moved is reread once it has moved back, since no approval from
+    before a move counts.
+  - If anyone has given a verdict since the revision, what it added is struck out and not deleted,
+    and its removal needs approval.
+  - A reviewer who has judged one of its paragraphs since rereads that one, beside the wording that
+    they judged. Putting their earlier verdict back would let the author change someone else's.
 
 ## Rules that must always hold
 ### Who may see and do what
@@ -51,6 +60,11 @@ There are none.
 - No revision keeps an approval that the same changes, made singly, would have cost. Two paragraphs
   never change order without one of them being reread.
 - A private draft's revisions and notes are never shown.
+
+### Taking back a revision
+- Taking back gives exactly the clean text from just before the revision, or changes nothing.
+- Only the author takes a revision back, and only the one that their page showed.
+- A paragraph that the revision didn't change keeps every verdict and reply.
 
 ## Other rules that a user would notice
 - A reviewer's list has each paragraph that they haven't judged, that has changed or been moved
@@ -115,3 +129,16 @@ There are none.
   comes first. Their desk has only the opening words of the newest four.
 - The history has one entry for a revision, with its note and every change. A paragraph's own
   history has the note and that paragraph's change. The numbers there are those of the time.
+- The author is offered the latest revision to take back, even one from before this could be done,
+  until the paragraphs next change or the document is accepted. Reopening doesn't bring the offer
+  back, and taking back ends it. A private draft's revision is never offered.
+- The question says how many paragraphs will change. If that offer has ended by the time it's
+  answered, the press is refused with the reason. A verdict meanwhile doesn't stop it.
+- Taking back restores the paragraphs' words and order, and which are struck out. Reviewers then
+  stand where they did before the revision, apart from the three cases at the top. An added
+  paragraph that's struck out is placed as it would be by a revision.
+- A paragraph that the revision deleted comes back with its history and its earlier notes. Taking
+  back is refused if that makes over 200 paragraphs, counting those that are struck out.
+- The note of a revision that was taken back is only in the history. That keeps the revision, and
+  has one entry for taking it back, with every change. A paragraph's own history has its part.
+- The lists on the desk and beside a document say "Paragraph 5" on a line above its words.
