@@ -21,6 +21,7 @@ h1 { overflow-wrap: anywhere }
 .paper > * + * { border-top: 1px solid var(--border) }
 .between-paragraphs { padding: 0.75rem 1.5rem }
 .wording { font: 1.0625rem/1.65 var(--font-prose); white-space: pre-wrap; overflow-wrap: anywhere }
+.list-number { font: 600 0.8125rem/1.5 var(--font-sans) }
 .excerpt { font: 0.9375rem/1.4 var(--font-prose); overflow: hidden; text-overflow: ellipsis; white-space: nowrap }
 .struck { text-decoration: line-through }
 .panel { --gap: 0.75rem; display: grid; flex: none; grid-template-columns: minmax(0, 1fr); gap: var(--gap) }

@@ -3,7 +3,7 @@ import server/scenarios { wait }
 import ./account { joined }
 import ./documents
 import ./main { play }
-import ./outstanding_page { team_in_mid_review }
+import ./outstanding_page { listed_in, team_in_mid_review }
 import ./team { new_team }
 
 with scenarios, test_tabs
@@ -12,10 +12,11 @@ test "each person's desk has just the paragraphs that are waiting for them" {
   play(() => {
     team = team_in_mid_review()
     (ann, bo) = (team.ann.open_tab("/"), team.bo.open_tab("/"))
-    expect bo.texts(css(".excerpt")) == ["1. Ask first.", "3. Spend $90.", "4. Keep receipts."]
+    expect listed_in(bo)
+      == ["Paragraph 1", "Ask first.", "Paragraph 3", "Spend $90.", "Paragraph 4", "Keep receipts."]
     expect bo.is_visible("Read 3 of 4 paragraphs")
-    expect team.cy.open_tab("/").texts(css(".excerpt")) == ["1. Ask first."]
-    expect ann.texts(css(".excerpt")) == ["4. Keep receipts."]
+    expect listed_in(team.cy.open_tab("/")) == ["Paragraph 1", "Ask first."]
+    expect listed_in(ann) == ["Paragraph 4", "Keep receipts."]
     ann.click("See objections to 1 paragraph")
     expect ann.is_visible("Photos should do.")
     expect joined("Di").open_tab("/").is_visible("No documents yet")

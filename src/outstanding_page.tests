@@ -1,9 +1,10 @@
 // What the page tells each person is left to do.
-import test_tabs { css }
+import test_tabs { BrowserTab, css }
 import server/scenarios { wait }
 import ./main { play }
 import ./paragraphs
 import ./team { Team, new_team }
+import ./travel_policy { approved_policy }
 
 with scenarios, test_tabs
 
@@ -20,12 +21,15 @@ pub fn team_in_mid_review() -> Team {
   team
 }
 
+// Each number and then its words, from the list on a desk or beside a document.
+pub fn listed_in(tab: BrowserTab) -> List<Text> { tab.texts(css(".list-number, .excerpt")) }
+
 test "the author sees which paragraphs hold up acceptance, and because of whom" {
   play(() => {
     team = team_in_mid_review()
     tab = team.open(team.ann)
-    expect tab.texts(css(".outstanding .excerpt"))
-      == ["1. Ask first.", "3. Spend $90.", "4. Keep receipts."]
+    expect listed_in(tab)
+      == ["Paragraph 1", "Ask first.", "Paragraph 3", "Spend $90.", "Paragraph 4", "Keep receipts."]
     expect tab.texts(css(".outstanding small")) == [
       "Not yet read by Bo, Cy.",
       "To be reread by Bo.",
@@ -62,7 +66,17 @@ test "a reviewer finishes their list, and a later rewrite comes back to it" {
 
     team.rewrite(1, "Go by bus.")
     wait(3s)
-    expect tab.texts(css(".outstanding .excerpt")) == ["2. Go by bus."]
+    expect listed_in(tab) == ["Paragraph 2", "Go by bus."]
+  })
+}
+
+test "a paragraph's number is set apart from words that begin with a number" {
+  play(() => {
+    team = approved_policy()
+    team.ann.send(Server.paragraphs.add(team.id, 5, "3. Booking"))
+    for tab in [team.bo.open_tab("/"), team.open(team.bo), team.open(team.ann)] {
+      expect listed_in(tab) == ["Paragraph 5", "3. Booking"]
+    }
   })
 }
 

@@ -6,4 +6,4 @@ h3 { font: 700 1.25rem/1.3 var(--font-prose); overflow-wrap: anywhere }
 .card { --gap: 0.75rem; display: flex; flex-direction: column }
 .card .button { align-self: start; margin-top: auto }
 .errand { display: grid; grid-template-columns: auto minmax(0, 1fr); gap: 0 0.5rem; align-items: center }
-.errand small { grid-column: 2 }
+.errand :is(.excerpt, small) { grid-column: 2 }

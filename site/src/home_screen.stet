@@ -53,7 +53,8 @@ view WaitingCard(summary: Summary) {
     for errand in summary.errands {
       <div class="errand">
         <StandingIcon standing={errand.standing}/>
-        <span class="excerpt">"{errand.number}. {errand.excerpt}"</span>
+        <div class="list-number">"Paragraph {errand.number}"</div>
+        <span class="excerpt">{errand.excerpt}</span>
         <small class="muted">{reason_to_read(errand.standing, errand.is_struck)}</small>
       </div>
     }

@@ -10,4 +10,5 @@ button {
   text-align: start;
 }
 button:hover { background: var(--muted) }
-small { grid-column: 2; color: var(--muted-foreground); white-space: normal; overflow-wrap: anywhere }
+.excerpt, small { grid-column: 2 }
+small { color: var(--muted-foreground); white-space: normal; overflow-wrap: anywhere }

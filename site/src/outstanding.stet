@@ -28,9 +28,8 @@ pub view OutstandingPanel(shown: Overview, on.pick: Int) {
           on.click={on.pick(paragraph.id)}
         >
           <StandingIcon standing={highlight(paragraph)}/>
-          <span class="excerpt">
-            "{paragraph.number}. {paragraph.wording.text.first_bytes(80)}"
-          </span>
+          <span class="list-number">"Paragraph {paragraph.number}"</span>
+          <span class="excerpt">{paragraph.wording.text.first_bytes(80)}</span>
           <small>{reason(paragraph)}</small>
         </button>
       }
