@@ -131,7 +131,7 @@ pub fn changes_between(earlier: [Paragraph], later: [Paragraph]) -> List<Change>
 
 // ## The checks
 
-fn is_safe(was: Document, now: Document) -> Bool {
+pub fn is_safe(was: Document, now: Document) -> Bool {
   change = rules.Change { by: none, was, now }
   now.has_sound_ids()
     and rules.gives_new_ids(change)

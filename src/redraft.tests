@@ -2,7 +2,7 @@ import ./document { unread_document }
 import ./matching { numbered }
 
 // Paragraphs up to the id `relied_on` were there for a verdict.
-fn document_of(texts: [Str], relied_on: Int) -> Document {
+pub fn document_of(texts: [Str], relied_on: Int) -> Document {
   Document {
     ..unread_document(),
     paragraphs: numbered(texts),
@@ -11,15 +11,18 @@ fn document_of(texts: [Str], relied_on: Int) -> Document {
   }
 }
 
-// Each word is a paragraph. It starts with "-" if it's struck out, and ends with "*" if it's moved.
-fn revised(saved: Str, text: Str, relied_on: Int = 200) -> Text {
-  sample = document_of(saved.words().list(), relied_on)
-  Redraft(sample.paragraphs, text.replace(" ", "\n\n"), [])
-    .applied_to(sample).paragraphs
+// Each word is a paragraph. It starts with "-" if it's struck out, and has a "*" for each move.
+pub fn spelled(paragraphs: [Paragraph]) -> Text {
+  paragraphs
     .map(it => {
       "{if it.wording.is_struck { "-" } else { "" }}{it.wording.text}{"*".repeat(it.move_count)}"
     })
     .join(" ")
+}
+
+fn revised(saved: Str, text: Str, relied_on: Int = 200) -> Text {
+  sample = document_of(saved.words().list(), relied_on)
+  spelled(Redraft(sample.paragraphs, text.replace(" ", "\n\n"), []).applied_to(sample).paragraphs)
 }
 
 test "a struck paragraph follows the nearest one above that's neither moved nor deleted" {
