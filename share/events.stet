@@ -10,6 +10,7 @@ pub type Action =
   | accepted(paragraphs: List<Wording>)
   | reopened
   | revised(note: Text?, changes: List<Change>)
+  | taken_back(changes: List<Change>)
   // The rest are about one paragraph.
   | added(text: Text)
   | reworded(from: Wording, to: Wording)
@@ -18,7 +19,18 @@ pub type Action =
   | judged(Opinion)
   | replied(text: Text)
 
+// A revision can be taken back until the next of these.
+pub fn Action.is_milestone(self) -> Bool {
+  match self {
+    :revised(_, _) | :taken_back(_) | :accepted(_) => true
+    :added(_) | :reworded(_, _) | :deleted(_) | :moved(_, _) => true
+    :renamed(_, _) | :named(_) | :dropped(_, _) | :left | :reopened => false
+    :judged(_) | :replied(_) => false
+  }
+}
+
 pub data Numbered { number: Int, wording: Wording }
 
-// What a revision does to one paragraph. `was` is none if it's added, and `now` if it's deleted.
+// What a revision, or taking it back, does to one paragraph. `was` is none if it's added, and `now`
+// if it's deleted.
 pub data Change { key paragraph_id: Int, was: Numbered?, now: Numbered?, is_moved: Bool }

@@ -4,6 +4,7 @@ import calls
 import server/backend { User }
 import server/private_rows
 import server/store
+import ../share/events { Action }
 import ./document { Address, Document }
 import ./state { Event, State }
 
@@ -78,6 +79,23 @@ pub fn reviewable(db: State, user: User, id: Str) -> Document {
   saved
 }
 
+// The latest milestone in a document's history, with its place there. Only the author is told it.
+pub fn last_milestone(db: State, user: User, id: Str) -> (Int, Action)? {
+  claim before private_rows.read_as(owner) { owner == id }
+
+  reader = private_rows.read_as(id)
+  author = try try db.documents.read(id, stored => stored.read(reader)?.author)
+  if db.address_of(user.id) != author { return none }
+
+  for number in reverse 0..db.history.count_under(id) {
+    stored = db.history.get((id, number)) else continue
+    event = stored.read(reader) else continue
+    if event.action.is_milestone() { return (number, event.action) }
+  }
+
+  none
+}
+
 const events_per_page = 100
 const changes_per_page = 200
 
@@ -99,7 +117,10 @@ pub fn events(
   var size = events_per_page
   if paragraph_id is none {
     counts = db.history.all().under(id).reversed().page(cursor, size, (_, stored) => {
-      some(if stored.read(reader)?.action is some(:revised(_, changes)) { changes.size } else { 0 })
+      some(match stored.read(reader)?.action {
+        some(:revised(_, changes) | :taken_back(changes)) => changes.size
+        else => 0
+      })
     })
 
     var total = 0
@@ -119,7 +140,13 @@ pub fn events(
 
 fn part_about(event: Event, paragraph_id: Int?) -> Event? {
   if paragraph_id is none or event.paragraph_id == paragraph_id { return event }
-  :revised(note, changes) = event.action else return none
+  (:revised(_, changes) | :taken_back(changes)) = event.action else return none
   change = try changes.first_where(it => it.paragraph_id == paragraph_id)
-  Event { by: event.by, at: event.at, action: :revised(note, [change]), paragraph_id }
+  action: Action = if event.action is :revised(note, _) {
+    :revised(note, [change])
+  } else {
+    :taken_back([change])
+  }
+
+  Event { by: event.by, at: event.at, action, paragraph_id }
 }

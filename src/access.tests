@@ -15,6 +15,7 @@ import ./people { invited }
 import ./redraft { Basis }
 import ./reviewers
 import ./revisions
+import ./taking_back
 import ./team { Team, new_team }
 import ./verdicts
 
@@ -170,6 +171,7 @@ fn try_guesses(
   _ = outsider.post_call(Server.revisions.preview(id, text, []))
   for call in [
     Server.revisions.send(id, text, [], Seen.of(basis), none),
+    Server.taking_back.take_back(id, Seen.of(1)),
     Server.verdicts.approve(id, Seen.of(reading)),
     Server.verdicts.object(id, Seen.of(reading), "No."),
     Server.verdicts.approve_all(id, Seen.of([reading].list())),
@@ -229,6 +231,10 @@ fn run_a_review(name: Str, author: TestClient, reviewer: TestClient) -> Text {
   author.send(Server.acceptance.reopen(id, Seen.of(team.seen_by(author).accepted_at else never)))
   team.object(reviewer, 1, "Why?")
   author.send(team.reply_to_bo(1, "Because."))
+  team.remove(2)
+  author.send(Server.paragraphs.restore(id, 2, Seen.of(team.paragraph(author, 2).wording)))
+  team.revise(["By {name}!", "For {name}."])
+  team.take_back()
   team.revise(["By {name}.", "For {name}.", "From {name}."], note: "One more.")
 
   // This text has no name in it, since the test has others copy the call and read what they made.

@@ -30,7 +30,8 @@ pub data Verdict {
 
 pub data Reply { text: Comment, at: Moment }
 
-// What the author said of a revision, and the paragraphs that it changed.
+// What the author said of a revision, and the paragraphs that it changed. There are none once it
+// has been taken back.
 pub data Note { text: NoteText, at: Moment, paragraph_ids: List<Int> }
 
 pub data Document {

@@ -22,6 +22,7 @@ import ./state { database }
 claim never uses private_rows.read_as except [
   access.readable,
   access.events,
+  access.last_milestone,
   state.State.rules,
   state.State.invariants,
 ]

@@ -6,6 +6,7 @@ import ../share/wording { Title, Wording }
 import ./access
 import ./document { Address, Document, Paragraph }
 import ./state { State }
+import ./taking_back { Offer, offer_for }
 
 pub data Participant { key address: Text, name: Text }
 
@@ -55,6 +56,7 @@ pub data Overview {
   paragraphs: List<ShownParagraph>,
   parting_objections: List<PartingObjection>,
   notes: List<ShownNote>,
+  offer: Offer?,  // This is the revision that they may take back.
 }
 
 export query show(user: User, db: State, id: Text) -> Overview {
@@ -119,6 +121,7 @@ export query show(user: User, db: State, id: Text) -> Overview {
     paragraphs,
     parting_objections: parting_objections(db, saved),
     notes: notes_for(saved, caller),
+    offer: offer_for(db, user, id, saved),
   }
 }
 

@@ -11,6 +11,7 @@ import ./overview {
 }
 import ./revisions { Preview }
 import ./state { Event }
+import ./taking_back { Offer }
 import ./verdicts { Reading }
 
 pub const author: Text = "ann@example.com"
@@ -51,6 +52,7 @@ pub data PlainReview {
   accepted_at: Moment? = none,
   log: List<Said> = [],
   events: List<Event> = [],  // This has the draft's too.
+  before_revision: List<Paragraph>? = none,  // This is there while that can be taken back.
 }
 
 pub data Refused {}
@@ -69,6 +71,11 @@ pub fn PlainReview.after(self, by: Text, at: Moment, request: Request) -> PlainR
   var next = copy self
   for (action, paragraph_id) in next.carry_out(by, at, request) {
     next.events.push(Event { by, at, action, paragraph_id })
+  }
+
+  if next.paragraphs != @paragraphs or next.accepted_at is not none {
+    is_offered = request is :revise(_, _, _) and not @history().is_empty()
+    next.before_revision = if is_offered { some(@paragraphs) } else { none }
   }
 
   next
@@ -346,7 +353,24 @@ pub fn PlainReview.overview(self, id: Text, person: Str) -> Overview {
     paragraphs: List.filled_by(@paragraphs.size, place => @shown_paragraph(person, place)),
     parting_objections: @parting_objections(),
     notes: @notes(person),
+    offer: if person == author { @offer() } else { none },
   }
+}
+
+pub fn PlainReview.offer(self) -> Offer? {
+  earlier = try @before_revision
+  added = @paragraphs.filter(now => not earlier.any(it => it.id == now.id))
+  Offer {
+    revision: try @history().reversed().find_last_where(it => it.action is :revised(_, _)),
+    change_count: added.size + earlier.count(it => not @paragraphs.has(it)),
+    moved_count: earlier.count(was => @has_moved_since(was)),
+    added_count: added.size,
+    strikes_out: added.any(it => @was_there_for_a_verdict(it.id)),
+  }
+}
+
+fn PlainReview.has_moved_since(self, was: Paragraph) -> Bool {
+  @paragraphs.any(it => it.id == was.id and it.move_count > was.move_count)
 }
 
 // This relies on each step of a review having its own time.

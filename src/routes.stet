@@ -14,6 +14,7 @@ import ./reset
 import ./reviewers
 import ./revisions
 import ./state { database }
+import ./taking_back
 import ./verdicts
 
 // To keep one user from filling the server, add `calls_per_tenant` (`stet doc OVERLOAD`).
@@ -37,6 +38,7 @@ pub fn add(edit router: backend.Router) {
   reset.add_routes(edit router)
   reviewers.add_routes(edit router)
   revisions.add_routes(edit router)
+  taking_back.add_routes(edit router)
   verdicts.add_routes(edit router)
   backend.add_sign_out(edit router, database)
   router.background(() => account_mail.send_codes(database))

@@ -11,6 +11,7 @@ import ./overview { Overview, ShownParagraph }
 import ./paragraphs
 import ./reviewers
 import ./revisions { Preview }
+import ./taking_back
 import ./verdicts { Reading }
 
 // Ann wrote the document, and Bo and Cy review it. Its paragraphs have the ids 1, 2 and 3.
@@ -113,6 +114,14 @@ pub fn Team.revision(self, texts: [Str], note: NoteText? = none) -> ExportCall<(
 }
 
 pub fn Team.revise(self, texts: [Str], note: NoteText? = none) { @ann.send(@revision(texts, note)) }
+
+// Returns the call that takes back the revision which Ann's page offers now.
+pub fn Team.taking_back(self) -> ExportCall<()> {
+  offer = @seen_by(@ann).offer else panic("nothing is offered")
+  Server.taking_back.take_back(@id, Seen.of(offer.revision))
+}
+
+pub fn Team.take_back(self) { @ann.send(@taking_back()) }
 
 pub fn Team.drop_reviewer(self, address: Str, objections: Int = 0) {
   @ann.send(Server.reviewers.drop(@id, address, Seen.of(objections)))

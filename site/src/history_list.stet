@@ -65,6 +65,7 @@ fn describe(entry: Entry) -> Text {
     :accepted(_) => "accepted the document"
     :reopened => "reopened the document"
     :revised(_, _) => "revised the text"
+    :taken_back(_) => "took back the revision"
     :added(_) => "added {subject}"
     :reworded(_, to) if to.is_struck => "removed {subject}"
     :reworded(from, _) if from.is_struck => "restored {subject}"
@@ -91,6 +92,9 @@ view Details(action: Action) {
     :revised(note, changes) => <div class="details stack">
       if note is some(text) { <p class="comment">{text}</p> }
       for change in changes { <RevisionChange change={change}/> }
+    </div>
+    :taken_back(changes) => <div class="details stack">
+      for change in changes { <RevisionChange change={change} is_taking_back={true}/> }
     </div>
     else => {}
   }

@@ -1,10 +1,10 @@
-// What a revision does to one paragraph, as its preview and the history show it.
+// What a revision, or taking it back, does to one paragraph, as a preview and the history show it.
 import ../../share/events { Change }
 import ./comparison { SideBySide }
 
-pub view RevisionChange(change: Change) {
+pub view RevisionChange(change: Change, is_taking_back: Bool = false) {
   <div class="change">
-    <p class="change-label">{label(change)}</p>
+    <p class="change-label">{label(change, is_taking_back)}</p>
     if change.was is some(was) and change.now is some(now) and is_rewrite(change) {
       <SideBySide
         before={was.wording}
@@ -31,9 +31,10 @@ fn words_of(change: Change) -> Text {
   }
 }
 
-fn label(change: Change) -> Text {
+fn label(change: Change, is_taking_back: Bool) -> Text {
   match (change.was, change.now) {
     (none, none) => panic("a change has a paragraph")
+    (none, some(now)) if is_taking_back => "Paragraph {now.number}: brought back"
     (none, some(now)) => "Paragraph {now.number}: added"
     (some(was), none) => "Former paragraph {was.number}: deleted"
     (some(was), some(now)) => {
