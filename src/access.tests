@@ -231,6 +231,8 @@ fn run_a_review(name: Str, author: TestClient, reviewer: TestClient) -> Text {
   author.send(Server.acceptance.reopen(id, Seen.of(team.seen_by(author).accepted_at else never)))
   team.object(reviewer, 1, "Why?")
   author.send(team.reply_to_bo(1, "Because."))
+  team.rewrite(2, "For us.")
+  author.send(Server.paragraphs.add(id, none, "And you."))
   team.remove(2)
   author.send(Server.paragraphs.restore(id, 2, Seen.of(team.paragraph(author, 2).wording)))
   team.revise(["By {name}!", "For {name}."])
