@@ -110,7 +110,7 @@ pub fn events(
   claim if succeeds { readable(user: user, id: id) returned _ }
   claim before private_rows.read_as(owner) { owner == id }
 
-  _ = readable(db, user, id)
+  saved = readable(db, user, id)
   reader = private_rows.read_as(id)
 
   // One revision can quote the whole document twice, so a page of long ones ends early.
@@ -134,14 +134,17 @@ pub fn events(
   }
 
   db.history.all().under(id).reversed().page(cursor, size, (key, stored) => {
-    some((key.1, try part_about(try stored.read(reader), paragraph_id)))
+    some((key.1, try part_about(try stored.read(reader), saved, paragraph_id)))
   })
 }
 
-fn part_about(event: Event, paragraph_id: Int?) -> Event? {
-  if paragraph_id is none or event.paragraph_id == paragraph_id { return event }
+fn part_about(event: Event, saved: Document, paragraph_id: Int?) -> Event? {
+  if paragraph_id is none or event.paragraph_id.map(it => saved.latest_id(it)) == paragraph_id {
+    return event
+  }
+
   (:revised(_, changes) | :taken_back(changes)) = event.action else return none
-  change = try changes.first_where(it => it.paragraph_id == paragraph_id)
+  change = try changes.first_where(it => saved.latest_id(it.paragraph_id) == paragraph_id)
   action: Action = if event.action is :revised(note, _) {
     :revised(note, [change])
   } else {

@@ -54,6 +54,9 @@ pub data Document {
   // These are oldest first. They all stay, since a reviewer who's named later has read none of
   // them.
   notes: List<Note> = [],
+
+  // A deleted paragraph that's brought back gets a new id. This has its latest, by each earlier one.
+  later_ids: Map<Int, Int> = Map(),
 } where (next_id_at_last_verdict else next_paragraph_id) <= next_paragraph_id
 
 pub Document is store.Row {
@@ -111,6 +114,11 @@ pub fn Document.position_of(self, paragraph_id: Int) -> Size? {
   }
 
   @paragraphs.find_where(it => it.id == paragraph_id)
+}
+
+// The history names a paragraph by the id that it had at the time.
+pub fn Document.latest_id(self, paragraph_id: Int) -> Int {
+  @later_ids.get(paragraph_id) else paragraph_id
 }
 
 // Returns its position, or refuses the call if it has gone.

@@ -32,7 +32,8 @@ export query page(
       paragraphs: [],
     }
 
-    if event.paragraph_id is some(about) and saved.position_of(about) is some(position) {
+    if event.paragraph_id is some(about)
+        and saved.position_of(saved.latest_id(about)) is some(position) {
       entry.paragraphs.push(position + 1)
     }
 

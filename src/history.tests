@@ -2,6 +2,7 @@ import test_tabs { css }
 import server/scenarios { wait }
 import ./documents
 import ./main { play }
+import ./notes_page { notes_in }
 import ./paragraphs
 import ./reviewers
 import ./team { Team, new_pair, new_team }
@@ -180,6 +181,36 @@ test "a revision is one entry, and each paragraph's history has its part" {
   })
 }
 
+test "a deleted paragraph that's brought back still has its history and its note" {
+  play(() => {
+    team = new_pair(["Go."])
+    team.revise(["Go.", "Dine."], note: "Meals.")
+    team.rewrite(2, "Dine well.")
+    for _ in 0..2 {
+      team.revise(["Go."], note: "Shorter.")
+      team.take_back()
+    }
+
+    tab = team.open(team.bo)
+    expect notes_in(tab) == ["Meals."]
+    tab.click("History")
+    tab.type("History of", "Paragraph 2")
+    expect tab.texts(css(".deed, .change-label")) == [
+      "Ann took back the revision",
+      "Paragraph 2: brought back",
+      "Ann revised the text",
+      "Former paragraph 2: deleted",
+      "Ann took back the revision",
+      "Paragraph 2: brought back",
+      "Ann revised the text",
+      "Former paragraph 2: deleted",
+      "Ann rewrote paragraph 2",
+      "Ann revised the text",
+      "Paragraph 2: added",
+    ]
+  })
+}
+
 test "a page of the history ends once its revisions have 200 changes" {
   play(() => {
     team = new_pair(["Go."])
@@ -189,5 +220,8 @@ test "a page of the history ends once its revisions have 200 changes" {
     expect first.entries.map(it => it.id) == [3, 2]
     rest = team.bo.send(Server.history.page(team.id, none, first.next else panic("there's more")))
     expect rest.entries.map(it => it.id) == [1, 0] and rest.next is none
+
+    team.take_back()
+    expect team.bo.send(Server.history.page(team.id, none, "")).entries.map(it => it.id) == [4, 3]
   })
 }

@@ -23,6 +23,7 @@ pub fn only_author_edits(change: Change) -> Bool {
     and now.paragraphs == was.paragraphs
     and now.next_paragraph_id == was.next_paragraph_id
     and now.notes == was.notes
+    and now.later_ids == was.later_ids
     and now.accepted_at == was.accepted_at
     and now.reviewers.all(it => was.reviewers.has(it))
     and was.reviewers.all(it => change.by == it or now.reviewers.has(it))

@@ -143,6 +143,7 @@ test "only its author edits a document" {
     Document { ..sample, reviewers: ["bo", "cy", "mal"] },
     Document { ..sample, accepted_at: Moment.epoch() },
     Document { ..sample, notes: [Note { text: "Mine.", at: Moment.epoch(), paragraph_ids: [1] }] },
+    Document { ..sample, later_ids: Map.of([1], it => (it, 2)) },
   )
   expect broken_by("ann", sample, edited) is none
   expect broken_by("bo", sample, edited) == rule

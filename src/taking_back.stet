@@ -3,7 +3,7 @@ import calls { Seen }
 import server/backend { Tx, User }
 import ../share/events { Action }
 import ./access
-import ./document { Document }
+import ./document { Document, Note }
 import ./redraft { changes_between }
 import ./saving { record, save }
 import ./state { State }
@@ -41,8 +41,12 @@ export mutation take_back(user: User, edit db: State, edit tx: Tx, id: Text, see
   if number != seen.value { fail calls.invalid(why_not(latest)) }
 
   var changed = undone(saved, changes)
+  changed.notes = saved.notes.map(it => Note {
+    ..it,
+    paragraph_ids: it.paragraph_ids.map(about => changed.latest_id(about)),
+  })
 
-  // Its note keeps its place, since each verdict counts the notes that came before it.
+  // Its own note keeps its place, since each verdict counts the notes that came before it.
   if note is not none { changed.notes[changed.notes.size - 1].paragraph_ids = [] }
 
   record(edit db, tx, user, id, :taken_back(changes_between(saved.paragraphs, changed.paragraphs)))

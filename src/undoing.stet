@@ -11,10 +11,16 @@ pub fn undone(saved: Document, changes: [Change]) -> Document {
   earlier = paragraphs_before(saved.paragraphs, changes)
   var struck_after = additions_that_stay(saved, changes)
   var paragraphs = struck_after.swap_remove(none) else [], next_id = saved.next_paragraph_id
+  var later_ids = copy saved.later_ids
   for was in earlier {
     if saved.position_of(was.id) is none {
       // The revision deleted it, and an id is never given again.
       paragraphs.push(Paragraph { id: next_id, wording: was.wording })
+      for former, latest in saved.later_ids {
+        if latest == was.id { later_ids[former] = next_id }
+      }
+
+      later_ids[was.id] = next_id
       next_id += 1
     } else {
       paragraphs.push(was)
@@ -28,7 +34,7 @@ pub fn undone(saved: Document, changes: [Change]) -> Document {
     )
   }
 
-  now = Document { ..saved, paragraphs, next_paragraph_id: next_id }
+  now = Document { ..saved, paragraphs, next_paragraph_id: next_id, later_ids }
   if not is_safe(saved, now) or clean_wordings(now.paragraphs) != clean_wordings(earlier) {
     panic("taking back follows the earlier text and the rules")
   }
