@@ -56,7 +56,7 @@ export mutation take_back(user: User, edit db: State, edit tx: Tx, id: Text, see
 fn why_not(latest: Action) -> Text {
   reason = match latest {
     :revised(_, _) => "The text has been revised again since that revision"
-    :taken_back(_) => "The latest revision has been taken back already"
+    :taken_back(_) => return "The latest revision has been taken back already."
     :accepted(_) => "The document has been accepted since that revision"
     else => "The paragraphs have changed since that revision"
   }

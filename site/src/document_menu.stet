@@ -16,6 +16,7 @@ import ../../src/paragraphs
 import ../../src/reviewers
 import ./acceptance_panel { edition_of }
 import ./layout { Field }
+import ./take_back_button { TakeBackButton }
 
 pub view DocumentMenu(shown: Overview) {
   live decision = calls.deciding_on(edition_of(shown))
@@ -70,6 +71,7 @@ pub view DocumentMenu(shown: Overview) {
         <Icon name={icons.file_pen_line}/>"Revise the text"
       </a>
     }
+    <TakeBackButton id={shown.id} offer={shown.offer}/>
     <button class="ghost" on.click={copy_link(shown.id)}>
       <Icon name={icons.link}/>"Copy link"
     </button>
