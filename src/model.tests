@@ -19,6 +19,7 @@ import ./plain_review { PlainReview, Request, author, name_for }
 import ./reviewers
 import ./revisions
 import ./state { Profile, State, UserName }
+import ./taking_back
 import ./team { Team, new_team }
 import ./verdicts
 
@@ -125,6 +126,12 @@ test "a long random review makes every kind of change in its revisions" {
   expect revised.any(it => it.is_moved)
   expect revised.any(it => it.was?.wording.is_struck == true)
   expect revised.any(it => it.now?.wording.is_struck == true)
+
+  undone = done.flat_map(it => if it is :taken_back(changes) { changes } else { [] })
+  expect undone.any(it => it.was is none) and undone.any(it => it.now is none)
+  expect undone.any(it => it.is_moved)
+  expect undone.any(it => it.was?.wording.is_struck == true)
+  expect undone.any(it => it.now?.wording.is_struck == true)
 }
 
 // Here an account's id is the same as its address.
@@ -149,13 +156,16 @@ fn play_review(seed: u32, step_count: Int, revises: Bool) -> PlainReview {
     }
 
     is_stale = rng.below(4) == 0
+    screen = if is_stale { copy old_screen } else { copy model }
     revision = if revises and rng.below(10) == 0 {
       draw_revision(edit rng, if is_stale { old_db } else { db }, id)
+    } else if screen.offer() is some(offer) and rng.below(5) == 0 {
+      some((draw_writer(edit rng), Request.take_back(offer.revision)))
     } else {
       none
     }
 
-    (by, request) = revision else draw_request(edit rng, if is_stale { old_screen } else { model })
+    (by, request) = revision else draw_request(edit rng, screen)
     now = Moment.epoch() + 1m * step
     expected = some(model.after(by, now, request)) catch _ { none }
     was_taken = transact(edit db, by, now, id, request)
@@ -219,8 +229,11 @@ fn draw_revision(edit rng: random.Rng, screen: State, id: Text) -> (Text, Reques
     return none
   }
 
-  by = if rng.below(10) == 0 { pick(edit rng, everyone) } else { author }
-  (by, :revise(texts, seen, pick(edit rng, notes)))
+  (draw_writer(edit rng), :revise(texts, seen, pick(edit rng, notes)))
+}
+
+fn draw_writer(edit rng: random.Rng) -> Text {
+  if rng.below(10) == 0 { pick(edit rng, everyone) } else { author }
 }
 
 // Returns who sends what from this screen. Now and then it's someone who has no right to.
@@ -309,6 +322,7 @@ fn send(user: User, edit db: State, edit tx: Tx, id: Text, request: Request) {
     :revise(texts, seen, note) => {
       revisions.send(user, edit db, edit tx, id, texts.join("\n\n"), [], Seen.of(seen.basis), note)
     }
+    :take_back(revision) => taking_back.take_back(user, edit db, edit tx, id, Seen.of(revision))
     :name(addresses) => reviewers.add(user, edit db, edit tx, id, addresses)
     :drop(reviewer, seen) => reviewers.drop(user, edit db, edit tx, id, reviewer, Seen.of(seen))
     :rename(seen, title) => _ = documents.rename(user, edit db, edit tx, id, Edit.of(seen, title))

@@ -1,6 +1,6 @@
 // A slow, plain version of one document's review, written from SPEC.md and NOTES.md. It keeps a log
 // of all that was said, and shares only types with the server. model.tests compares the two.
-import ../share/events { Action, Numbered }
+import ../share/events { Action, Change, Numbered }
 import ../share/review { Opinion, Stage, Standing }
 import ../share/wording { Comment, NoteText, ParagraphText, Title, Wording }
 import ./acceptance { Edition }
@@ -28,6 +28,7 @@ pub type Request =
   | restore(paragraph_id: Int, seen: Wording)
   | move(paragraph_id: Int, before: Int?)
   | revise(texts: List<ParagraphText>, seen: Preview, note: NoteText?)
+  | take_back(revision: Int)
   | name(List<Text>)
   | drop(reviewer: Text, seen_objections: Int)
   | rename(seen: Title, title: Title)
@@ -53,6 +54,7 @@ pub data PlainReview {
   log: List<Said> = [],
   events: List<Event> = [],  // This has the draft's too.
   before_revision: List<Paragraph>? = none,  // This is there while that can be taken back.
+  same_paragraphs: List<(Int, Int)> = [],  // Each is a deleted one's id, and the one it came back by.
 }
 
 pub data Refused {}
@@ -138,6 +140,10 @@ fn PlainReview.carry_out(
       [(:moved(from + 1, @place(id) + 1), id)]
     }
     :revise(texts, seen, note) => @revise(texts, seen, note)
+    :take_back(revision) => {
+      insist(@offer()?.revision == revision)
+      [(:taken_back(@take_back()), none)]
+    }
     :name(addresses) => {
       insist(not addresses.has(author))
       var done = List<(Action, Int?)>()
@@ -221,6 +227,52 @@ fn PlainReview.revise(
   }
 
   if @paragraphs == earlier { [] } else { [(:revised(note, seen.changes), none)] }
+}
+
+fn PlainReview.take_back(edit self) -> List<Change> {
+  earlier = copy (@before_revision else never)
+  moved = earlier.filter(it => @has_moved_since(it)).map(it => it.id)
+  revised = replace(edit @paragraphs, [])
+  for was in earlier {
+    if revised.first_where(it => it.id == was.id) is some(now) {
+      @paragraphs.push(Paragraph { ..now, wording: was.wording })
+      if moved.has(was.id) { @count_move(was.id) }
+    } else {
+      @last_id += 1
+      @paragraphs.push(Paragraph { id: @last_id, wording: was.wording })
+      @same_paragraphs.push((was.id, @last_id))
+    }
+  }
+
+  var next_place = 0
+  for now in revised.filter(it => not moved.has(it.id)) {
+    if not earlier.any(it => it.id == now.id) {
+      if not @was_there_for_a_verdict(now.id) { continue }
+      wording = Wording { text: now.wording.text, is_struck: true }
+      @paragraphs.insert(next_place, Paragraph { ..now, wording })
+    }
+
+    next_place = @place(now.id) + 1
+  }
+
+  ids = Set.of((@paragraphs + revised).map(it => it.id)).into_list()
+  ids
+    .map(id => Change {
+      paragraph_id: id,
+      was: numbered(revised, id),
+      now: numbered(@paragraphs, id),
+      is_moved: moved.has(id),
+    })
+    .filter(it => it.is_moved or it.was?.wording != it.now?.wording)
+}
+
+fn PlainReview.id_now(self, id_then: Int) -> Int {
+  var id = id_then
+  for (deleted, back) in @same_paragraphs {
+    if id == deleted { id = back }
+  }
+
+  id
 }
 
 fn numbered(paragraphs: [Paragraph], id: Int) -> Numbered? {
@@ -379,10 +431,13 @@ fn PlainReview.notes(self, person: Str) -> List<ShownNote> {
   listed = @paragraphs.filter(it => not (@standing(person, it) is :approved | :objected))
 
   var found = List<ShownNote>(), index = 0
-  for event in @history().reversed() {
+  past = @history().reversed()
+  for place, event in past {
     :revised(some(text), changes) = event.action else continue
+    next = past[place + 1..].first_where(it => it.action is :revised(_, _) | :taken_back(_))
+    is_taken_back = next?.action is some(:taken_back(_))
     unjudged = listed.filter(it => (@last_said(person, it.id)?.at else event.at) <= event.at)
-    if changes.any(change => unjudged.any(it => it.id == change.paragraph_id)) {
+    if not is_taken_back and changes.any(change => unjudged.any(it => it.id == @id_now(change.paragraph_id))) {
       found.insert(0, ShownNote { index, text, at: event.at })
     }
 
