@@ -99,7 +99,8 @@ def review(log):
 
 
 def revise(author, id, texts, replacing=()):
-    """Previews and sends a text that changes every paragraph, and moves none."""
+    """Previews and sends a text that changes every paragraph, and moves none. Then takes it back."""
+    earlier = wordings(author, id)
     corrections = [dict(place=place, replaces=replaced) for place, replaced in enumerate(replacing)]
     revision = dict(id=id, text="\n\n".join(texts), corrections=corrections)
     started = time.monotonic()
@@ -111,7 +112,19 @@ def revise(author, id, texts, replacing=()):
     assert max(seconds) < 10
     assert all(share["count"] == PARAGRAPHS for share in preview["to_read"])
     assert all(change["was"] and not change["is_moved"] for change in preview["changes"])
-    assert [shown["wording"]["text"] for shown in author.call("overview/show", id=id)["paragraphs"]] == texts
+    assert [wording["text"] for wording in wordings(author, id)] == texts
+
+    offer = author.call("overview/show", id=id)["offer"]
+    started = time.monotonic()
+    author.call("taking_back/take_back", id=id, seen=offer["revision"])
+    print(f"Taking it back took {time.monotonic() - started:.2f} s.")
+    assert offer["change_count"] == PARAGRAPHS and wordings(author, id) == earlier
+    (entry,) = author.call("history/page", id=id, cursor="")["entries"]
+    assert len(entry["action"]["taken_back"]) == PARAGRAPHS
+
+
+def wordings(person, id):
+    return [shown["wording"] for shown in person.call("overview/show", id=id)["paragraphs"]]
 
 
 def revise_prose(author, reviewer):
