@@ -4,15 +4,33 @@ import calls
 import ../share/events { Change }
 import ../share/wording { Wording, max_paragraphs }
 import ./document { Document, Paragraph }
-import ./redraft { is_safe }
+import ./redraft { are_the_changes, is_safe, moves_when_reordered }
 
 // `changes` are those of the revision that left the document with these paragraphs.
 pub fn undone(saved: Document, changes: [Change]) -> Document {
+  claim if succeeds {
+    Document { paragraphs, next_paragraph_id, later_ids, .. } = result
+    identical(result, Document { ..saved, paragraphs, next_paragraph_id, later_ids })
+      and is_safe(saved, result)
+  }
+
+  claim if succeeds {
+    every first: List<Paragraph> {
+      if led_to(first, changes, saved.paragraphs) {
+        goes_back_to(first, saved.paragraphs, result.paragraphs)
+      }
+    }
+  }
+
   earlier = paragraphs_before(saved.paragraphs, changes)
   var struck_after = additions_that_stay(saved, changes)
   var paragraphs = struck_after.swap_remove(none) else [], next_id = saved.next_paragraph_id
   var later_ids = copy saved.later_ids
-  for was in earlier {
+  for done, was in earlier {
+    invariant every kept in earlier[..done] {
+      saved.position_of(kept.id) is none or paragraphs.has(kept)
+    }
+
     if saved.position_of(was.id) is none {
       // The revision deleted it, and an id is never given again.
       paragraphs.push(Paragraph { id: next_id, wording: was.wording })
@@ -39,13 +57,30 @@ pub fn undone(saved: Document, changes: [Change]) -> Document {
     panic("taking back follows the earlier text and the rules")
   }
 
+  prove every first: List<Paragraph> {
+    if led_to(first, changes, saved.paragraphs) {
+      earlier.map(it => it.wording) == first.map(it => it.wording)
+    }
+  }
+
   now
 }
 
 // The paragraphs that `changes` were made to, except that moving back counts as another move.
 fn paragraphs_before(later: [Paragraph], changes: [Change]) -> List<Paragraph> {
+  claim every first: List<Paragraph> {
+    if led_to(first, changes, later) { result.size == first.size and begins(result, first, later) }
+  }
+
   var earlier = List<Paragraph>(), place = 0
   loop {
+    invariant 0 <= place <= later.size
+    invariant every first: List<Paragraph> {
+      if led_to(first, changes, later) {
+        begins(earlier, first, later) and has_passed(first, earlier.size, later, place)
+      }
+    }
+
     if changes.first_where(it => it.was?.number == earlier.size + 1) is some(change)
         and change.was is some(was) {
       moves = later.first_where(it => it.id == change.paragraph_id)?.move_count else 0
@@ -56,6 +91,14 @@ fn paragraphs_before(later: [Paragraph], changes: [Change]) -> List<Paragraph> {
       })
     } else {
       // The others kept their order, so they fill the gaps.
+      prove every first: List<Paragraph> {
+        if led_to(first, changes, later) and earlier.size < first.size {
+          any to in place..later.size {
+            later[to] == first[earlier.size] and change_to(later[to], changes) is none
+          }
+        }
+      }
+
       place += later[place..].find_where(it => change_to(it, changes) is none) else return earlier
       earlier.push(later[place])
       place += 1
@@ -88,4 +131,44 @@ fn change_to(paragraph: Paragraph, changes: [Change]) -> read Change? {
 
 fn clean_wordings(paragraphs: [Paragraph]) -> List<Wording> {
   paragraphs.map(it => it.wording).filter(it => not it.is_struck)
+}
+
+// ## What the claims above mean
+
+// A revision made `later` of `first`, and these were its changes.
+pub spec fn led_to(first: [Paragraph], changes: [Change], later: [Paragraph]) -> Bool {
+  first.all_distinct(it => it.id)
+    and later.all_distinct(it => it.id)
+    and are_the_changes(changes, first, later)
+    and moves_when_reordered(first, later)
+}
+
+// The clean text is as it first was. A paragraph that the revision neither moved nor deleted is
+// just as it was too, so any verdict that counted for it then counts again.
+pub spec fn goes_back_to(first: [Paragraph], revised: [Paragraph], now: [Paragraph]) -> Bool {
+  now.map(it => it.wording).filter(it => not it.is_struck)
+      == first.map(it => it.wording).filter(it => not it.is_struck)
+    and every was in first {
+      if stayed(was, revised) { now.has(was) }
+    }
+}
+
+spec fn stayed(was: Paragraph, later: [Paragraph]) -> Bool {
+  any now in later { now.id == was.id and now.move_count == was.move_count }
+}
+
+spec fn begins(found: [Paragraph], first: [Paragraph], later: [Paragraph]) -> Bool {
+  found.size <= first.size and every at in 0..found.size {
+    found[at].wording == first[at].wording
+      and if stayed(first[at], later) { found[at] == first[at] }
+  }
+}
+
+// The unchanged paragraphs among the first `count` are just those that are now before `place`.
+spec fn has_passed(first: [Paragraph], count: Int, later: [Paragraph], place: Int) -> Bool {
+  every from in 0..first.size {
+    every to in 0..later.size {
+      if first[from] == later[to] { (from < count) == (to < place) }
+    }
+  }
 }
