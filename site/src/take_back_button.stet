@@ -13,6 +13,8 @@ pub view TakeBackButton(id: Str, offer: Offer?) {
     skip if running
 
     @asked = none
+
+    // allow(unchecked-edit): This is the revision that was asked about, whatever has come since.
     await Server.taking_back.take_back(id, calls.Seen.of(revision))
     toasts.show("The revision has been taken back.", kind: :success)
   }
@@ -25,7 +27,9 @@ pub view TakeBackButton(id: Str, offer: Offer?) {
   if @asked is some(asked) {
     <dialog.AlertDialog aria-label="Take back this revision?" on.close={@asked = none}>
       <h2>"Take back this revision?"</h2>
-      for sentence in consequences(asked) { <p>{sentence}</p> }
+      <div class="stack">
+        for sentence in consequences(asked) { <p>{sentence}</p> }
+      </div>
       <footer>
         <button autofocus on.click={@asked = none}>"Cancel"</button>
         <button class="danger" on.click={take_back(asked.revision)}>"Take it back"</button>
@@ -52,7 +56,9 @@ fn consequences(offer: Offer) -> List<Text> {
       "Someone has given a verdict since, so what the revision added is only struck out, and every reviewer is asked to approve its removal."
     )
   } else if offer.added_count > 0 {
-    sentences.push("What the revision added is deleted, or struck out if someone gives a verdict first.")
+    sentences.push(
+      "What the revision added is deleted, or struck out if someone gives a verdict first."
+    )
   }
 
   sentences
