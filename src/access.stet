@@ -81,6 +81,13 @@ pub fn reviewable(db: State, user: User, id: Str) -> Document {
 
 // The latest milestone in a document's history, with its place there. Only the author is told it.
 pub fn last_milestone(db: State, user: User, id: Str) -> (Int, Action)? {
+  claim if result is some((number, action)) {
+    db.document(id) is some(saved)
+      and db.address_of(user.id) == saved.author
+      and db.action_at(id, number) == action
+      and is_last_milestone(db, id, number)
+  }
+
   claim before private_rows.read_as(owner) { owner == id }
 
   reader = private_rows.read_as(id)
@@ -94,6 +101,13 @@ pub fn last_milestone(db: State, user: User, id: Str) -> (Int, Action)? {
   }
 
   none
+}
+
+pub spec fn is_last_milestone(db: State, id: Str, number: Int) -> Bool {
+  db.action_at(id, number)?.is_milestone() == true
+    and every later in number + 1..db.history.count_in(:under(id)) {
+      db.action_at(id, later)?.is_milestone() != true
+    }
 }
 
 const events_per_page = 100

@@ -55,7 +55,8 @@ pub data Document {
   // them.
   notes: List<Note> = [],
 
-  // A deleted paragraph that's brought back gets a new id. This has its latest, by each earlier one.
+  // A deleted paragraph that's brought back gets a new id. This has its latest, by each earlier
+  // one.
   later_ids: Map<Int, Int> = Map(),
 } where (next_id_at_last_verdict else next_paragraph_id) <= next_paragraph_id
 

@@ -52,9 +52,10 @@ pub data PlainReview {
   reviewers: List<Text> = [],
   accepted_at: Moment? = none,
   log: List<Said> = [],
-  events: List<Event> = [],  // This has the draft's too.
+  events: List<Event> = [],                  // This has the draft's too.
   before_revision: List<Paragraph>? = none,  // This is there while that can be taken back.
-  same_paragraphs: List<(Int, Int)> = [],  // Each is a deleted one's id, and the one it came back by.
+  // Each is a deleted one's id, and the one it came back by.
+  same_paragraphs: List<(Int, Int)> = [],
 }
 
 pub data Refused {}
@@ -437,7 +438,8 @@ fn PlainReview.notes(self, person: Str) -> List<ShownNote> {
     next = past[place + 1..].first_where(it => it.action is :revised(_, _) | :taken_back(_))
     is_taken_back = next?.action is some(:taken_back(_))
     unjudged = listed.filter(it => (@last_said(person, it.id)?.at else event.at) <= event.at)
-    if not is_taken_back and changes.any(change => unjudged.any(it => it.id == @id_now(change.paragraph_id))) {
+    if not is_taken_back
+        and changes.any(change => unjudged.any(it => it.id == @id_now(change.paragraph_id))) {
       found.insert(0, ShownNote { index, text, at: event.at })
     }
 

@@ -12,6 +12,7 @@ import ./redraft {
 }
 import ./saving { record, save }
 import ./state { State }
+import ./undoing { led_to }
 
 // `count` is how many of the changed paragraphs would be on the reviewer's list.
 pub data ToRead { reviewer: Participant, count: Int }
@@ -113,6 +114,18 @@ export mutation send(
       and every reviewer: Address {
         if was.has_sound_ids() { is_fair_to(reviewer, was, now) }
       }
+  }
+
+  // The history has all that taking it back needs.
+  claim if succeeds {
+    (old db).document(id) is some(was)
+      and db.document(id) is some(now)
+      and if was.has_sound_ids()
+          and now.paragraphs != was.paragraphs
+          and (old db).history.count_in(:under(id)) > 0 {
+            db.action_at(id, (old db).history.count_in(:under(id))) is some(:revised(_, changes))
+              and led_to(was.paragraphs, changes, now.paragraphs)
+          }
   }
 
   saved = access.editable(db, user, id)

@@ -25,6 +25,10 @@ pub fn record(
     appends_events(old db, db, tx.now, user, id, if is_wanted { 1 } else { 0 })
   }
 
+  claim if succeeds and is_wanted {
+    db.action_at(id, (old db).history.count_in(:under(id))) == action
+  }
+
   claim if succeeds and action is :accepted(_) { db.was_ever_accepted(id) }
 
   count = db.history.count_under(id)

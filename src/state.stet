@@ -133,6 +133,12 @@ pub spec fn State.document(self, id: Str) -> Document? {
   stored.read(private_rows.read_as(id))
 }
 
+// What a document's history says was done at that place in it, for claims.
+pub spec fn State.action_at(self, id: Str, number: Int) -> Action? {
+  stored = try @history.row((id, number))
+  stored.read(private_rows.read_as(id))?.action
+}
+
 pub const database = saved_state.Database<State>.new()
 
 // Users sign in with an email address that they've shown is theirs. Their session is in a cookie.
@@ -182,6 +188,17 @@ pub State is saved_state.Stored {
 
     kept_record = tx.keeps_rule("once a history has begun, it records every change", is_recorded)
     proved require kept_record
+
+    // Otherwise a revision could be taken back from paragraphs that it didn't leave.
+    is_marked = documents.all_changes(before.documents, (id, was, now) => {
+      count = history.count_under(id)
+      count == 0
+        or not has_other_paragraphs(was, now)
+        or (count > before.history.count_under(id) and is_milestone(history.get((id, count - 1))))
+    })
+
+    kept_milestones = tx.keeps_rule("a change to the paragraphs is a milestone", is_marked)
+    proved require kept_milestones
 
     history_is_kept =
       history.all_changes(before.history, (key, was, _) => was is none or not documents.has(key.0))
@@ -338,6 +355,18 @@ fn has_reviewers(row: Private<Document>?) -> Bool {
 }
 
 fn is_accepted(row: Private<Document>?) -> Bool { contents(row)?.accepted_at is not none }
+
+fn has_other_paragraphs(was: Private<Document>?, now: Private<Document>?) -> Bool {
+  was is some(earlier)
+    and now is some(later)
+    and earlier.read(private_rows.read_as(earlier.owner))?.paragraphs
+      != later.read(private_rows.read_as(later.owner))?.paragraphs
+}
+
+fn is_milestone(row: Private<Event>?) -> Bool {
+  stored = row else return false
+  stored.read(private_rows.read_as(stored.owner))?.action.is_milestone() == true
+}
 
 fn contents(row: Private<Document>?) -> Document? {
   stored = try row

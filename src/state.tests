@@ -61,6 +61,19 @@ test "once a history has begun, it records every change" {
   })
 }
 
+test "a change to the paragraphs is a milestone" {
+  var shortened = unread_document()
+  shortened.paragraphs.truncate(1)
+  (action, broken): (Action, Text?) = each(
+    (:deleted("Keep receipts."), none),
+    (:reopened, "a change to the paragraphs is a milestone"),
+  )
+  expect broken_in_review("ann", db => {
+    db.documents.put("d", Private("d", shortened))
+    db.history.put(("d", 1), event(action))
+  }) == broken
+}
+
 test "a history is never rewritten" {
   rule = "a history is never rewritten"
   expect broken_in_review("ann", db => db.history.put(("d", 0), event(:named("cy")))) == rule

@@ -3,11 +3,11 @@ import calls { Seen }
 import server/backend { Tx, User }
 import ../share/events { Action }
 import ./access
-import ./document { Document, Note }
-import ./redraft { changes_between }
+import ./document { Document, Note, Paragraph }
+import ./redraft { are_the_changes, changes_between, is_safe, moves_when_reordered }
 import ./saving { record, save }
 import ./state { State }
-import ./undoing { undone }
+import ./undoing { goes_back_to, led_to, undone }
 
 // `revision` is its place in the history. The rest is for the question that the page asks.
 pub data Offer {
@@ -32,6 +32,51 @@ pub fn offer_for(db: State, user: User, id: Str, saved: Document) -> Offer? {
 
 // `seen` is the `revision` of the offer that the page showed.
 export mutation take_back(user: User, edit db: State, edit tx: Tx, id: Text, seen: Seen<Int>) {
+  // Only the author takes a revision back, and only the one that their page showed.
+  claim if succeeds {
+    (old db).document(id) is some(was)
+      and (old db).address_of(user.id) == was.author
+      and was.accepted_at is none
+      and access.is_last_milestone(old db, id, seen.value)
+  }
+
+  // `first` is the paragraphs from just before that revision, as the claims on `send` show.
+  claim if succeeds {
+    (old db).document(id) is some(was)
+      and db.document(id) is some(now)
+      and (old db).action_at(id, seen.value) is some(:revised(_, changes))
+      and every first: List<Paragraph> {
+        if led_to(first, changes, was.paragraphs) {
+          goes_back_to(first, was.paragraphs, now.paragraphs)
+        }
+      }
+  }
+
+  // No verdict or reply is touched, and no change of order goes uncounted.
+  claim if succeeds {
+    (old db).document(id) is some(was)
+      and db.document(id) is some(now)
+      and identical(now, Document {
+        ..was,
+        paragraphs: now.paragraphs,
+        next_paragraph_id: now.next_paragraph_id,
+        notes: now.notes,
+        later_ids: now.later_ids,
+      })
+      and db.documents.differs_only_at((old db).documents, id)
+      and is_safe(was, now)
+      and if was.has_sound_ids() { moves_when_reordered(was.paragraphs, now.paragraphs) }
+  }
+
+  // The history gains one entry, which has each change and ends the offer.
+  claim if succeeds {
+    (old db).document(id) is some(was)
+      and db.document(id) is some(now)
+      and db.history.count_in(:under(id)) == (old db).history.count_in(:under(id)) + 1
+      and db.action_at(id, (old db).history.count_in(:under(id))) is some(:taken_back(changes))
+      and are_the_changes(changes, was.paragraphs, now.paragraphs)
+  }
+
   saved = access.authored(db, user, id)
   if saved.accepted_at is not none { fail calls.invalid(why_not(:accepted([]))) }
 

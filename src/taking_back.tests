@@ -1,9 +1,6 @@
 import tasks
 import server/scenarios
 import ./account { joined }
-import ./acceptance
-import ./documents
-import ./history
 import ./main { play }
 import ./paragraphs
 import ./reviewers
