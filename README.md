@@ -1,6 +1,6 @@
 # Reread
 
-Document review where approvals belong to paragraphs. An author enters a policy or a proposal and names its reviewers, who approve each paragraph or object with a comment. When the author rewrites one, reviewers go back to that one alone, and see the wording that they last judged beside the new. They also reread a paragraph that's moved, and approve the removal of one that they may have relied on. The author can also revise the whole text at once, with a preview and a note that says why. The objections of a reviewer who has gone stay at the top of the document. Each person's desk lists what's waiting for them, and the author sees which paragraphs hold up acceptance, and because of whom.
+Document review where approvals belong to paragraphs. An author enters a policy or a proposal and names its reviewers, who approve each paragraph or object with a comment. When the author rewrites one, reviewers go back to that one alone, and see the wording that they last judged beside the new. They also reread a paragraph that's moved, and approve the removal of one that they may have relied on. The author can also revise the whole text at once, with a preview and a note that says why, and take the latest revision back. The objections of a reviewer who has gone stay at the top of the document. Each person's desk lists what's waiting for them, and the author sees which paragraphs hold up acceptance, and because of whom.
 
     stet run --watch    # serves it at http://127.0.0.1:8081, and prints the codes that it would mail
     stet test           # runs the tests; --scripts also tries the built server
@@ -23,12 +23,13 @@ These hold for every mutation, including any that's added later, and are checked
 - Nobody changes or removes someone else's verdict, or deletes a paragraph that was there when anyone gave a verdict, short of the author deleting the whole document.
 - No two paragraphs of a document share an id, and no id is given again. So none gets another's verdicts.
 - Only the author edits a document, apart from a reviewer judging or leaving it. The author never changes, and is never made a reviewer.
-- A history begins when the first reviewer is named, and no sooner. From then on each change adds to its end, with the true person and time. Nothing in it is changed or removed while the document exists. What an entry says was done is only tested.
+- A history begins when the first reviewer is named, and no sooner. From then on each change adds to its end, with the true person and time. Nothing in it is changed or removed while the document exists. A change to the paragraphs is recorded as a kind of entry that ends any earlier offer to take a revision back. Beyond that, and what's said below of revisions, what an entry says was done is only tested.
 
 These are proved of today's queries and mutations, from what's sent to what's saved or returned. One that's added later needs claims of its own:
 - An approval or an objection is refused if the wording that it was sent with is outdated, or if the paragraph has been moved since, and so is a batch of approvals that has one such, or that repeats a paragraph. Until the document is accepted, a reviewer's verdict from an up-to-date screen is taken, and saved as it was given (src/verdicts.stet).
 - Adding, rewriting, moving, removing or restoring a paragraph leaves every other one as it was, with everyone standing where they did on it. A move that changes anything is counted, and no approval from before it counts for that paragraph. A removal deletes or strikes out just as the page said that it would, or is refused. A new paragraph has no verdicts, and an approval of old words doesn't count for different ones. That a valid edit is taken, the order that it leaves, and that a paragraph added since the last verdict can be deleted outright are only tested (src/paragraphs.stet).
-- Only the author previews or sends a revision, and not while the document is accepted. A preview lists just the paragraphs that would be new, different or gone, each with its true words and numbers. Sending it gives exactly those paragraphs, or is refused. It touches no verdict or reply, so everyone stands where they did on a paragraph that it leaves alone, and no approval counts for a new or moved paragraph, or for other words. A private draft keeps no note. That a valid revision is taken, which paragraph is taken for which, that the fewest are moved, where struck ones go, and each reviewer's count are only tested (src/revisions.stet and src/redraft.stet).
+- Only the author previews or sends a revision, and not while the document is accepted. A preview lists just the paragraphs that would be new, different or gone, each with its true words and numbers. Sending it gives exactly those paragraphs, or is refused. It touches no verdict or reply, so everyone stands where they did on a paragraph that it leaves alone, and no approval counts for a new or moved paragraph, or for other words. A private draft keeps no note, and any other document's history gets the true changes. That a valid revision is taken, which paragraph is taken for which, that the fewest are moved, where struck ones go, and each reviewer's count are only tested (src/revisions.stet and src/redraft.stet).
+- Only the author takes a revision back, only the one that their page sent, and only if the history has no later change to the paragraphs and no later acceptance. The clean text is then that from just before the revision. No verdict or reply is touched, and each paragraph that the revision neither moved nor deleted is just as it was before it. The history gains one entry, with the true changes. That the offer is shown and taken when it should be, the question's counts, which notes then show, what becomes of an added paragraph that a verdict may rely on, and the history of one that's brought back are only tested (src/taking_back.stet and src/undoing.stet).
 - If every reviewer has approved everything, the author's acceptance from an up-to-date screen succeeds. Accepting and reopening change nothing else in the document. Its author can delete one that was never accepted, which deletes its history (src/acceptance.stet).
 - Naming a reviewer, renaming and replying take nobody off the review, and change no paragraph or verdict. Dropping or leaving takes off just that person. A drop counts every objection that they hadn't withdrawn, and is refused if the page sent another number. That the history then shows this count is only tested (src/reviewers.stet, src/documents.stet and src/verdicts.stet).
 - Only people from a document that the user wrote or judged are suggested as reviewers. That all of those are suggested is only tested (src/reviewers.stet).
@@ -42,26 +43,28 @@ The proofs take the store's own code on trust, including that a refused call sav
 - An account's address never changes, and only staff can set someone else's name.
 - An author can't leave more than 500 documents waiting for one person's first verdict.
 - After a revision, the paragraphs that aren't struck out are just those that its text was divided into, in order. No two paragraphs have changed order without one counting as moved, and none that may be relied on has gone. The searches aren't proved, so each call checks their answer for these and for sound ids. It's proved that no revision is saved without passing.
+- Taking back puts the earlier paragraphs together with any added ones that have to stay. Each call checks the result in the same way, and that its clean text is that of the earlier paragraphs. Finding those from the history is proved.
 - An objection has a comment, and titles, paragraphs, notes and comments are within their limits. Their types refuse any other text.
 
 ## What's only tested
 - Everything that the page shows and sends, including the comparison, what a moved paragraph follows, the questions before a removal or a drop, the reading list beside a document, the editor's refusal of a preview once the paragraphs have changed, and that a press carries the wording on the screen.
 - Accounts, that each is tied to its own email address, and that naming an address in any spelling reaches just the account that signs in with it (src/addresses.tests).
 - That rows from earlier releases keep their verdicts, stage and author when they're upgraded.
-- Races, lost replies, crashes and restarts, and strangers calling each route. Each of the six race tests tries about ten orders.
+- Races, lost replies, crashes and restarts, and strangers calling each route. Each of the seven race tests tries about ten orders.
 - That no reply gives away a draft's earlier words, what's written after a reviewer is dropped, or whether a named address has an account (src/access.tests).
 - The limits of 200 paragraphs and 12 reviewers, and how a text is divided into paragraphs.
 - That a new document, a title or a reply is saved as it was sent, and that the addresses which were typed are the ones named.
 
-src/model.tests also plays random reviews, with every kind of change short of deleting the document, from fresh and stale screens and from the wrong people. After each step it compares everyone's document, desk, suggestions and history with a plain version (src/plain_review.tests). For a revision, that takes the preview's word for which paragraph is which. src/matching.tests compares the moves with trying every way of telling repeated words apart.
+src/model.tests also plays random reviews, with every kind of change short of deleting the document, from fresh and stale screens and from the wrong people. After each step it compares everyone's document, desk, suggestions and history with a plain version (src/plain_review.tests). For a revision, that takes the preview's word for which paragraph is which. To take one back, it keeps a copy of the earlier paragraphs, where the server works them out from the history. src/matching.tests compares the moves with trying every way of telling repeated words apart.
 
 ## The code
 Start at src/document.stet, which has the data, and src/rules.stet. src/access.stet says who may see and do what, and the files beside it export what the screens in site/src/ call. share/ has what both sides use. Run `stet accept` after changing a saved type.
 
-A document is saved whole at each change, and each verdict has a copy of its wording. That suits policies and proposals. At the very limits (test/largest_document.py), an approval took under a second, and the server 300 MB. Previewing or sending a change to every paragraph took under a second too, or under three with Chromium's drawing. A contrived document, of 200 paragraphs that each repeat one line over 1,000 times, took five. Each revision adds the old and new words of what it changed to the history, which is in memory too. Dropped reviewers' verdicts stay too, so at those limits the twentieth person to approve everything is refused for lack of memory.
+A document is saved whole at each change, and each verdict has a copy of its wording. That suits policies and proposals. At the very limits (test/largest_document.py), an approval took under a second, and the server 300 MB. Previewing or sending a change to every paragraph took under a second too, or under three with Chromium's drawing, and taking it back about a second. A contrived document, of 200 paragraphs that each repeat one line over 1,000 times, took five. Each revision, and taking one back, adds the old and new words of what it changed to the history, which is in memory too. Dropped reviewers' verdicts stay too, so at those limits the twentieth person to approve everything is refused for lack of memory.
 
-The page uses Stet's look, data table, sortable list, diff view, MultiSelect, dialogs, menus, tabs, toasts and tooltips. Two parts were left:
+The page uses Stet's look, data table, sortable list, diff view, MultiSelect, dialogs, menus, tabs, toasts and tooltips. Three parts were left:
 - The side-by-side comparison draws extra/prose_diff's pieces itself, since extra/diff_view shows prose in one column only. The history uses extra/diff_view for single edits.
+- The question before taking back a revision is an `AlertDialog`, since `dialog.confirm` would withdraw it when the offer ends, without saying why.
 - There are no keyboard shortcuts, so that a stray key can't approve anything.
 
 ## Putting it online
