@@ -28,4 +28,16 @@
 
 @media (max-width: 40rem) {
   .paragraph { grid-template-columns: auto minmax(0, 1fr); padding: 1rem 0.75rem }
+
+  /* With no margin to set it apart, the number could be read as one of the words. */
+  .numeral {
+    align-self: start;
+    min-width: 1.75rem;
+    padding-inline: 0.25rem;
+    border: 1px solid var(--border);
+    border-radius: var(--radius);
+    background: var(--muted);
+    font: 600 0.8125rem/1.625rem var(--font-sans);
+    text-align: center;
+  }
 }
