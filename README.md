@@ -16,28 +16,76 @@ The rule knows nothing of meaning or of word order. So it misses a thorough rewr
 Two searches are bounded: for paragraphs that have a blank line inside (src/dividing.stet), and for which of several identical paragraphs was the one rewritten or restored (src/matching.stet). If very many such paragraphs overlap and are reordered, the preview may show more changes than were needed. That only adds rereading.
 
 ## What's proved
-These hold for every mutation, including any that's added later, and are checked on each save as well (src/state.stet and src/rules.stet):
+The proofs are about the server. They take the store's own code on trust, including that a refused call saves nothing, and trust sign-in to say who is calling. They say nothing of a call that panics, or of how long one takes. Revising and taking back rest partly on checks that each call makes of its own result, which the next section lists.
+
+### Of every change
+These hold for every mutation, including any that's added later, and are checked on each save as well (src/state.stet and src/rules.stet).
 - A document is accepted only when it has a reviewer, and every named reviewer has approved the current wording of every paragraph. It can't then be changed until it's reopened.
-- Each acceptance goes into the history, and a document whose history has one is never deleted.
+- A document that was ever accepted is never deleted.
 - A verdict is saved only for a named reviewer, in their own name, on the paragraph's current wording and after its latest move. A move that has been counted is never forgotten.
 - Nobody changes or removes someone else's verdict, or deletes a paragraph that was there when anyone gave a verdict, short of the author deleting the whole document.
 - No two paragraphs of a document share an id, and no id is given again. So none gets another's verdicts.
 - Only the author edits a document, apart from a reviewer judging or leaving it. The author never changes, and is never made a reviewer.
-- A history begins when the first reviewer is named, and no sooner. From then on each change adds to its end, with the true person and time. Nothing in it is changed or removed while the document exists. A change to the paragraphs is recorded as a kind of entry that ends any earlier offer to take a revision back. Beyond that, and what's said below of revisions, what an entry says was done is only tested.
+- A history begins when the first reviewer is named, and no sooner. From then on each change adds to its end, with the true person and time. Nothing in it is changed or removed while the document exists.
 
-These are proved of today's queries and mutations, from what's sent to what's saved or returned. One that's added later needs claims of its own:
-- An approval or an objection is refused if the wording that it was sent with is outdated, or if the paragraph has been moved since, and so is a batch of approvals that has one such, or that repeats a paragraph. Until the document is accepted, a reviewer's verdict from an up-to-date screen is taken, and saved as it was given (src/verdicts.stet).
-- Adding, rewriting, moving, removing or restoring a paragraph leaves every other one as it was, with everyone standing where they did on it. A move that changes anything is counted, and no approval from before it counts for that paragraph. A removal deletes or strikes out just as the page said that it would, or is refused. A new paragraph has no verdicts, and an approval of old words doesn't count for different ones. That a valid edit is taken, the order that it leaves, and that a paragraph added since the last verdict can be deleted outright are only tested (src/paragraphs.stet).
-- Only the author previews or sends a revision, and not while the document is accepted. A preview lists just the paragraphs that would be new, different or gone, each with its true words and numbers. Sending it gives exactly those paragraphs, or is refused. It touches no verdict or reply, so everyone stands where they did on a paragraph that it leaves alone, and no approval counts for a new or moved paragraph, or for other words. A private draft keeps no note, and any other document's history gets the true changes. That a valid revision is taken, which paragraph is taken for which, that the fewest are moved, where struck ones go, and each reviewer's count are only tested (src/revisions.stet and src/redraft.stet).
-- Only the author takes a revision back, only the one that their page sent, and only if the history has no later change to the paragraphs and no later acceptance. The clean text is then that from just before the revision. No verdict or reply is touched, and each paragraph that the revision neither moved nor deleted is just as it was before it. The history gains one entry, with the true changes. That the offer is shown and taken when it should be, the question's counts, which notes then show, what becomes of an added paragraph that a verdict may rely on, and the history of one that's brought back are only tested (src/taking_back.stet and src/undoing.stet).
-- If every reviewer has approved everything, the author's acceptance from an up-to-date screen succeeds. Accepting and reopening change nothing else in the document. Its author can delete one that was never accepted, which deletes its history (src/acceptance.stet).
-- Naming a reviewer, renaming and replying take nobody off the review, and change no paragraph or verdict. Dropping or leaving takes off just that person. A drop counts every objection that they hadn't withdrawn, and is refused if the page sent another number. That the history then shows this count is only tested (src/reviewers.stet, src/documents.stet and src/verdicts.stet).
-- Only people from a document that the user wrote or judged are suggested as reviewers. That all of those are suggested is only tested (src/reviewers.stet).
-- A document's author and reviewers are sent its current wording, where each reviewer stands, and just which paragraphs lack an approval. They're sent every objection that a reviewer who has gone hadn't withdrawn, with its comment and its paragraph's present number, and no others as such. A reviewer is also sent the wording that they last judged, and, newest first, just the notes about a paragraph on their list that they haven't judged since. That a note is saved with the right paragraphs, and a verdict as coming after the right notes, is only tested. A draft is marked private only while it has no reviewers and no history (src/overview.stet).
-- A person's desk has all of their documents, and no others. A reviewer's list has just the paragraphs that lack their approval, apart from those where their objection to the current words is unanswered. The author's has just those with such an objection. So whatever holds a document up is on someone's list. The desk is sent each list's exact length and its first four paragraphs, with up to 600 bytes of each, and as little of up to four notes. That its query is never refused, what the excerpts and labels say, and its other counts are only tested (src/home.stet).
-- A document or its history is opened only for its author or a current reviewer, and no other query code can look inside those rows. Their indexes tell it only who is on a document, who hasn't started on it, and which of its events are acceptances. It's proved that the history's index reveals nothing else of an event. Anyone else gets the same refusal, whatever the document says and whether or not it exists. That's proved of the three queries that take a document's id, and of the checks that the mutations call. That each mutation calls its check first is only tested (src/access.stet and src/privacy.stet).
+What an entry says was done is proved only for the first acceptance, and for the changes that a revision or a taking back lists. The rest is only tested, such as a later acceptance, the text that was accepted, or a drop's count of objections.
 
-The proofs take the store's own code on trust, including that a refused call saves nothing, and trust sign-in to say who is calling. They say nothing of a call that panics, or of how long one takes.
+### Of each feature
+These are proved of today's queries and mutations, from what's sent to what's saved or returned. One that's added later needs claims of its own.
+
+**Verdicts** (src/verdicts.stet)
+- An approval or an objection is refused if the wording that it was sent with is outdated, or if the paragraph has been moved since. A batch of approvals is refused if any one of them would be, or if it repeats a paragraph.
+- Until the document is accepted, a reviewer's verdict from an up-to-date screen is taken, and saved as it was given.
+
+**Single edits** (src/paragraphs.stet)
+- Adding, rewriting, moving, removing or restoring a paragraph leaves the words and verdicts of every other one as they were.
+- A new paragraph has no verdicts. An approval doesn't count for different words, or after its paragraph has been moved.
+- A removal deletes or strikes out just as the page said that it would, or is refused.
+- Only tested: that a valid edit is taken, the order that it leaves, and that a paragraph added since the last verdict can be deleted outright.
+
+**Revisions** (src/revisions.stet and src/redraft.stet)
+- Only the author previews or sends a revision, and not while the document is accepted.
+- A preview lists just the paragraphs that would be new, different or gone, with their true words and numbers. Sending makes exactly those changes, or is refused.
+- No verdict or reply is touched, so everyone stands where they did on a paragraph that the preview doesn't list. No approval counts for a paragraph that it lists as new or moved, or for different words.
+- A private draft keeps no note.
+- Only tested: that a valid revision is taken, which new paragraph is matched to which old one, that the fewest are moved, where struck ones go, and how many each reviewer is said to get.
+
+An approval follows its words, and not their number or their heading. So if a revision puts approved words under another heading, reviewers may be sent back to that heading and not to the words.
+
+**Taking back** (src/taking_back.stet and src/undoing.stet)
+- Only the author takes a revision back, and only the one that their page named. It's refused if the paragraphs have changed since, or while the document is accepted.
+- The earlier paragraphs are worked out rightly from the history. Each call then checks that it has given back their clean text.
+- No verdict or reply is touched, and each paragraph that the revision neither moved nor deleted is just as it was before the revision. The history gains one entry.
+- Only tested: that it's still refused once an accepted document is reopened, that the offer is shown and taken when it should be, the question's counts, which notes then show, what becomes of a paragraph that the revision added if there has been a verdict since, and the history of one that's brought back.
+
+**Accepting and deleting** (src/acceptance.stet)
+- If every reviewer has approved everything, the author's acceptance from an up-to-date screen succeeds. Accepting and reopening change nothing else in the document.
+- An author can delete a document that was never accepted, which deletes its history.
+
+**Reviewers, titles and replies** (src/reviewers.stet, src/documents.stet and src/verdicts.stet)
+- Naming a reviewer, renaming and replying take nobody off the review, and change no paragraph or verdict. Dropping or leaving takes off just that person.
+- A drop counts every objection that the reviewer hadn't withdrawn, and is refused if the page sent another number.
+- Only people from a document that the user wrote or judged are suggested as reviewers.
+- Only tested: that all of those people are suggested.
+
+**A document's page** (src/overview.stet)
+- The author and the reviewers are sent the current wording, where each reviewer stands, and just which paragraphs lack an approval.
+- The notice about reviewers who have gone has just the objections that they hadn't withdrawn, each with its comment and its paragraph's present number.
+- A reviewer is sent the wording that they last judged. They're sent a revision's note just while their list has one of its paragraphs that they haven't judged since. The newest note comes first.
+- A draft is marked private only while it has no reviewers and no history.
+- Only tested: the number, the comments and the replies beside each paragraph, that a note is saved with the right paragraphs, and that a verdict is saved as coming after the right notes.
+
+**The desk** (src/home.stet)
+- A person's desk has all of their documents, and no others.
+- A paragraph that lacks a reviewer's approval is on that reviewer's list. But while their objection to its current words is unanswered, it's on the author's instead. Nothing else is listed, and whatever holds a document up is on someone's list.
+- The desk is sent each list's exact length, its first four paragraphs, and up to four notes. Each excerpt has at most 600 bytes.
+- Only tested: that the desk's query is never refused, what the excerpts and labels say, and its other counts.
+
+**Privacy** (src/access.stet and src/privacy.stet)
+- A document or its history is opened only for its author or a current reviewer. No other query code can look inside those rows.
+- Anyone else gets the same refusal, whatever the document says and whether or not it exists. That's proved of the three queries that take a document's id, and of the checks that the mutations call.
+- Any query can search the indexes. The history's reveals only which entries are acceptances. The documents' are written to reveal only who is on a document and who hasn't started on it, but that isn't proved.
+- Only tested: that each mutation calls its check first.
 
 ## What's only checked as it runs
 - An account's address never changes, and only staff can set someone else's name.
