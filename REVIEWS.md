@@ -1,5 +1,59 @@
 # Reviews
 
+## 2027-01-08, at 436d3e8 (a second look, where the review below didn't)
+**One bug was found,** in putting the app online. None was found in the running app.
+
+### The bug: no release can be made with open joining turned off
+- **Input.** In a fresh clone, follow "Putting it online" in README.md. Set `anyone_may_join` to
+  false in share/joining.stet, and run `stet release --verify --target x86_64-linux-gnu`.
+- **The right answer.** A release in out/, which only invited people can use. README.md tells anyone
+  whose server strangers can reach to do just this, as the owner asked in the ticket at fd45d0d.
+- **What happened.** It exited with 1, and said "The release wasn't built" and "FAILED at
+  src/acceptance.tests:17: 18 failed, 9 passed, 6 cut short, with 26 modules not tested". Plain
+  `stet test` fails too. Both stop early, so more tests may fail than they list.
+- With joining left on, the same command makes a release, so the documented steps give only the
+  server that README.md warns against. With it off and `--no-tests`, the built server refused
+  joining, and invited people took a document through to acceptance.
+
+### What was tried
+Apart from the releases, all of it was on the built server, by HTTP or in Chromium.
+- Accounts: repeating, withdrawing and disabling invitations, joining at an invited address, staff
+  acting on an admin, changing ADMIN_EMAIL, and 13 ways of miswriting a reviewer's address.
+- Sessions: Back after signing out, being disabled or having the password changed while typing,
+  someone else signing in at that screen, and a request from another origin.
+- A mail relay that refuses, defers, hangs, is down or lacks SMTPUTF8, and a kill with mail waiting.
+  No bad mail held up a good one, and the waiting ones were sent after the restart.
+- Each data file cut short, altered or missing, a linked data folder, and two servers on one folder.
+  A journal that was cut in half started without the lost changes, and the log said that it was cut.
+- 15 odd texts, such as control characters, markup and byte order marks, each entered, approved,
+  saved unchanged and accepted through the page. In 1,828 random comparisons, as they were drawn,
+  each side had exactly its own wording.
+- Reordering by mouse and keyboard, conflicting rewrites, changing tabs while typing, a slow link,
+  going offline, and eight tabs through a restart.
+- Twelve reviewers giving 2,400 single verdicts at once, and then a kill. None was lost or refused,
+  and the slowest took 0.4 seconds. A desk of 500 documents, and the limit there.
+
+`stet deploy docker`, its out/backup and the verifying step of `--verify` weren't tried, since they
+need tools that this toolchain lacks. What README.md calls proved wasn't checked again.
+
+### For the owner to decide
+Each was seen, and the worst is first. The nine in the review below still stand.
+
+1. **Should a reviewer be told what changed while they were reading?** Nothing marks a change to a
+   paragraph that they haven't judged yet, so someone who reads it all before approving can miss it.
+   - Bo opens a document with "Managers may fly business class." and "That applies only to flights
+     of over ten hours." Before any verdict, Ann removes the second, which is deleted outright. It
+     vanishes from his screen with no notice, his approvals of the others are taken, and she accepts.
+   - Bo has scrolled past $120 in paragraph 1 of 21 when Ann revises it to $180. "Approve the 21
+     that are left" is stopped, but doesn't say which paragraph changed. If he first changes from
+     "To read" to "Whole document", it isn't stopped at all, and $180 is approved.
+2. **Should "Save draft" ever start a review?** On a new document, Ann types Bo's address and doesn't
+   press Enter. The button still says "Save draft", but pressing it names Bo, and the document is on
+   his desk at once. Its history has then begun, so it can't be made private again.
+3. **What should become of a disabled person's documents?** If Ann is disabled, her reviewers are
+   still told "Ann can now accept it", and nobody can take the document over. If Bo is, Ann sees
+   only "Not yet read by" him, with no sign that he can't sign in.
+
 ## 2027-01-08, at 86f9c95 (after "Take back a revision")
 **No bug was found.** Some things that the rules allow could hurt a user, and are listed below.
 
