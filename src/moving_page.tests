@@ -29,6 +29,23 @@ test "a paragraph that's moved under another heading is reread, and no other" {
   })
 }
 
+test "a new figure for Asia is reread, though it was approved for Europe" {
+  play(() => {
+    team = new_pair(["Europe", "The limit is $50 a day.", "Asia", "The limit is $60 a day."])
+    team.approve_everything()
+    revised: [Str] = ["Europe", "The limit is $40 a day.", "Asia", "The limit is $50 a day."]
+    expect team.preview(revised).to_read[0].count == 3
+    team.revise(revised)
+
+    bo = team.open(team.bo)
+    expect bo.texts(css(".numeral")) == ["2", "3", "4"]
+    expect bo.texts(css("#p2 .numeral, #p2 .move")) == ["4", "Moved. It now follows “Asia”"]
+    for number in [2, 3] { bo.click("Approve paragraph {number}") }
+
+    expect team.accept() fails e and e.message.starts_with("It can't be accepted until")
+  })
+}
+
 test "a moved paragraph's place skips what's struck out, and quotes only opening words" {
   play(() => {
     team = new_pair(["A", "B", "C", "D"])

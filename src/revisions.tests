@@ -9,7 +9,7 @@ import ./verdicts
 
 with scenarios
 
-test "one paragraph counts as moved, and a rewritten one if it can be" {
+test "the fewest paragraphs count as moved, and a rewritten one if it can be" {
   play(() => {
     team = approved_policy()
     match each(0..3) {
@@ -22,10 +22,32 @@ test "one paragraph counts as moved, and a rewritten one if it can be" {
         expect team.list_of(team.bo) == [(4, :moved_and_changed)]
       }
       else => {
-        team.revise([scope, hotels, train, alcohol, claims])
-        expect team.list_of(team.bo) is [(2 | 3, :moved)]
+        team.revise([alcohol, claims, scope, train, hotels])
+        expect team.list_of(team.bo) == [(1, :moved), (2, :moved)]
       }
     }
+  })
+}
+
+test "two neighbours that swap are both reread, unless one of them was moved singly" {
+  play(() => {
+    team = approved_policy()
+    if each(true, false) {
+      team.revise([scope, hotels, train, alcohol, claims])
+      expect team.list_of(team.bo) == [(2, :moved), (3, :moved)]
+    } else {
+      team.move(3, before: 2)
+      expect team.list_of(team.bo) == [(2, :moved)]
+    }
+  })
+}
+
+test "two clauses that swap headings are both reread, and so is the heading between them" {
+  play(() => {
+    team = new_pair(["Employees", "May fly business class.", "Contractors", "Must fly economy."])
+    team.approve_everything()
+    team.revise(["Employees", "Must fly economy.", "Contractors", "May fly business class."])
+    expect team.list_of(team.bo) == [(2, :moved), (3, :moved), (4, :moved)]
   })
 }
 
