@@ -1,6 +1,7 @@
 import random
 import ../share/wording { Wording }
 import ./dividing { wordings }
+import ./plain_moves { moved_by_any_best_choice }
 
 // Their ids are their numbers. One that starts with "-" is struck out.
 pub fn numbered(texts: [Str]) -> List<Paragraph> {
@@ -56,26 +57,27 @@ test "a correction comes before a guess, but not before the same words" {
   expect traced(saved, ["w", "y"], [0, 1].map(it => Correction { place: it, replaces: 2 })) fails _
 }
 
-// ## Against trying every pairing
+// ## Against trying every choice
 
 const phrases: List<ParagraphText> = ["x", "y", "a b c d", "a b c e", "a b f g"]
 
-test "no other way of telling repeated words apart would move fewer paragraphs" (seed: u32) {
-  var rng = random.new(seed)
-  saved = List.filled_by(1 + rng.below(6), position => Paragraph {
+fn draw_saved(edit rng: random.Rng) -> List<Paragraph> {
+  List.filled_by(1 + rng.below(6), position => Paragraph {
     id: position + 1,
     wording: Wording { text: phrases[rng.below(5)], is_struck: rng.below(4) == 0 },
   })
+}
 
-  texts = List.filled_by(1 + rng.below(6), _ => phrases[rng.below(5)])
+fn draw_texts(edit rng: random.Rng) -> List<ParagraphText> {
+  List.filled_by(1 + rng.below(6), _ => phrases[rng.below(5)])
+}
 
-  var links = List<(Wording, ParagraphText)>(), unmoved = List<(Int, Int)>()
+test "the same words are matched as often as they can be, and unstruck ones first" (seed: u32) {
+  var rng = random.new(seed)
+  (saved, texts) = (draw_saved(edit rng), draw_texts(edit rng))
+  var links = List<(Wording, ParagraphText)>()
   for place, found in find_origins(saved, texts, []) {
-    origin = found else continue
-    links.push((saved[origin.position].wording, texts[place]))
-    if not origin.is_moved {
-      unmoved.push((origin.position, worth(links[links.size - 1])))
-    }
+    if found is some(origin) { links.push((saved[origin.position].wording, texts[place])) }
   }
 
   for text in phrases {
@@ -85,28 +87,57 @@ test "no other way of telling repeated words apart would move fewer paragraphs" 
     expect links.count(it => it == (struck, text))
       == min(texts.count(it => it == text) - kept, saved.count(it => it.wording == struck))
   }
-
-  expect unmoved == unmoved.sorted()
-  expect unmoved.sum(it => it.1) == most_in_order(saved, texts, links)
 }
 
-fn worth(link: (Wording, ParagraphText)) -> Int {
-  if link.0 == Wording { text: link.1 } { 100 } else { 1 }
+test "a paragraph is moved just if some choice with the fewest moves would move it" (seed: u32) {
+  set_time_limit(2m)
+  var rng = random.new(seed)
+  for _ in 0..20 {
+    (saved, texts) = (draw_saved(edit rng), draw_texts(edit rng))
+    correction = Correction { place: rng.below(texts.size), replaces: 1 + rng.below(saved.size) }
+    compare_moves(saved, texts, none)
+    compare_moves(saved, texts, correction)
+    compare_moves(saved, texts, Correction { ..correction, replaces: none })
+  }
 }
 
-// The most that can stay in order, if each link joins any two paragraphs that have its words.
-fn most_in_order(
-  saved: [Paragraph],
-  texts: [ParagraphText],
-  links: [(Wording, ParagraphText)],
-) -> Int {
-  if texts.is_empty() { return 0 }
-  var best = most_in_order(saved, texts[1..], links)
-  for position, paragraph in saved {
-    var rest = links.list()
-    link = rest.remove(links.find((paragraph.wording, texts[0])) else continue)
-    best = max(best, worth(link) + most_in_order(saved[position + 1..], texts[1..], rest))
+fn compare_moves(saved: [Paragraph], texts: [ParagraphText], correction: Correction?) {
+  corrections: List<Correction> = if correction is some(given) { [given] } else { [] }
+  origins = find_origins(saved, texts, corrections) catch refusal {
+    expect correction is not none and refusal.message == bad_correction
+    return
   }
 
-  best
+  // The author has told these from their twins.
+  var earlier = saved.map(it => it.wording), later = texts.list()
+  for given in corrections {
+    later[given.place] = "corrected"
+    if given.replaces is some(id) { earlier[id - 1].text = "replaced" }
+  }
+
+  found = origins.filter_map(it => it)
+  unmoved = found.filter(it => not it.is_moved).map(it => it.position)
+  moved = moved_by_any_best_choice(earlier, later, origins.map(it => it?.position))
+  expect unmoved == unmoved.sorted()
+  expect (earlier, later, found.filter(it => it.is_moved).map(it => it.position).sorted())
+    == (earlier, later, moved.filter(position => found.any(it => it.position == position)))
+}
+
+// A tie that went either way would favor the top or the bottom, so this needs no count of moves.
+test "the same approvals survive a reordering if both texts are read backwards" (seed: u32) {
+  var rng = random.new(seed)
+  saved = List.filled_by(1 + rng.below(30), _ => Text("{rng.below(20)}"))
+  var texts = saved.map(it => ParagraphText.of(it) else never)
+  for _ in 0..rng.below(6) {
+    moved = texts.remove(rng.below(saved.size))
+    texts.insert(rng.below(saved.size), moved)
+  }
+
+  expect unmoved_numbers(saved, texts)
+    == unmoved_numbers(saved.reversed(), texts.reversed()).map(it => saved.size + 1 - it).sorted()
+}
+
+fn unmoved_numbers(saved: [Text], texts: [ParagraphText]) -> List<Int> {
+  origins = find_origins(numbered(saved.map(it => it[..])), texts, []).filter_map(it => it)
+  origins.filter(it => not it.is_moved).map(it => it.position + 1)
 }

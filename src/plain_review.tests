@@ -9,6 +9,7 @@ import ./home { Errand, Summary }
 import ./overview {
   Objection, Overview, OwnReview, Participant, PartingObjection, ShownNote, ShownParagraph, Stance,
 }
+import ./plain_moves { moved_by_any_best_choice }
 import ./revisions { Preview }
 import ./state { Event }
 import ./taking_back { Offer }
@@ -188,7 +189,7 @@ fn PlainReview.count_move(edit self, id: Int) {
   }
 }
 
-// Ties may go either way, so the preview says which paragraph is which, and which have moved.
+// Rewrites are a guess, so the preview says which paragraph is which.
 fn PlainReview.revise(
   edit self,
   texts: [ParagraphText],
@@ -199,7 +200,11 @@ fn PlainReview.revise(
   insist(not seen.changes.any(it => it.now is none and @was_there_for_a_verdict(it.paragraph_id)))
 
   earlier = replace(edit @paragraphs, [])
-  moved = seen.changes.filter(it => it.is_moved).map(it => it.paragraph_id)
+  matched = seen.text_ids.map(id => earlier.find_where(it => it.id == id).map(it => Int(it)))
+  moved = moved_by_any_best_choice(earlier.map(it => it.wording), texts, matched)
+    .map(it => earlier[it].id)
+    .filter(it => seen.text_ids.has(it))
+
   for place, text in texts {
     id = seen.text_ids[place]
     move_count = earlier.first_where(it => it.id == id)?.move_count else 0
@@ -224,7 +229,7 @@ fn PlainReview.revise(
     (was, now) = (numbered(earlier, id), numbered(@paragraphs, id))
     shown = seen.changes.filter(it => it.paragraph_id == id)
     expect shown.size == if was?.wording != now?.wording or moved.has(id) { 1 } else { 0 }
-    expect shown.all(it => it.was == was and it.now == now)
+    expect shown.all(it => it.was == was and it.now == now and it.is_moved == moved.has(id))
   }
 
   if @paragraphs == earlier { [] } else { [(:revised(note, seen.changes), none)] }
