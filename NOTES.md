@@ -59,6 +59,7 @@
 - A paragraph that a revision doesn't rewrite, move, remove or restore keeps every verdict and reply.
 - No revision keeps an approval that the same changes, made singly, would have cost. Two paragraphs
   never change order without one of them being reread.
+- No approval survives a revision just because a tie between moves went its way.
 - A private draft's revisions and notes are never shown.
 
 ### Taking back a revision
@@ -117,7 +118,10 @@
 - After a revision, a struck paragraph is directly after the nearest one above it that was neither
   moved nor deleted, or else comes first.
 - As few unchanged paragraphs as possible count as moved by a revision, and then as few rewritten or
-  restored ones.
+  restored ones. If several choices tie, every paragraph that any of them would move counts as moved,
+  even one that keeps its number. So two neighbours that swap are both reread.
+- Those choices include each way of telling paragraphs with the same words apart. A choice that
+  would remove a paragraph in place of its twin doesn't count as moving it.
 - The preview shows each change, and how many of the changed paragraphs would be on each reviewer's
   list. A text that changes nothing saves nothing, not even its note.
 - Sending is refused if the result breaks a limit, if the paragraphs have changed since the editor

@@ -13,7 +13,12 @@ Once the paragraphs with the same words have been matched, a new paragraph repla
 
 The rule knows nothing of meaning or of word order. So it misses a thorough rewrite, or a new one-word heading, and may pair two different clauses with the same boilerplate. In a script with no spaces, a whole phrase is one word. If a paragraph is split, or one with a blank line inside is changed, only one part can replace it. The author corrects a wrong guess in the preview.
 
-Two searches are bounded: for paragraphs that have a blank line inside (src/dividing.stet), and for which of several identical paragraphs was the one rewritten or restored (src/matching.stet). If very many such paragraphs overlap and are reordered, the preview may show more changes than were needed. That only adds rereading.
+## What a revision counts as moved
+The text can't settle what moved, so the app finds the fewest moves. If several choices tie, every paragraph that any of them would move counts as moved, and two neighbours that swap are both reread.
+
+**Several paragraphs that pass a heading together may still send people back to the heading alone,** since moving the heading is then the fewest moves. An approval follows its words, and not their number or their heading.
+
+Three searches are bounded: for paragraphs that have a blank line inside (src/dividing.stet), for which of several identical paragraphs was the one rewritten or restored, and for the ties that those make (both in src/matching.stet). If very many such paragraphs overlap and are reordered, the preview may show more changes than were needed. That only adds rereading.
 
 ## What's proved
 The proofs are about the server. They take the store's own code on trust, including that a refused call saves nothing, and trust sign-in to say who is calling. They say nothing of a call that panics, or of how long one takes. Revising and taking back rest partly on checks that each call makes of its own result, which the next section lists.
@@ -48,9 +53,7 @@ These are proved of today's queries and mutations, from what's sent to what's sa
 - A preview lists just the paragraphs that would be new, different or gone, with their true words and numbers. Sending makes exactly those changes, or is refused.
 - No verdict or reply is touched, so everyone stands where they did on a paragraph that the preview doesn't list. No approval counts for a paragraph that it lists as new or moved, or for different words.
 - A private draft keeps no note.
-- Only tested: that a valid revision is taken, which new paragraph is matched to which old one, that the fewest are moved, where struck ones go, and how many each reviewer is said to get.
-
-An approval follows its words, and not their number or their heading. So if a revision puts approved words under another heading, reviewers may be sent back to that heading and not to the words.
+- Only tested: that a valid revision is taken, which new paragraph is matched to which old one, which ones count as moved, including in a tie, where struck ones go, and how many each reviewer is said to get.
 
 **Taking back** (src/taking_back.stet and src/undoing.stet)
 - Only the author takes a revision back, and only the one that their page named. It's refused if the paragraphs have changed since, or while the document is accepted.
@@ -103,7 +106,7 @@ An approval follows its words, and not their number or their heading. So if a re
 - The limits of 200 paragraphs and 12 reviewers, and how a text is divided into paragraphs.
 - That a new document, a title or a reply is saved as it was sent, and that the addresses which were typed are the ones named.
 
-src/model.tests also plays random reviews, with every kind of change short of deleting the document, from fresh and stale screens and from the wrong people. After each step it compares everyone's document, desk, suggestions and history with a plain version (src/plain_review.tests). For a revision, that takes the preview's word for which paragraph is which. To take one back, it keeps a copy of the earlier paragraphs, where the server works them out from the history. src/matching.tests compares the moves with trying every way of telling repeated words apart.
+src/model.tests also plays random reviews, with every kind of change short of deleting the document, from fresh and stale screens and from the wrong people. After each step it compares everyone's document, desk, suggestions and history with a plain version (src/plain_review.tests). For a revision, that takes the preview's word for which paragraph is which. To take one back, it keeps a copy of the earlier paragraphs, where the server works them out from the history. Both it and src/matching.tests compare a revision's moves with trying every choice, including every way of telling repeated words apart (src/plain_moves.tests).
 
 ## The code
 Start at src/document.stet, which has the data, and src/rules.stet. src/access.stet says who may see and do what, and the files beside it export what the screens in site/src/ call. share/ has what both sides use. Run `stet accept` after changing a saved type.

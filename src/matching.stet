@@ -17,6 +17,7 @@ pub fn find_origins(
   saved: [Paragraph],
   texts: [ParagraphText],
   corrections: [Correction],
+  rivals_tried: Int = 2_000,
 ) -> List<Origin?> {
   var candidates = every_pair(saved, texts)
   in_order = Set.of(best_chain(candidates))
@@ -34,14 +35,15 @@ pub fn find_origins(
   // That settles which words become which. Where words repeat, the order decides between the twins.
   links = guessed.pairs.map(it => it.link)
   twins = candidates.filter(it => corrected.is_free(it) and links.has(it.link))
-  var settled = corrected.with_free(best_chain_of_twins(guessed.pairs, corrected.pairs + twins))
+  choices = corrected.pairs + twins
+  var settled = corrected.with_free(best_chain_of_twins(guessed.pairs, choices))
   for pair in twins {
     if settled.is_free(pair) and pair.count_in(settled.pairs) < pair.count_in(guessed.pairs) {
       settled.add(pair)
     }
   }
 
-  unmoved = best_chain(settled.pairs)
+  unmoved = never_moved(settled.pairs, choices, rivals_tried)
   var origins = List<Origin?>.filled(texts.size, none)
   for pair in settled.pairs {
     origins[pair.place] = Origin { position: pair.position, is_moved: not unmoved.has(pair) }
@@ -64,6 +66,7 @@ data Pair {
   // This is the first place and position with the same words as these, so twins have the same link.
   // A correction has none.
   link: (Int, Int)? = none,
+  penalty: Int = 0,  // This comes off its weight, to choose between chains that would tie.
 }
 
 fn Pair.count_in(self, pairs: [Pair]) -> Int { pairs.count(it => it.link == @link) }
@@ -173,14 +176,16 @@ fn count_words(text: Str) -> Map<Text, Int> {
 //
 // A chain is a list of pairs whose places and positions both go up, so none of them has to move.
 
-// One pair of a kind outweighs a whole document's worth of the next.
-table weight(kinship: Kinship) -> Int {
+// One pair of a kind outweighs a whole document's worth of the next, or of penalties.
+table weight_of(kinship: Kinship) -> Int {
   :unchanged              => 1_000_000
   :restored or :rewritten => 1_000
   :unrelated              => 1
 }
 
-fn total_weight(chain: [Pair]) -> Int { chain.sum(it => weight(it.kinship)) }
+fn Pair.weight(self) -> Int { weight_of(@kinship) - @penalty }
+
+fn total_weight(chain: [Pair]) -> Int { chain.sum(it => it.weight()) }
 
 fn best_chain(pairs: [Pair]) -> List<Pair> {
   place_count = pairs.map(it => it.place + 1).max() else return []
@@ -191,7 +196,7 @@ fn best_chain(pairs: [Pair]) -> List<Pair> {
   var best = List.filled(place_count + 1, List.filled(position_count + 1, 0))
   for place in reverse 0..place_count {
     for position in reverse 0..position_count {
-      own = if pair_at.get((place, position)) is some(pair) { weight(pair.kinship) } else { 0 }
+      own = if pair_at.get((place, position)) is some(pair) { pair.weight() } else { 0 }
       without = max(best[place + 1][position], best[place][position + 1])
       best[place][position] = max(without, own + best[place + 1][position + 1])
     }
@@ -200,7 +205,7 @@ fn best_chain(pairs: [Pair]) -> List<Pair> {
   var chain = List<Pair>(), place = 0, position = 0
   while best[place][position] > 0 {
     if pair_at.get((place, position)) is some(pair)
-        and best[place][position] == weight(pair.kinship) + best[place + 1][position + 1] {
+        and best[place][position] == pair.weight() + best[place + 1][position + 1] {
       chain.push(pair)
       place += 1
       position += 1
@@ -216,14 +221,22 @@ fn best_chain(pairs: [Pair]) -> List<Pair> {
 
 const chains_tried = 100
 
-// Here any of the `twins` can stand in for a pair with its link. A chain may then have a link more
-// often than `pairs` does, and if so, this tries again without each of those twins in turn.
 fn best_chain_of_twins(pairs: [Pair], twins: [Pair]) -> List<Pair> {
-  var best = best_chain(pairs), untried: List<List<Pair>> = [[]]
-  for _ in 0..chains_tried {
+  first = best_chain(pairs)
+  search_twins(pairs, twins, total_weight(first), chains_tried).best else first
+}
+
+data Search { best: List<Pair>?, is_finished: Bool }
+
+// Looks for a chain that weighs more than `to_beat`, where any of the `twins` can stand in for a
+// pair with its link. A chain may then have a link more often than `pairs` does, and if so, this
+// tries again without each of those twins in turn.
+fn search_twins(pairs: [Pair], twins: [Pair], to_beat: Int, tries: Int) -> Search {
+  var best: List<Pair>? = none, untried: List<List<Pair>> = [[]]
+  for _ in 0..tries {
     left_out = untried.pop() else break
     chain = best_chain(twins.filter(it => not left_out.has(it)))
-    if total_weight(chain) <= total_weight(best) { continue }
+    if total_weight(chain) <= (best.map(it => total_weight(it)) else to_beat) { continue }
 
     if chain.first_where(it => it.count_in(chain) > it.count_in(pairs)) is some(overused) {
       for twin in chain {
@@ -234,5 +247,28 @@ fn best_chain_of_twins(pairs: [Pair], twins: [Pair]) -> List<Pair> {
     }
   }
 
-  best
+  Search { best, is_finished: untried.is_empty() }
+}
+
+// ## Ties
+
+// Returns the pairs whose saved paragraphs stay put in every choice that has the fewest moves. Each
+// that might stay has its own search for a rival choice, with an equal share of `rivals_tried`.
+fn never_moved(pairs: [Pair], twins: [Pair], rivals_tried: Int) -> List<Pair> {
+  chain = best_chain(pairs)
+  if chain.size == pairs.size { return chain }
+
+  chain.filter(own => {
+    // A chain that lacks this paragraph may just have a twin in its place, and remove it. To move
+    // it, the chain needs fewer pairs with those saved words than `pairs` has, which saves a
+    // penalty.
+    rivals = twins
+      .filter(it => it.position != own.position)
+      .map(it => Pair { ..it, penalty: if it.link?.1 == own.link?.1 { 1 } else { 0 } })
+    to_beat = total_weight(chain) - pairs.count(it => it.link?.1 == own.link?.1)
+    search = search_twins(pairs, rivals, to_beat, rivals_tried / chain.size)
+
+    // A search that gives up costs a rereading, and never saves an approval.
+    search.best is none and search.is_finished
+  })
 }

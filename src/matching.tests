@@ -47,6 +47,16 @@ test "of two paragraphs with the same words, the rewrite is the one that then ne
   expect traced(["a b c d", "a b f g", "a b c e"], ["a b f g", "a b f g", "a b c d"]) == "2 3 1*"
 }
 
+test "a tie counts whichever of the repeated paragraphs it would move" {
+  expect traced(["Europe", "x", "Asia", "x"], ["Asia", "x", "Europe", "x"]) == "3* 2* 1* 4*"
+  expect traced(["x", "y", "x"], ["y", "x", "x"]) == "2* 1* 3"
+}
+
+test "a choice of which twin to add or remove moves neither of them" {
+  expect traced(["x", "x", "a", "b"], ["x", "b", "a"]) == "1 4* 3*"
+  expect traced(["x", "a", "b"], ["x", "x", "b", "a"]) == "1 new 3* 2*"
+}
+
 test "a correction comes before a guess, but not before the same words" {
   saved: [Str] = ["x", "a b", "-z"]
   expect traced(saved, ["x", "a b c", "y"], [Correction { place: 2, replaces: 2 }]) == "1 new 2"
@@ -121,6 +131,17 @@ fn compare_moves(saved: [Paragraph], texts: [ParagraphText], correction: Correct
   expect unmoved == unmoved.sorted()
   expect (earlier, later, found.filter(it => it.is_moved).map(it => it.position).sorted())
     == (earlier, later, moved.filter(position => found.any(it => it.position == position)))
+}
+
+test "a search for ties that gives up never spares a paragraph" (seed: u32) {
+  var rng = random.new(seed)
+  for _ in 0..20 {
+    (saved, texts) = (draw_saved(edit rng), draw_texts(edit rng))
+    hurried = find_origins(saved, texts, [], rivals_tried: 3)
+    for place, origin in find_origins(saved, texts, []) {
+      if origin?.is_moved == true { expect hurried[place] == origin }
+    }
+  }
 }
 
 // A tie that went either way would favor the top or the bottom, so this needs no count of moves.

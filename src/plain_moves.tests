@@ -4,7 +4,8 @@ import ../share/wording { ParagraphText, Wording }
 // A saved paragraph's words, and those that they become.
 type Link = (Wording, ParagraphText)
 
-// `kept` are the positions of the saved paragraphs that are in the text, and `moved` is some of them.
+// `kept` are the positions of the saved paragraphs that are in the text, and `moved` is some of
+// them.
 data Choice {
   kept: List<Int> = [],
   moved: List<Int> = [],
@@ -12,8 +13,8 @@ data Choice {
   cost: (Int, Int) = (0, 0),  // This counts the unchanged ones that are moved, and then the others.
 }
 
-// `matched` has the saved position that each of the texts was matched with. Paragraphs with the same
-// words can't be told apart, so a choice may exchange them. Returns positions, in order.
+// `matched` has the saved position that each of the texts was matched with. Paragraphs with the
+// same words can't be told apart, so a choice may exchange them. Returns positions, in order.
 pub fn moved_by_any_best_choice(
   saved: [Wording],
   texts: [ParagraphText],

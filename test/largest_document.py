@@ -98,8 +98,8 @@ def review(log):
     revise_prose(author, reviewers[0])
 
 
-def revise(author, id, texts, replacing=()):
-    """Previews and sends a text that changes every paragraph, and moves none. Then takes it back."""
+def revise(author, id, texts, replacing=(), moves=False):
+    """Previews and sends a text that changes every paragraph, and moves all or none. Then takes it back."""
     earlier = wordings(author, id)
     corrections = [dict(place=place, replaces=replaced) for place, replaced in enumerate(replacing)]
     revision = dict(id=id, text="\n\n".join(texts), corrections=corrections)
@@ -111,7 +111,7 @@ def revise(author, id, texts, replacing=()):
     print("A preview took {:.2f} s, and sending it {:.2f} s.".format(*seconds))
     assert max(seconds) < 10
     assert all(share["count"] == PARAGRAPHS for share in preview["to_read"])
-    assert all(change["was"] and not change["is_moved"] for change in preview["changes"])
+    assert all(change["was"] and change["is_moved"] == moves for change in preview["changes"])
     assert [wording["text"] for wording in wordings(author, id)] == texts
 
     offer = author.call("overview/show", id=id)["offer"]
@@ -141,6 +141,9 @@ def revise_prose(author, reviewer):
         assert "That makes 201 paragraphs" in str(refusal)
 
     revise(author, id, [text.replace("w000", "else") for text in texts])
+
+    # Every two neighbours swap, so there are 2 ** 100 ways to make the fewest moves.
+    revise(author, id, [texts[n ^ 1] for n in range(PARAGRAPHS)], moves=True)
 
 
 with tempfile.TemporaryDirectory() as folder:
