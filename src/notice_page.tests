@@ -1,0 +1,157 @@
+// What a reviewer is told when a paragraph that they've never judged changes as they read.
+import calls { Edit }
+import test_tabs { BrowserTab, css }
+import server/scenarios { wait }
+import ./account { joined }
+import ./documents
+import ./main { play }
+import ./paragraphs
+import ./reviewers
+import ./team { Team, new_pair }
+import ./travel_policy { alcohol, claims, dearer_hotels, hotels, scope, train }
+
+with scenarios, test_tabs
+
+// Gives a change time to reach the page.
+pub fn notice_in(tab: BrowserTab) -> List<Text> {
+  wait(3s)
+  tab.texts(css(".change-notice li"))
+}
+
+// Returns what the question said, and declines it.
+pub fn ask_about_rest(tab: BrowserTab, count: Int) -> Text {
+  tab.click("Approve the {count} that are left")
+  detail = tab.texts(css("dialog p")).join(" ")
+  tab.click("Cancel")
+  detail
+}
+
+test "the notice gathers changes on every tab, until it's dismissed" {
+  play(() => {
+    team = new_pair([scope, train, hotels, alcohol, claims])
+    bo = team.open(team.bo)
+    team.rewrite(3, dearer_hotels)
+    expect notice_in(bo) == ["Paragraph 3 was rewritten."]
+    for section in ["History", "Whole document"] {
+      bo.click(section)
+      expect notice_in(bo) == ["Paragraph 3 was rewritten."]
+    }
+
+    team.ann.send(Server.paragraphs.add(team.id, 1, "Welcome."))
+    expect notice_in(bo) == ["Paragraph 1 was added.", "Paragraph 4 was rewritten."]
+    expect ask_about_rest(bo, 6).ends_with(
+      "2 paragraphs changed while you had this open. Paragraph 1 was added. Paragraph 4 was rewritten."
+    )
+    expect team.standings(team.bo) == List.filled(6, :unread)
+
+    bo.click("Dismiss")
+    expect notice_in(bo).is_empty() and ask_about_rest(bo, 6).ends_with("as they read now.")
+    team.move(5, before: 6)
+    expect notice_in(bo) == ["Paragraph 1 was moved."]
+  })
+}
+
+test "the notice is in view wherever the reviewer has scrolled, and clear of a phone's bars" {
+  set_time_limit(3m)
+  play(() => {
+    team = new_pair([scope, train, hotels, alcohol, claims])
+    bo = team.open(team.bo)
+    bo.resize(390, 700)
+    bo.scroll_by(css(".shell > header"), 0.0, 9_000.0)
+    team.rewrite(3, dearer_hotels)
+    expect notice_in(bo) == ["Paragraph 3 was rewritten."]
+    expect bo.bounding_box(css("h1")).y < 0.0 and is_in_view(bo)
+
+    for section in ["History", "Whole document", "To read (5)"] {
+      bo.click(section)
+      for distance in [-9_000.0, 400.0, 9_000.0] {
+        bo.scroll_by(css(".shell > header"), 0.0, distance)
+        wait(1s)
+        expect is_in_view(bo)
+      }
+    }
+  })
+}
+
+fn is_in_view(tab: BrowserTab) -> Bool {
+  (top, notice) =
+    (tab.bounding_box(css(".shell > header")), tab.bounding_box(css(".change-notice")))
+  top.y + top.height <= notice.y and notice.y + notice.height <= tab.bounding_box(css("nav")).y
+}
+
+const business = "Managers may fly business class."
+const proviso = "That applies only to flights of over ten hours."
+
+test "a clause that's deleted is quoted to the reviewer, and not to the author" {
+  play(() => {
+    team = new_pair([business, proviso, claims])
+    (ann, bo) = (team.open(team.ann), team.open(team.bo))
+    if each(true, false) { team.remove(2) } else { team.revise([business, claims]) }
+    expect team.texts() == [business, claims]
+    expect notice_in(bo) == ["A paragraph was deleted: “{proviso}”"] and notice_in(ann).is_empty()
+    expect ask_about_rest(bo, 2).ends_with("A paragraph was deleted: “{proviso}”")
+  })
+}
+
+test "the notice quotes all of a clause, even if it's rewritten first, and the question its start" {
+  play(() => {
+    long = "x".repeat(4_000)
+    team = new_pair([business, long, claims])
+    bo = team.open(team.bo)
+    team.rewrite(2, "Never mind.")
+    expect notice_in(bo) == ["Paragraph 2 was rewritten."]
+    team.remove(2)
+    expect notice_in(bo)
+      == ["A paragraph was deleted: “Never mind.”", "Before that, it read: “{long}”"]
+    expect ask_about_rest(bo, 2).ends_with("Before that, it read: “{"x".repeat(79)}…”")
+  })
+}
+
+test "there's no notice for a judged paragraph, other news, or a page that was closed" {
+  play(() => {
+    (team, cy) = (new_pair([scope, train, hotels, alcohol, claims]), joined("Cy"))
+    team.approve(team.bo, 3)
+    bo = team.open(team.bo)
+    bo.click("Whole document")
+    _ = team.ann.send(Server.documents.rename(team.id, Edit.of("Travel", "Trips")))
+    team.ann.send(Server.reviewers.add(team.id, ["cy@example.com"]))
+    team.approve(cy, 1)
+    team.rewrite(3, dearer_hotels)
+    expect notice_in(bo).is_empty() and bo.texts(css("figure .wording")) == [hotels, dearer_hotels]
+
+    bo.click("Your desk")
+    team.rewrite(2, "Go by bus.")
+    if each(true, false) { bo.back() } else { bo.click("Read 5 paragraphs") }
+    expect notice_in(bo).is_empty() and bo.texts(css("#p2 .wording")) == ["Go by bus."]
+  })
+}
+
+test "a change that comes while the reviewer is offline is noticed afterward" {
+  play(() => {
+    team = new_pair([scope, train, hotels])
+    bo = team.open(team.bo)
+    bo.set_network(:offline)
+    team.rewrite(3, dearer_hotels)
+    wait(1m)
+    bo.set_network(:ok)
+    wait(1m)
+    expect notice_in(bo) == ["Paragraph 3 was rewritten."]
+  })
+}
+
+test "a question that was asked before a change doesn't approve anything after it" {
+  play(() => {
+    team = new_pair([business, proviso, claims])
+    bo = team.open(team.bo)
+    bo.click("Approve the 3 that are left")
+    if each(true, false) {
+      team.remove(2)
+    } else {
+      team.ann.send(Server.paragraphs.add(team.id, none, "Fourth."))
+    }
+
+    expect notice_in(bo).size == 1
+    bo.click("Approve them")
+    expect team.standings(team.bo).all(it => it is :unread)
+  })
+}
