@@ -70,6 +70,12 @@
 ## Other rules that a user would notice
 - A reviewer's list has each paragraph that they haven't judged, that has changed or been moved
   since they last judged it, or where the author has replied to their objection.
+- While a reviewer has a document open, a notice says when a paragraph that they've never judged is
+  added, rewritten, moved, removed or restored, though not when it's merely renumbered. It gives
+  present numbers, and quotes a deleted paragraph, also as it read before any rewrite in the notice.
+- That notice is in view on every tab, wherever they've scrolled, until they dismiss it or leave the
+  page. A paragraph stays in it, and is kept up to date, even if it's changed back or they judge it.
+  The question for "Approve the N that are left" repeats it, with only a quotation's opening words.
 - Someone who judged a paragraph before it was moved sees it marked as moved, with the opening words
   of the nearest paragraph above it that isn't struck out, or word that it now comes first. If its
   words changed too, they also get the comparison.

@@ -8,6 +8,8 @@ Document review where approvals belong to paragraphs. An author enters a policy 
 
 It starts with no settings, and these commands need Node 22.15 or later. Anyone can join by confirming their email address, unless you turn that off in share/joining.stet. Reviewers aren't mailed, so send them the document's link. NOTES.md has the rules.
 
+While a reviewer has a document open, a notice tells them of changes to the paragraphs that they haven't judged yet. **Changes that are made while the page is closed get no notice,** and a reload clears it.
+
 ## How a revision's rewrites are guessed
 Once the paragraphs with the same words have been matched, a new paragraph replaces a missing one if at least half of all the words in the two are shared. The most alike are paired first. A word is a run of letters or digits, in any case, and counts as often as it's in both.
 
@@ -98,7 +100,7 @@ These are proved of today's queries and mutations, from what's sent to what's sa
 - An objection has a comment, and titles, paragraphs, notes and comments are within their limits. Their types refuse any other text.
 
 ## What's only tested
-- Everything that the page shows and sends, including the comparison, what a moved paragraph follows, the questions before a removal or a drop, the reading list beside a document, the editor's refusal of a preview once the paragraphs have changed, and that a press carries the wording on the screen.
+- Everything that the page shows and sends, including the comparison, what a moved paragraph follows, the questions before a removal or a drop, the reading list beside a document, the notice of changes under a reviewer, the editor's refusal of a preview once the paragraphs have changed, and that a press carries the wording on the screen.
 - Accounts, that each is tied to its own email address, and that naming an address in any spelling reaches just the account that signs in with it (src/addresses.tests).
 - That rows from earlier releases keep their verdicts, stage and author when they're upgraded.
 - Races, lost replies, crashes and restarts, and strangers calling each route. Each of the seven race tests tries about ten orders.
@@ -106,14 +108,15 @@ These are proved of today's queries and mutations, from what's sent to what's sa
 - The limits of 200 paragraphs and 12 reviewers, and how a text is divided into paragraphs.
 - That a new document, a title or a reply is saved as it was sent, and that the addresses which were typed are the ones named.
 
-src/model.tests also plays random reviews, with every kind of change short of deleting the document, from fresh and stale screens and from the wrong people. After each step it compares everyone's document, desk, suggestions and history with a plain version (src/plain_review.tests). For a revision, that takes the preview's word for which paragraph is which. To take one back, it keeps a copy of the earlier paragraphs, where the server works them out from the history. Both it and src/matching.tests compare a revision's moves with trying every choice, including every way of telling repeated words apart (src/plain_moves.tests).
+src/model.tests also plays random reviews, with every kind of change short of deleting the document, from fresh and stale screens and from the wrong people. After each step it compares everyone's document, desk, suggestions and history with a plain version (src/plain_review.tests). For a revision, that takes the preview's word for which paragraph is which. To take one back, it keeps a copy of the earlier paragraphs, where the server works them out from the history. Both it and src/matching.tests compare a revision's moves with trying every choice, including every way of telling repeated words apart (src/plain_moves.tests). src/notice_model.tests makes random changes under an open page, and compares its notice with the history.
 
 ## The code
 Start at src/document.stet, which has the data, and src/rules.stet. src/access.stet says who may see and do what, and the files beside it export what the screens in site/src/ call. share/ has what both sides use. Run `stet accept` after changing a saved type.
 
 A document is saved whole at each change, and each verdict has a copy of its wording. That suits policies and proposals. At the very limits (test/largest_document.py), an approval took under a second, and the server 300 MB. Previewing or sending a change to every paragraph took under a second too, or under three with Chromium's drawing, and taking it back about a second. A contrived document, of 200 paragraphs that each repeat one line over 1,000 times, took five. Each revision, and taking one back, adds the old and new words of what it changed to the history, which is in memory too. Dropped reviewers' verdicts stay too, so at those limits the twentieth person to approve everything is refused for lack of memory.
 
-The page uses Stet's look, data table, sortable list, diff view, MultiSelect, dialogs, menus, tabs, toasts and tooltips. Three parts were left:
+The page uses Stet's look, data table, sortable list, diff view, MultiSelect, dialogs, menus, tabs, toasts and tooltips. Four parts were left:
+- The notice of changes is the look's alert. A toast would cover a phone's navigation, and if it quoted a long paragraph, the buttons of the question that repeats it.
 - The side-by-side comparison draws extra/prose_diff's pieces itself, since extra/diff_view shows prose in one column only. The history uses extra/diff_view for single edits.
 - The question before taking back a revision is an `AlertDialog`, since `dialog.confirm` would withdraw it when the offer ends, without saying why.
 - There are no keyboard shortcuts, so that a stray key can't approve anything.

@@ -3,6 +3,7 @@ import icons { Icon }
 import widgets/tabs
 import ../../src/overview { Overview }
 import ./acceptance_panel { AcceptancePanel }
+import ./change_notice { ChangeNotice, watching }
 import ./document_menu { DocumentMenu }
 import ./history_list { HistoryList }
 import ./labels { StageBadge }
@@ -23,6 +24,7 @@ view DocumentScreen(id: Text, edit show: Section? = none) at "/documents/{id}" i
   // This is a var, so that the tab doesn't switch by itself as a reviewer finishes their list.
   var first_section = opening_section(@shown)
   live section = @show else @first_section
+  live changes = watching(@shown.paragraphs)
 
   fn go_to(paragraph_id: Int) {
     if @section is :history { @show = :outstanding }
@@ -53,8 +55,8 @@ view DocumentScreen(id: Text, edit show: Section? = none) at "/documents/{id}" i
       <SectionTabs shown={@shown} section={@section} on.select={@show = value}/>
       <tabs.Panel id="sections" class="stack">
         match @section {
-          :outstanding => <OutstandingParagraphs shown={@shown}/>
-          :whole => <WholeDocument shown={@shown}/>
+          :outstanding => <OutstandingParagraphs shown={@shown} changes={@changes}/>
+          :whole => <WholeDocument shown={@shown} changes={@changes}/>
           :history => <HistoryList shown={@shown}/>
         }
       </tabs.Panel>
@@ -64,6 +66,7 @@ view DocumentScreen(id: Text, edit show: Section? = none) at "/documents/{id}" i
       <ReviewersPanel shown={@shown}/>
     </aside>
   </div>
+  <ChangeNotice changes={@changes}/>
 }
 
 fn opening_section(shown: Overview) -> Section {
@@ -88,19 +91,19 @@ view SectionTabs(shown: Overview, section: Section, on.select: Section) {
   </tabs.Tabs>
 }
 
-view WholeDocument(shown: Overview) {
+view WholeDocument(shown: Overview, changes: watching) {
   <div class="paper">
     for paragraph in shown.paragraphs { <ParagraphBlock shown={shown} paragraph={paragraph}/> }
     if shown.may_edit { <AddAtEnd id={shown.id}/> }
   </div>
   if shown.may_judge {
-    <ApproveRest id={shown.id} paragraphs={shown.paragraphs}/>
+    <ApproveRest id={shown.id} paragraphs={shown.paragraphs} changes={changes}/>
   }
 }
 
 // A paragraph that's settled stays until the person leaves this tab, so that they keep their place
 // and can correct a slip.
-view OutstandingParagraphs(shown: Overview) {
+view OutstandingParagraphs(shown: Overview, changes: watching) {
   live open_ids = outstanding(shown).map(it => it.id)
   var earlier_ids = Set<Int>()
   live listed = shown.paragraphs.filter(it => @open_ids.has(it.id) or @earlier_ids.has(it.id))
@@ -139,6 +142,6 @@ view OutstandingParagraphs(shown: Overview) {
     </div>
   }
   if shown.may_judge {
-    <ApproveRest id={shown.id} paragraphs={shown.paragraphs}/>
+    <ApproveRest id={shown.id} paragraphs={shown.paragraphs} changes={changes}/>
   }
 }

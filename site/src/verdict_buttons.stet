@@ -4,6 +4,7 @@ import icons { Icon }
 import widgets/dialog
 import ../../src/overview { ShownParagraph }
 import ../../src/verdicts { Reading }
+import ./change_notice { watching }
 
 fn reading_of(paragraph: ShownParagraph) -> Reading {
   Reading {
@@ -63,7 +64,7 @@ pub view VerdictButtons(id: Str, paragraph: ShownParagraph) {
 
 // This leaves out paragraphs where the reviewer's objection stands, so none is withdrawn by
 // accident.
-pub view ApproveRest(id: Str, paragraphs: [ShownParagraph]) {
+pub view ApproveRest(id: Str, paragraphs: [ShownParagraph], changes: watching) {
   live rest = paragraphs.filter(
     it => it.own is some(own) and (own.standing is :unread or own.standing.is_outdated())
   )
@@ -74,9 +75,11 @@ pub view ApproveRest(id: Str, paragraphs: [ShownParagraph]) {
       <button
         on.click={
           numbers = @rest.map(it => "{it.number}").join(", ")
+          var detail = "This approves paragraphs {numbers}, as they read now."
+          if not changes.is_empty { detail += " {changes.summary}" }
           if await dialog.confirm(
             "Approve {@rest.size} paragraphs?",
-            detail: "This approves paragraphs {numbers}, as they read now.",
+            detail: detail,
             accept: "Approve them",
           ) {
             await Server.verdicts.approve_all(id, @decision.seen)
