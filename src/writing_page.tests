@@ -1,10 +1,11 @@
 // An author's scenes, through the page.
-import test_tabs { css }
-import server/scenarios { wait }
+import test_tabs { BrowserTab, css }
+import server/scenarios { TestClient, wait }
 import ./account { joined }
 import ./main { play }
 import ./team { new_team }
 import ./documents
+import ./home
 
 with scenarios, test_tabs
 
@@ -21,6 +22,31 @@ test "an author enters a document and names its reviewers" {
     expect tab.texts(css("h1")) == ["Travel"] and tab.is_visible("In review")
     expect tab.texts(css(".wording")) == ["Go by train.", "Keep receipts."]
     expect tab.texts(css("#p2 .stances li")) == ["bo@example.com to read", "cy@example.com to read"]
+  })
+}
+
+fn start_writing(author: TestClient) -> BrowserTab {
+  tab = author.open_tab("/new")
+  tab.type("Title", "Plans")
+  tab.type("Text", "We will merge.")
+  tab
+}
+
+test "an address that's typed but not entered starts a review, and the button says so" {
+  play(() => {
+    (ann, bo) = (joined("Ann"), joined("Bo"))
+    tab = start_writing(ann)
+    tab.type("Reviewers", "bo@example.com")
+    expect tab.texts(css("footer .primary")) == ["Start review"]
+    if each(true, false) {
+      tab.click("Start review")
+      expect bo.send(Server.home.summaries()).map(it => it.title) == ["Plans"]
+    } else {
+      tab.type("Reviewers", each("", "  ", "\u{a0}"))
+      tab.click("Save draft")
+      expect tab.has_text(css(".standing"), "Only you can see this draft.")
+      expect bo.send(Server.home.summaries()).is_empty()
+    }
   })
 }
 
