@@ -1,5 +1,6 @@
 // An author's scenes, through the page.
 import test_tabs { BrowserTab, css }
+import unicode
 import server/scenarios { TestClient, wait }
 import ./account { joined }
 import ./main { play }
@@ -47,6 +48,79 @@ test "an address that's typed but not entered starts a review, and the button sa
       expect tab.has_text(css(".standing"), "Only you can see this draft.")
       expect bo.send(Server.home.summaries()).is_empty()
     }
+  })
+}
+
+type Typing = address | part | spaces | nothing | with_comma
+type FieldKey = enter | escape | backspace | down | tab
+
+type FieldStep =
+  | type_in(Typing)
+  | paste(Typing)
+  | press(FieldKey)
+  | correct_chip
+  | remove_chip
+  | leave_and_return
+
+type FieldSteps = List<FieldStep> where it.size <= 6
+
+table typed(typing: Typing) -> Str {
+  :address    => "bo@example.com"
+  :part       => "cy"
+  :spaces     => " \u{a0}"
+  :nothing    => ""
+  :with_comma => "di@example.com, "
+}
+
+fn use_reviewers_field(tab: BrowserTab, step: FieldStep) {
+  has_chip = tab.count(css(".chip")) == 1
+  match step {
+    :type_in(typing) => tab.type("Reviewers", typed(typing))
+    :paste(typing) => tab.paste("Reviewers", typed(typing))
+    :press(:down) => tab.press_in("Reviewers", "arrowdown")
+    // In an empty field, Enter would send the form.
+    :press(:enter) if unicode.trim(tab.value("Reviewers")).is_empty() => {}
+    :press(key) => tab.press_in("Reviewers", key.name)
+    :correct_chip => if has_chip { tab.click(css(".chip > :first-child")) }
+    :remove_chip => if has_chip { tab.click(css(".chip-remove")) }
+    :leave_and_return => {
+      tab.click("Your desk")
+      tab.back()
+    }
+  }
+}
+
+test "however the reviewers' field is used, “Save draft” shows nobody the document" (
+  steps: FieldSteps,
+) {
+  set_time_limit(5m)
+  play(() => {
+    team = new_team()
+    tab = start_writing(team.ann)
+    var is_correcting = false
+    for step in steps {
+      chips = tab.count(css(".chip"))
+      use_reviewers_field(tab, step)
+      if step is :correct_chip | :press(:backspace) and tab.count(css(".chip")) < chips {
+        is_correcting = true
+      }
+
+      // An address that's being corrected is chosen until the field is left, even once it's erased.
+      is_blank = tab.count(css(".chip")) == 0 and unicode.trim(tab.value("Reviewers")).is_empty()
+      if is_blank and is_correcting {
+        tab.focus("Title")
+        is_correcting = false
+      }
+
+      expect tab.texts(css("footer .primary"))
+        == [if is_blank { "Save draft" } else { "Start review" }]
+    }
+
+    if not tab.is_visible("Save draft") { return }
+    tab.type("Title", "Plans")
+    tab.type("Text", "We will merge.")
+    tab.click("Save draft")
+    expect tab.has_text(css(".standing"), "Only you can see this draft.")
   })
 }
 
