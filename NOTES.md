@@ -17,6 +17,7 @@
 - A **visitor** can only join, sign in and reset a password.
 - Any **member** can write a document, and is its **author** for good.
 - A document and its history are seen only by its author and the reviewers who are named on it now.
+- A button that says "Save draft" never lets anyone else see the document.
 - Any address that can join can be named. The document then reaches the account that signs in with
   that address, and no other.
 - Only the author changes a document's title, paragraphs and reviewers, replies to objections, and
@@ -108,6 +109,8 @@
 - An author can't name someone who has yet to give any verdict on 500 of that author's documents.
 - The people suggested as reviewers come only from documents that the user wrote or has judged.
 - A reviewer who is dropped and named again gets their verdicts back.
+- A new document's button says "Start review" whenever the reviewers' field has anything but spaces
+  in it, entered or not. An entered address that's being corrected counts until the field is left.
 - Blank lines divide a new document's text into paragraphs. Space around a paragraph is dropped, and
   saving one unchanged sends nobody back to it.
 - A paragraph that's struck out keeps its number, so that references to the later ones stay right.

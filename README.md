@@ -100,7 +100,7 @@ These are proved of today's queries and mutations, from what's sent to what's sa
 - An objection has a comment, and titles, paragraphs, notes and comments are within their limits. Their types refuse any other text.
 
 ## What's only tested
-- Everything that the page shows and sends, including the comparison, what a moved paragraph follows, the questions before a removal or a drop, the reading list beside a document, the notice of changes under a reviewer, the editor's refusal of a preview once the paragraphs have changed, and that a press carries the wording on the screen.
+- Everything that the page shows and sends, including the comparison, what a moved paragraph follows, the questions before a removal or a drop, the reading list beside a document, the notice of changes under a reviewer, that "Save draft" names nobody, the editor's refusal of a preview once the paragraphs have changed, and that a press carries the wording on the screen.
 - Accounts, that each is tied to its own email address, and that naming an address in any spelling reaches just the account that signs in with it (src/addresses.tests).
 - That rows from earlier releases keep their verdicts, stage and author when they're upgraded.
 - Races, lost replies, crashes and restarts, and strangers calling each route. Each of the seven race tests tries about ten orders.

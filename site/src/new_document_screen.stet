@@ -1,5 +1,6 @@
 // Where an author enters a document and names its reviewers.
 import router
+import unicode
 import widgets/combobox
 import ../../share/wording { split_paragraphs }
 import ../../src/documents
@@ -9,6 +10,8 @@ import ./reviewer_picker { ReviewerPicker }
 view NewDocumentScreen() at "/new" in Shell {
   var text = ""
   var reviewers: List<combobox.Option> = []
+  var not_entered = ""
+  live is_draft = @reviewers.is_empty() and unicode.trim(@not_entered).is_empty()
   live paragraph_count = split_paragraphs(@text).size
 
   <title>"New document"</title>
@@ -32,7 +35,7 @@ view NewDocumentScreen() at "/new" in Shell {
       </p>
     </div>
     <div>
-      <ReviewerPicker label="Reviewers" chosen={edit @reviewers}/>
+      <ReviewerPicker label="Reviewers" chosen={edit @reviewers} on.search={@not_entered = value}/>
       <p class="hint">
         "Send them its link afterward. They don't need an account yet. With no reviewers, it stays your private draft."
       </p>
@@ -40,7 +43,7 @@ view NewDocumentScreen() at "/new" in Shell {
     <footer>
       <button type="button" on.click={router.push("/")}>"Cancel"</button>
       <button class="primary">
-        if @reviewers.is_empty() { "Save draft" } else { "Start review" }
+        if @is_draft { "Save draft" } else { "Start review" }
       </button>
     </footer>
   </form>

@@ -3,10 +3,12 @@ import text_search
 import widgets/combobox
 import ../../src/reviewers
 
+// `on.search` is given what's typed there and not yet entered. Leaving the field enters it.
 pub view ReviewerPicker(
   label: Str,
   edit chosen: List<combobox.Option>,
   already_named: [Text] = [],
+  on.search: Text,
 ) {
   var search = ""
   live colleagues = Server.reviewers.colleagues()
@@ -30,7 +32,10 @@ pub view ReviewerPicker(
       no_options=""
       chosen={@chosen}
       options={@options}
-      on.search={@search = value}
+      on.search={
+        @search = value
+        on.search(value)
+      }
       on.change={@chosen = value}
     />
   </div>
