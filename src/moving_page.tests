@@ -76,8 +76,9 @@ test "a paragraph that's moved and rewritten has the comparison too" {
       == ["Moved and changed since you judged it", "Moved since you judged it"]
     expect tab.is_visible("objected before the move")
 
-    tab.click("Approve the 2 that are left")
-    tab.click("Approve them")
+    expect not tab.is_visible("Approve the 2 that are left")
+    for number in [1, 3] { tab.click("Approve paragraph {number}") }
+
     expect team.seen_by(team.ann).stage is :ready
   })
 }

@@ -7,6 +7,7 @@ import ./account { join_by_form }
 import ./main { play }
 import ./reviewers
 import ./team { new_team }
+import ./travel_policy { approved_policy, dearer_hotels }
 import ./paragraphs
 
 with scenarios, test_tabs
@@ -175,6 +176,35 @@ test "approving the rest leaves an objection standing" {
     expect tab.is_visible("This approves paragraphs 1, 3, as they read now.")
     tab.click("Approve them")
     expect team.standings(team.bo) == [:approved, :answered, :approved]
+  })
+}
+
+test "approving the rest leaves out an objection to a moved paragraph, but not to earlier words" {
+  play(() => {
+    (team, is_moved) = (approved_policy(), each(true, false))
+    team.object(team.bo, 3, "Too low.")
+    if is_moved { team.move(3, before: none) } else { team.rewrite(3, dearer_hotels) }
+    for _ in 0..2 {
+      team.ann.send(Server.paragraphs.add(team.id, none, "Enjoy it."))
+    }
+
+    tab = team.open(team.bo)
+    if is_moved {
+      expect tab.texts(css(".numeral")) == ["5", "6", "7"]
+      tab.click("Approve the 2 that are left")
+      expect tab.is_visible("This approves paragraphs 6, 7, as they read now.")
+      tab.click("Approve them")
+      expect team.list_of(team.bo) == [(5, :moved)]
+        and tab.texts(css("#p3 .comment")) == ["Too low."]
+      expect team.accept() fails e and e.message.starts_with("It can't be accepted until")
+      tab.click("Approve paragraph 5")
+    } else {
+      tab.click("Approve the 3 that are left")
+      expect tab.is_visible("This approves paragraphs 3, 6, 7, as they read now.")
+      tab.click("Approve them")
+    }
+
+    team.accept()
   })
 }
 
