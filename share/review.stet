@@ -23,5 +23,11 @@ pub fn Standing.needs_reading(self) -> Bool { self is :unread | :answered or @is
 
 pub fn Standing.is_objection(self) -> Bool { self is :objected | :answered }
 
+// Whether "Approve the N that are left" takes in a paragraph. `has_objected` is whether the
+// reviewer's last verdict on it is an objection.
+pub fn is_left_to_approve(standing: Standing, _has_objected: Bool) -> Bool {
+  standing is :unread or standing.is_outdated()
+}
+
 // A draft has no reviewers. One that's ready is waiting for its author to accept it.
 pub type Stage = draft | in_review | ready | accepted

@@ -224,6 +224,13 @@ pub spec fn Document.has_approved(self, reviewer: Address, paragraph: Paragraph)
     and verdict.move_count == paragraph.move_count
 }
 
+// Their last verdict is an objection to these very words, wherever the paragraph was then.
+pub spec fn Document.objects_to(self, reviewer: Address, paragraph: Paragraph) -> Bool {
+  @verdicts.get((paragraph.id, reviewer)) is some(verdict)
+    and verdict.opinion is :objection(_)
+    and verdict.wording == paragraph.wording
+}
+
 // They've objected to these very words in this place, and the author hasn't answered.
 pub spec fn Document.awaits_reply(self, reviewer: Address, paragraph: Paragraph) -> Bool {
   @verdicts.get((paragraph.id, reviewer)) is some(verdict)

@@ -1,7 +1,7 @@
 // A document as one of its people is shown it.
 import calls
 import server/backend { User }
-import ../share/review { Stage, Standing }
+import ../share/review { Stage, Standing, is_left_to_approve }
 import ../share/wording { Title, Wording }
 import ./access
 import ./document { Address, Document, Paragraph }
@@ -283,6 +283,8 @@ spec fn is_true_to(
         and own.last_judged == saved.verdicts.get((paragraph.id, reader))?.wording
         and own.verdict_count == (saved.verdicts.get((paragraph.id, reader))?.count else 0)
         and own.standing == saved.standing(paragraph, reader)
+        and is_left_to_approve(own.standing, own.has_objected)
+          == not (saved.has_approved(reader, paragraph) or saved.objects_to(reader, paragraph))
     } else {
       shown.own is none
     }

@@ -2,6 +2,7 @@
 import calls
 import icons { Icon }
 import widgets/dialog
+import ../../share/review { is_left_to_approve }
 import ../../src/overview { ShownParagraph }
 import ../../src/verdicts { Reading }
 import ./change_notice { watching }
@@ -66,7 +67,7 @@ pub view VerdictButtons(id: Str, paragraph: ShownParagraph) {
 // accident.
 pub view ApproveRest(id: Str, paragraphs: [ShownParagraph], changes: watching) {
   live rest = paragraphs.filter(
-    it => it.own is some(own) and (own.standing is :unread or own.standing.is_outdated())
+    it => it.own is some(own) and is_left_to_approve(own.standing, own.has_objected)
   )
   live decision = calls.deciding_on(@rest.map(it => reading_of(it)))
 
