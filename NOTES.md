@@ -31,6 +31,7 @@
 - An approval or an objection that's sent from a screen showing outdated wording is refused, and so
   is one from a screen that's older than the paragraph's latest move.
 - An objection always has a comment.
+- "Approve the N that are left" never withdraws an objection to a paragraph's present wording.
 - Nobody can change or remove someone else's verdict, short of deleting the whole document.
 - Editing or moving one paragraph leaves the approvals on the others intact.
 - An approval never counts for words other than those that were approved.
@@ -96,6 +97,8 @@
   wording.
 - A reviewer's comparison has a warning if invisible characters came or went, or if it has a control
   that sets the text's direction, since those can change how unmarked words read.
+- "Approve the N that are left" takes in the reviewer's whole list, apart from each paragraph whose
+  present wording they object to, moved or not. It's only offered for two or more.
 - A reviewer can change their mind until the document is accepted. Their last verdict counts.
 - A reply doesn't clear an objection. Only its reviewer's approval does. After their next verdict,
   the reply is only in the history.

@@ -77,6 +77,7 @@ These are proved of today's queries and mutations, from what's sent to what's sa
 - The author and the reviewers are sent the current wording, where each reviewer stands, and just which paragraphs lack an approval.
 - The notice about reviewers who have gone has just the objections that they hadn't withdrawn, each with its comment and its paragraph's present number.
 - A reviewer is sent the wording that they last judged. They're sent a revision's note just while their list has one of its paragraphs that they haven't judged since. The newest note comes first.
+- The rule for "Approve the N that are left" picks just the paragraphs where the reviewer has neither an approval that counts nor an objection to the present wording. That the button sends those is only tested.
 - A draft is marked private only while it has no reviewers and no history.
 - Only tested: the number, the comments and the replies beside each paragraph, that a note is saved with the right paragraphs, and that a verdict is saved as coming after the right notes.
 

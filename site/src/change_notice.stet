@@ -7,8 +7,10 @@ import ../../src/overview { ShownParagraph }
 pub helper watching(paragraphs: [ShownParagraph]) {
   var watch = Watch { paragraphs }
   pub live is_empty = @watch.noticed.size == 0
+
   pub live heading =
     "{@watch.noticed.size.with_noun("paragraph", "paragraphs")} changed while you had this open."
+
   pub live sentences = @watch.sentences()
 
   // This is for a question, which whole paragraphs would push off the screen.

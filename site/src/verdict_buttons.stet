@@ -63,8 +63,8 @@ pub view VerdictButtons(id: Str, paragraph: ShownParagraph) {
   }
 }
 
-// This leaves out paragraphs where the reviewer's objection stands, so none is withdrawn by
-// accident.
+// This leaves out paragraphs whose present wording the reviewer objects to, so that no objection is
+// withdrawn by accident.
 pub view ApproveRest(id: Str, paragraphs: [ShownParagraph], changes: watching) {
   live rest = paragraphs.filter(
     it => it.own is some(own) and is_left_to_approve(own.standing, own.has_objected)
