@@ -1,69 +1,17 @@
 #!/usr/bin/env python3
 """Takes the largest document that's allowed through a whole review on the built server."""
-import json
 import os
 import random
-import re
-import subprocess
-import tempfile
 import time
-import urllib.error
-import urllib.request
-import uuid
 
-URL = os.environ["URL"]
+from built_server import Refused, first_readings, serving
+
 PARAGRAPHS, CHARACTERS, REVIEWERS = 200, 4000, 12
 
 
-def wait_for(what, find):
-    deadline = time.monotonic() + 60
-    while time.monotonic() < deadline:
-        if found := find():
-            return found
-        time.sleep(0.05)
-    raise SystemExit(f"gave up waiting for {what}")
-
-
-def is_up():
-    try:
-        return urllib.request.urlopen(f"{URL}/healthz", timeout=5).status == 200
-    except OSError:
-        return False
-
-
-class Refused(Exception):
-    pass
-
-
-class Person:
-    def __init__(self, name, log):
-        self.address, self.cookie = f"{name}@example.com", ""
-        details = dict(name=name, email=self.address, password="a-long-password")
-        start = os.path.getsize(log)
-        self.call("account/join", **details)
-        code = wait_for("a code", lambda: re.search(rb"\b\w{4}-\w{4}-\w{4}\b", open(log, "rb").read()[start:]))
-        self.call("account/join", code=code[0].decode(), **details)
-
-    def call(self, export, **arguments):
-        headers = {"Content-Type": "application/json", "Origin": URL, "Idempotency-Key": str(uuid.uuid4())}
-        if self.cookie:
-            headers["Cookie"] = self.cookie
-        body = json.dumps(arguments, ensure_ascii=False).encode()
-        try:
-            reply = urllib.request.urlopen(urllib.request.Request(f"{URL}/_calls/{export}", body, headers), timeout=60)
-        except urllib.error.HTTPError as refusal:
-            raise Refused(f"{export} got {refusal.code}: {refusal.read().decode()}")
-        self.cookie = reply.headers.get("Set-Cookie", self.cookie).split(";")[0]
-        return json.load(reply)
-
-
-def first_readings(texts):
-    return [dict(paragraph_id=n + 1, wording=dict(text=text), verdict_count=0) for n, text in enumerate(texts)]
-
-
-def review(log):
-    author = Person("author", log)
-    reviewers = [Person(f"reviewer{n}", log) for n in range(REVIEWERS)]
+def review(server):
+    author = server.joined("author")
+    reviewers = [server.joined(f"reviewer{n}") for n in range(REVIEWERS)]
     addresses = [reviewer.address for reviewer in reviewers]
 
     # This character takes four bytes, which is the most that any does.
@@ -146,13 +94,5 @@ def revise_prose(author, reviewer):
     revise(author, id, [texts[n ^ 1] for n in range(PARAGRAPHS)], moves=True)
 
 
-with tempfile.TemporaryDirectory() as folder:
-    log = f"{folder}/log"
-    settings = dict(os.environ, DATA=f"{folder}/data", SMTP="log")
-    server = subprocess.Popen([os.environ["PROGRAM"]], env=settings, stdout=open(log, "w"), stderr=subprocess.STDOUT)
-    try:
-        wait_for("the server", is_up)
-        review(log)
-    finally:
-        server.terminate()
-        server.wait()
+with serving(os.environ["PROGRAM"], os.environ["PORT"]) as server:
+    review(server)
