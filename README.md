@@ -125,7 +125,7 @@ The page uses Stet's look, data table, sortable list, diff view, MultiSelect, di
 ## Putting it online
 Stet's pages are experimental, and `stet doc KNOWN.pages` lists their known bugs.
 
-**If strangers can reach it, turn open joining off,** by setting `anyone_may_join` to false in share/joining.stet. Staff then invite each person. It's made for one organisation, so accounts have no quota. One stranger could fill the server's memory in a few hundred requests, after which nobody could save, or use many accounts to fill someone's desk.
+**If strangers can reach it, turn open joining off,** by setting `anyone_may_join` to false in share/joining.stet. Staff then invite each person, and so do the tests, which all still run. slow/closed_release.py makes such a release and tries it. It's made for one organisation, so accounts have no quota. One stranger could fill the server's memory in a few hundred requests, after which nobody could save, or use many accounts to fill someone's desk.
 
 Take a backup before you deploy a new release, since an earlier one may not start on data that it has upgraded.
 

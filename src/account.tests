@@ -40,6 +40,11 @@ pub fn mailed_code(name: Str, since: Checkpoint) -> Text {
   code_in("MAIL {name.lower_ascii()}@example.com", since)
 }
 
+// This one goes to the address as it was typed, and not in lower case.
+pub fn invitation_code(name: Str, since: Checkpoint) -> Text {
+  code_in("MAIL {name}@example.com", since)
+}
+
 fn code_in(to_them: Str, since: Checkpoint) -> Text {
   expect becomes_true(20s, () => not since.outgoing_calls(to_them).is_empty())
   line = copy last_as_reply(since.outgoing_calls(to_them)).body.lines()[0]

@@ -1,6 +1,7 @@
 // Holds naming to what sign-in does, which is the judge of whose an address is.
 import test_tabs { css, open_tab }
 import server/scenarios { anonymous }
+import ../share/joining { anyone_may_join }
 import ./account { join_by_form, joined, joined_as, signed_in, signed_in_as }
 import ./documents
 import ./home
@@ -49,7 +50,8 @@ test "a document reaches just the account that signs in with the address that wa
 test "no address is typed into a browser's own kind of email field" {
   play(() => {
     joining = open_tab("/")
-    joining.click("Create an account")
+    expect joining.is_visible("Create an account") == anyone_may_join
+    if anyone_may_join { joining.click("Create an account") }
     for tab in [
       joining,
       open_tab("/"),

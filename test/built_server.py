@@ -56,6 +56,15 @@ class Server:
         person.call("reset/set_password", code=code, password=PASSWORD)
         return person.signed_in()
 
+    def member(self, name):
+        """Joins, or is invited if open joining is off."""
+        try:
+            return self.joined(name)
+        except Refused as refusal:
+            if "You need an invitation" not in str(refusal):
+                raise
+            return self.invited(name)
+
 
 @contextlib.contextmanager
 def serving(program, port):

@@ -10,8 +10,8 @@ PARAGRAPHS, CHARACTERS, REVIEWERS = 200, 4000, 12
 
 
 def review(server):
-    author = server.joined("author")
-    reviewers = [server.joined(f"reviewer{n}") for n in range(REVIEWERS)]
+    author = server.member("author")
+    reviewers = [server.member(f"reviewer{n}") for n in range(REVIEWERS)]
     addresses = [reviewer.address for reviewer in reviewers]
 
     # This character takes four bytes, which is the most that any does.
