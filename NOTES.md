@@ -1,16 +1,9 @@
 # Notes
 
 ## Open questions
-- **Should taking back a revision outrank the rules that must always hold?** Its ticket says that
-  what the revision added goes, and that nobody has to reread anything. In three cases that would
-  break a rule which the ticket doesn't name, so the rule is kept. The clean text is the same either
-  way, and the question before taking back warns of each.
-  - A paragraph that the revision moved is reread once it has moved back, since no approval from
-    before a move counts.
-  - If anyone has given a verdict since the revision, what it added is struck out and not deleted,
-    and its removal needs approval.
-  - A reviewer who has judged one of its paragraphs since rereads that one, beside the wording that
-    they judged. Putting their earlier verdict back would let the author change someone else's.
+- **Is a choice between identical paragraphs a tie between moves?** It's taken to be, since an
+  approval would otherwise survive by luck. So if a revision moves one of two identical neighbours
+  away, both are reread, because either could have been the one.
 
 ## Rules that must always hold
 ### Who may see and do what
@@ -151,8 +144,13 @@
 - The question says how many paragraphs will change. If that offer has ended by the time it's
   answered, the press is refused with the reason. A verdict meanwhile doesn't stop it.
 - Taking back restores the paragraphs' words and order, and which are struck out. Reviewers then
-  stand where they did before the revision, apart from the three cases at the top. An added
-  paragraph that's struck out is placed as it would be by a revision.
+  stand where they did before the revision, apart from three cases where a rule that must always
+  hold comes first. The question warns of each.
+  - A paragraph that the revision moved is reread once it has moved back.
+  - If anyone has given a verdict since the revision, what it added is struck out and not deleted,
+    and its removal needs approval. It's placed as it would be by a revision.
+  - A reviewer who has judged one of its paragraphs since rereads that one, beside the wording that
+    they judged.
 - A paragraph that the revision deleted comes back with its history and its earlier notes. Taking
   back is refused if that makes over 200 paragraphs, counting those that are struck out.
 - The note of a revision that was taken back is only in the history. That keeps the revision, and
