@@ -114,7 +114,7 @@ src/model.tests also plays random reviews, with every kind of change short of de
 ## The code
 Start at src/document.stet, which has the data, and src/rules.stet. src/access.stet says who may see and do what, and the files beside it export what the screens in site/src/ call. share/ has what both sides use. Run `stet accept` after changing a saved type.
 
-A document is saved whole at each change, and each verdict has a copy of its wording. That suits policies and proposals. At the very limits (test/largest_document.py), an approval took under a second, and the server 300 MB. Previewing or sending a change to every paragraph took under a second too, or under three with Chromium's drawing, and taking it back about a second. A contrived document, of 200 paragraphs that each repeat one line over 1,000 times, took five. Each revision, and taking one back, adds the old and new words of what it changed to the history, which is in memory too. Dropped reviewers' verdicts stay too, so at those limits the twentieth person to approve everything is refused for lack of memory.
+A document is saved whole at each change, and each verdict has a copy of its wording. That suits policies and proposals. At the very limits (test/largest_document.py), an approval took under a second, and the server 300 MB. Previewing or sending a change to every paragraph took under a second too, or under three with Chromium's drawing, and taking it back about a second. A contrived document, of 200 paragraphs that each repeat one line over 1,000 times, took five. If anything has moved, looking for ties adds a tenth of a second, or up to three if the 200 paragraphs are a shuffle of two or three that are nearly alike. Each revision, and taking one back, adds the old and new words of what it changed to the history, which is in memory too. Dropped reviewers' verdicts stay too, so at those limits the twentieth person to approve everything is refused for lack of memory.
 
 The page uses Stet's look, data table, sortable list, diff view, MultiSelect, dialogs, menus, tabs, toasts and tooltips. Four parts were left:
 - The notice of changes is the look's alert. A toast would cover a phone's navigation, and if it quoted a long paragraph, the buttons of the question that repeats it.

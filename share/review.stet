@@ -26,10 +26,10 @@ pub fn Standing.is_objection(self) -> Bool { self is :objected | :answered }
 // Whether "Approve the N that are left" takes in a paragraph. `has_objected` is whether the
 // reviewer's last verdict on it is an objection.
 pub table is_left_to_approve(standing: Standing, has_objected: Bool) -> Bool {
-  :unread or :changed or :moved_and_changed | _ => true
-  :moved | false => true
-  :moved | true => false
-  :objected or :answered or :approved | _ => false
+  :unread or :changed or :moved_and_changed | _     => true
+  :moved                                    | false => true
+  :moved                                    | true  => false
+  :objected or :answered or :approved       | _     => false
 }
 
 // A draft has no reviewers. One that's ready is waiting for its author to accept it.
