@@ -36,7 +36,7 @@ h1 { overflow-wrap: anywhere }
 .revision-note { padding: 0.5rem 0.75rem; border-inline-start: 3px solid var(--primary); background: var(--muted) }
 .revision-note p { margin: 0 }
 /* A control that gets the focus is scrolled clear of the notice. */
-:root:has(.change-notice) { scroll-padding-bottom: 45dvh }
+main:has(> .change-notice) .workspace :is(button, textarea) { scroll-margin-bottom: 45dvh }
 .actions { --gap: 0.375rem; margin-inline-start: auto; justify-content: end }
 .inline-form { flex: 1 1 100%; gap: 0.625rem }
 .inline-form footer { margin: 0; padding: 0; border: 0 }

@@ -70,6 +70,12 @@ test "the notice is in view wherever the reviewer has scrolled, and clear of a p
         expect is_in_view(bo)
       }
     }
+
+    bo.scroll_by(css(".shell > header"), 0.0, -600.0)
+    wait(1s)
+    place = bo.bounding_box(css("h1"))
+    bo.click("Dismiss")
+    expect notice_in(bo).is_empty() and bo.bounding_box(css("h1")) == place
   })
 }
 
