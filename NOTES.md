@@ -1,10 +1,5 @@
 # Notes
 
-## Open questions
-- **Is a choice between identical paragraphs a tie between moves?** It's taken to be, since an
-  approval would otherwise survive by luck. So if a revision moves one of two identical neighbours
-  away, both are reread, because either could have been the one.
-
 ## Rules that must always hold
 ### Who may see and do what
 - A **visitor** can only join, sign in and reset a password.
@@ -125,8 +120,9 @@
 - As few unchanged paragraphs as possible count as moved by a revision, and then as few rewritten or
   restored ones. If several choices tie, every paragraph that any of them would move counts as moved,
   even one that keeps its number. So two neighbours that swap are both reread.
-- Those choices include each way of telling paragraphs with the same words apart. A choice that
-  would remove a paragraph in place of its twin doesn't count as moving it.
+- A choice between identical paragraphs is a tie too, so if a revision moves one of two identical
+  neighbours away, both are reread. A choice that would remove a paragraph in place of its twin
+  doesn't count as moving it.
 - The preview shows each change, and how many of the changed paragraphs would be on each reviewer's
   list. A text that changes nothing saves nothing, not even its note.
 - Sending is refused if the result breaks a limit, if the paragraphs have changed since the editor
