@@ -2,8 +2,7 @@
 import test_tabs { css }
 import server/scenarios { wait }
 import ./main { play }
-import ./outstanding_page { team_in_mid_review }
-import ./team { new_team }
+import ./team { new_team, team_in_mid_review }
 
 with scenarios, test_tabs
 

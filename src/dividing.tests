@@ -1,12 +1,5 @@
 import random
-
-// A paragraph that starts with "-" is struck out.
-pub fn wordings(texts: [Str]) -> List<Wording> {
-  texts.map(text => Wording {
-    text: ParagraphText.of(Text(text.strip_prefix("-") else text)) else panic("it's short"),
-    is_struck: text.starts_with("-"),
-  })
-}
+import ./samples { wordings }
 
 test "a saved paragraph with a blank line inside stays whole, however its lines end" {
   saved = wordings(["P", each("X\n\nY", "X \r\n \r\n\r\n Y", "-X\n\nY")])

@@ -1,38 +1,4 @@
-// Ann's document has two paragraphs, and Bo and Cy haven't read it yet.
-pub fn unread_document() -> Document {
-  Document {
-    author: "ann",
-    title: "Travel",
-    paragraphs: [
-      Paragraph { id: 1, wording: Wording { text: "Go by train." } },
-      Paragraph { id: 2, wording: Wording { text: "Keep receipts." } },
-    ],
-    next_paragraph_id: 3,
-    reviewers: ["bo", "cy"],
-  }
-}
-
-pub fn approved_document() -> Document {
-  var sample = unread_document()
-  for position in 0..2 {
-    for reviewer in ["bo", "cy"] { force_verdict(edit sample, position, reviewer, :approval) }
-  }
-
-  sample
-}
-
-// Records a verdict with none of the checks that a reviewer's call gets.
-pub fn force_verdict(edit sample: Document, position: Int, reviewer: Address, opinion: Opinion) {
-  paragraph = copy sample.paragraphs[position]
-  sample.verdicts[(paragraph.id, reviewer)] = Verdict {
-    wording: paragraph.wording,
-    opinion,
-    at: Moment.epoch(),
-    move_count: paragraph.move_count,
-  }
-
-  sample.next_id_at_last_verdict = sample.next_paragraph_id
-}
+import ./samples { approved_document, force_verdict, unread_document }
 
 fn standings(sample: Document, reviewer: Address) -> List<Standing> {
   sample.paragraphs.map(paragraph => sample.standing(paragraph, reviewer))

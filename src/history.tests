@@ -2,9 +2,9 @@ import test_tabs { css }
 import server/scenarios { wait }
 import ./documents
 import ./main { play }
-import ./notes_page { notes_in }
 import ./paragraphs
 import ./reviewers
+import ./screens { notes_in }
 import ./team { Team, new_pair, new_team }
 
 with scenarios, test_tabs

@@ -3,8 +3,8 @@ import server/scenarios { wait }
 import ./account { joined }
 import ./documents
 import ./main { play }
-import ./outstanding_page { listed_in, team_in_mid_review }
-import ./team { new_team }
+import ./screens { listed_in }
+import ./team { new_team, team_in_mid_review }
 
 with scenarios, test_tabs
 

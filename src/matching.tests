@@ -1,13 +1,7 @@
 import random
 import ../share/wording { Wording }
-import ./dividing { wordings }
 import ./plain_moves { moved_by_any_best_choice }
-
-// Their ids are their numbers. One that starts with "-" is struck out.
-pub fn numbered(texts: [Str]) -> List<Paragraph> {
-  all = wordings(texts)
-  List.filled_by(all.size, position => Paragraph { id: position + 1, wording: all[position] })
-}
+import ./samples { numbered }
 
 // Gives the number that each of the texts had, with a star if it has moved.
 fn traced(saved: [Str], texts: [ParagraphText], corrections: [Correction] = []) -> Text {

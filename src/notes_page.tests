@@ -1,16 +1,15 @@
 // When a reviewer sees a revision's note.
-import test_tabs { BrowserTab, css }
+import test_tabs { css }
 import server/scenarios { wait }
 import ./account { joined }
 import ./documents
 import ./history
 import ./main { play }
 import ./reviewers
+import ./screens { notes_in }
 import ./team { Team, new_pair }
 
 with scenarios, test_tabs
-
-pub fn notes_in(tab: BrowserTab) -> List<Text> { tab.texts(css(".revision-note .comment")) }
 
 test "notes show newest first, each until its own paragraphs have been judged" {
   play(() => {

@@ -8,9 +8,9 @@ import ../share/events { Change }
 import ../share/wording { ParagraphText }
 import ./history { Entry }
 import ./main { play }
-import ./notice_page { ask_about_rest, notice_in }
 import ./overview { ShownParagraph }
 import ./paragraphs
+import ./screens { ask_about_rest, notice_in }
 import ./team { Team, new_pair }
 
 with scenarios, test_tabs

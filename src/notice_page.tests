@@ -7,24 +7,11 @@ import ./documents
 import ./main { play }
 import ./paragraphs
 import ./reviewers
+import ./screens { ask_about_rest, notice_in }
 import ./team { Team, new_pair }
 import ./travel_policy { alcohol, claims, dearer_hotels, hotels, scope, train }
 
 with scenarios, test_tabs
-
-// Gives a change time to reach the page.
-pub fn notice_in(tab: BrowserTab) -> List<Text> {
-  wait(3s)
-  tab.texts(css(".change-notice li"))
-}
-
-// Returns what the question said, and declines it.
-pub fn ask_about_rest(tab: BrowserTab, count: Int) -> Text {
-  tab.click("Approve the {count} that are left")
-  detail = tab.texts(css("dialog p")).join(" ")
-  tab.click("Cancel")
-  detail
-}
 
 test "the notice gathers changes on every tab, until it's dismissed" {
   play(() => {

@@ -1,28 +1,13 @@
 // What the page tells each person is left to do.
-import test_tabs { BrowserTab, css }
+import test_tabs { css }
 import server/scenarios { wait }
 import ./main { play }
 import ./paragraphs
-import ./team { Team, new_team }
+import ./screens { listed_in }
+import ./team { new_team, team_in_mid_review }
 import ./travel_policy { approved_policy }
 
 with scenarios, test_tabs
-
-// The paragraphs are then: one that's new, one that both approve, one rewritten, and one disputed.
-pub fn team_in_mid_review() -> Team {
-  team = new_team()
-  team.approve_everything()
-  team.rewrite(2, "Spend $90.")
-  team.approve(team.cy, 2)
-  team.object(team.bo, 3, "For how long?")
-  team.object(team.cy, 3, "Photos should do.")
-  team.ann.send(team.reply_to_bo(3, "Until you're paid."))
-  team.ann.send(Server.paragraphs.add(team.id, 1, "Ask first."))
-  team
-}
-
-// Each number and then its words, from the list on a desk or beside a document.
-pub fn listed_in(tab: BrowserTab) -> List<Text> { tab.texts(css(".list-number, .excerpt")) }
 
 test "the author sees which paragraphs hold up acceptance, and because of whom" {
   play(() => {

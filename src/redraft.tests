@@ -1,24 +1,4 @@
-import ./document { unread_document }
-import ./matching { numbered }
-
-// Paragraphs up to the id `relied_on` were there for a verdict.
-pub fn document_of(texts: [Str], relied_on: Int) -> Document {
-  Document {
-    ..unread_document(),
-    paragraphs: numbered(texts),
-    next_paragraph_id: texts.size + 1,
-    next_id_at_last_verdict: min(relied_on, texts.size) + 1,
-  }
-}
-
-// Each word is a paragraph. It starts with "-" if it's struck out, and has a "*" for each move.
-pub fn spelled(paragraphs: [Paragraph]) -> Text {
-  paragraphs
-    .map(it => {
-      "{if it.wording.is_struck { "-" } else { "" }}{it.wording.text}{"*".repeat(it.move_count)}"
-    })
-    .join(" ")
-}
+import ./samples { document_of, spelled }
 
 fn revised(saved: Str, text: Str, relied_on: Int = 200) -> Text {
   sample = document_of(saved.words().list(), relied_on)

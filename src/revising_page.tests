@@ -4,9 +4,9 @@ import server/scenarios { kill, start, wait }
 import ./account { joined }
 import ./history
 import ./main { play }
-import ./notes_page { notes_in }
 import ./paragraphs
 import ./reviewers
+import ./screens { notes_in }
 import ./team { Team }
 import ./travel_policy { alcohol, approved_policy, claims, dearer_hotels, hotels, scope, train }
 

@@ -1,7 +1,8 @@
 // These tests break each rule in `State.rules` on purpose. The mutations never do, so nothing else
 // would notice if a rule were weakened or removed.
 import ../share/wording { Wording }
-import ./document { Note, Reply, approved_document, force_verdict, unread_document }
+import ./document { Note, Reply }
+import ./samples { approved_document, force_verdict, unread_document }
 
 // In these tests, a person's address is the same as their account's id.
 fn with_people() -> State {

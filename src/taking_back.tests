@@ -84,7 +84,7 @@ test "there's no stepping further back, and no redo" {
   })
 }
 
-// ## Where a rule that must always hold outranks the ticket
+// ## The rereading that taking back can't spare
 
 test "a paragraph that's moved back is reread, whichever place it was approved in" {
   play(() => {

@@ -6,9 +6,8 @@ import ../share/wording { NoteText, ParagraphText }
 import ./account { joined }
 import ./documents
 import ./main { play }
-import ./notes_page { notes_in }
-import ./outstanding_page { listed_in }
 import ./reviewers
+import ./screens { listed_in, notes_in }
 import ./taking_back
 import ./team { Team }
 import ./travel_policy { alcohol, approved_policy, claims, dearer_hotels, hotels, scope, train }

@@ -24,6 +24,19 @@ pub fn new_team() -> Team {
   Team { ann, bo, cy, id }
 }
 
+// The paragraphs are then: one that's new, one that both approve, one rewritten, and one disputed.
+pub fn team_in_mid_review() -> Team {
+  team = new_team()
+  team.approve_everything()
+  team.rewrite(2, "Spend $90.")
+  team.approve(team.cy, 2)
+  team.object(team.bo, 3, "For how long?")
+  team.object(team.cy, 3, "Photos should do.")
+  team.ann.send(team.reply_to_bo(3, "Until you're paid."))
+  team.ann.send(Server.paragraphs.add(team.id, 1, "Ask first."))
+  team
+}
+
 // Here Bo is the only reviewer.
 pub fn new_pair(texts: [Str]) -> Team {
   (ann, bo) = (joined("Ann"), joined("Bo"))

@@ -1,5 +1,6 @@
 import random
-import ./redraft { Redraft, changes_between, document_of, spelled }
+import ./redraft { Redraft, changes_between }
+import ./samples { document_of, spelled }
 
 // Revises the document to these words, and takes that back. Someone may give a verdict in between.
 fn round_trip(was: Document, words: [Str], is_judged: Bool) -> Document {
