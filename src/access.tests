@@ -63,7 +63,7 @@ test "neither a stranger nor an admin can tell what a document says" with scenar
 test "a reviewer can't tell what a draft said before anyone was named" with scenarios {
   set_time_limit(5m)
   two_worlds.run(play, worlds => {
-    (ann, (bo, _)) = (joined("Ann"), invited("bo"))
+    (ann, (bo, _), cy) = (joined("Ann"), invited("bo"), joined("Cy"))
     _ = worlds.secretly_either(
       owner: ann,
       outsiders: [bo],
@@ -71,7 +71,7 @@ test "a reviewer can't tell what a draft said before anyone was named" with scen
       () => ann.post_call(Server.documents.create("Desks", "Cy hums all day.\n\nMove her.")),
     )
 
-    team = Team { ann, bo, cy: bo, id: ann.send(Server.home.summaries())[0].id }
+    team = Team { ann, bo, cy, id: ann.send(Server.home.summaries())[0].id }
     team.rewrite(1, "We need a quiet room.")
     team.remove(2)
     ann.send(Server.reviewers.add(team.id, ["bo@example.com"]))
@@ -84,8 +84,8 @@ test "a reviewer can't tell what a draft said before anyone was named" with scen
 test "a reviewer can't tell what a private draft's revision or its note said" with scenarios {
   set_time_limit(5m)
   two_worlds.run(play, worlds => {
-    (ann, (bo, _)) = (joined("Ann"), invited("bo"))
-    team = Team { ann, bo, cy: bo, id: ann.send(Server.documents.create("Plans", "We will see.")) }
+    (ann, (bo, _), cy) = (joined("Ann"), invited("bo"), joined("Cy"))
+    team = Team { ann, bo, cy, id: ann.send(Server.documents.create("Plans", "We will see.")) }
     merging = team.revision(["We will merge."], note: "Before Legal sees it")
     splitting = team.revision(["We will split."])
     _ = worlds.secretly_either(
@@ -136,7 +136,7 @@ test "naming an address doesn't tell the author whether it has an account" with 
       () => admin.post_call(Server.people.invite("Diana", "di@example.com", :member)),
     )
 
-    team = Team { ann, bo: reviewer, cy: reviewer, id: run_a_review("ann", ann, reviewer) }
+    team = run_a_review("ann", ann, reviewer)
     ann.send(Server.reviewers.add(team.id, ["di@example.com"]))
     _ = ann.send(Server.documents.rename(team.id, Edit.of("Plans", "Bait")))
     team.rewrite(1, "Who are you?")
@@ -202,7 +202,7 @@ fn set_up_users(name: Str) -> Customer {
   ((clerk, _), (leaver, leaver_id)) =
     (invited("clerk-{name}", :staff), invited("left-{name}", :staff))
   (reviewer, dropped) = (joined("reviewer-{name}"), joined("dropped-{name}"))
-  id = run_a_review(name, user, reviewer)
+  id = run_a_review(name, user, reviewer).id
   user.send(Server.reviewers.add(id, ["left-{name}@example.com", "dropped-{name}@example.com"]))
   dropping = user.new_call(Server.reviewers.drop(id, "dropped-{name}@example.com", Seen.of(0)))
   Customer {
@@ -217,11 +217,11 @@ fn set_up_users(name: Str) -> Customer {
   }
 }
 
-// Makes each call whose arguments the test couldn't guess, and returns the document's id.
-fn run_a_review(name: Str, author: TestClient, reviewer: TestClient) -> Text {
+// Makes each call whose arguments the test couldn't guess.
+fn run_a_review(name: Str, author: TestClient, reviewer: TestClient) -> Team {
   address: Text = "reviewer-{name}@example.com"
   id = author.send(Server.documents.create("Plans", "By {name}.\n\nFor {name}.", [copy address]))
-  team = Team { ann: author, bo: reviewer, cy: reviewer, id }
+  team = Team { ann: author, bo: reviewer, cy: joined("bystander-{name}"), id }
 
   reviewer.send(Server.reviewers.leave(id))
   author.send(Server.reviewers.add(id, [copy address]))
@@ -243,5 +243,5 @@ fn run_a_review(name: Str, author: TestClient, reviewer: TestClient) -> Text {
   scrap = Team { ..team, id: author.send(Server.documents.create("Scrap", "Never\n\nmind.")) }
   scrap.remove(2)
   author.send(Server.acceptance.delete(scrap.id, scrap.edition()))
-  id
+  team
 }

@@ -5,7 +5,7 @@ import ./main { play }
 import ./paragraphs
 import ./reviewers
 import ./screens { notes_in }
-import ./team { Team, new_pair, new_team }
+import ./team { Team, new_team, reviewed_by_bo }
 
 with scenarios, test_tabs
 
@@ -154,7 +154,7 @@ test "an entry was made just now, until a minute has passed" {
 
 test "a revision is one entry, and each paragraph's history has its part" {
   play(() => {
-    team = new_pair(["Go by train.", "Ask.", "Dine.", "Tip.", "Walk.", "Rest."])
+    team = reviewed_by_bo(["Go by train.", "Ask.", "Dine.", "Tip.", "Walk.", "Rest."])
     team.approve(team.bo, 1)
     team.remove(4)
     team.ann.send(Server.paragraphs.add(team.id, none, "Fly."))
@@ -183,7 +183,7 @@ test "a revision is one entry, and each paragraph's history has its part" {
 
 test "a deleted paragraph that's brought back still has its history and its note" {
   play(() => {
-    team = new_pair(["Go."])
+    team = reviewed_by_bo(["Go."])
     team.revise(["Go.", "Dine."], note: "Meals.")
     team.rewrite(2, "Dine well.")
     for _ in 0..2 {
@@ -213,7 +213,7 @@ test "a deleted paragraph that's brought back still has its history and its note
 
 test "a page of the history ends once its revisions have 200 changes" {
   play(() => {
-    team = new_pair(["Go."])
+    team = reviewed_by_bo(["Go."])
     for word in ["a", "b", "c"] { team.revise(["Go {word}.\n\n".repeat(100)]) }
 
     first = team.bo.send(Server.history.page(team.id, none, ""))

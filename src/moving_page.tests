@@ -3,13 +3,14 @@ import test_tabs { css }
 import server/scenarios { wait }
 import ../share/wording { ParagraphText }
 import ./main { play }
-import ./team { new_pair }
+import ./team { reviewed_by_bo }
 
 with scenarios, test_tabs
 
 test "a paragraph that's moved under another heading is reread, and no other" {
   play(() => {
-    team = new_pair(["Employees", "May fly business class.", "Contractors", "Must fly economy."])
+    team =
+      reviewed_by_bo(["Employees", "May fly business class.", "Contractors", "Must fly economy."])
     team.approve_everything()
     team.move(2, before: none)
     ann = team.open(team.ann)
@@ -31,7 +32,7 @@ test "a paragraph that's moved under another heading is reread, and no other" {
 
 test "a new figure for Asia is reread, though it was approved for Europe" {
   play(() => {
-    team = new_pair(["Europe", "The limit is $50 a day.", "Asia", "The limit is $60 a day."])
+    team = reviewed_by_bo(["Europe", "The limit is $50 a day.", "Asia", "The limit is $60 a day."])
     team.approve_everything()
     revised: [Str] = ["Europe", "The limit is $40 a day.", "Asia", "The limit is $50 a day."]
     expect team.preview(revised).to_read[0].count == 3
@@ -48,7 +49,7 @@ test "a new figure for Asia is reread, though it was approved for Europe" {
 
 test "a moved paragraph's place skips what's struck out, and quotes only opening words" {
   play(() => {
-    team = new_pair(["A", "B", "C", "D"])
+    team = reviewed_by_bo(["A", "B", "C", "D"])
     team.approve_everything()
     team.rewrite(1, ParagraphText.of("Pay:\n{"x".repeat(100)}") else panic("it's short"))
     team.remove(2)
@@ -63,7 +64,7 @@ test "a moved paragraph's place skips what's struck out, and quotes only opening
 
 test "a paragraph that's moved and rewritten has the comparison too" {
   play(() => {
-    team = new_pair(["A", "B", "C"])
+    team = reviewed_by_bo(["A", "B", "C"])
     team.approve_everything()
     team.object(team.bo, 1, "Why?")
     team.move(1, before: none)

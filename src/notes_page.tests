@@ -1,19 +1,18 @@
 // When a reviewer sees a revision's note.
 import test_tabs { css }
 import server/scenarios { wait }
-import ./account { joined }
 import ./documents
 import ./history
 import ./main { play }
 import ./reviewers
 import ./screens { notes_in }
-import ./team { Team, new_pair }
+import ./team { Team, reviewed_by_bo }
 
 with scenarios, test_tabs
 
 test "notes show newest first, each until its own paragraphs have been judged" {
   play(() => {
-    team = new_pair(["A", "B", "C"])
+    team = reviewed_by_bo(["A", "B", "C"])
     team.approve(team.bo, 1)
     team.revise(["A!", "B!", "C"], note: "First.")
     team.revise(["A!", "B?", "C"], note: "Second.")
@@ -34,15 +33,14 @@ test "notes show newest first, each until its own paragraphs have been judged" {
     wait(3s)
     expect team.list_of(team.bo).size == 3 and notes_in(tab).is_empty()
 
-    cy = joined("Cy")
     team.ann.send(Server.reviewers.add(team.id, ["cy@example.com"]))
-    expect notes_in(team.open(cy)) == ["Second.", "First."]
+    expect notes_in(team.open(team.cy)) == ["Second.", "First."]
   })
 }
 
 test "a note goes when its paragraph is back to the words that were approved" {
   play(() => {
-    team = new_pair(["A", "B"])
+    team = reviewed_by_bo(["A", "B"])
     team.approve(team.bo, 1)
     team.revise(["A!", "B"], note: "Louder.")
     team.rewrite(1, "A")
@@ -52,7 +50,7 @@ test "a note goes when its paragraph is back to the words that were approved" {
 
 test "a private draft's revision leaves no note and no entry" {
   play(() => {
-    people = new_pair(["A"])
+    people = reviewed_by_bo(["A"])
     team = Team { ..people, id: people.ann.send(Server.documents.create("Plans", "We merge.")) }
     team.revise(["We grow."], note: "Before Legal sees it")
     team.ann.send(Server.reviewers.add(team.id, ["bo@example.com"]))

@@ -11,7 +11,7 @@ import ./main { play }
 import ./overview { ShownParagraph }
 import ./paragraphs
 import ./screens { ask_about_rest, notice_in }
-import ./team { Team, new_pair }
+import ./team { Team, reviewed_by_bo }
 
 with scenarios, test_tabs
 
@@ -33,7 +33,7 @@ test "a long random sitting has every kind of notice" {
 fn play_changes(seed: u32, step_count: Int) -> List<Done> {
   var rng = random.new(seed), told = List<Done>()
   play(() => {
-    team = new_pair(["a b", "c d", "e f", "g h", "i j"])
+    team = reviewed_by_bo(["a b", "c d", "e f", "g h", "i j"])
     bo = team.open(team.bo)
     var judged = Set<Int>(), listed = List<Done>()
     for _ in 0..step_count {

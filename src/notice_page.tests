@@ -2,20 +2,19 @@
 import calls { Edit }
 import test_tabs { BrowserTab, css }
 import server/scenarios { wait }
-import ./account { joined }
 import ./documents
 import ./main { play }
 import ./paragraphs
 import ./reviewers
 import ./screens { ask_about_rest, notice_in }
-import ./team { Team, new_pair }
+import ./team { Team, reviewed_by_bo }
 import ./travel_policy { alcohol, claims, dearer_hotels, hotels, scope, train }
 
 with scenarios, test_tabs
 
 test "the notice gathers changes on every tab, until it's dismissed" {
   play(() => {
-    team = new_pair([scope, train, hotels, alcohol, claims])
+    team = reviewed_by_bo([scope, train, hotels, alcohol, claims])
     bo = team.open(team.bo)
     team.rewrite(3, dearer_hotels)
     expect notice_in(bo) == ["Paragraph 3 was rewritten."]
@@ -41,7 +40,7 @@ test "the notice gathers changes on every tab, until it's dismissed" {
 test "the notice is in view wherever the reviewer has scrolled, and clear of a phone's bars" {
   set_time_limit(3m)
   play(() => {
-    team = new_pair([scope, train, hotels, alcohol, claims])
+    team = reviewed_by_bo([scope, train, hotels, alcohol, claims])
     bo = team.open(team.bo)
     bo.resize(390, 700)
     bo.scroll_by(css(".shell > header"), 0.0, 9_000.0)
@@ -77,7 +76,7 @@ const proviso = "That applies only to flights of over ten hours."
 
 test "a clause that's deleted is quoted to the reviewer, and not to the author" {
   play(() => {
-    team = new_pair([business, proviso, claims])
+    team = reviewed_by_bo([business, proviso, claims])
     (ann, bo) = (team.open(team.ann), team.open(team.bo))
     if each(true, false) { team.remove(2) } else { team.revise([business, claims]) }
     expect team.texts() == [business, claims]
@@ -89,7 +88,7 @@ test "a clause that's deleted is quoted to the reviewer, and not to the author" 
 test "the notice quotes all of a clause, even if it's rewritten first, and the question its start" {
   play(() => {
     long = "x".repeat(4_000)
-    team = new_pair([business, long, claims])
+    team = reviewed_by_bo([business, long, claims])
     bo = team.open(team.bo)
     team.rewrite(2, "Never mind.")
     expect notice_in(bo) == ["Paragraph 2 was rewritten."]
@@ -102,13 +101,13 @@ test "the notice quotes all of a clause, even if it's rewritten first, and the q
 
 test "there's no notice for a judged paragraph, other news, or a page that was closed" {
   play(() => {
-    (team, cy) = (new_pair([scope, train, hotels, alcohol, claims]), joined("Cy"))
+    team = reviewed_by_bo([scope, train, hotels, alcohol, claims])
     team.approve(team.bo, 3)
     bo = team.open(team.bo)
     bo.click("Whole document")
     _ = team.ann.send(Server.documents.rename(team.id, Edit.of("Travel", "Trips")))
     team.ann.send(Server.reviewers.add(team.id, ["cy@example.com"]))
-    team.approve(cy, 1)
+    team.approve(team.cy, 1)
     team.rewrite(3, dearer_hotels)
     expect notice_in(bo).is_empty() and bo.texts(css("figure .wording")) == [hotels, dearer_hotels]
 
@@ -121,7 +120,7 @@ test "there's no notice for a judged paragraph, other news, or a page that was c
 
 test "a change that comes while the reviewer is offline is noticed afterward" {
   play(() => {
-    team = new_pair([scope, train, hotels])
+    team = reviewed_by_bo([scope, train, hotels])
     bo = team.open(team.bo)
     bo.set_network(:offline)
     team.rewrite(3, dearer_hotels)
@@ -134,7 +133,7 @@ test "a change that comes while the reviewer is offline is noticed afterward" {
 
 test "a question that was asked before a change doesn't approve anything after it" {
   play(() => {
-    team = new_pair([business, proviso, claims])
+    team = reviewed_by_bo([business, proviso, claims])
     bo = team.open(team.bo)
     bo.click("Approve the 3 that are left")
     if each(true, false) {

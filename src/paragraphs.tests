@@ -2,7 +2,7 @@ import tasks
 import server/scenarios
 import ./documents
 import ./main { play }
-import ./team { Team, new_pair, new_team }
+import ./team { Team, new_team, reviewed_by_bo }
 import ./verdicts
 
 with scenarios
@@ -107,7 +107,7 @@ test "approvals follow their paragraphs as others are added and moved" {
 
 test "a verdict from before a move is refused, with any that were sent beside it" {
   play(() => {
-    team = new_pair(["A", "B", "C"])
+    team = reviewed_by_bo(["A", "B", "C"])
     screen = [1, 2, 3].map(it => team.reading(team.bo, it).value)
     team.move(3, before: 1)
     for call in [
@@ -127,7 +127,7 @@ test "a verdict from before a move is refused, with any that were sent beside it
 
 test "neither moving a paragraph back nor restoring its words undoes a move" {
   play(() => {
-    team = new_pair(["A", "B", "C"])
+    team = reviewed_by_bo(["A", "B", "C"])
     team.approve_everything()
     team.move(2, before: each(3, 2))
     expect team.seen_by(team.ann).stage is :ready
@@ -143,7 +143,7 @@ test "neither moving a paragraph back nor restoring its words undoes a move" {
 
 test "an approval that races a move never counts for the new place" {
   play(() => {
-    team = new_pair(["A", "B"])
+    team = reviewed_by_bo(["A", "B"])
     people = [copy team.bo, copy team.ann]
     racing = [
       Server.verdicts.approve(team.id, team.reading(team.bo, 1)),
@@ -172,7 +172,7 @@ test "removing a paragraph that has been judged needs everyone's approval" {
 
 test "a removal is reviewed if anyone has given a verdict since the paragraph was added" {
   play(() => {
-    team = new_pair(["A", "B"])
+    team = reviewed_by_bo(["A", "B"])
     team.approve(team.bo, 1)
     team.remove(2)
     expect team.paragraph(team.bo, 2).wording.is_struck
@@ -193,7 +193,7 @@ test "a removal is reviewed if anyone has given a verdict since the paragraph wa
 
 test "a deletion that races a verdict never turns into a striking out" {
   play(() => {
-    team = new_pair(["A", "B"])
+    team = reviewed_by_bo(["A", "B"])
     people = [copy team.bo, copy team.ann]
     racing = [
       Server.verdicts.approve(team.id, team.reading(team.bo, 1)),

@@ -4,7 +4,7 @@ import server/scenarios { wait }
 import ./account { joined }
 import ./main { play }
 import ./reviewers
-import ./team { new_pair, new_team }
+import ./team { new_team, reviewed_by_bo }
 
 with scenarios, test_tabs
 
@@ -13,17 +13,17 @@ fn notice(tab: BrowserTab) -> List<Text> { tab.texts(css(".parting p, .parting l
 test "an objector who is dropped stays in view, until they're named again" {
   set_time_limit(2m)
   play(() => {
-    (team, cy) = (new_pair(["A", "B"]), joined("Cy"))
+    team = reviewed_by_bo(["A", "B"])
     team.approve_everything()
     team.ann.send(Server.reviewers.add(team.id, ["cy@example.com"]))
     ann = team.open(team.ann)
     ann.click("Drop cy@example.com")
     expect ann.has_text(css("dialog"), "They have no open objections.")
-    team.object(cy, 2, "Too costly.")
+    team.object(team.cy, 2, "Too costly.")
     wait(each(0s, 3s))
     ann.click("Drop them")
     expect ann.has_text(css("body"), "so they weren't dropped")
-    expect team.seen_by(cy).reviewers.size == 2
+    expect team.seen_by(team.cy).reviewers.size == 2
 
     wait(3s)
     ann.click("Drop Cy")
@@ -41,7 +41,7 @@ test "an objector who is dropped stays in view, until they're named again" {
       }
     }
 
-    expect team.seen_by(cy) fails e and e.kind is :not_found
+    expect team.seen_by(team.cy) fails e and e.kind is :not_found
     ann.click("Reopen to amend")
     ann.click("Reopen it")
     team.ann.send(Server.reviewers.add(team.id, ["cy@example.com"]))

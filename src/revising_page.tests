@@ -1,7 +1,6 @@
 // Copying a document's text, and revising all of it in the page's editor.
 import test_tabs { BrowserTab, css }
 import server/scenarios { kill, start, wait }
-import ./account { joined }
 import ./history
 import ./main { play }
 import ./paragraphs
@@ -52,7 +51,7 @@ fn entry_count(team: Team) -> Int {
 
 test "a revision is previewed in private, and then read under its note" {
   play(() => {
-    team = Team { ..approved_policy(), cy: joined("Cy") }
+    team = approved_policy()
     team.ann.send(Server.reviewers.add(team.id, ["cy@example.com"]))
     team.approve_everything()
     team.object(team.cy, 3, "Too low.")

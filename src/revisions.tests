@@ -3,7 +3,7 @@ import server/scenarios
 import ./history
 import ./main { play }
 import ./paragraphs
-import ./team { Team, new_pair, new_team }
+import ./team { Team, new_team, reviewed_by_bo }
 import ./travel_policy { alcohol, approved_policy, claims, dearer_hotels, hotels, scope, train }
 import ./verdicts
 
@@ -44,7 +44,8 @@ test "two neighbours that swap are both reread, unless one of them was moved sin
 
 test "two clauses that swap headings are both reread, and so is the heading between them" {
   play(() => {
-    team = new_pair(["Employees", "May fly business class.", "Contractors", "Must fly economy."])
+    team =
+      reviewed_by_bo(["Employees", "May fly business class.", "Contractors", "Must fly economy."])
     team.approve_everything()
     team.revise(["Employees", "Must fly economy.", "Contractors", "May fly business class."])
     expect team.list_of(team.bo) == [(2, :moved), (3, :moved), (4, :moved)]
@@ -53,7 +54,7 @@ test "two clauses that swap headings are both reread, and so is the heading betw
 
 test "moving a heading sends people back to the heading alone" {
   play(() => {
-    team = new_pair(["Employees", "Fly.", "Dine.", "Contractors", "Walk."])
+    team = reviewed_by_bo(["Employees", "Fly.", "Dine.", "Contractors", "Walk."])
     team.approve_everything()
     team.revise(["Employees", "Contractors", "Fly.", "Dine.", "Walk."])
     expect team.list_of(team.bo) == [(2, :moved)]
@@ -81,7 +82,7 @@ const limit = "The limit is $50 a day."
 const closing = "Ask first.\n\nKeep receipts."
 
 fn approved_regions() -> Team {
-  team = new_pair(["Europe", limit, "Asia", limit, "Ask first."])
+  team = reviewed_by_bo(["Europe", limit, "Asia", limit, "Ask first."])
   team.rewrite(5, "Ask first.\n \n\nKeep receipts.")
   team.approve_everything()
   team
@@ -142,7 +143,7 @@ test "a preview can't be sent once the paragraphs have changed" {
 
 test "a revision that races a verdict deletes what it showed as deleted, or does nothing" {
   play(() => {
-    team = new_pair(["A", "B"])
+    team = reviewed_by_bo(["A", "B"])
     people = [copy team.bo, copy team.ann]
     racing = [Server.verdicts.approve(team.id, team.reading(team.bo, 1)), team.revision(["A!"])]
     replies = simulate(only: [], () => tasks.map_index(2, n => people[n].post_call(racing[n])))

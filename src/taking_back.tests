@@ -1,6 +1,5 @@
 import tasks
 import server/scenarios
-import ./account { joined }
 import ./main { play }
 import ./paragraphs
 import ./reviewers
@@ -31,11 +30,11 @@ test "a paragraph that the revision restored is struck out again, and its remova
 test "verdicts, replies and changes of reviewer don't end the offer, and they stay" {
   play(() => {
     team = revised_policy()
-    (call, cy) = (team.taking_back(), joined("Cy"))
+    call = team.taking_back()
     team.object(team.bo, 1, "Who is staff?")
     team.ann.send(team.reply_to_bo(1, "Everyone."))
     team.ann.send(Server.reviewers.add(team.id, ["cy@example.com", "di@example.com"]))
-    cy.send(Server.reviewers.leave(team.id))
+    team.cy.send(Server.reviewers.leave(team.id))
     team.drop_reviewer("di@example.com")
     team.rewrite(2, train)
     stances = team.paragraph(team.bo, 1).stances

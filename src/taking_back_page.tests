@@ -3,7 +3,6 @@ import calls { Edit, Seen }
 import test_tabs { BrowserTab, css }
 import server/scenarios { becomes_true, kill, start, wait }
 import ../share/wording { NoteText, ParagraphText }
-import ./account { joined }
 import ./documents
 import ./main { play }
 import ./reviewers
@@ -71,7 +70,7 @@ test "taking back asks first, costs no rereading, and goes into the history" {
 
 test "an objection and its reply are as they were before the revision" {
   play(() => {
-    team = Team { ..approved_policy(), cy: joined("Cy") }
+    team = approved_policy()
     team.ann.send(Server.reviewers.add(team.id, ["cy@example.com"]))
     for id in [1, 2, 4, 5] { team.approve(team.cy, id) }
     team.object(team.cy, 3, "Too low.")

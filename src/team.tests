@@ -14,13 +14,23 @@ import ./revisions { Preview }
 import ./taking_back
 import ./verdicts { Reading }
 
-// Ann wrote the document, and Bo and Cy review it. Its paragraphs have the ids 1, 2 and 3.
+// Three people with accounts of their own, and a document that Ann wrote.
 pub data Team { ann: TestClient, bo: TestClient, cy: TestClient, id: Text }
 
+// Bo and Cy review the document. Its paragraphs have the ids 1, 2 and 3.
 pub fn new_team() -> Team {
+  start_review(
+    ["Go by train.", "Spend up to $80 a night.", "Keep receipts."],
+    ["bo@example.com", "cy@example.com"],
+  )
+}
+
+// Cy has joined, but isn't a reviewer.
+pub fn reviewed_by_bo(texts: [Str]) -> Team { start_review(texts, ["bo@example.com"]) }
+
+fn start_review(texts: [Str], addresses: List<Text>) -> Team {
   (ann, bo, cy) = (joined("Ann"), joined("Bo"), joined("Cy"))
-  text = "Go by train.\n\nSpend up to $80 a night.\n\nKeep receipts."
-  id = ann.send(Server.documents.create("Travel", text, ["bo@example.com", "cy@example.com"]))
+  id = ann.send(Server.documents.create("Travel", texts.join("\n\n"), addresses))
   Team { ann, bo, cy, id }
 }
 
@@ -35,13 +45,6 @@ pub fn team_in_mid_review() -> Team {
   team.ann.send(team.reply_to_bo(3, "Until you're paid."))
   team.ann.send(Server.paragraphs.add(team.id, 1, "Ask first."))
   team
-}
-
-// Here Bo is the only reviewer.
-pub fn new_pair(texts: [Str]) -> Team {
-  (ann, bo) = (joined("Ann"), joined("Bo"))
-  id = ann.send(Server.documents.create("Travel", texts.join("\n\n"), ["bo@example.com"]))
-  Team { ann, bo, cy: bo, id }
 }
 
 pub fn Team.seen_by(self, person: TestClient) -> Overview { person.send(Server.overview.show(@id)) }
@@ -94,10 +97,12 @@ pub fn Team.reply_to_bo(self, paragraph_id: Int, text: Comment) -> ExportCall<()
   Server.verdicts.reply(@id, paragraph_id, bo.reviewer.address, Seen.of(objection), text)
 }
 
+// Bo approves every paragraph, and so does Cy if Cy is a reviewer.
 pub fn Team.approve_everything(self) {
-  for shown in @seen_by(@ann).paragraphs {
-    @approve(@bo, shown.id)
-    @approve(@cy, shown.id)
+  shown = @seen_by(@ann)
+  for paragraph in shown.paragraphs {
+    @approve(@bo, paragraph.id)
+    if shown.reviewers.any(it => it.address == "cy@example.com") { @approve(@cy, paragraph.id) }
   }
 }
 

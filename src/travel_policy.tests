@@ -1,6 +1,6 @@
-// The document that the tests of revisions start from.
+// The document that many scenes start from.
 import ../share/wording { ParagraphText }
-import ./team { Team, new_pair }
+import ./team { Team, reviewed_by_bo }
 
 pub const scope: ParagraphText = "This policy covers staff travel."
 pub const train: ParagraphText = "Go by train where you can."
@@ -11,8 +11,7 @@ pub const claims: ParagraphText = "Submit claims within 30 days."
 
 // Bo, the only reviewer, has approved all five paragraphs, whose ids are 1 to 5.
 pub fn approved_policy() -> Team {
-  team = new_pair([scope, train, hotels, alcohol, claims])
-  for id in 1..=5 { team.approve(team.bo, id) }
-
+  team = reviewed_by_bo([scope, train, hotels, alcohol, claims])
+  team.approve_everything()
   team
 }
