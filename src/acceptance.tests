@@ -1,8 +1,6 @@
 import calls { Edit }
-import tasks
 import server/scenarios { kill, start }
 import ./documents
-import ./history
 import ./main { play }
 import ./paragraphs
 import ./reviewers
@@ -25,8 +23,8 @@ test "a document isn't accepted while a single approval is missing" {
         team.approve(team.bo, 1)
       }
       2 => team.remove(2)
-      3 => team.ann.send(Server.paragraphs.add(team.id, none, "Have fun."))
-      else => team.ann.send(Server.reviewers.add(team.id, ["di@example.com"]))
+      3 => team.add("Have fun.")
+      else => team.name_reviewers(["di@example.com"])
     }
 
     expect team.accept() fails e and e.message.starts_with("It can't be accepted until")
@@ -36,7 +34,7 @@ test "a document isn't accepted while a single approval is missing" {
 test "a document with no reviewers isn't accepted" {
   play(() => {
     team = new_team()
-    for reviewer in [copy team.bo, copy team.cy] { reviewer.send(Server.reviewers.leave(team.id)) }
+    for reviewer in [copy team.bo, copy team.cy] { team.leave(reviewer) }
     expect team.accept() fails e and e.message.starts_with("It can't be accepted until")
   })
 }
@@ -45,14 +43,12 @@ test "of an acceptance and an objection that race, just one succeeds" {
   play(() => {
     team = new_team()
     team.approve_everything()
-    people = [copy team.ann, copy team.bo]
-    racing = [
-      Server.acceptance.accept(team.id, team.edition()),
-      Server.verdicts.object(team.id, team.reading(team.bo, 1), "Wait!"),
-    ]
-    replies = simulate(only: [], () => tasks.map_index(2, n => people[n].post_call(racing[n])))
-    expect replies.map(it => it.status()).sorted() == [200, 400]
-    expect (team.seen_by(team.ann).stage is :accepted) == (replies[0].status() == 200)
+    statuses = team.race(
+      ann: Server.acceptance.accept(team.id, team.edition()),
+      bo: Server.verdicts.object(team.id, team.reading(team.bo, 1), "Wait!"),
+    )
+    expect [statuses.ann, statuses.bo].sorted() == [200, 400]
+    expect (team.seen_by(team.ann).stage is :accepted) == (statuses.ann == 200)
   })
 }
 
@@ -103,7 +99,7 @@ test "an accepted document stays locked through a restart, until its author reop
     expect refusals_of_edits(team, team.ann).into_list()
       == ["This document has been accepted. Reopen it to make changes.", kept_for_good]
     expect team.object(team.bo, 1, "Wait!") fails e and e.message.contains("its review is over")
-    expect team.bo.send(Server.reviewers.leave(team.id)) fails e and e.kind is :invalid
+    expect team.leave(team.bo) fails e and e.kind is :invalid
 
     accepted_at = team.seen_by(team.bo).accepted_at else panic("it was accepted")
     reopening = Server.acceptance.reopen(team.id, Seen.of(accepted_at))
@@ -119,7 +115,7 @@ test "a document isn't accepted or deleted from a screen that's out of date" {
     team = new_team()
     team.approve_everything()
     seen = team.edition()
-    _ = team.ann.send(Server.documents.rename(team.id, Edit.of("Travel", "Trips")))
+    team.rename("Trips")
     for call in [Server.acceptance.accept(team.id, seen), Server.acceptance.delete(team.id, seen)] {
       expect team.ann.send(call) fails e and e.code == "changed_elsewhere"
     }
@@ -142,14 +138,11 @@ test "a reopened document can't be deleted, even with no reviewers or after a re
     kill()
     start([])
     expect refusal_to_delete(team) == kept_for_good
-    entries = team.ann.send(Server.history.page(team.id, none, "")).entries
+    entries = team.history(team.ann).entries
     expect entries.any(it => it.action is :accepted(_))
 
-    other = Team {
-      ..team,
-      id: team.ann.send(Server.documents.create("Lunch", "Soup.", ["bo@example.com"])),
-    }
-
+    other = team.with_draft("Lunch", "Soup.")
+    other.name_reviewers(["bo@example.com"])
     other.approve(other.bo, 1)
     expect refusal_to_delete(other) == "It wasn't refused."
   })

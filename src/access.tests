@@ -74,7 +74,7 @@ test "a reviewer can't tell what a draft said before anyone was named" with scen
     team = Team { ann, bo, cy, id: ann.send(Server.home.summaries())[0].id }
     team.rewrite(1, "We need a quiet room.")
     team.remove(2)
-    ann.send(Server.reviewers.add(team.id, ["bo@example.com"]))
+    team.name_reviewers(["bo@example.com"])
     team.object(bo, 1, "Why?")
     bo.send(Server.verdicts.approve_all(team.id, Seen.of([team.reading(bo, 1).value].list())))
     try_guesses(bo, team.id, paragraph_id: 1, text: "Bo is noisy.")
@@ -96,7 +96,7 @@ test "a reviewer can't tell what a private draft's revision or its note said" wi
     )
 
     team.revise(["We will grow.", "Soon."])
-    ann.send(Server.reviewers.add(team.id, ["bo@example.com"]))
+    team.name_reviewers(["bo@example.com"])
 
     // He leaves the first paragraph on his list, where a note on it would show.
     team.approve(bo, 2)
@@ -137,11 +137,11 @@ test "naming an address doesn't tell the author whether it has an account" with 
     )
 
     team = run_a_review("ann", ann, reviewer)
-    ann.send(Server.reviewers.add(team.id, ["di@example.com"]))
-    _ = ann.send(Server.documents.rename(team.id, Edit.of("Plans", "Bait")))
+    team.name_reviewers(["di@example.com"])
+    team.rename("Bait")
     team.rewrite(1, "Who are you?")
     team.remove(2)
-    ann.send(Server.paragraphs.restore(team.id, 2, Seen.of(team.paragraph(ann, 2).wording)))
+    team.restore(2)
   })
 }
 
@@ -223,8 +223,8 @@ fn run_a_review(name: Str, author: TestClient, reviewer: TestClient) -> Team {
   id = author.send(Server.documents.create("Plans", "By {name}.\n\nFor {name}.", [copy address]))
   team = Team { ann: author, bo: reviewer, cy: joined("bystander-{name}"), id }
 
-  reviewer.send(Server.reviewers.leave(id))
-  author.send(Server.reviewers.add(id, [copy address]))
+  team.leave(reviewer)
+  team.name_reviewers([copy address])
   team.approve(reviewer, 1)
   reviewer.send(Server.verdicts.approve_all(id, Seen.of([team.reading(reviewer, 2).value].list())))
   team.accept()
@@ -232,15 +232,15 @@ fn run_a_review(name: Str, author: TestClient, reviewer: TestClient) -> Team {
   team.object(reviewer, 1, "Why?")
   author.send(team.reply_to_bo(1, "Because."))
   team.rewrite(2, "For us.")
-  author.send(Server.paragraphs.add(id, none, "And you."))
+  team.add("And you.")
   team.remove(2)
-  author.send(Server.paragraphs.restore(id, 2, Seen.of(team.paragraph(author, 2).wording)))
+  team.restore(2)
   team.revise(["By {name}!", "For {name}."])
   team.take_back()
   team.revise(["By {name}.", "For {name}.", "From {name}."], note: "One more.")
 
   // This text has no name in it, since the test has others copy the call and read what they made.
-  scrap = Team { ..team, id: author.send(Server.documents.create("Scrap", "Never\n\nmind.")) }
+  scrap = team.with_draft("Scrap", "Never\n\nmind.")
   scrap.remove(2)
   author.send(Server.acceptance.delete(scrap.id, scrap.edition()))
   team

@@ -6,7 +6,6 @@ import ./account { join_by_form, joined, joined_as, signed_in, signed_in_as }
 import ./documents
 import ./home
 import ./main { play }
-import ./reviewers
 import ./team { new_team }
 
 with scenarios, test_tabs
@@ -92,7 +91,7 @@ test "someone whose browser respelled their domain is told what to sign in with"
 test "space around an address is ignored" {
   play(() => {
     team = new_team()
-    team.ann.send(Server.reviewers.add(team.id, ["di@example.com"]))
+    team.name_reviewers(["di@example.com"])
     expect team.standings(joined_as(" di@example.com ")) == [:unread, :unread, :unread]
   })
 }

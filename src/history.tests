@@ -1,9 +1,6 @@
 import test_tabs { css }
 import server/scenarios { wait }
-import ./documents
 import ./main { play }
-import ./paragraphs
-import ./reviewers
 import ./screens { notes_in }
 import ./team { Team, new_team, reviewed_by_bo }
 
@@ -20,7 +17,7 @@ test "the history says who did what, and can be narrowed to a paragraph" {
     team.object(team.bo, 2, "Still too low.")
     team.drop_reviewer("bo@example.com", objections: 1)
     team.remove(3)
-    team.ann.send(Server.paragraphs.move(team.id, 2, 1))
+    team.move(2, before: 1)
 
     tab = team.open(team.cy)
     tab.click("History")
@@ -63,23 +60,21 @@ test "the text that was accepted can still be read after an amendment" {
 
 test "reviewers don't see what a private draft used to say" {
   play(() => {
-    people = new_team()
-    team = Team { ..people, id: people.ann.send(Server.documents.create("Desks", "Bo is noisy.")) }
+    team = new_team().with_draft("Desks", "Bo is noisy.")
     team.rewrite(1, "We need a quiet room.")
-    team.ann.send(Server.reviewers.add(team.id, ["bo@example.com"]))
-    entries = team.bo.send(Server.history.page(team.id, none, "")).entries
+    team.name_reviewers(["bo@example.com"])
+    entries = team.history(team.bo).entries
     expect entries.map(it => it.action) == [:named("bo@example.com")]
   })
 }
 
 test "a draft isn't called private once its reviewers have gone, since its history goes on" {
   play(() => {
-    people = new_team()
-    team = Team { ..people, id: people.ann.send(Server.documents.create("Desks", "Be quiet.")) }
+    team = new_team().with_draft("Desks", "Be quiet.")
     expect team.open(team.ann).has_text(css(".standing"), "Only you can see this draft.")
 
-    team.ann.send(Server.reviewers.add(team.id, ["bo@example.com"]))
-    team.bo.send(Server.reviewers.leave(team.id))
+    team.name_reviewers(["bo@example.com"])
+    team.leave(team.bo)
     expect team.open(team.ann).texts(css(".standing p")) == [
       "This has no reviewers now. Anyone you name will see each of your changes in its history.",
     ]
@@ -157,7 +152,7 @@ test "a revision is one entry, and each paragraph's history has its part" {
     team = reviewed_by_bo(["Go by train.", "Ask.", "Dine.", "Tip.", "Walk.", "Rest."])
     team.approve(team.bo, 1)
     team.remove(4)
-    team.ann.send(Server.paragraphs.add(team.id, none, "Fly."))
+    team.add("Fly.")
     team.revise(["Ask.", "Pay.", "Tip.", "Walk.", "Go by bus.", "Rest."], note: "From Finance.")
 
     tab = team.open(team.bo)
@@ -216,12 +211,12 @@ test "a page of the history ends once its revisions have 200 changes" {
     team = reviewed_by_bo(["Go."])
     for word in ["a", "b", "c"] { team.revise(["Go {word}.\n\n".repeat(100)]) }
 
-    first = team.bo.send(Server.history.page(team.id, none, ""))
+    first = team.history(team.bo)
     expect first.entries.map(it => it.id) == [3, 2]
     rest = team.bo.send(Server.history.page(team.id, none, first.next else panic("there's more")))
     expect rest.entries.map(it => it.id) == [1, 0] and rest.next is none
 
     team.take_back()
-    expect team.bo.send(Server.history.page(team.id, none, "")).entries.map(it => it.id) == [4, 3]
+    expect team.history(team.bo).entries.map(it => it.id) == [4, 3]
   })
 }

@@ -1,10 +1,7 @@
 // When a reviewer sees a revision's note.
 import test_tabs { css }
 import server/scenarios { wait }
-import ./documents
-import ./history
 import ./main { play }
-import ./reviewers
 import ./screens { notes_in }
 import ./team { Team, reviewed_by_bo }
 
@@ -33,7 +30,7 @@ test "notes show newest first, each until its own paragraphs have been judged" {
     wait(3s)
     expect team.list_of(team.bo).size == 3 and notes_in(tab).is_empty()
 
-    team.ann.send(Server.reviewers.add(team.id, ["cy@example.com"]))
+    team.name_reviewers(["cy@example.com"])
     expect notes_in(team.open(team.cy)) == ["Second.", "First."]
   })
 }
@@ -50,12 +47,11 @@ test "a note goes when its paragraph is back to the words that were approved" {
 
 test "a private draft's revision leaves no note and no entry" {
   play(() => {
-    people = reviewed_by_bo(["A"])
-    team = Team { ..people, id: people.ann.send(Server.documents.create("Plans", "We merge.")) }
+    team = reviewed_by_bo(["A"]).with_draft("Plans", "We merge.")
     team.revise(["We grow."], note: "Before Legal sees it")
-    team.ann.send(Server.reviewers.add(team.id, ["bo@example.com"]))
+    team.name_reviewers(["bo@example.com"])
     expect team.texts() == ["We grow."] and team.seen_by(team.bo).notes.is_empty()
-    entries = team.bo.send(Server.history.page(team.id, none, "")).entries
+    entries = team.history(team.bo).entries
     expect entries.map(it => it.action) == [:named("bo@example.com")]
   })
 }

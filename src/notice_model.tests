@@ -1,6 +1,5 @@
 // Changes a document at random under an open page. The page only compares what it's shown, so its
 // notice is held to what the history says was done.
-import calls { Seen }
 import random
 import test_tabs
 import server/scenarios
@@ -9,7 +8,6 @@ import ../share/wording { ParagraphText }
 import ./history { Entry }
 import ./main { play }
 import ./overview { ShownParagraph }
-import ./paragraphs
 import ./screens { ask_about_rest, notice_in }
 import ./team { Team, reviewed_by_bo }
 
@@ -111,10 +109,9 @@ fn change_something(
   match rng.below(8) {
     0 | 1 if team.seen_by(team.ann).offer is not none => team.take_back()
     0 => team.revise(List.filled_by(3 + rng.below(3), _ => wordings[rng.below(wordings.size)][..]))
-    1 => team.ann.send(Server.paragraphs.add(team.id, before, text))
+    1 => team.add(text, before: before)
     2 => team.move(id, before)
-    _ if paragraph.wording.is_struck =>
-      team.ann.send(Server.paragraphs.restore(team.id, id, Seen.of(paragraph.wording)))
+    _ if paragraph.wording.is_struck => team.restore(id)
     3..=5 if shown.count(it => not it.wording.is_struck) > 1 => team.remove(id)
     else => team.rewrite(id, text)
   }
@@ -137,9 +134,7 @@ fn change_something(
   }
 }
 
-fn latest_entry(team: Team) -> Entry {
-  team.ann.send(Server.history.page(team.id, none, "")).entries[0]
-}
+fn latest_entry(team: Team) -> Entry { team.history(team.ann).entries[0] }
 
 fn deeds_in(change: Change) -> List<Done> {
   done = Done {

@@ -1,11 +1,7 @@
 // What a reviewer is told when a paragraph that they've never judged changes as they read.
-import calls { Edit }
 import test_tabs { BrowserTab, css }
 import server/scenarios { wait }
-import ./documents
 import ./main { play }
-import ./paragraphs
-import ./reviewers
 import ./screens { ask_about_rest, notice_in }
 import ./team { Team, reviewed_by_bo }
 import ./travel_policy { alcohol, claims, dearer_hotels, hotels, scope, train }
@@ -23,7 +19,7 @@ test "the notice gathers changes on every tab, until it's dismissed" {
       expect notice_in(bo) == ["Paragraph 3 was rewritten."]
     }
 
-    team.ann.send(Server.paragraphs.add(team.id, 1, "Welcome."))
+    team.add("Welcome.", before: 1)
     expect notice_in(bo) == ["Paragraph 1 was added.", "Paragraph 4 was rewritten."]
     expect ask_about_rest(bo, 6).ends_with(
       "2 paragraphs changed while you had this open. Paragraph 1 was added. Paragraph 4 was rewritten."
@@ -105,8 +101,8 @@ test "there's no notice for a judged paragraph, other news, or a page that was c
     team.approve(team.bo, 3)
     bo = team.open(team.bo)
     bo.click("Whole document")
-    _ = team.ann.send(Server.documents.rename(team.id, Edit.of("Travel", "Trips")))
-    team.ann.send(Server.reviewers.add(team.id, ["cy@example.com"]))
+    team.rename("Trips")
+    team.name_reviewers(["cy@example.com"])
     team.approve(team.cy, 1)
     team.rewrite(3, dearer_hotels)
     expect notice_in(bo).is_empty() and bo.texts(css("figure .wording")) == [hotels, dearer_hotels]
@@ -136,11 +132,7 @@ test "a question that was asked before a change doesn't approve anything after i
     team = reviewed_by_bo([business, proviso, claims])
     bo = team.open(team.bo)
     bo.click("Approve the 3 that are left")
-    if each(true, false) {
-      team.remove(2)
-    } else {
-      team.ann.send(Server.paragraphs.add(team.id, none, "Fourth."))
-    }
+    if each(true, false) { team.remove(2) } else { team.add("Fourth.") }
 
     expect notice_in(bo).size == 1
     bo.click("Approve them")

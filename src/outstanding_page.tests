@@ -2,7 +2,6 @@
 import test_tabs { css }
 import server/scenarios { wait }
 import ./main { play }
-import ./paragraphs
 import ./screens { listed_in }
 import ./team { new_team, team_in_mid_review }
 import ./travel_policy { approved_policy }
@@ -58,7 +57,7 @@ test "a reviewer finishes their list, and a later rewrite comes back to it" {
 test "a paragraph's number is set apart from words that begin with a number" {
   play(() => {
     team = approved_policy()
-    team.ann.send(Server.paragraphs.add(team.id, 5, "3. Booking"))
+    team.add("3. Booking", before: 5)
     for tab in [team.bo.open_tab("/"), team.open(team.bo), team.open(team.ann)] {
       expect listed_in(tab) == ["Paragraph 5", "3. Booking"]
     }

@@ -1,6 +1,4 @@
-import tasks
 import server/scenarios
-import ./documents
 import ./main { play }
 import ./team { Team, new_team, reviewed_by_bo }
 import ./verdicts
@@ -55,18 +53,12 @@ test "a verdict on outdated wording is refused, with any that were sent beside i
 test "an approval that races a rewrite never counts for the new wording" {
   play(() => {
     team = new_team()
-    approval = Server.verdicts.approve(team.id, team.reading(team.bo, 1))
-    rewriting = Server.paragraphs.rewrite(team.id, 1, Edit.of("Go by train.", "Go by jet."))
-    replies = simulate(only: [], () => {
-      tasks.map_index(2, n => if n == 0 {
-        team.bo.post_call(approval)
-      } else {
-        team.ann.post_call(rewriting)
-      })
-    })
-
+    statuses = team.race(
+      ann: Server.paragraphs.rewrite(team.id, 1, Edit.of("Go by train.", "Go by jet.")),
+      bo: Server.verdicts.approve(team.id, team.reading(team.bo, 1)),
+    )
     expect team.paragraph(team.bo, 1).wording.text == "Go by jet."
-    expect team.standings(team.bo)[0] == if replies[0].status() == 200 { :changed } else { :unread }
+    expect team.standings(team.bo)[0] == if statuses.bo == 200 { :changed } else { :unread }
   })
 }
 
@@ -92,14 +84,14 @@ test "approvals follow their paragraphs as others are added and moved" {
   play(() => {
     team = new_team()
     team.approve(team.bo, 2)
-    team.ann.send(Server.paragraphs.add(team.id, 2, "Book early."))
-    team.ann.send(Server.paragraphs.add(team.id, none, "Have fun."))
+    team.add("Book early.", before: 2)
+    team.add("Have fun.")
     expect order(team) == [1, 4, 2, 3, 5]
-    team.ann.send(Server.paragraphs.move(team.id, 1, 3))
+    team.move(1, before: 3)
     expect order(team) == [4, 2, 1, 3, 5]
-    team.ann.send(Server.paragraphs.move(team.id, 5, 4))
+    team.move(5, before: 4)
     expect team.standings(team.bo) == [:unread, :unread, :approved, :unread, :unread]
-    team.ann.send(Server.paragraphs.move(team.id, 2, none))
+    team.move(2, before: none)
     expect order(team) == [5, 4, 1, 3, 2]
     expect team.standings(team.bo) == [:unread, :unread, :unread, :unread, :moved]
   })
@@ -144,13 +136,11 @@ test "neither moving a paragraph back nor restoring its words undoes a move" {
 test "an approval that races a move never counts for the new place" {
   play(() => {
     team = reviewed_by_bo(["A", "B"])
-    people = [copy team.bo, copy team.ann]
-    racing = [
-      Server.verdicts.approve(team.id, team.reading(team.bo, 1)),
-      Server.paragraphs.move(team.id, 1, none),
-    ]
-    replies = simulate(only: [], () => tasks.map_index(2, n => people[n].post_call(racing[n])))
-    expect team.standings(team.bo)[1] == if replies[0].status() == 200 { :moved } else { :unread }
+    statuses = team.race(
+      ann: Server.paragraphs.move(team.id, 1, none),
+      bo: Server.verdicts.approve(team.id, team.reading(team.bo, 1)),
+    )
+    expect team.standings(team.bo)[1] == if statuses.bo == 200 { :moved } else { :unread }
   })
 }
 
@@ -162,9 +152,7 @@ test "removing a paragraph that has been judged needs everyone's approval" {
     team.approve(team.bo, 3)
     expect team.standings(team.cy) == [:approved, :approved, :changed]
 
-    team.ann.send(
-      Server.paragraphs.restore(team.id, 3, Seen.of(team.paragraph(team.ann, 3).wording))
-    )
+    team.restore(3)
     expect team.standings(team.bo) == [:approved, :approved, :changed]
     expect team.standings(team.cy) == [:approved, :approved, :approved]
   })
@@ -179,12 +167,12 @@ test "a removal is reviewed if anyone has given a verdict since the paragraph wa
     expect team.accept() fails e and e.message.starts_with("It can't be accepted until")
     team.approve(team.bo, 2)
 
-    team.ann.send(Server.paragraphs.add(team.id, none, "C"))
+    team.add("C")
     team.remove(3)
     expect order(team) == [1, 2] and team.seen_by(team.ann).stage is :ready
 
-    team.ann.send(Server.paragraphs.add(team.id, none, "D"))
-    team.ann.send(Server.paragraphs.add(team.id, none, "E"))
+    team.add("D")
+    team.add("E")
     team.approve(team.bo, 4)
     team.remove(5)
     expect team.paragraph(team.bo, 5).wording == Wording { text: "E", is_struck: true }
@@ -194,14 +182,12 @@ test "a removal is reviewed if anyone has given a verdict since the paragraph wa
 test "a deletion that races a verdict never turns into a striking out" {
   play(() => {
     team = reviewed_by_bo(["A", "B"])
-    people = [copy team.bo, copy team.ann]
-    racing = [
-      Server.verdicts.approve(team.id, team.reading(team.bo, 1)),
-      Server.paragraphs.remove(team.id, 2, Seen.of(Wording { text: "B" }), false),
-    ]
-    replies = simulate(only: [], () => tasks.map_index(2, n => people[n].post_call(racing[n])))
+    statuses = team.race(
+      ann: Server.paragraphs.remove(team.id, 2, Seen.of(Wording { text: "B" }), false),
+      bo: Server.verdicts.approve(team.id, team.reading(team.bo, 1)),
+    )
     expect team.edition().value.wordings[1..].map(it => it.is_struck)
-      == if replies[1].status() == 200 { List<Bool>() } else { [false] }
+      == if statuses.ann == 200 { List<Bool>() } else { [false] }
   })
 }
 
@@ -222,17 +208,15 @@ test "an approval of a deleted paragraph doesn't land on a new one with the same
     team = new_team()
     late = Server.verdicts.approve(team.id, team.reading(team.bo, 3))
     team.remove(3)
-    team.ann.send(Server.paragraphs.add(team.id, none, "Keep receipts."))
+    team.add("Keep receipts.")
     expect team.bo.send(late) fails e and e.message == "That paragraph has been deleted."
   })
 }
 
 test "a full document takes no more paragraphs" {
   play(() => {
-    ann = new_team().ann
-    id = ann.send(Server.documents.create("Long", "a\n\n".repeat(199)))
-    ann.send(Server.paragraphs.add(id, none, "b"))
-    expect ann.send(Server.paragraphs.add(id, none, "c")) fails e
-      and e.message.contains("up to 200")
+    team = new_team().with_draft("Long", "a\n\n".repeat(199))
+    team.add("b")
+    expect team.add("c") fails e and e.message.contains("up to 200")
   })
 }

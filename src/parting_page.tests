@@ -3,7 +3,6 @@ import test_tabs { BrowserTab, css }
 import server/scenarios { wait }
 import ./account { joined }
 import ./main { play }
-import ./reviewers
 import ./team { new_team, reviewed_by_bo }
 
 with scenarios, test_tabs
@@ -15,7 +14,7 @@ test "an objector who is dropped stays in view, until they're named again" {
   play(() => {
     team = reviewed_by_bo(["A", "B"])
     team.approve_everything()
-    team.ann.send(Server.reviewers.add(team.id, ["cy@example.com"]))
+    team.name_reviewers(["cy@example.com"])
     ann = team.open(team.ann)
     ann.click("Drop cy@example.com")
     expect ann.has_text(css("dialog"), "They have no open objections.")
@@ -44,7 +43,7 @@ test "an objector who is dropped stays in view, until they're named again" {
     expect team.seen_by(team.cy) fails e and e.kind is :not_found
     ann.click("Reopen to amend")
     ann.click("Reopen it")
-    team.ann.send(Server.reviewers.add(team.id, ["cy@example.com"]))
+    team.name_reviewers(["cy@example.com"])
     wait(3s)
     expect notice(ann).is_empty()
     expect ann.texts(css(".outstanding small")) == ["Not yet read by Cy.", "Objection from Cy."]
@@ -56,13 +55,13 @@ test "someone who leaves gets a notice for an objection to earlier wording, but 
     (team, di) = (new_team(), joined("Di"))
     team.object(team.cy, 1, "Too slow.")
     team.approve(team.cy, 1)
-    team.cy.send(Server.reviewers.leave(team.id))
+    team.leave(team.cy)
     expect notice(team.open(team.ann)).is_empty()
 
-    team.ann.send(Server.reviewers.add(team.id, ["di@example.com"]))
+    team.name_reviewers(["di@example.com"])
     team.object(di, 1, "Too dear.")
     team.rewrite(1, "Go by bus.")
-    di.send(Server.reviewers.leave(team.id))
+    team.leave(di)
     expect notice(team.open(team.bo))
       == ["Di (di@example.com) is no longer a reviewer, and objected to:", "Paragraph 1: Too dear."]
   })
@@ -79,7 +78,7 @@ test "the notice has each objector once, with present numbers, even with no revi
     team.rewrite(2, "Spend $90.")
     team.remove(3)
     team.move(1, before: none)
-    team.cy.send(Server.reviewers.leave(team.id))
+    team.leave(team.cy)
     wait(3s)
     tab.click("Drop Bo")
     expect tab.has_text(css("dialog"), "They have 3 open objections,")
@@ -110,7 +109,7 @@ test "the desk speaks of the remaining reviewers while someone who has gone obje
     expect team.open(team.ann).texts(css(".standing p"))
       == ["2 of 3 paragraphs approved by the remaining reviewers"]
 
-    team.ann.send(Server.reviewers.add(team.id, ["cy@example.com"]))
+    team.name_reviewers(["cy@example.com"])
     team.approve_everything()
     team.drop_reviewer("cy@example.com")
     wait(3s)

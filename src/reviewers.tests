@@ -11,9 +11,7 @@ with scenarios
 test "someone who is named before they join finds the document waiting, in any case of letters" {
   play(() => {
     team = new_team()
-    team.ann.send(Server.reviewers.add(team.id, [
-      " DI@example.com", "di@example.com", "bo@example.com",
-    ]))
+    team.name_reviewers([" DI@example.com", "di@example.com", "bo@example.com"])
     expect team.seen_by(team.ann).reviewers.map(it => it.name)
       == ["bo@example.com", "cy@example.com", "di@example.com"]
     expect team.standings(joined("Di")) == [:unread, :unread, :unread]
@@ -25,7 +23,7 @@ test "an address with letters beyond ASCII can be named, and isn't taken for one
     team = new_team()
     (address, lookalike) =
       each(("zoë@example.com", "zoe@example.com"), ("zed@bücher.example", "zed@bucher.example"))
-    team.ann.send(Server.reviewers.add(team.id, [address]))
+    team.name_reviewers([address])
     reviewer = joined_as(address)
     expect reviewer.send(Server.home.summaries()).map(it => it.id) == [team.id]
     team.approve(reviewer, 1)
@@ -50,12 +48,12 @@ test "staff can't get at a document by inviting its reviewer's address again" {
 test "the author is told why a reviewer can't be named" {
   play(() => {
     team = new_team()
-    expect team.ann.send(Server.reviewers.add(team.id, ["di@example.com", "ed"])) fails e
+    expect team.name_reviewers(["di@example.com", "ed"]) fails e
       and e.message == "“ed” isn't an email address."
-    expect team.ann.send(Server.reviewers.add(team.id, ["ANN@example.com"])) fails e
+    expect team.name_reviewers(["ANN@example.com"]) fails e
       and e.message == "You can't review your own document."
-    team.ann.send(Server.reviewers.add(team.id, List.filled_by(10, n => "r{n}@example.com")))
-    expect team.ann.send(Server.reviewers.add(team.id, ["di@example.com"])) fails e
+    team.name_reviewers(List.filled_by(10, n => "r{n}@example.com"))
+    expect team.name_reviewers(["di@example.com"]) fails e
       and e.message == "A document can have up to 12 reviewers."
   })
 }
@@ -63,7 +61,7 @@ test "the author is told why a reviewer can't be named" {
 test "a reviewer who leaves or is dropped no longer sees the document" {
   play(() => {
     team = new_team()
-    team.bo.send(Server.reviewers.leave(team.id))
+    team.leave(team.bo)
     expect team.seen_by(team.cy).reviewers.size == 1
     team.drop_reviewer("cy@example.com")
     for gone in [team.bo, team.cy] {

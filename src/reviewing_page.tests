@@ -1,14 +1,11 @@
 // A reviewer's scenes, through the page.
-import calls { Seen }
 import test_tabs { css, open_tab }
 import server/scenarios { wait }
 import ../share/wording { Comment, ParagraphText }
 import ./account { join_by_form }
 import ./main { play }
-import ./reviewers
 import ./team { new_team }
 import ./travel_policy { approved_policy, dearer_hotels }
-import ./paragraphs
 
 with scenarios, test_tabs
 
@@ -78,9 +75,7 @@ test "a second removal, of other words, is shown beside the first" {
     team.approve_everything()
     team.remove(3)
     team.approve(team.bo, 3)
-    team.ann.send(
-      Server.paragraphs.restore(team.id, 3, Seen.of(team.paragraph(team.ann, 3).wording))
-    )
+    team.restore(3)
     team.rewrite(3, "Keep tickets.")
     team.remove(3)
 
@@ -184,9 +179,7 @@ test "approving the rest leaves out an objection to a moved paragraph, but not t
     (team, is_moved) = (approved_policy(), each(true, false))
     team.object(team.bo, 3, "Too low.")
     if is_moved { team.move(3, before: none) } else { team.rewrite(3, dearer_hotels) }
-    for _ in 0..2 {
-      team.ann.send(Server.paragraphs.add(team.id, none, "Enjoy it."))
-    }
+    for _ in 0..2 { team.add("Enjoy it.") }
 
     tab = team.open(team.bo)
     if is_moved {
@@ -264,7 +257,7 @@ test "a comment is kept if the wording changes while it's being typed" {
 test "a newcomer follows the author's link, joins, and lands on their list" {
   play(() => {
     team = new_team()
-    team.ann.send(Server.reviewers.add(team.id, ["di@example.com"]))
+    team.name_reviewers(["di@example.com"])
     tab = open_tab("/documents/{team.id}")
     join_by_form(tab, "di")
     expect tab.is_visible("To read (3)")

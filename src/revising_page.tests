@@ -1,10 +1,7 @@
 // Copying a document's text, and revising all of it in the page's editor.
 import test_tabs { BrowserTab, css }
 import server/scenarios { kill, start, wait }
-import ./history
 import ./main { play }
-import ./paragraphs
-import ./reviewers
 import ./screens { notes_in }
 import ./team { Team }
 import ./travel_policy { alcohol, approved_policy, claims, dearer_hotels, hotels, scope, train }
@@ -45,14 +42,12 @@ fn choose(tab: BrowserTab, number: Int, choice: Str) {
   tab.type("What paragraph {number} replaces", choice)
 }
 
-fn entry_count(team: Team) -> Int {
-  team.ann.send(Server.history.page(team.id, none, "")).entries.size
-}
+fn entry_count(team: Team) -> Int { team.history(team.ann).entries.size }
 
 test "a revision is previewed in private, and then read under its note" {
   play(() => {
     team = approved_policy()
-    team.ann.send(Server.reviewers.add(team.id, ["cy@example.com"]))
+    team.name_reviewers(["cy@example.com"])
     team.approve_everything()
     team.object(team.cy, 3, "Too low.")
     screens = (team.seen_by(team.bo), team.seen_by(team.cy))
@@ -177,7 +172,7 @@ test "a rewrite in another tab stops a revision, until it's previewed again" {
 test "only a verdict that turns a deletion into a striking out stops a revision" {
   play(() => {
     team = approved_policy()
-    team.ann.send(Server.paragraphs.add(team.id, none, "Sixth."))
+    team.add("Sixth.")
     tab = open_editor(team)
     preview(tab, [scope, train, dearer_hotels, alcohol, claims])
     expect changes(tab) == ["Paragraph 3: rewritten", "Former paragraph 6: deleted"]

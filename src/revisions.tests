@@ -1,8 +1,5 @@
-import tasks
 import server/scenarios
-import ./history
 import ./main { play }
-import ./paragraphs
 import ./team { Team, new_team, reviewed_by_bo }
 import ./travel_policy { alcohol, approved_policy, claims, dearer_hotels, hotels, scope, train }
 import ./verdicts
@@ -91,11 +88,11 @@ fn approved_regions() -> Team {
 test "a text that changes nothing saves nothing" {
   play(() => {
     team = approved_regions()
-    (shown, past) = (team.seen_by(team.bo), team.bo.send(Server.history.page(team.id, none, "")))
+    (shown, past) = (team.seen_by(team.bo), team.history(team.bo))
     text = ["Europe", limit, "Asia", limit, closing].join("\n\n\n\n").replace("\n", "\r\n")
     team.revise([text], note: "Tidied.")
     expect team.seen_by(team.bo) == shown
-    expect team.bo.send(Server.history.page(team.id, none, "")) == past
+    expect team.history(team.bo) == past
   })
 }
 
@@ -132,7 +129,7 @@ test "a preview can't be sent once the paragraphs have changed" {
       0 => team.rewrite(2, "Go by bus.")
       1 => team.move(1, before: none)
       2 => team.remove(4)
-      else => team.ann.send(Server.paragraphs.add(team.id, none, "Sixth."))
+      else => team.add("Sixth.")
     }
 
     shown = team.seen_by(team.bo)
@@ -144,11 +141,12 @@ test "a preview can't be sent once the paragraphs have changed" {
 test "a revision that races a verdict deletes what it showed as deleted, or does nothing" {
   play(() => {
     team = reviewed_by_bo(["A", "B"])
-    people = [copy team.bo, copy team.ann]
-    racing = [Server.verdicts.approve(team.id, team.reading(team.bo, 1)), team.revision(["A!"])]
-    replies = simulate(only: [], () => tasks.map_index(2, n => people[n].post_call(racing[n])))
-    if replies[0].status() == 200 {
-      expect replies[1].status() == 400 and team.texts() == ["A", "B"]
+    statuses = team.race(
+      ann: team.revision(["A!"]),
+      bo: Server.verdicts.approve(team.id, team.reading(team.bo, 1)),
+    )
+    if statuses.bo == 200 {
+      expect statuses.ann == 400 and team.texts() == ["A", "B"]
     } else {
       expect team.texts() == ["A!"] and team.standings(team.bo) == [:unread]
     }

@@ -1,8 +1,5 @@
-import tasks
 import server/scenarios
 import ./main { play }
-import ./paragraphs
-import ./reviewers
 import ./team { Team }
 import ./travel_policy { alcohol, approved_policy, claims, dearer_hotels, hotels, scope, train }
 import ./verdicts
@@ -33,8 +30,8 @@ test "verdicts, replies and changes of reviewer don't end the offer, and they st
     call = team.taking_back()
     team.object(team.bo, 1, "Who is staff?")
     team.ann.send(team.reply_to_bo(1, "Everyone."))
-    team.ann.send(Server.reviewers.add(team.id, ["cy@example.com", "di@example.com"]))
-    team.cy.send(Server.reviewers.leave(team.id))
+    team.name_reviewers(["cy@example.com", "di@example.com"])
+    team.leave(team.cy)
     team.drop_reviewer("di@example.com")
     team.rewrite(2, train)
     stances = team.paragraph(team.bo, 1).stances
@@ -51,9 +48,9 @@ test "any change to the paragraphs ends the offer, even one that's undone" {
     match each(0..5) {
       0 => team.move(1, before: none)
       1 => team.remove(4)
-      2 => team.ann.send(Server.paragraphs.add(team.id, none, "Sixth."))
+      2 => team.add("Sixth.")
       3 => {
-        team.ann.send(Server.paragraphs.add(team.id, none, "Sixth."))
+        team.add("Sixth.")
         team.remove(6)
       }
       else => {
@@ -126,14 +123,15 @@ test "taking back that races a verdict never deletes what was judged" {
   play(() => {
     team = approved_policy()
     team.revise([scope, train, hotels, alcohol, claims, "Sixth."])
-    people = [copy team.bo, copy team.ann]
-    racing = [Server.verdicts.approve(team.id, team.reading(team.bo, 6)), team.taking_back()]
-    replies = simulate(only: [], () => tasks.map_index(2, n => people[n].post_call(racing[n])))
-    expect replies[1].status() == 200
-    if replies[0].status() == 200 {
+    statuses = team.race(
+      ann: team.taking_back(),
+      bo: Server.verdicts.approve(team.id, team.reading(team.bo, 6)),
+    )
+    expect statuses.ann == 200
+    if statuses.bo == 200 {
       expect team.texts()[5..] == ["-Sixth."] and team.list_of(team.bo) == [(6, :changed)]
     } else {
-      expect replies[0].status() == 400 and team.texts().size == 5
+      expect statuses.bo == 400 and team.texts().size == 5
     }
   })
 }

@@ -3,9 +3,7 @@ import calls { Edit, Seen }
 import test_tabs { BrowserTab, css }
 import server/scenarios { becomes_true, kill, start, wait }
 import ../share/wording { NoteText, ParagraphText }
-import ./documents
 import ./main { play }
-import ./reviewers
 import ./screens { listed_in, notes_in }
 import ./taking_back
 import ./team { Team }
@@ -71,7 +69,7 @@ test "taking back asks first, costs no rereading, and goes into the history" {
 test "an objection and its reply are as they were before the revision" {
   play(() => {
     team = approved_policy()
-    team.ann.send(Server.reviewers.add(team.id, ["cy@example.com"]))
+    team.name_reviewers(["cy@example.com"])
     for id in [1, 2, 4, 5] { team.approve(team.cy, id) }
     team.object(team.cy, 3, "Too low.")
     objection = Seen.of(team.paragraph(team.ann, 3).stances[1].objection else never)
@@ -112,7 +110,7 @@ test "the offer outlasts a verdict, a new title and a restart" {
     team = approved_policy()
     set_rate(team, dearer_hotels)
     team.object(team.bo, 1, "Who is staff?")
-    _ = team.ann.send(Server.documents.rename(team.id, Edit.of("Travel", "Trips")))
+    team.rename("Trips")
     kill()
     start([])
     tab = take_back(team)
@@ -161,10 +159,10 @@ test "a reviewer, an accepted or reopened document and a private draft have no o
     expect not tab.is_visible(button)
     expect team.ann.send(call) fails e and e.message.starts_with("The document has been accepted")
 
-    draft = Team { ..team, id: team.ann.send(Server.documents.create("Plans", "We merge.")) }
+    draft = team.with_draft("Plans", "We merge.")
     draft.revise(["We grow."])
     expect not draft.open(team.ann).is_visible(button)
-    team.ann.send(Server.reviewers.add(draft.id, ["bo@example.com"]))
+    draft.name_reviewers(["bo@example.com"])
     expect not draft.open(team.ann).is_visible(button)
     expect team.ann.send(Server.taking_back.take_back(draft.id, Seen.of(0))) fails e
       and e.message.starts_with("There's no revision to take back.")

@@ -1,12 +1,14 @@
 // The people and the document that most scenes start with.
 import calls { Edit, ExportCall, Seen }
+import tasks
 import test_tabs { BrowserTab }
 import server/scenarios { TestClient }
 import ../share/review { Standing }
-import ../share/wording { Comment, NoteText, ParagraphText }
+import ../share/wording { Comment, NoteText, ParagraphText, Title }
 import ./acceptance { Edition }
 import ./account { joined }
 import ./documents
+import ./history { HistoryPage }
 import ./overview { Overview, ShownParagraph }
 import ./paragraphs
 import ./reviewers
@@ -43,9 +45,16 @@ pub fn team_in_mid_review() -> Team {
   team.object(team.bo, 3, "For how long?")
   team.object(team.cy, 3, "Photos should do.")
   team.ann.send(team.reply_to_bo(3, "Until you're paid."))
-  team.ann.send(Server.paragraphs.add(team.id, 1, "Ask first."))
+  team.add("Ask first.", before: 1)
   team
 }
+
+// The same people, with another document of Ann's. It's a private draft.
+pub fn Team.with_draft(self, title: Title, text: Str) -> Team {
+  Team { ..self, id: @ann.send(Server.documents.create(title, text)) }
+}
+
+// ## What people are shown
 
 pub fn Team.seen_by(self, person: TestClient) -> Overview { person.send(Server.overview.show(@id)) }
 
@@ -71,6 +80,13 @@ pub fn Team.paragraph(self, person: TestClient, paragraph_id: Int) -> ShownParag
   copy (@seen_by(person).paragraphs.first_where(it => it.id == paragraph_id)
     else panic("not there"))
 }
+
+// The newest page of the whole document's history.
+pub fn Team.history(self, person: TestClient) -> HistoryPage {
+  person.send(Server.history.page(@id, none, ""))
+}
+
+// ## Verdicts
 
 // What the reviewer's screen would show now.
 pub fn Team.reading(self, reviewer: TestClient, paragraph_id: Int) -> Seen<Reading> {
@@ -106,6 +122,13 @@ pub fn Team.approve_everything(self) {
   }
 }
 
+// ## Single edits
+
+// It goes at the end, unless `before` is a paragraph's id.
+pub fn Team.add(self, text: ParagraphText, before: Int? = none) {
+  @ann.send(Server.paragraphs.add(@id, before, text))
+}
+
 pub fn Team.rewrite(self, paragraph_id: Int, text: ParagraphText) {
   change = Edit.of(@paragraph(@ann, paragraph_id).wording.text, text)
   _ = @ann.send(Server.paragraphs.rewrite(@id, paragraph_id, change))
@@ -121,6 +144,17 @@ pub fn Team.remove(self, paragraph_id: Int) {
     Server.paragraphs.remove(@id, paragraph_id, Seen.of(shown.wording), shown.may_be_relied_on)
   )
 }
+
+pub fn Team.restore(self, paragraph_id: Int) {
+  seen = Seen.of(@paragraph(@ann, paragraph_id).wording)
+  @ann.send(Server.paragraphs.restore(@id, paragraph_id, seen))
+}
+
+pub fn Team.rename(self, title: Title) {
+  _ = @ann.send(Server.documents.rename(@id, Edit.of(@seen_by(@ann).title, title)))
+}
+
+// ## Revisions
 
 pub fn Team.preview(self, texts: [Str]) -> Preview {
   @ann.send(Server.revisions.preview(@id, texts.join("\n\n"), []))
@@ -141,9 +175,19 @@ pub fn Team.taking_back(self) -> ExportCall<()> {
 
 pub fn Team.take_back(self) { @ann.send(@taking_back()) }
 
+// ## Reviewers
+
+pub fn Team.name_reviewers(self, addresses: List<Text>) {
+  @ann.send(Server.reviewers.add(@id, addresses))
+}
+
+pub fn Team.leave(self, reviewer: TestClient) { reviewer.send(Server.reviewers.leave(@id)) }
+
 pub fn Team.drop_reviewer(self, address: Str, objections: Int = 0) {
   @ann.send(Server.reviewers.drop(@id, address, Seen.of(objections)))
 }
+
+// ## Acceptance
 
 pub fn Team.edition(self) -> Seen<Edition> {
   shown = @seen_by(@ann)
@@ -155,3 +199,16 @@ pub fn Team.edition(self) -> Seen<Edition> {
 }
 
 pub fn Team.accept(self) { @ann.send(Server.acceptance.accept(@id, @edition())) }
+
+// ## Races
+
+pub data Statuses { ann: Int, bo: Int }
+
+// Ann and Bo send their calls at the same time. The test is run again for each order that's tried.
+pub fn Team.race<A: Owned, B: Owned>(self, ann: ExportCall<A>, bo: ExportCall<B>) -> Statuses {
+  replies = simulate(only: [], () => {
+    tasks.map_index(2, n => if n == 0 { @bo.post_call(bo) } else { @ann.post_call(ann) })
+  })
+
+  Statuses { ann: replies[1].status(), bo: replies[0].status() }
+}

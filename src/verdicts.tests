@@ -2,7 +2,6 @@ import tasks
 import server/scenarios { anonymous }
 import ./account { joined, signed_in }
 import ./main { play }
-import ./reviewers
 import ./team { new_team }
 
 with scenarios
@@ -75,7 +74,7 @@ test "a reviewer who is named again has their old objection back" {
     team = new_team()
     team.object(team.bo, 2, "Too low.")
     team.drop_reviewer("bo@example.com", objections: 1)
-    team.ann.send(Server.reviewers.add(team.id, ["bo@example.com"]))
+    team.name_reviewers(["bo@example.com"])
     expect team.standings(team.bo) == [:unread, :objected, :unread]
   })
 }
