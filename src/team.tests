@@ -206,9 +206,10 @@ pub data Statuses { ann: Int, bo: Int }
 
 // Ann and Bo send their calls at the same time. The test is run again for each order that's tried.
 pub fn Team.race<A: Owned, B: Owned>(self, ann: ExportCall<A>, bo: ExportCall<B>) -> Statuses {
+  bos_task = each(0, 1)
   replies = simulate(only: [], () => {
-    tasks.map_index(2, n => if n == 0 { @bo.post_call(bo) } else { @ann.post_call(ann) })
+    tasks.map_index(2, n => if n == bos_task { @bo.post_call(bo) } else { @ann.post_call(ann) })
   })
 
-  Statuses { ann: replies[1].status(), bo: replies[0].status() }
+  Statuses { ann: replies[1 - bos_task].status(), bo: replies[bos_task].status() }
 }
