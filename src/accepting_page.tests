@@ -3,6 +3,7 @@ import test_tabs { css }
 import server/scenarios { wait }
 import ./main { play }
 import ./team { new_team, team_in_mid_review }
+import ./travel_policy { approved_policy }
 
 with scenarios, test_tabs
 
@@ -17,6 +18,21 @@ test "the page counts what's settled, and what each reviewer has approved" {
     )
     expect bos_strip == ["is-unread", "is-approved", "is-changed", "is-answered"]
     expect not tab.is_visible("Accept document")
+  })
+}
+
+test "once everything is approved, each person is told so, and only the author can revise it" {
+  play(() => {
+    team = approved_policy()
+    (ann, bo) = (team.open(team.ann), team.open(team.bo))
+    expect bo.texts(css(".standing p"))
+      == ["Everyone has approved every paragraph. Ann can now accept it."]
+    expect ann.texts(css(".standing p")) == ["Everyone has approved every paragraph."]
+    ann.click("Outstanding (0)")
+    expect ann.texts(css(".empty p")) == ["Every reviewer has approved every paragraph."]
+
+    bo.visit("/documents/{team.id}/revise")
+    expect bo.is_visible("Only the document's author can revise it.")
   })
 }
 

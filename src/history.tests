@@ -3,6 +3,7 @@ import server/scenarios { wait }
 import ./main { play }
 import ./screens { notes_in }
 import ./team { Team, new_team, reviewed_by_bo }
+import ./travel_policy { unread_policy }
 
 with scenarios, test_tabs
 
@@ -39,6 +40,51 @@ test "the history says who did what, and can be narrowed to a paragraph" {
     expect tab.texts(css(".deed")) == ["Ann removed paragraph 3", "Bo approved paragraph 3"]
     tab.click("Go to paragraph 3")
     expect tab.is_focused(css("#p3"))
+  })
+}
+
+test "approvals share an entry only if they're within half an hour" {
+  play(() => {
+    team = unread_policy()
+    team.approve(team.bo, 1)
+    wait(29m)
+    team.approve(team.bo, 2)
+    wait(31m)
+    team.approve(team.bo, 3)
+
+    tab = team.open(team.ann)
+    tab.click("History")
+    expect tab.texts(css(".deed")) == [
+      "Bo approved paragraph 3",
+      "Bo approved paragraphs 1, 2",
+      "Ann named bo@example.com as a reviewer",
+    ]
+  })
+}
+
+test "the history has words for a deletion, a reply, a restoration, a new title and leaving" {
+  play(() => {
+    team = unread_policy()
+    team.remove(5)
+    team.object(team.bo, 3, "Too low.")
+    team.ann.send(team.reply_to_bo(3, "Finance set it."))
+    team.remove(4)
+    team.restore(4)
+    team.rename("Trips")
+    team.leave(team.bo)
+
+    tab = team.open(team.ann)
+    tab.click("History")
+    expect tab.texts(css(".deed")) == [
+      "Bo left the review",
+      "Ann changed the title from “Travel” to “Trips”",
+      "Ann restored paragraph 4",
+      "Ann removed paragraph 4",
+      "Ann replied to an objection to paragraph 3",
+      "Bo objected to paragraph 3",
+      "Ann deleted a paragraph that nobody had judged",
+      "Ann named bo@example.com as a reviewer",
+    ]
   })
 }
 

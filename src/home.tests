@@ -5,6 +5,7 @@ import ./documents
 import ./main { play }
 import ./screens { listed_in }
 import ./team { new_team, team_in_mid_review }
+import ./travel_policy { unread_policy }
 
 with scenarios, test_tabs
 
@@ -35,6 +36,18 @@ test "the table has each document's author, status and progress, newest first" {
       "Travel", "Ann", "In review", "1 of 4 paragraphs",
     ]
     expect tab.is_visible("And 2 more.") and tab.is_visible("Read 6 paragraphs")
+  })
+}
+
+test "a search of the table leaves just the documents that match" {
+  play(() => {
+    team = unread_policy()
+    _ = team.with_draft("Lunch", "Soup.")
+    tab = team.ann.open_tab("/")
+    expect tab.count(css("tbody tr")) == 2
+    tab.type(css("input[type=search]"), "lun")
+    wait(1s)
+    expect tab.texts(css("td")) == ["Lunch", "You", "Draft", "0 of 1 paragraph"]
   })
 }
 

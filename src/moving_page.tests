@@ -3,7 +3,9 @@ import test_tabs { css }
 import server/scenarios { wait }
 import ../share/wording { ParagraphText }
 import ./main { play }
+import ./screens { listed_in }
 import ./team { reviewed_by_bo }
+import ./travel_policy { alcohol, approved_policy }
 
 with scenarios, test_tabs
 
@@ -59,6 +61,23 @@ test "a moved paragraph's place skips what's struck out, and quotes only opening
     team.remove(1)
     wait(3s)
     expect tab.texts(css(".move")) == ["Moved. It now comes first."]
+  })
+}
+
+test "a paragraph that's moved and removed is listed as both" {
+  play(() => {
+    team = approved_policy()
+    team.move(4, before: 1)
+    team.remove(4)
+    (desk, bo) = (team.bo.open_tab("/"), team.open(team.bo))
+    for tab in [desk, bo] {
+      expect listed_in(tab) == ["Paragraph 1", alcohol]
+      expect tab.texts(css(".errand small, .outstanding small"))
+        == ["Moved, and the author wants to remove it"]
+    }
+
+    expect bo.texts(css(".move")) == ["Moved. It now comes first."]
+    expect team.open(team.ann).texts(css(".outstanding small")) == ["To be reread by Bo."]
   })
 }
 

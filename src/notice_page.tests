@@ -4,13 +4,13 @@ import server/scenarios { wait }
 import ./main { play }
 import ./screens { ask_about_rest, notice_in }
 import ./team { Team, reviewed_by_bo }
-import ./travel_policy { alcohol, claims, dearer_hotels, hotels, scope, train }
+import ./travel_policy { claims, dearer_hotels, hotels, scope, train, unread_policy }
 
 with scenarios, test_tabs
 
 test "the notice gathers changes on every tab, until it's dismissed" {
   play(() => {
-    team = reviewed_by_bo([scope, train, hotels, alcohol, claims])
+    team = unread_policy()
     bo = team.open(team.bo)
     team.rewrite(3, dearer_hotels)
     expect notice_in(bo) == ["Paragraph 3 was rewritten."]
@@ -33,10 +33,27 @@ test "the notice gathers changes on every tab, until it's dismissed" {
   })
 }
 
+test "paragraphs share a sentence in the notice while the same was done to each" {
+  play(() => {
+    team = unread_policy()
+    bo = team.open(team.bo)
+    heading: Text = "2 paragraphs changed while you had this open."
+    team.rewrite(2, "Go by bus.")
+    team.rewrite(3, dearer_hotels)
+    expect notice_in(bo) == ["Paragraphs 2, 3 were rewritten."]
+    expect bo.texts(css(".change-notice strong")) == [heading]
+
+    team.move(3, before: none)
+    team.rewrite(2, train)
+    expect notice_in(bo) == ["Paragraph 2 was rewritten.", "Paragraph 5 was rewritten and moved."]
+    expect bo.texts(css(".change-notice strong")) == [heading]
+  })
+}
+
 test "the notice is in view wherever the reviewer has scrolled, and clear of a phone's bars" {
   set_time_limit(3m)
   play(() => {
-    team = reviewed_by_bo([scope, train, hotels, alcohol, claims])
+    team = unread_policy()
     bo = team.open(team.bo)
     bo.resize(390, 700)
     bo.scroll_by(css(".shell > header"), 0.0, 9_000.0)
@@ -97,7 +114,7 @@ test "the notice quotes all of a clause, even if it's rewritten first, and the q
 
 test "there's no notice for a judged paragraph, other news, or a page that was closed" {
   play(() => {
-    team = reviewed_by_bo([scope, train, hotels, alcohol, claims])
+    team = unread_policy()
     team.approve(team.bo, 3)
     bo = team.open(team.bo)
     bo.click("Whole document")

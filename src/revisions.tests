@@ -39,6 +39,15 @@ test "two neighbours that swap are both reread, unless one of them was moved sin
   })
 }
 
+test "if one of two identical neighbours is moved away, both are reread" {
+  play(() => {
+    team = reviewed_by_bo([scope, "Reserved.", "Reserved.", train, hotels])
+    team.approve_everything()
+    team.revise([scope, "Reserved.", train, hotels, "Reserved."])
+    expect team.list_of(team.bo) == [(2, :moved), (5, :moved)]
+  })
+}
+
 test "two clauses that swap headings are both reread, and so is the heading between them" {
   play(() => {
     team =

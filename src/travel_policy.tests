@@ -9,9 +9,11 @@ pub const dearer_hotels: ParagraphText = "Hotels may cost up to $180 a night."
 pub const alcohol: ParagraphText = "Alcohol is never reimbursed."
 pub const claims: ParagraphText = "Submit claims within 30 days."
 
-// Bo, the only reviewer, has approved all five paragraphs, whose ids are 1 to 5.
+// Bo is the only reviewer of its five paragraphs, whose ids are 1 to 5.
+pub fn unread_policy() -> Team { reviewed_by_bo([scope, train, hotels, alcohol, claims]) }
+
 pub fn approved_policy() -> Team {
-  team = reviewed_by_bo([scope, train, hotels, alcohol, claims])
+  team = unread_policy()
   team.approve_everything()
   team
 }

@@ -7,6 +7,7 @@ import ./main { play }
 import ./team { new_team }
 import ./documents
 import ./home
+import ./travel_policy { alcohol, approved_policy, claims, hotels, scope, train }
 
 with scenarios, test_tabs
 
@@ -157,6 +158,27 @@ test "the author is told who a rewrite sends back" {
     tab.click("Save wording")
     expect tab.texts(css("#p2 .wording")) == ["Spend up to $90 a night."]
     expect tab.texts(css("#p2 .stances li")) == ["bo@example.com to read", "Cy to reread"]
+  })
+}
+
+test "a rewrite is refused if its paragraph was removed in another tab, and the typing stays" {
+  play(() => {
+    team = approved_policy()
+    (tab, other_tab) = (team.open(team.ann), team.open(team.ann))
+    tab.click("Rewrite paragraph 4")
+    tab.type("New wording", "Wine is fine.")
+    other_tab.click("More for paragraph 4")
+    other_tab.click("Remove")
+    other_tab.click("Remove it")
+    wait(each(0s, 3s))
+    tab.click("Save wording")
+    expect tab.is_visible("That paragraph has been removed. Restore it first.")
+    expect tab.value("New wording") == "Wine is fine."
+
+    expect team.texts() == [scope, train, hotels, "-{alcohol}", claims]
+    bo = team.open(team.bo)
+    expect bo.texts(css(".outstanding small")) == ["The author wants to remove it"]
+    expect not bo.screen().contains("Wine")
   })
 }
 
