@@ -268,7 +268,7 @@ spec fn leaves_the_rest(was: Document, now: Document, edited_id: Int) -> Bool {
   Document { paragraphs, next_paragraph_id, .. } = now
   identical(now, Document { ..was, paragraphs, next_paragraph_id })
     and next_paragraph_id >= was.next_paragraph_id
-    and rules.keeps_moves(rules.Change { by: none, was, now })
+    and rules.keeps_moves(rules.Update { by: none, was, now })
     and (if was.has_sound_ids() { now.has_sound_ids() })
     and (every other in now.paragraphs { other.id == edited_id or was.paragraphs.has(other) })
     and (every other in was.paragraphs { other.id == edited_id or now.paragraphs.has(other) })

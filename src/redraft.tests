@@ -23,11 +23,8 @@ test "struck paragraphs count toward the limit, and deleted ones don't" {
   expect revised("a {rest}", "x {rest}", relied_on: 0) == "x {rest}"
 }
 
-test "the checks refuse an uncounted move, a lost paragraph and other words" {
+test "a revision's check refuses paragraphs that don't read as its text" {
   was = document_of(["a", "-b", "c"], relied_on: 3)
-  [a, b, c] = was.paragraphs else panic("there are three")
-  expect is_safe(was, Document { ..was, paragraphs: [Paragraph { ..c, move_count: 1 }, a, b] })
-  expect not is_safe(was, Document { ..was, paragraphs: each([a, c, b], [a, c], [a, b, c, c]) })
   expect reads_as(was.paragraphs, ["a", "c"])
   expect not reads_as(was.paragraphs, ["c", "a"]) and not reads_as(was.paragraphs, ["a"])
 }

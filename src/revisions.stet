@@ -4,12 +4,11 @@ import server/backend { Tx, User }
 import ../share/events { Change }
 import ../share/wording { NoteText }
 import ./access
+import ./differences { are_the_changes, changes_between, moves_when_reordered }
 import ./document { Address, Document, Note, Paragraph }
 import ./matching { Correction }
 import ./overview { Participant, participant }
-import ./redraft {
-  Basis, Redraft, are_the_changes, changes_between, moves_when_reordered, reads_as,
-}
+import ./redraft { Basis, Redraft, reads_as }
 import ./saving { record, save }
 import ./state { State }
 import ./undoing { led_to }

@@ -1,23 +1,23 @@
 // How a document may change. `State.rules` holds every change to these.
 import ./document { Address, Document, Paragraph }
 
-// `was` is none for a new document, and `now` is none for one that's deleted.
-pub data Change { by: Address?, was: Document?, now: Document? }
+// One save of a document. `was` is none for a new one, and `now` is none for one that's deleted.
+pub data Update { by: Address?, was: Document?, now: Document? }
 
-pub fn starts_unjudged(change: Change) -> Bool {
-  created = change.now else return true
-  change.was is not none or (change.by == created.author and created.verdicts.size == 0)
+pub fn starts_unjudged(update: Update) -> Bool {
+  created = update.now else return true
+  update.was is not none or (update.by == created.author and created.verdicts.size == 0)
 }
 
-pub fn keeps_its_author(change: Change) -> Bool {
-  change.was is none or change.now is none or change.was?.author == change.now?.author
+pub fn keeps_its_author(update: Update) -> Bool {
+  update.was is none or update.now is none or update.was?.author == update.now?.author
 }
 
 // All that a reviewer can do besides judging is leave, and clear the reply to their last verdict.
-pub fn only_author_edits(change: Change) -> Bool {
-  was = change.was else return true
-  if change.by == was.author { return true }
-  now = change.now else return false
+pub fn only_author_edits(update: Update) -> Bool {
+  was = update.was else return true
+  if update.by == was.author { return true }
+  now = update.now else return false
 
   now.title == was.title
     and now.paragraphs == was.paragraphs
@@ -26,25 +26,25 @@ pub fn only_author_edits(change: Change) -> Bool {
     and now.later_ids == was.later_ids
     and now.accepted_at == was.accepted_at
     and now.reviewers.all(it => was.reviewers.has(it))
-    and was.reviewers.all(it => change.by == it or now.reviewers.has(it))
+    and was.reviewers.all(it => update.by == it or now.reviewers.has(it))
     and now.replies.all((key, reply) => was.replies.get(key) == reply)
-    and was.replies.all((key, _) => change.by == key.1 or now.replies.has(key))
+    and was.replies.all((key, _) => update.by == key.1 or now.replies.has(key))
 }
 
-pub fn keeps_others_verdicts(change: Change) -> Bool {
-  was = change.was else return true
-  now = change.now else return true
-  was.verdicts.all((key, verdict) => change.by == key.1 or now.verdicts.get(key) == verdict)
+pub fn keeps_others_verdicts(update: Update) -> Bool {
+  was = update.was else return true
+  now = update.now else return true
+  was.verdicts.all((key, verdict) => update.by == key.1 or now.verdicts.get(key) == verdict)
 }
 
-pub fn judges_current_wording(change: Change) -> Bool {
-  was = change.was else return true
-  now = change.now else return true
+pub fn judges_current_wording(update: Update) -> Bool {
+  was = update.was else return true
+  now = update.now else return true
   now.verdicts.all((key, verdict) => {
     (paragraph_id, reviewer) = key
     if was.verdicts.get(key) == verdict { return true }
 
-    change.by == reviewer
+    update.by == reviewer
       and was.reviewers.has(reviewer)
       and was.paragraphs.any(
         it => it.id == paragraph_id
@@ -55,9 +55,9 @@ pub fn judges_current_wording(change: Change) -> Bool {
 }
 
 // If a count went back, so would the verdicts from before a move.
-pub fn keeps_moves(change: Change) -> Bool {
-  was = change.was else return true
-  now = change.now else return true
+pub fn keeps_moves(update: Update) -> Bool {
+  was = update.was else return true
+  now = update.now else return true
   now.paragraphs.all(paragraph => {
     paragraph.id >= was.next_paragraph_id
       or was.paragraphs.any(it => it.id == paragraph.id and it.move_count <= paragraph.move_count)
@@ -65,15 +65,15 @@ pub fn keeps_moves(change: Change) -> Bool {
 }
 
 // With the next rule, this keeps every paragraph that was there when anyone gave a verdict.
-pub fn verdict_relies_on_all(change: Change) -> Bool {
-  was = change.was else return true
-  now = change.now else return true
+pub fn verdict_relies_on_all(update: Update) -> Bool {
+  was = update.was else return true
+  now = update.now else return true
   now.verdicts == was.verdicts or now.next_id_at_last_verdict == was.next_paragraph_id
 }
 
-pub fn keeps_what_is_relied_on(change: Change) -> Bool {
-  was = change.was else return true
-  now = change.now else return true
+pub fn keeps_what_is_relied_on(update: Update) -> Bool {
+  was = update.was else return true
+  now = update.now else return true
   was.paragraphs.all(paragraph => {
     not was.may_be_relied_on(paragraph.id)
       or (now.may_be_relied_on(paragraph.id) and now.paragraphs.any(it => it.id == paragraph.id))
@@ -81,38 +81,38 @@ pub fn keeps_what_is_relied_on(change: Change) -> Bool {
 }
 
 // Every id that has been given stays below `next_paragraph_id`, even once its paragraph has gone.
-pub fn gives_new_ids(change: Change) -> Bool {
-  was = change.was else return true
-  now = change.now else return true
+pub fn gives_new_ids(update: Update) -> Bool {
+  was = update.was else return true
+  now = update.now else return true
   now.next_paragraph_id >= was.next_paragraph_id and now.paragraphs.all(paragraph => {
     paragraph.id >= was.next_paragraph_id or was.paragraphs.any(it => it.id == paragraph.id)
   })
 }
 
-pub fn author_is_not_named(change: Change) -> Bool {
-  now = change.now else return true
-  not now.reviewers.has(now.author) or (change.was is some(was) and was.reviewers.has(now.author))
+pub fn author_is_not_named(update: Update) -> Bool {
+  now = update.now else return true
+  not now.reviewers.has(now.author) or (update.was is some(was) and was.reviewers.has(now.author))
 }
 
-pub fn accepted_by_everyone(change: Change) -> Bool {
-  claim if result and change.now is some(saved) and saved.accepted_at is not none {
+pub fn accepted_by_everyone(update: Update) -> Bool {
+  claim if result and update.now is some(saved) and saved.accepted_at is not none {
     saved.is_unanimous()
   }
 
-  now = change.now else return true
+  now = update.now else return true
   now.accepted_at is none or now.is_acceptable()
 }
 
-pub fn accepted_is_locked(change: Change) -> Bool {
-  was = change.was else return true
+pub fn accepted_is_locked(update: Update) -> Bool {
+  was = update.was else return true
   was.accepted_at is none
-    or change.now == was
-    or change.now == Document { ..was, accepted_at: none }
+    or update.now == was
+    or update.now == Document { ..was, accepted_at: none }
 }
 
 // A paragraph that's there when anyone gives a verdict can't be deleted by the next change, which
 // then leaves it just as safe from the one after.
-pub proof fn what_a_verdict_saw_stays(judging: Change, next: Change, paragraph: Paragraph) {
+pub proof fn what_a_verdict_saw_stays(judging: Update, next: Update, paragraph: Paragraph) {
   require judging.was is some(was)
     and judging.now is some(now)
     and was.has_sound_ids()
@@ -127,10 +127,10 @@ pub proof fn what_a_verdict_saw_stays(judging: Change, next: Change, paragraph: 
 }
 
 // These are the rules that a loop of verdicts has to be shown to keep at each step.
-pub spec fn only_judges(change: Change) -> Bool {
-  only_author_edits(change)
-    and keeps_others_verdicts(change)
-    and judges_current_wording(change)
-    and verdict_relies_on_all(change)
-    and keeps_what_is_relied_on(change)
+pub spec fn only_judges(update: Update) -> Bool {
+  only_author_edits(update)
+    and keeps_others_verdicts(update)
+    and judges_current_wording(update)
+    and verdict_relies_on_all(update)
+    and keeps_what_is_relied_on(update)
 }

@@ -171,10 +171,10 @@ pub State is saved_state.Stored {
 
     tx.guard_rule("an account's address never changes", same_address)
 
-    has_room = documents_follow(before, after, none, change => {
-      now = change.now else return true
+    has_room = documents_follow(before, after, none, update => {
+      now = update.now else return true
       now.reviewers.all(reviewer => {
-        change.was?.reviewers.has(reviewer) == true
+        update.was?.reviewers.has(reviewer) == true
           or after.unstarted_count(now.author, reviewer) <= max_unstarted
       })
     })
@@ -330,8 +330,8 @@ pub State is saved_state.Stored {
 
     // A proof starts from any rows at all, so this lets off one that was unsound already. There are
     // none, since every row counts as new in a release's first test.
-    has_sound_ids = documents_follow(before, after, none, change => {
-      change.now?.has_sound_ids() != false or change.was?.has_sound_ids() == false
+    has_sound_ids = documents_follow(before, after, none, update => {
+      update.now?.has_sound_ids() != false or update.was?.has_sound_ids() == false
     })
 
     kept_ids = checks.keeps_rule("each paragraph has an id of its own", has_sound_ids)
@@ -343,10 +343,10 @@ fn documents_follow(
   before: State,
   after: State,
   by: Address?,
-  rule: fn(rules.Change) -> Bool,
+  rule: fn(rules.Update) -> Bool,
 ) -> Bool {
   after.documents.all_changes(before.documents, (_, was, now) => {
-    rule(rules.Change { by, was: contents(was), now: contents(now) })
+    rule(rules.Update { by, was: contents(was), now: contents(now) })
   })
 }
 

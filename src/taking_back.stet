@@ -3,8 +3,8 @@ import calls { Seen }
 import server/backend { Tx, User }
 import ../share/events { Action }
 import ./access
+import ./differences { are_the_changes, changes_between, is_safe, moves_when_reordered }
 import ./document { Document, Note, Paragraph }
-import ./redraft { are_the_changes, changes_between, is_safe, moves_when_reordered }
 import ./saving { record, save }
 import ./state { State }
 import ./undoing { goes_back_to, led_to, undone }

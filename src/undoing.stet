@@ -3,8 +3,8 @@
 import calls
 import ../share/events { Change }
 import ../share/wording { Wording, max_paragraphs }
+import ./differences { are_the_changes, is_safe, moves_when_reordered }
 import ./document { Document, Paragraph }
-import ./redraft { are_the_changes, is_safe, moves_when_reordered }
 
 // `changes` are those of the revision that left the document with these paragraphs.
 pub fn undone(saved: Document, changes: [Change]) -> Document {

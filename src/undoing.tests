@@ -1,5 +1,6 @@
 import random
-import ./redraft { Redraft, changes_between }
+import ./differences { changes_between }
+import ./redraft { Redraft }
 import ./samples { document_of, spelled }
 
 // Revises the document to these words, and takes that back. Someone may give a verdict in between.

@@ -75,7 +75,7 @@ export mutation approve_all(
   spec was = changed
   spec has_history = db.history.count_in(:under(id)) > 0
   for done, reading in seen.value {
-    invariant rules.only_judges(rules.Change { by: reviewer, was, now: changed })
+    invariant rules.only_judges(rules.Update { by: reviewer, was, now: changed })
     invariant appends_events(old db, db, tx.now, user, id, if has_history { done } else { 0 })
     invariant adds_verdicts(was, changed, reviewer, seen.value[..done], :approval)
     invariant seen.value[..done].all_distinct(it => it.paragraph_id)
@@ -117,7 +117,7 @@ fn judge(edit changed: Document, reviewer: Address, seen: Reading, opinion: Opin
   }
 
   claim if succeeds and (old changed).reviewers.has(reviewer) {
-    rules.only_judges(rules.Change { by: reviewer, was: old changed, now: changed })
+    rules.only_judges(rules.Update { by: reviewer, was: old changed, now: changed })
   }
 
   position = changed.find_paragraph(seen.paragraph_id)
