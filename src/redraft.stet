@@ -5,6 +5,7 @@ import ./differences { is_safe }
 import ./dividing { divide, tidied }
 import ./document { Document, Paragraph }
 import ./matching { Correction, Origin, find_origins }
+import ./striking { Fate, with_struck }
 
 // A text's paragraphs, and which saved one each of them is.
 pub data Redraft { texts: List<ParagraphText>, origins: List<Origin?> }
@@ -68,18 +69,7 @@ pub fn Redraft.applied_to(self, saved: Document) -> Document {
 }
 
 pub fn Redraft.laid_over(self, basis: Basis) -> List<Paragraph> {
-  // Each struck paragraph follows the nearest of the text's paragraphs above it that hasn't moved.
-  var struck_after = Map<Int?, List<Paragraph>>(), anchor: Int? = none
-  for position, paragraph in basis.paragraphs {
-    if @origin_at(position) is some(origin) {
-      if not origin.is_moved { anchor = position }
-    } else if not basis.deleted_ids.has(paragraph.id) {
-      wording = Wording { ..paragraph.wording, is_struck: true }
-      struck_after.get_or_insert(anchor, []).push(Paragraph { ..paragraph, wording })
-    }
-  }
-
-  var paragraphs = struck_after.swap_remove(none) else [], next_id = basis.next_paragraph_id
+  var paragraphs = List<Paragraph>(), next_id = basis.next_paragraph_id
   for place, text in @texts {
     if @origins[place] is some(origin) {
       was = basis.paragraphs[origin.position]
@@ -88,15 +78,22 @@ pub fn Redraft.laid_over(self, basis: Basis) -> List<Paragraph> {
         wording: Wording { text: if has_words(was, text) { was.wording.text } else { text } },
         move_count: if origin.is_moved { was.move_count + 1 } else { was.move_count },
       })
-
-      paragraphs.append(struck_after.swap_remove(origin.position) else [])
     } else {
       paragraphs.push(Paragraph { id: next_id, wording: Wording { text } })
       next_id += 1
     }
   }
 
-  paragraphs
+  fates = List.filled_by(basis.paragraphs.size, position => @fate_at(position, basis))
+  with_struck(paragraphs, basis.paragraphs, fates)
+}
+
+fn Redraft.fate_at(self, position: Int, basis: Basis) -> Fate {
+  if @origin_at(position) is some(origin) {
+    return if origin.is_moved { :moved } else { :unmoved }
+  }
+
+  if basis.deleted_ids.has(basis.paragraphs[position].id) { :deleted } else { :struck }
 }
 
 pub fn reads_as(paragraphs: [Paragraph], texts: [ParagraphText]) -> Bool {

@@ -5,6 +5,7 @@ import ../share/events { Change }
 import ../share/wording { Wording, max_paragraphs }
 import ./differences { are_the_changes, is_safe, moves_when_reordered }
 import ./document { Document, Paragraph }
+import ./striking { Fate, with_struck }
 
 // `changes` are those of the revision that left the document with these paragraphs.
 pub fn undone(saved: Document, changes: [Change]) -> Document {
@@ -23,17 +24,16 @@ pub fn undone(saved: Document, changes: [Change]) -> Document {
   }
 
   earlier = paragraphs_before(saved.paragraphs, changes)
-  var struck_after = additions_that_stay(saved, changes)
-  var paragraphs = struck_after.swap_remove(none) else [], next_id = saved.next_paragraph_id
+  var restored = List<Paragraph>(), next_id = saved.next_paragraph_id
   var later_ids = copy saved.later_ids
   for done, was in earlier {
     invariant every kept in earlier[..done] {
-      saved.position_of(kept.id) is none or paragraphs.has(kept)
+      saved.position_of(kept.id) is none or restored.has(kept)
     }
 
     if saved.position_of(was.id) is none {
       // The revision deleted it, and an id is never given again.
-      paragraphs.push(Paragraph { id: next_id, wording: was.wording })
+      restored.push(Paragraph { id: next_id, wording: was.wording })
       for former, latest in saved.later_ids {
         if latest == was.id { later_ids[former] = next_id }
       }
@@ -41,11 +41,12 @@ pub fn undone(saved: Document, changes: [Change]) -> Document {
       later_ids[was.id] = next_id
       next_id += 1
     } else {
-      paragraphs.push(was)
-      paragraphs.append(struck_after.swap_remove(was.id) else [])
+      restored.push(was)
     }
   }
 
+  fates = saved.paragraphs.map(it => fate_of(it, saved, changes))
+  paragraphs = with_struck(restored, saved.paragraphs, fates)
   if paragraphs.size > max_paragraphs {
     fail calls.invalid(
       "Nothing was taken back, since that would make {paragraphs.size} paragraphs, counting those that are struck out. A document can have up to {max_paragraphs}."
@@ -106,21 +107,14 @@ fn paragraphs_before(later: [Paragraph], changes: [Change]) -> List<Paragraph> {
   }
 }
 
-// An added paragraph that may be relied on is only struck out. The key is the id of the nearest one
-// above it that's neither added nor moved.
-fn additions_that_stay(saved: Document, changes: [Change]) -> Map<Int?, List<Paragraph>> {
-  var struck_after = Map<Int?, List<Paragraph>>(), anchor: Int? = none
-  for paragraph in saved.paragraphs {
-    change = change_to(paragraph, changes)
-    if change is none or change?.was is not none {
-      if change?.is_moved != true { anchor = paragraph.id }
-    } else if saved.may_be_relied_on(paragraph.id) {
-      wording = Wording { ..paragraph.wording, is_struck: true }
-      struck_after.get_or_insert(anchor, []).push(Paragraph { ..paragraph, wording })
-    }
+// An added paragraph that may be relied on is only struck out.
+fn fate_of(paragraph: Paragraph, saved: Document, changes: [Change]) -> Fate {
+  change = change_to(paragraph, changes) else return :unmoved
+  if change.was is not none {
+    return if change.is_moved { :moved } else { :unmoved }
   }
 
-  struck_after
+  if saved.may_be_relied_on(paragraph.id) { :struck } else { :deleted }
 }
 
 fn change_to(paragraph: Paragraph, changes: [Change]) -> read Change? {
