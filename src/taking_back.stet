@@ -78,7 +78,7 @@ export mutation take_back(user: User, edit db: State, edit tx: Tx, id: Text, see
   }
 
   saved = access.authored(db, user, id)
-  if saved.accepted_at is not none { fail calls.invalid(why_not(:accepted([]))) }
+  if saved.accepted_at is not none { fail calls.invalid(nothing_taken_back(accepted_since)) }
 
   (number, latest) = access.last_milestone(db, user, id)
     else fail calls.invalid("There's no revision to take back. A private draft's aren't kept.")
@@ -98,13 +98,15 @@ export mutation take_back(user: User, edit db: State, edit tx: Tx, id: Text, see
   save(edit db, id, changed)
 }
 
-fn why_not(latest: Action) -> Text {
-  reason = match latest {
-    :revised(_, _) => "The text has been revised again since that revision"
-    :taken_back(_) => return "The latest revision has been taken back already."
-    :accepted(_) => "The document has been accepted since that revision"
-    else => "The paragraphs have changed since that revision"
-  }
+const accepted_since = "The document has been accepted since that revision"
 
-  "{reason}, so nothing was taken back."
+fn why_not(latest: Action) -> Text {
+  match latest {
+    :revised(_, _) => nothing_taken_back("The text has been revised again since that revision")
+    :taken_back(_) => "The latest revision has been taken back already."
+    :accepted(_) => nothing_taken_back(accepted_since)
+    else => nothing_taken_back("The paragraphs have changed since that revision")
+  }
 }
+
+fn nothing_taken_back(reason: Str) -> Text { "{reason}, so nothing was taken back." }
