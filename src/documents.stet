@@ -30,7 +30,7 @@ export mutation create(
   named = name_reviewers(edit draft, reviewers)
   check_room_on_desks(db, draft.author, named)
   id = tx.new_id()
-  if db.history.count_under(id) > 0 { panic("a new id has no history") }
+  if db.has_history(id) { panic("a new id has no history") }
   db.documents.insert(id, Private(id, draft))
   record_naming(edit db, tx, user, id, named)
   id

@@ -85,7 +85,7 @@ export query show(user: User, db: State, id: Text) -> Overview {
   // Nobody else can open a private draft, and `State.rules` keeps its changes out of the history.
   claim if succeeds {
     db.document(id) is some(stored)
-      and result.is_private == (stored.stage() is :draft and db.history.count_in(:under(id)) == 0)
+      and result.is_private == (stored.stage() is :draft and not db.has_history(id))
   }
 
   (saved, caller) = (access.readable(db, user, id), access.address(db, user))
@@ -115,7 +115,7 @@ export query show(user: User, db: State, id: Text) -> Overview {
     may_delete: saved.author == caller and not db.was_ever_accepted(id),
     may_judge: saved.reviewers.has(caller) and is_open,
     stage: saved.stage(),
-    is_private: saved.stage() is :draft and db.history.count_under(id) == 0,
+    is_private: saved.stage() is :draft and not db.has_history(id),
     accepted_at: saved.accepted_at,
     reviewers,
     paragraphs,

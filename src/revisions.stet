@@ -98,7 +98,7 @@ export mutation send(
         notes: now.notes,
       })
       and db.documents.differs_only_at((old db).documents, id)
-      and if (old db).history.count_in(:under(id)) == 0 { now.notes == was.notes }
+      and if not (old db).has_history(id) { now.notes == was.notes }
   }
 
   claim if succeeds {
@@ -121,7 +121,7 @@ export mutation send(
       and db.document(id) is some(now)
       and if was.has_sound_ids()
           and now.paragraphs != was.paragraphs
-          and (old db).history.count_in(:under(id)) > 0 {
+          and (old db).has_history(id) {
             db.action_at(id, (old db).history.count_in(:under(id))) is some(:revised(_, changes))
               and led_to(was.paragraphs, changes, now.paragraphs)
           }
@@ -147,7 +147,7 @@ export mutation send(
   changes = changes_between(saved.paragraphs, revised.paragraphs)
 
   // A private draft has no history, and keeps no notes either.
-  if note is some(said) and db.history.count_under(id) > 0 {
+  if note is some(said) and db.has_history(id) {
     revised.notes.push(Note {
       text: said,
       at: tx.now,

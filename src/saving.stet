@@ -20,7 +20,7 @@ pub fn record(
   action: Action,
   paragraph_id: Int? = none,
 ) {
-  spec is_wanted = (old db).history.count_in(:under(id)) > 0 or action is :named(_) | :accepted(_)
+  spec is_wanted = (old db).has_history(id) or action is :named(_) | :accepted(_)
   claim if succeeds {
     appends_events(old db, db, tx.now, user, id, if is_wanted { 1 } else { 0 })
   }
@@ -31,11 +31,10 @@ pub fn record(
 
   claim if succeeds and action is :accepted(_) { db.was_ever_accepted(id) }
 
-  count = db.history.count_under(id)
-  if count == 0 and not (action is :named(_) | :accepted(_)) { return }
+  if not db.has_history(id) and not (action is :named(_) | :accepted(_)) { return }
 
   event = Event { by: access.address(db, user), at: tx.now, action, paragraph_id }
-  db.history.insert((id, count), Private(id, event))
+  db.history.insert((id, db.history.count_under(id)), Private(id, event))
 }
 
 pub fn record_naming(edit db: State, tx: Tx, user: User, id: Str, named: [Address]) {

@@ -122,6 +122,14 @@ pub fn State.unstarted_count(self, author: Address, reviewer: Address) -> Int {
   @documents.count_by(it => it.unstarted, (author, reviewer))
 }
 
+// A history begins when the first reviewer is named, and goes on even if every reviewer has gone.
+pub fn State.has_history(self, id: Str) -> Bool {
+  // The code, its claims and the rules all call this, so nothing else would notice a mistake in it.
+  claim result == (@history.count_in(:under(id)) > 0)
+
+  @history.count_under(id) > 0
+}
+
 // This goes by the history, since a document that has been reopened shows no sign of it.
 pub fn State.was_ever_accepted(self, id: Str) -> Bool {
   @history.count_by(it => it.acceptances, id) > 0
@@ -182,8 +190,10 @@ pub State is saved_state.Stored {
     tx.guard_rule("one author can't flood a desk", has_room)
 
     is_recorded = documents.all_changes(before.documents, (id, was, now) => {
-      count = before.history.count_under(id)
-      count == 0 or now is none or now == was or history.count_under(id) > count
+      not before.has_history(id)
+        or now is none
+        or now == was
+        or history.count_under(id) > before.history.count_under(id)
     })
 
     kept_record = tx.keeps_rule("once a history has begun, it records every change", is_recorded)
@@ -192,7 +202,7 @@ pub State is saved_state.Stored {
     // Otherwise a revision could be taken back from paragraphs that it didn't leave.
     is_marked = documents.all_changes(before.documents, (id, was, now) => {
       count = history.count_under(id)
-      count == 0
+      not after.has_history(id)
         or not has_other_paragraphs(was, now)
         or (count > before.history.count_under(id) and is_milestone(history.get((id, count - 1))))
     })
@@ -206,14 +216,14 @@ pub State is saved_state.Stored {
     proved require kept_history
 
     has_begun = documents.all_changes(before.documents, (id, was, now) => {
-      has_reviewers(was) or not has_reviewers(now) or history.count_under(id) > 0
+      has_reviewers(was) or not has_reviewers(now) or after.has_history(id)
     })
 
     kept_beginning = tx.keeps_rule("naming the first reviewer begins the history", has_begun)
     proved require kept_beginning
 
     leaves_out_drafts = history.all_changes(before.history, (key, _, now) => {
-      now is none or before.history.count_under(key.0) > 0 or has_reviewers(documents.get(key.0))
+      now is none or before.has_history(key.0) or has_reviewers(documents.get(key.0))
     })
 
     kept_drafts = tx.keeps_rule("a private draft has no history", leaves_out_drafts)
