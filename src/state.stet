@@ -6,6 +6,7 @@ import server/store
 import ../share/events { Action }
 import ./addresses { address_key }
 import ./document { Address, Document }
+import ./history_rules
 import ./roles { Role }
 import ./rules
 
@@ -165,169 +166,12 @@ pub State is saved_state.Stored {
 
   // This runs after every change, whatever made it. If a rule is broken, nothing is saved.
   fn rules(before: State, after: State, edit tx: saved_state.Tx) {
-    State { profiles, documents, history } = after
-
-    only_own_profile = profiles.all_changes(before.profiles, (id, _, _) => id == tx.user_id)
-    tx.guard_rule(
-      "only staff can set someone else's name",
-      only_own_profile or tx.role >= Role.staff.rank(),
-    )
-
-    same_address = profiles.all_changes(before.profiles, (_, was, now) => {
-      was is none or now is none or was?.address == now?.address
-    })
-
-    tx.guard_rule("an account's address never changes", same_address)
-
-    has_room = documents_follow(before, after, none, update => {
-      now = update.now else return true
-      now.reviewers.all(reviewer => {
-        update.was?.reviewers.has(reviewer) == true
-          or after.unstarted_count(now.author, reviewer) <= max_unstarted
-      })
-    })
-
-    tx.guard_rule("one author can't flood a desk", has_room)
-
-    is_recorded = documents.all_changes(before.documents, (id, was, now) => {
-      not before.has_history(id)
-        or now is none
-        or now == was
-        or history.count_under(id) > before.history.count_under(id)
-    })
-
-    kept_record = tx.keeps_rule("once a history has begun, it records every change", is_recorded)
-    proved require kept_record
-
-    // Otherwise a revision could be taken back from paragraphs that it didn't leave.
-    is_marked = documents.all_changes(before.documents, (id, was, now) => {
-      count = history.count_under(id)
-      not after.has_history(id)
-        or not has_other_paragraphs(was, now)
-        or (count > before.history.count_under(id) and is_milestone(history.get((id, count - 1))))
-    })
-
-    kept_milestones = tx.keeps_rule("a change to the paragraphs is a milestone", is_marked)
-    proved require kept_milestones
-
-    history_is_kept =
-      history.all_changes(before.history, (key, was, _) => was is none or not documents.has(key.0))
-    kept_history = tx.keeps_rule("a history is never rewritten", history_is_kept)
-    proved require kept_history
-
-    has_begun = documents.all_changes(before.documents, (id, was, now) => {
-      has_reviewers(was) or not has_reviewers(now) or after.has_history(id)
-    })
-
-    kept_beginning = tx.keeps_rule("naming the first reviewer begins the history", has_begun)
-    proved require kept_beginning
-
-    leaves_out_drafts = history.all_changes(before.history, (key, _, now) => {
-      now is none or before.has_history(key.0) or has_reviewers(documents.get(key.0))
-    })
-
-    kept_drafts = tx.keeps_rule("a private draft has no history", leaves_out_drafts)
-    proved require kept_drafts
+    State { profiles: _, documents: _, history: _ } = after  // A new table has to be listed here.
 
     by = before.address_of(tx.user_id)
-    is_appended = history.all_changes(before.history, ((id, number), _, now) => {
-      stored = now else return true
-      event = stored.read(private_rows.read_as(id)) else return false
-      before.history.count_under(id) <= number < history.count_under(id)
-        and by == event.by
-        and event.at == tx.now
-    })
-
-    kept_events =
-      tx.keeps_rule("an event goes at the end, with its true person and time", is_appended)
-    proved require kept_events
-
-    kept_start = tx.keeps_rule(
-      "a document starts in its author's name, with no verdicts",
-      documents_follow(before, after, by, rules.starts_unjudged),
-    )
-    proved require kept_start
-
-    kept_author = tx.keeps_rule(
-      "a document keeps its author",
-      documents_follow(before, after, by, rules.keeps_its_author),
-    )
-    proved require kept_author
-
-    kept_edits = tx.keeps_rule(
-      "only its author edits a document",
-      documents_follow(before, after, by, rules.only_author_edits),
-    )
-    proved require kept_edits
-
-    kept_verdicts = tx.keeps_rule(
-      "nobody changes someone else's verdict",
-      documents_follow(before, after, by, rules.keeps_others_verdicts),
-    )
-    proved require kept_verdicts
-
-    kept_wording = tx.keeps_rule(
-      "a verdict is a named reviewer's, on the current wording",
-      documents_follow(before, after, by, rules.judges_current_wording),
-    )
-    proved require kept_wording
-
-    kept_reliance = tx.keeps_rule(
-      "a verdict may rely on every paragraph",
-      documents_follow(before, after, by, rules.verdict_relies_on_all),
-    )
-    proved require kept_reliance
-
-    kept_paragraphs = tx.keeps_rule(
-      "a paragraph that may be relied on isn't deleted",
-      documents_follow(before, after, by, rules.keeps_what_is_relied_on),
-    )
-    proved require kept_paragraphs
-
-    kept_ids = tx.keeps_rule(
-      "a paragraph's id is never given again",
-      documents_follow(before, after, by, rules.gives_new_ids),
-    )
-    proved require kept_ids
-
-    kept_moves = tx.keeps_rule(
-      "a move is never forgotten",
-      documents_follow(before, after, by, rules.keeps_moves),
-    )
-    proved require kept_moves
-
-    kept_roles = tx.keeps_rule(
-      "an author doesn't review their own document",
-      documents_follow(before, after, by, rules.author_is_not_named),
-    )
-    proved require kept_roles
-
-    kept_acceptance = tx.keeps_rule(
-      "a document is accepted only with every approval",
-      documents_follow(before, after, by, rules.accepted_by_everyone),
-    )
-    proved require kept_acceptance
-
-    kept_lock = tx.keeps_rule(
-      "an accepted document can only be reopened",
-      documents_follow(before, after, by, rules.accepted_is_locked),
-    )
-    proved require kept_lock
-
-    is_remembered = documents.all_changes(before.documents, (id, was, now) => {
-      is_accepted(was) or not is_accepted(now) or after.was_ever_accepted(id)
-    })
-
-    kept_memory = tx.keeps_rule("an acceptance goes into the history", is_remembered)
-    proved require kept_memory
-
-    accepted_is_kept = documents.all_changes(before.documents, (id, _, now) => {
-      now is not none or not before.was_ever_accepted(id)
-    })
-
-    kept_accepted =
-      tx.keeps_rule("a document that was ever accepted isn't deleted", accepted_is_kept)
-    proved require kept_accepted
+    keep_account_rules(before, after, edit tx)
+    keep_history_rules(before, after, edit tx, by)
+    keep_document_rules(before, after, edit tx, by)
   }
 
   // A new release also tests these on every row before it starts.
@@ -349,6 +193,153 @@ pub State is saved_state.Stored {
   }
 }
 
+fn keep_account_rules(before: State, after: State, edit tx: saved_state.Tx) {
+  only_own_profile = after.profiles.all_changes(before.profiles, (id, _, _) => id == tx.user_id)
+  tx.guard_rule(
+    "only staff can set someone else's name",
+    only_own_profile or tx.role >= Role.staff.rank(),
+  )
+
+  same_address = after.profiles.all_changes(before.profiles, (_, was, now) => {
+    was is none or now is none or was?.address == now?.address
+  })
+
+  tx.guard_rule("an account's address never changes", same_address)
+}
+
+// `by` is who made the change.
+fn keep_history_rules(before: State, after: State, edit tx: saved_state.Tx, by: Address?) {
+  kept_record = tx.keeps_rule(
+    "once a history has begun, it records every change",
+    history_rules.records_every_change(before, after),
+  )
+  proved require kept_record
+
+  kept_milestones = tx.keeps_rule(
+    "a change to the paragraphs is a milestone",
+    history_rules.marks_paragraph_changes(before, after),
+  )
+  proved require kept_milestones
+
+  kept_history =
+    tx.keeps_rule("a history is never rewritten", history_rules.is_never_rewritten(before, after))
+  proved require kept_history
+
+  kept_beginning = tx.keeps_rule(
+    "naming the first reviewer begins the history",
+    history_rules.begins_with_first_reviewer(before, after),
+  )
+  proved require kept_beginning
+
+  kept_drafts =
+    tx.keeps_rule("a private draft has no history", history_rules.leaves_out_drafts(before, after))
+  proved require kept_drafts
+
+  kept_events = tx.keeps_rule(
+    "an event goes at the end, with its true person and time",
+    history_rules.appends_true_events(before, after, by, tx.now),
+  )
+  proved require kept_events
+
+  kept_memory = tx.keeps_rule(
+    "an acceptance goes into the history",
+    history_rules.records_acceptance(before, after),
+  )
+  proved require kept_memory
+
+  kept_accepted = tx.keeps_rule(
+    "a document that was ever accepted isn't deleted",
+    history_rules.keeps_what_was_accepted(before, after),
+  )
+  proved require kept_accepted
+}
+
+fn keep_document_rules(before: State, after: State, edit tx: saved_state.Tx, by: Address?) {
+  tx.guard_rule("one author can't flood a desk", has_room_on_desks(before, after))
+
+  kept_start = tx.keeps_rule(
+    "a document starts in its author's name, with no verdicts",
+    documents_follow(before, after, by, rules.starts_unjudged),
+  )
+  proved require kept_start
+
+  kept_author = tx.keeps_rule(
+    "a document keeps its author",
+    documents_follow(before, after, by, rules.keeps_its_author),
+  )
+  proved require kept_author
+
+  kept_edits = tx.keeps_rule(
+    "only its author edits a document",
+    documents_follow(before, after, by, rules.only_author_edits),
+  )
+  proved require kept_edits
+
+  kept_verdicts = tx.keeps_rule(
+    "nobody changes someone else's verdict",
+    documents_follow(before, after, by, rules.keeps_others_verdicts),
+  )
+  proved require kept_verdicts
+
+  kept_wording = tx.keeps_rule(
+    "a verdict is a named reviewer's, on the current wording",
+    documents_follow(before, after, by, rules.judges_current_wording),
+  )
+  proved require kept_wording
+
+  kept_reliance = tx.keeps_rule(
+    "a verdict may rely on every paragraph",
+    documents_follow(before, after, by, rules.verdict_relies_on_all),
+  )
+  proved require kept_reliance
+
+  kept_paragraphs = tx.keeps_rule(
+    "a paragraph that may be relied on isn't deleted",
+    documents_follow(before, after, by, rules.keeps_what_is_relied_on),
+  )
+  proved require kept_paragraphs
+
+  kept_ids = tx.keeps_rule(
+    "a paragraph's id is never given again",
+    documents_follow(before, after, by, rules.gives_new_ids),
+  )
+  proved require kept_ids
+
+  kept_moves = tx.keeps_rule(
+    "a move is never forgotten",
+    documents_follow(before, after, by, rules.keeps_moves),
+  )
+  proved require kept_moves
+
+  kept_roles = tx.keeps_rule(
+    "an author doesn't review their own document",
+    documents_follow(before, after, by, rules.author_is_not_named),
+  )
+  proved require kept_roles
+
+  kept_acceptance = tx.keeps_rule(
+    "a document is accepted only with every approval",
+    documents_follow(before, after, by, rules.accepted_by_everyone),
+  )
+  proved require kept_acceptance
+
+  kept_lock = tx.keeps_rule(
+    "an accepted document can only be reopened",
+    documents_follow(before, after, by, rules.accepted_is_locked),
+  )
+  proved require kept_lock
+}
+
+fn has_room_on_desks(before: State, after: State) -> Bool {
+  documents_follow(before, after, none, update => {
+    now = update.now else return true
+    now.reviewers.all(reviewer => {
+      update.was?.reviewers.has(reviewer) == true
+        or after.unstarted_count(now.author, reviewer) <= max_unstarted
+    })
+  })
+}
+
 fn documents_follow(
   before: State,
   after: State,
@@ -358,24 +349,6 @@ fn documents_follow(
   after.documents.all_changes(before.documents, (_, was, now) => {
     rule(rules.Update { by, was: contents(was), now: contents(now) })
   })
-}
-
-fn has_reviewers(row: Private<Document>?) -> Bool {
-  contents(row) is some(saved) and not saved.reviewers.is_empty()
-}
-
-fn is_accepted(row: Private<Document>?) -> Bool { contents(row)?.accepted_at is not none }
-
-fn has_other_paragraphs(was: Private<Document>?, now: Private<Document>?) -> Bool {
-  was is some(earlier)
-    and now is some(later)
-    and earlier.read(private_rows.read_as(earlier.owner))?.paragraphs
-      != later.read(private_rows.read_as(later.owner))?.paragraphs
-}
-
-fn is_milestone(row: Private<Event>?) -> Bool {
-  stored = row else return false
-  stored.read(private_rows.read_as(stored.owner))?.action.is_milestone() == true
 }
 
 fn contents(row: Private<Document>?) -> Document? {
