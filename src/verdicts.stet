@@ -93,27 +93,12 @@ export mutation approve_all(
 }
 
 fn judge(edit changed: Document, reviewer: Address, seen: Reading, opinion: Opinion, now: Moment) {
-  spec own = (seen.paragraph_id, reviewer)
-  spec is_current = (old changed).position_of(seen.paragraph_id) is some(at)
-    and (old changed).paragraphs[at].wording == seen.wording
-    and (old changed).paragraphs[at].move_count == seen.move_count
-
   // A verdict is taken just when the screen was up to date, and is saved as it was given.
-  claim succeeds
-    == (is_current and seen.verdict_count == ((old changed).verdicts.get(own)?.count else 0))
-  claim if succeeds {
-    changed.verdicts.get(own) is some(given)
-      and given.opinion == opinion
-      and given.wording == seen.wording
-      and given.move_count == seen.move_count
-  }
-
-  claim every other: (Int, Address) {
-    other == own or changed.verdicts.get(other) == (old changed).verdicts.get(other)
-  }
-
+  claim succeeds == is_up_to_date(seen, old changed, reviewer)
   claim if succeeds {
     adds_verdicts(old changed, changed, reviewer, [seen], opinion)
+  } else {
+    identical(changed, old changed)
   }
 
   claim if succeeds and (old changed).reviewers.has(reviewer) {
