@@ -9,7 +9,7 @@ import ./document { Paragraph }
 import ./documents
 import ./home
 import ./main { play }
-import ./overview { Objection }
+import ./objections { Objection }
 import ./paragraphs
 import ./people { invited }
 import ./redraft { Basis }

@@ -2,7 +2,7 @@
 import server/backend { User }
 import ../share/events { Action }
 import ./access
-import ./overview { Participant, participant }
+import ./participants { Participant, participant }
 import ./state { State }
 
 // `paragraphs` has the numbers that they have now, and so leaves out one that has been deleted.

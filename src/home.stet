@@ -4,7 +4,8 @@ import server/backend { User }
 import ../share/review { Stage, Standing }
 import ./access
 import ./document { Address, Document, Paragraph }
-import ./overview { notes_for, participant }
+import ./notes { notes_for }
+import ./participants { participant }
 import ./state { State }
 
 // A paragraph that's waiting for this person.

@@ -13,7 +13,8 @@ import ./documents
 import ./history
 import ./home
 import ./main { play }
-import ./overview { Objection }
+import ./objections { Objection }
+import ./overview
 import ./paragraphs
 import ./plain_review { PlainReview, Request, author, name_for }
 import ./reviewers

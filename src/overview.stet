@@ -5,12 +5,11 @@ import ../share/review { Stage, Standing, is_left_to_approve }
 import ../share/wording { Title, Wording }
 import ./access
 import ./document { Address, Document, Paragraph }
+import ./notes { ShownNote, are_the_notes_for, notes_for }
+import ./objections { Objection, last_objection }
+import ./participants { Participant, participant }
 import ./state { State }
 import ./taking_back { Offer, offer_for }
-
-pub data Participant { key address: Text, name: Text }
-
-pub data Objection { comment: Text, at: Moment, reply: Text? }
 
 // `objection` is there if that's the reviewer's last verdict, even if the wording has changed
 // since.
@@ -38,8 +37,6 @@ pub data ShownParagraph {
 // An objection that its reviewer hadn't withdrawn when they were dropped or left. `number` is its
 // paragraph's present one.
 pub data PartingObjection { by: Participant, number: Int, comment: Text }
-
-pub data ShownNote { key index: Int, text: Text, at: Moment }
 
 pub data Overview {
   id: Text,
@@ -125,20 +122,6 @@ export query show(user: User, db: State, id: Text) -> Overview {
   }
 }
 
-// The notes that go above this person's list, newest first.
-pub fn notes_for(saved: Document, person: Address) -> List<ShownNote> {
-  claim are_the_notes_for(result, saved, person)
-
-  var found = List<ShownNote>()
-  for index, note in reverse saved.notes {
-    if saved.shows_note(index, person) {
-      found.push(ShownNote { index, text: note.text, at: note.at })
-    }
-  }
-
-  found
-}
-
 fn parting_objections(db: State, saved: Document) -> List<PartingObjection> {
   claim are_those_left_behind(result, saved)
 
@@ -181,34 +164,12 @@ fn objections_by(saved: Document, by: Participant) -> List<PartingObjection> {
   found
 }
 
-// Someone goes by their address until they take part. Otherwise anyone could find out who is behind
-// an address, just by naming it.
-pub fn participant(db: State, saved: Document, address: Address) -> Participant {
-  claim result.address == address
-  claim if address != saved.author and (every key, _ in saved.verdicts { key.1 != address }) {
-    result.name == address
-  }
-
-  if saved.has_heard_from(address)
-      and db.profiles.find(it => it.address, address) is some((_, profile)) {
-    return Participant { address, name: profile.name }
-  }
-
-  Participant { address, name: address }
-}
-
 fn stance(saved: Document, paragraph: Paragraph, reviewer: Participant) -> Stance {
   Stance {
     reviewer,
     standing: saved.standing(paragraph, reviewer.address),
     objection: last_objection(saved, (paragraph.id, reviewer.address)),
   }
-}
-
-pub fn last_objection(saved: Document, key: (Int, Address)) -> Objection? {
-  verdict = try saved.verdicts.get(key)
-  :objection(comment) = verdict.opinion else return none
-  Objection { comment, at: verdict.at, reply: saved.replies.get(key)?.text }
 }
 
 fn own_review(saved: Document, paragraph: Paragraph, caller: Address) -> OwnReview? {
@@ -247,18 +208,6 @@ spec fn is_last_word(shown: PartingObjection, saved: Document) -> Bool {
     and saved.verdicts.get((saved.paragraphs[shown.number - 1].id, shown.by.address)) is some(last)
     and last.opinion is :objection(comment)
     and shown.comment == comment
-}
-
-spec fn are_the_notes_for(listed: [ShownNote], saved: Document, person: Address) -> Bool {
-  (every index in 0..saved.notes.size {
-    if saved.shows_note(index, person) { listed.any(it => it.index == index) }
-  })
-    and (every shown in listed {
-      0 <= shown.index < saved.notes.size
-        and saved.shows_note(shown.index, person)
-        and shown.text == saved.notes[shown.index].text
-    })
-    and every older in 1..listed.size { listed[older].index < listed[older - 1].index }
 }
 
 spec fn is_true_to(

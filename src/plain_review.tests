@@ -6,9 +6,10 @@ import ../share/wording { Comment, NoteText, ParagraphText, Title, Wording }
 import ./acceptance { Edition }
 import ./document { Paragraph }
 import ./home { Errand, Summary }
-import ./overview {
-  Objection, Overview, OwnReview, Participant, PartingObjection, ShownNote, ShownParagraph, Stance,
-}
+import ./notes { ShownNote }
+import ./objections { Objection }
+import ./overview { Overview, OwnReview, PartingObjection, ShownParagraph, Stance }
+import ./participants { Participant }
 import ./plain_moves { moved_by_any_best_choice }
 import ./revisions { Preview }
 import ./state { Event }

@@ -6,7 +6,8 @@ import ../share/review { max_reviewers }
 import ./access
 import ./addresses { address_key }
 import ./document { Address, Document }
-import ./overview { Participant, last_objection, participant }
+import ./objections { last_objection }
+import ./participants { Participant, participant }
 import ./saving { record, record_naming, save }
 import ./state { State, max_unstarted }
 

@@ -7,7 +7,7 @@ import ./access
 import ./differences { are_the_changes, changes_between, moves_when_reordered }
 import ./document { Address, Document, Note, Paragraph }
 import ./matching { Correction }
-import ./overview { Participant, participant }
+import ./participants { Participant, participant }
 import ./redraft { Basis, Redraft, reads_as }
 import ./saving { record, save }
 import ./state { State }
@@ -119,12 +119,10 @@ export mutation send(
   claim if succeeds {
     (old db).document(id) is some(was)
       and db.document(id) is some(now)
-      and if was.has_sound_ids()
-          and now.paragraphs != was.paragraphs
-          and (old db).has_history(id) {
-            db.action_at(id, (old db).history.count_in(:under(id))) is some(:revised(_, changes))
-              and led_to(was.paragraphs, changes, now.paragraphs)
-          }
+      and if was.has_sound_ids() and now.paragraphs != was.paragraphs and (old db).has_history(id) {
+        db.action_at(id, (old db).history.count_in(:under(id))) is some(:revised(_, changes))
+          and led_to(was.paragraphs, changes, now.paragraphs)
+      }
   }
 
   saved = access.editable(db, user, id)

@@ -5,7 +5,7 @@ import ../share/review { Opinion }
 import ../share/wording { Comment, Wording }
 import ./access
 import ./document { Address, Document, Reply, Verdict }
-import ./overview { Objection, last_objection }
+import ./objections { Objection, last_objection }
 import ./rules
 import ./saving { appends_events, record, save }
 import ./state { State }

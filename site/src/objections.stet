@@ -1,7 +1,8 @@
 // The objections under a paragraph, and the author's replies to them.
 import avatar { Avatar }
 import calls
-import ../../src/overview { Objection, ShownParagraph, Stance }
+import ../../src/objections { Objection }
+import ../../src/overview { ShownParagraph, Stance }
 import ../../src/verdicts
 import ./how_long_ago { HowLongAgo }
 

@@ -1,5 +1,6 @@
 // The notice of objections whose reviewers were dropped or left.
-import ../../src/overview { Participant, PartingObjection }
+import ../../src/overview { PartingObjection }
+import ../../src/participants { Participant }
 
 pub view PartingObjections(objections: [PartingObjection]) {
   live in_order = objections.sorted_by(it => (it.by.address[..], it.number))

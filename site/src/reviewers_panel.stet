@@ -5,7 +5,8 @@ import icons { Icon }
 import widgets/combobox
 import widgets/dialog
 import ../../share/review { Standing }
-import ../../src/overview { Overview, Participant }
+import ../../src/overview { Overview }
+import ../../src/participants { Participant }
 import ../../src/reviewers
 import ./labels { standing_label }
 import ./reviewer_picker { ReviewerPicker }
