@@ -29,6 +29,23 @@ pub fn Action.is_milestone(self) -> Bool {
   }
 }
 
+// What a revision, or taking one back, did to each paragraph. Any other action lists nothing.
+pub fn Action.changes(self) -> [Change] {
+  match self {
+    :revised(_, changes) | :taken_back(changes) => changes
+    else => []
+  }
+}
+
+// The same action, with just this one of its changes.
+pub fn Action.narrowed_to(self, change: Change) -> Action {
+  match self {
+    :revised(note, _) => :revised(note, [change])
+    :taken_back(_) => :taken_back([change])
+    else => panic("no other action lists changes")
+  }
+}
+
 pub data Numbered { number: Int, wording: Wording }
 
 // What a revision, or taking it back, does to one paragraph. `was` is none if it's added, and `now`

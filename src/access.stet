@@ -110,60 +110,25 @@ pub spec fn is_last_milestone(db: State, id: Str, number: Int) -> Bool {
     }
 }
 
-const events_per_page = 100
-const changes_per_page = 200
-
-// One page of a document's events, newest first, each with its place in the history.
-pub fn events(
+// Up to `size` of a document's events, newest first. `to_item` is given each with its place in the
+// history, and returns none to leave it out.
+pub fn events<Item: Owned>(
   db: State,
   user: User,
   id: Str,
-  paragraph_id: Int?,
   cursor: Str,
-) -> store.Page<(Int, Event)> {
-  claim if succeeds { readable(user: user, id: id) returned _ }
+  size: Int,
+  to_item: fn(Int, Event) -> Item?,
+) -> store.Page<Item> {
+  claim if succeeds { takes_part(db, user, id) }
   claim before private_rows.read_as(owner) { owner == id }
 
-  saved = readable(db, user, id)
-  reader = private_rows.read_as(id)
-
-  // One revision can quote the whole document twice, so a page of long ones ends early.
-  var size = events_per_page
-  if paragraph_id is none {
-    counts = db.history.all().under(id).reversed().page(cursor, size, (_, stored) => {
-      some(match stored.read(reader)?.action {
-        some(:revised(_, changes) | :taken_back(changes)) => changes.size
-        else => 0
-      })
-    })
-
-    var total = 0
-    for index, count in counts.items {
-      total += count
-      if total >= changes_per_page {
-        size = index + 1
-        break
-      }
-    }
-  }
+  // `readable` would copy the whole document.
+  (person, reader) = (address(db, user), private_rows.read_as(id))
+  is_included = db.documents.read(id, stored => stored.read(reader)?.includes(person) == true)
+  if is_included != true { fail calls.not_found(no_such_document) }
 
   db.history.all().under(id).reversed().page(cursor, size, (key, stored) => {
-    some((key.1, try part_about(try stored.read(reader), saved, paragraph_id)))
+    to_item(key.1, try stored.read(reader))
   })
-}
-
-fn part_about(event: Event, saved: Document, paragraph_id: Int?) -> Event? {
-  if paragraph_id is none or event.paragraph_id.map(it => saved.latest_id(it)) == paragraph_id {
-    return event
-  }
-
-  (:revised(_, changes) | :taken_back(changes)) = event.action else return none
-  change = try changes.first_where(it => saved.latest_id(it.paragraph_id) == paragraph_id)
-  action: Action = if event.action is :revised(note, _) {
-    :revised(note, [change])
-  } else {
-    :taken_back([change])
-  }
-
-  Event { by: event.by, at: event.at, action, paragraph_id }
 }

@@ -192,11 +192,17 @@ fn compare_screens(db: State, model: PlainReview, id: Text, person: Text) {
     expect home.summaries(user, db) == [model.summary(id, person)]
     expect reviewers.colleagues(user, db) == model.colleagues(person)
     events = model.history()
-    expect access.events(db, user, id, none, "").items.map(it => it.1)
+    expect history.events(db, user, id, access.readable(db, user, id), none, "").items
+        .map(it => it.1)
       == events[..min(events.size, 100)]
   } else {
     expect overview.show(user, db, id) fails calls.CallError { kind: :not_found, .. }
     expect history.page(user, db, id, none, "") fails calls.CallError { kind: :not_found, .. }
+    expect access.events(db, user, id, "", 1, (number, _) => some(number)) fails calls.CallError {
+      kind: :not_found,
+      ..,
+    }
+
     expect home.summaries(user, db).is_empty() and reviewers.colleagues(user, db).is_empty()
   }
 }
