@@ -27,6 +27,19 @@ test "the author sees which paragraphs hold up acceptance, and because of whom" 
   })
 }
 
+test "those who have to reread a paragraph are listed together, whatever sent them back" {
+  play(() => {
+    team = new_team()
+    team.approve_everything()
+    team.rewrite(1, "Go by bus.")
+    team.approve(team.cy, 1)
+    team.move(1, before: none)
+    expect team.list_of(team.bo) == [(3, :moved_and_changed)]
+    expect team.list_of(team.cy) == [(3, :moved)]
+    expect team.open(team.ann).texts(css(".outstanding small")) == ["To be reread by Bo, Cy."]
+  })
+}
+
 test "each reviewer starts with only what they themselves have to read" {
   play(() => {
     team = team_in_mid_review()

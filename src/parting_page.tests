@@ -29,13 +29,18 @@ test "an objector who is dropped stays in view, until they're named again" {
     expect ann.has_text(css("dialog"), "They have 1 open objection,")
     ann.click("Drop them")
     expect ann.is_visible("Every remaining reviewer has approved every paragraph.")
+    ann.click("Outstanding (0)")
+    expect ann.texts(css(".empty p")) == ["Every remaining reviewer has approved every paragraph."]
     ann.click("Accept document")
     for tab in [ann, team.open(team.bo)] {
       for is_printing in [true, false] {
         tab.set_printing(is_printing)
         expect tab.is_visible("Cy (cy@example.com) is no longer a reviewer, and objected to:")
         expect tab.is_visible("Paragraph 2: Too costly.")
-        expect tab.has_text(css(".standing"), "with the approval of the remaining reviewers")
+        expect tab.has_text(
+          css(".standing"),
+          ", with the approval of the remaining reviewers, and over the objections below.",
+        )
         expect not tab.has_text(css("body"), "every reviewer's approval")
       }
     }
