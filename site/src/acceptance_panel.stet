@@ -5,6 +5,7 @@ import locale
 import widgets/dialog
 import ../../src/acceptance { Edition }
 import ../../src/overview { Overview }
+import ./approval_words
 
 pub fn edition_of(shown: Overview) -> Edition {
   Edition {
@@ -32,11 +33,7 @@ pub view AcceptancePanel(shown: Overview) {
       (settled, total) = (shown.paragraphs.count(it => not it.is_holding_up), shown.paragraphs.size)
       <p>
         <strong>"{settled} of {total.with_noun("paragraph", "paragraphs")}"</strong>
-        if shown.parting_objections.is_empty() {
-          " approved by everyone"
-        } else {
-          " approved by the remaining reviewers"
-        }
+        {approval_words.for_document(shown).after_count}
       </p>
       <progress
         aria-label="Paragraphs that everyone has approved"
@@ -52,11 +49,7 @@ view Ready(shown: Overview) {
 
   <Icon name={icons.circle_check}/>
   <p>
-    if shown.parting_objections.is_empty() {
-      "Everyone has approved every paragraph."
-    } else {
-      "Every remaining reviewer has approved every paragraph."
-    }
+    {approval_words.for_document(shown).all_approved}
     if not shown.is_author { " {shown.author.name} can now accept it." }
   </p>
   if shown.may_edit {
@@ -81,11 +74,7 @@ view Accepted(shown: Overview, at: Moment) {
   <Icon name={icons.badge_check}/>
   <p>
     <strong>"Accepted on {locale.date_time(at)}"</strong>
-    if shown.parting_objections.is_empty() {
-      ", with every reviewer's approval."
-    } else {
-      ", with the approval of the remaining reviewers, and over the objections below."
-    }
+    {approval_words.for_document(shown).after_acceptance}
   </p>
   if shown.is_author { <button on.click={reopen()}>"Reopen to amend"</button> }
 }

@@ -3,6 +3,7 @@ import icons { Icon }
 import widgets/tabs
 import ../../src/overview { Overview }
 import ./acceptance_panel { AcceptancePanel }
+import ./approval_words
 import ./change_notice { ChangeNotice, watching }
 import ./document_menu { DocumentMenu }
 import ./history_list { HistoryList }
@@ -133,10 +134,8 @@ view OutstandingParagraphs(shown: Overview, changes: watching) {
           "You're up to date. If a paragraph changes, it will come back here."
         } else if shown.stage is :draft {
           "Name a reviewer to start the review."
-        } else if not shown.parting_objections.is_empty() {
-          "Every remaining reviewer has approved every paragraph."
         } else {
-          "Every reviewer has approved every paragraph."
+          {approval_words.for_document(shown).nothing_outstanding}
         }
       </p>
     </div>

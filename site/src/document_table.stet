@@ -2,6 +2,7 @@
 import fields
 import extra/data_table
 import ../../src/home { Summary }
+import ./approval_words
 import ./labels { StageBadge, stage_label }
 
 data DocumentRow { title: Text, author: Text, status: Text, summary: Summary }
@@ -43,6 +44,5 @@ pub view DocumentTable(summaries: [Summary]) {
 
 fn progress(summary: Summary) -> Text {
   total = summary.paragraph_count.with_noun("paragraph", "paragraphs")
-  whose = if summary.has_parting_objections { ", by the remaining reviewers" } else { "" }
-  "{summary.settled_count} of {total}{whose}"
+  "{summary.settled_count} of {total}{approval_words.for_desk(summary).after_count_in_table}"
 }

@@ -1,6 +1,7 @@
 // The first screen: what's waiting for this person, and then all of their documents.
 import icons { Icon }
 import ../../src/home { Summary }
+import ./approval_words
 import ./document_table { DocumentTable }
 import ./labels { StandingIcon, reason_to_read }
 import ./layout { Shell }
@@ -63,11 +64,7 @@ view WaitingCard(summary: Summary) {
     } else if summary.errands.is_empty() {
       <p class="errand">
         <StandingIcon standing={:approved}/>
-        if summary.has_parting_objections {
-          "Every remaining reviewer has approved every paragraph."
-        } else {
-          "Everyone has approved every paragraph."
-        }
+        {approval_words.for_desk(summary).all_approved}
       </p>
     }
     <a
