@@ -1,7 +1,7 @@
 // The notice of what has changed under a reviewer, in paragraphs that they've never judged. With no
 // verdict, there's no comparison to show them.
-import unicode
 import ../../src/overview { ShownParagraph }
+import ./opening_words
 
 // Gathers the changes from when the page opens, or from when they were last dismissed.
 pub helper watching(paragraphs: [ShownParagraph]) {
@@ -14,7 +14,7 @@ pub helper watching(paragraphs: [ShownParagraph]) {
   pub live sentences = @watch.sentences()
 
   // This is for a question, which whole paragraphs would push off the screen.
-  pub live summary = "{@heading} {@watch.sentences(quoted_length: 80).join(" ")}"
+  pub live summary = "{@heading} {@watch.sentences(is_brief: true).join(" ")}"
 
   task follow {
     restart on paragraphs
@@ -82,7 +82,7 @@ fn Watch.note(edit self, deed: Deed, was: ShownParagraph, now: ShownParagraph) {
 }
 
 // Paragraphs that had the same things done to them share a sentence. Any deletions come last.
-fn Watch.sentences(self, quoted_length: Size? = none) -> List<Text> {
+fn Watch.sentences(self, is_brief: Bool = false) -> List<Text> {
   var numbers = Map<Text, List<Text>>()
   for paragraph in @paragraphs {
     deeds = @noticed.get(paragraph.id)?.deeds else continue
@@ -99,15 +99,15 @@ fn Watch.sentences(self, quoted_length: Size? = none) -> List<Text> {
 
   for _, noticed in @noticed {
     if not noticed.deeds.has(:deleted) { continue }
-    sentences.push("A paragraph was deleted: {quote(noticed.last_words, quoted_length)}")
+    sentences.push("A paragraph was deleted: {quote(noticed.last_words, is_brief)}")
     if noticed.first_words != noticed.last_words {
-      sentences.push("Before that, it read: {quote(noticed.first_words, quoted_length)}")
+      sentences.push("Before that, it read: {quote(noticed.first_words, is_brief)}")
     }
   }
 
   sentences
 }
 
-fn quote(words: Str, length: Size?) -> Text {
-  if length is some(limit) { "“{unicode.truncate(words, limit)}”" } else { "“{words}”" }
+fn quote(words: Str, is_brief: Bool) -> Text {
+  if is_brief { "“{opening_words.quoted(words)}”" } else { "“{words}”" }
 }

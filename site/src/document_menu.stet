@@ -16,6 +16,7 @@ import ../../src/paragraphs
 import ../../src/reviewers
 import ./acceptance_panel { edition_of }
 import ./layout { Field }
+import ./opening_words
 import ./take_back_button { TakeBackButton }
 
 pub view DocumentMenu(shown: Overview) {
@@ -165,7 +166,7 @@ view ReorderDialog(shown: Overview, on.close) {
       >
         view row(paragraph) {
           <span class="excerpt" class.struck={paragraph.wording.is_struck}>
-            {paragraph.wording.text.first_bytes(160)}
+            {opening_words.for_reordering(paragraph.wording.text)}
           </span>
         }
       </Sortable>

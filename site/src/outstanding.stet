@@ -2,6 +2,7 @@
 import ../../share/review { Standing }
 import ../../src/overview { Overview, ShownParagraph }
 import ./labels { StandingIcon, reason_to_read }
+import ./opening_words
 import ./paragraph { highlight }
 
 pub fn outstanding(shown: Overview) -> List<ShownParagraph> {
@@ -29,7 +30,7 @@ pub view OutstandingPanel(shown: Overview, on.pick: Int) {
         >
           <StandingIcon standing={highlight(paragraph)}/>
           <span class="list-number">"Paragraph {paragraph.number}"</span>
-          <span class="excerpt">{paragraph.wording.text.first_bytes(80)}</span>
+          <span class="excerpt">{opening_words.for_side_list(paragraph.wording.text)}</span>
           <small>{reason(paragraph)}</small>
         </button>
       }

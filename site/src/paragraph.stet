@@ -1,10 +1,10 @@
 // One paragraph of a document, with where each reviewer stands on it.
-import unicode
 import ../../share/review { Standing }
 import ../../src/overview { Overview, ShownParagraph, Stance }
 import ./comparison { Comparison }
 import ./labels { StandingIcon, standing_label }
 import ./objections { Objections }
+import ./opening_words
 import ./paragraph_editing { AuthorButtons, NewParagraphForm, RewriteForm }
 import ./verdict_buttons { VerdictButtons }
 
@@ -64,7 +64,7 @@ pub fn highlight(paragraph: ShownParagraph) -> Standing {
 fn new_place(paragraphs: [ShownParagraph], number: Int) -> Text {
   above = paragraphs.last_where(it => it.number < number and not it.wording.is_struck)
     else return "It now comes first."
-  "It now follows “{unicode.truncate(above.wording.text.replace("\n", " "), 80)}”"
+  "It now follows “{opening_words.quoted_on_one_line(above.wording.text)}”"
 }
 
 view Words(paragraph: ShownParagraph) {

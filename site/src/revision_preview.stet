@@ -1,8 +1,8 @@
 // The changes that a revision would make, where the author corrects the guesses at rewrites.
-import unicode
 import ../../share/events { Change }
 import ../../src/matching { Correction }
 import ../../src/revisions { Preview }
+import ./opening_words
 import ./revision_change { RevisionChange, is_removal, is_rewrite }
 
 // A preview, with what it was made from.
@@ -104,7 +104,7 @@ view ReplacesField(number: Int, replaces: Int?, missing: [Change], on.choose: In
     for change in missing {
       was = change.was else continue
       <option value="{change.paragraph_id}">
-        "It replaces {was.number}. {unicode.truncate(was.wording.text.replace("\n", " "), 80)}"
+        "It replaces {was.number}. {opening_words.quoted_on_one_line(was.wording.text)}"
       </option>
     }
   </select>
