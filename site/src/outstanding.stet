@@ -44,20 +44,27 @@ fn reason(paragraph: ShownParagraph) -> Text {
   }
 
   var parts = List<Text>()
-  for standing in [Standing.objected, :answered, :changed, :unread] {
-    names = paragraph.stances
-      .filter(it => lead_in(it.standing) == lead_in(standing))
-      .map(it => it.reviewer.name)
-    if not names.is_empty() { parts.push("{lead_in(standing)} {names.join(", ")}.") }
+  for holdup in Holdup.all {
+    names =
+      paragraph.stances.filter(it => holdup_of(it.standing) == holdup).map(it => it.reviewer.name)
+    if not names.is_empty() { parts.push("{holdup.lead_in} {names.join(", ")}.") }
   }
 
   parts.join(" ")
 }
 
-table lead_in(standing: Standing) -> Str {
-  :objected                                => "Objection from"
-  :answered                                => "You've replied to"
-  :changed or :moved or :moved_and_changed => "To be reread by"
-  :unread                                  => "Not yet read by"
-  :approved                                => "Approved by"
+// Why a reviewer hasn't approved a paragraph, in the order that the author is told.
+table Holdup | lead_in: Str {
+  objection  | "Objection from"
+  reply      | "You've replied to"
+  rereading  | "To be reread by"
+  first_read | "Not yet read by"
+}
+
+table holdup_of(standing: Standing) -> Holdup? {
+  :objected                                => :objection
+  :answered                                => :reply
+  :changed or :moved or :moved_and_changed => :rereading
+  :unread                                  => :first_read
+  :approved                                => none
 }
