@@ -128,7 +128,8 @@ pub fn events<Item: Owned>(
   is_included = db.documents.read(id, stored => stored.read(reader)?.includes(person) == true)
   if is_included != true { fail calls.not_found(no_such_document) }
 
-  db.history.all().under(id).reversed().page(cursor, size, (key, stored) => {
-    to_item(key.1, try stored.read(reader))
-  })
+  db.history.all()
+    .under(id)
+    .reversed()
+    .page(cursor, size, (key, stored) => { to_item(key.1, try stored.read(reader)) })
 }

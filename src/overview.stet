@@ -82,7 +82,7 @@ export query show(user: User, db: State, id: Text) -> Overview {
   // Nobody else can open a private draft, and `State.rules` keeps its changes out of the history.
   claim if succeeds {
     db.document(id) is some(stored)
-      and result.is_private == (stored.stage() is :draft and not db.has_history(id))
+      and result.is_private == (stored.stage() is :draft and not db.history_has_begun(id))
   }
 
   (saved, caller) = (access.readable(db, user, id), access.address(db, user))

@@ -98,7 +98,7 @@ export mutation send(
         notes: now.notes,
       })
       and db.documents.differs_only_at((old db).documents, id)
-      and if not (old db).has_history(id) { now.notes == was.notes }
+      and if not (old db).history_has_begun(id) { now.notes == was.notes }
   }
 
   claim if succeeds {
@@ -119,10 +119,12 @@ export mutation send(
   claim if succeeds {
     (old db).document(id) is some(was)
       and db.document(id) is some(now)
-      and if was.has_sound_ids() and now.paragraphs != was.paragraphs and (old db).has_history(id) {
-        db.action_at(id, (old db).history.count_in(:under(id))) is some(:revised(_, changes))
-          and led_to(was.paragraphs, changes, now.paragraphs)
-      }
+      and if was.has_sound_ids()
+          and now.paragraphs != was.paragraphs
+          and (old db).history_has_begun(id) {
+            db.action_at(id, (old db).history.count_in(:under(id))) is some(:revised(_, changes))
+              and led_to(was.paragraphs, changes, now.paragraphs)
+          }
   }
 
   saved = access.editable(db, user, id)

@@ -20,7 +20,7 @@ pub fn record(
   action: Action,
   paragraph_id: Int? = none,
 ) {
-  spec is_wanted = (old db).has_history(id) or action is :named(_) | :accepted(_)
+  spec is_wanted = (old db).history_has_begun(id) or action is :named(_) | :accepted(_)
   claim if succeeds {
     appends_events(old db, db, tx.now, user, id, if is_wanted { 1 } else { 0 })
   }

@@ -125,8 +125,7 @@ pub fn State.unstarted_count(self, author: Address, reviewer: Address) -> Int {
 
 // A history begins when the first reviewer is named, and goes on even if every reviewer has gone.
 pub fn State.has_history(self, id: Str) -> Bool {
-  // The code, its claims and the rules all call this, so nothing else would notice a mistake in it.
-  claim result == (@history.count_in(:under(id)) > 0)
+  claim result == @history_has_begun(id)
 
   @history.count_under(id) > 0
 }
@@ -141,6 +140,9 @@ pub spec fn State.document(self, id: Str) -> Document? {
   stored = try @documents.row(id)
   stored.read(private_rows.read_as(id))
 }
+
+// What `has_history` finds, for claims.
+pub spec fn State.history_has_begun(self, id: Str) -> Bool { @history.count_in(:under(id)) > 0 }
 
 // What a document's history says was done at that place in it, for claims.
 pub spec fn State.action_at(self, id: Str, number: Int) -> Action? {
@@ -172,6 +174,14 @@ pub State is saved_state.Stored {
     keep_account_rules(before, after, edit tx)
     keep_history_rules(before, after, edit tx, by)
     keep_document_rules(before, after, edit tx, by)
+
+    // This is about a document and its history alike. One `proved require` has to stay here, or
+    // those in the functions above wouldn't be passed on to the mutations to prove.
+    kept_accepted = tx.keeps_rule(
+      "a document that was ever accepted isn't deleted",
+      history_rules.keeps_what_was_accepted(before, after),
+    )
+    proved require kept_accepted
   }
 
   // A new release also tests these on every row before it starts.
@@ -246,12 +256,6 @@ fn keep_history_rules(before: State, after: State, edit tx: saved_state.Tx, by: 
     history_rules.records_acceptance(before, after),
   )
   proved require kept_memory
-
-  kept_accepted = tx.keeps_rule(
-    "a document that was ever accepted isn't deleted",
-    history_rules.keeps_what_was_accepted(before, after),
-  )
-  proved require kept_accepted
 }
 
 fn keep_document_rules(before: State, after: State, edit tx: saved_state.Tx, by: Address?) {

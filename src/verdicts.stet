@@ -73,7 +73,7 @@ export mutation approve_all(
   if seen.value.is_empty() { fail calls.invalid("There's nothing to approve.") }
 
   spec was = changed
-  spec has_history = db.has_history(id)
+  spec has_history = db.history_has_begun(id)
   for done, reading in seen.value {
     invariant rules.only_judges(rules.Update { by: reviewer, was, now: changed })
     invariant appends_events(old db, db, tx.now, user, id, if has_history { done } else { 0 })
