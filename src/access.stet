@@ -128,8 +128,6 @@ pub fn events<Item: Owned>(
   is_included = db.documents.read(id, stored => stored.read(reader)?.includes(person) == true)
   if is_included != true { fail calls.not_found(no_such_document) }
 
-  db.history.all()
-    .under(id)
-    .reversed()
-    .page(cursor, size, (key, stored) => { to_item(key.1, try stored.read(reader)) })
+  newest_first = db.history.all().under(id).reversed()
+  newest_first.page(cursor, size, (key, stored) => to_item(key.1, try stored.read(reader)))
 }
