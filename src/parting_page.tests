@@ -31,6 +31,7 @@ test "an objector who is dropped stays in view, until they're named again" {
     expect ann.is_visible("Every remaining reviewer has approved every paragraph.")
     ann.click("Outstanding (0)")
     expect ann.texts(css(".empty p")) == ["Every remaining reviewer has approved every paragraph."]
+    ann.click("Whole document")
     ann.click("Accept document")
     for tab in [ann, team.open(team.bo)] {
       for is_printing in [true, false] {
